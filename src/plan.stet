@@ -1,0 +1,115 @@
+// The page plan: where each story goes, and which pages share a plate. It's fixed for the night.
+import json { Json }
+import unicode
+
+pub const front_page = 1
+
+// A name is also a file's name, and is printed in the lines that join the parts of a story.
+pub type Name = Text where is_name(it), "must be 1 to 20 lower-case letters, digits or hyphens"
+
+// The narrowest column has room for those lines, whatever the name.
+pub type Width = Int where 40 <= it <= 1000
+
+// The shallowest space has room for a line of the story between two of them.
+pub type Depth = Int where 3 <= it <= 10_000
+
+pub type PageNumber = Int where 1 <= it <= 9999
+pub type Seconds = Int where 0 <= it <= 86_400
+pub type PlateSeconds = Int where 1 <= it <= 86_400
+pub type Spaces = List<Space> where it.size > 0, "must have at least one space"
+pub type Plate = List<PageNumber> where it.size > 0, "must have at least one page"
+pub type Plates = List<Plate> where it.size > 0, "must have at least one plate"
+
+pub type Label = Text where is_label(it), "must be one line of text"
+
+pub data Space { page: PageNumber, lines: Depth }
+
+// The room that's kept for one story.
+pub data Slot {
+  story: Name,
+  spaces: Spaces,          // in reading order
+  pointer: Label? = none,  // the wording of its pointer on the front page, if it has one
+}
+
+pub data Plan {
+  title: Label,
+  width: Width,
+  plate_seconds: PlateSeconds,  // the longest that a machine should take over a plate
+  spare_seconds: Seconds,       // kept free before press time, in case a machine fails
+  plates: Plates,
+  stories: List<Slot>,
+  standbys: List<Name>,
+}
+
+pub Plan is Json
+
+pub data BadPlan { reason: Text }
+
+fn is_name(text: Str) -> Bool {
+  1 <= text.size <= 20 and text.bytes.all(byte => byte is 'a'..='z' | '0'..='9' | '-')
+}
+
+fn is_label(text: Str) -> Bool {
+  not text.is_blank() and not text.chars.any(char => char.is_unsafe_to_print())
+}
+
+// Returns how many columns of a pointer's line are left for its wording.
+pub fn pointer_width(width: Width) -> Int { width - " .. page 9999".size }
+
+pub fn Plan.page_count(self) -> Int { @plates.sum(plate => plate.size) }
+pub fn Plan.plate_time(self) -> Duration { Duration.from_seconds(@plate_seconds) }
+pub fn Plan.spare_time(self) -> Duration { Duration.from_seconds(@spare_seconds) }
+
+pub fn parse(source: [u8]) -> Plan {
+  plan = json.decode_strict<Plan>(source) catch e { fail BadPlan { reason: "{e}" } }
+  plan.check_plates()
+  plan.check_names()
+  for slot in plan.stories { plan.check_slot(slot) }
+  plan
+}
+
+fn Plan.check_plates(self) {
+  var seen = Set<Int>()
+  for plate in @plates {
+    for page in plate {
+      if not seen.add(page) {
+        fail BadPlan { reason: "page {page} is on the plates twice" }
+      }
+    }
+  }
+
+  for page in 1..=seen.size {
+    if not seen.has(page) { fail BadPlan { reason: "page {page} is on no plate" } }
+  }
+}
+
+// A reader follows a continuation by its story's name, so no two may share one.
+fn Plan.check_names(self) {
+  var seen = Set<Text>()
+  for name in @stories.map(slot => slot.story) + @standbys {
+    if not seen.add(name) { fail BadPlan { reason: "the name {name} is used twice" } }
+  }
+}
+
+fn Plan.check_slot(self, slot: Slot) {
+  var seen = Set<Int>()
+  for space in slot.spaces {
+    if space.page > @page_count() {
+      fail BadPlan { reason: "{slot.story} is on page {space.page}, which is on no plate" }
+    }
+
+    if not seen.add(space.page) {
+      fail BadPlan { reason: "{slot.story} has two spaces on page {space.page}" }
+    }
+  }
+
+  wording = slot.pointer else return
+  if slot.spaces[0].page == front_page {
+    fail BadPlan { reason: "{slot.story} starts on the front page, so it can't have a pointer" }
+  }
+
+  room = pointer_width(@width)
+  if unicode.display_width(wording) > room {
+    fail BadPlan { reason: "the pointer to {slot.story} is wider than {room} columns" }
+  }
+}

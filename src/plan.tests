@@ -1,0 +1,45 @@
+import ./samples { plan_json }
+
+// Returns why the sample plan is refused after this edit.
+fn refusal(before: Str, after: Str) -> Text {
+  expect plan_json.contains(before)
+  _ = parse(plan_json.replace(before, after)) catch e { return e.reason }
+  "accepted"
+}
+
+test "a plan is read" {
+  plan = parse(plan_json)
+  expect plan.page_count() == 6 and plan.plate_time() == 10s and plan.spare_time() == 5s
+  expect plan.stories.map(slot => slot.pointer else "") == ["", "River rises", "Cup final"]
+}
+
+test "each page is on exactly one plate" {
+  expect refusal("[5, 6]", "[5, 6, 2]") == "page 2 is on the plates twice"
+  expect refusal("[2, 3]", "[2]") == "page 3 is on no plate"
+  expect refusal("[5, 6]", "[5]") == "match is on page 6, which is on no plate"
+  expect refusal("[5, 6]", "[5, 6], []").contains("must have at least one page")
+}
+
+test "a name stands for one story, and can't lead out of its folder" {
+  expect refusal(`"match"`, `"flood"`) == "the name flood is used twice"
+  expect refusal(`"otters"`, `"flood"`) == "the name flood is used twice"
+  expect refusal(`"otters"`, each(`"../x"`, `""`, `"Otters"`)).contains("must be 1 to 20")
+}
+
+test "a continuation or a pointer leads to another page" {
+  expect refusal(`"page": 5`, `"page": 2`) == "flood has two spaces on page 2"
+  expect refusal(`"page": 6`, `"page": 1`)
+    == "match starts on the front page, so it can't have a pointer"
+}
+
+test "a pointer is one line" {
+  expect refusal("Cup final", "x".repeat(27)) == "accepted"
+  expect refusal("Cup final", "x".repeat(28)) == "the pointer to match is wider than 27 columns"
+  expect refusal("Cup final", each(`a\nb`, " ")).contains("must be one line of text")
+}
+
+test "a misspelled field or a number that's out of range is refused" {
+  expect refusal(`"pointer"`, `"poniter"`).contains("poniter")
+  expect refusal(`"lines": 5`, `"lines": 2`).contains("must be 3 to 10000")
+  expect refusal(`"plate_seconds": 10`, `"plate_seconds": 0`).contains("must be 1 to 86400")
+}

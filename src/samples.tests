@@ -1,0 +1,16 @@
+// What the tests of several modules share.
+
+// The front page shares a plate with page 4, and points to a story on each of the other plates.
+pub const plan_json = """
+  \{
+    "title": "The Courier", "width": 40, "plate_seconds": 10, "spare_seconds": 5,
+    "plates": [[1, 4], [2, 3], [5, 6]],
+    "stories": [
+      \{"story": "budget", "spaces": [\{"page": 1, "lines": 4}, \{"page": 4, "lines": 4}]},
+      \{"story": "flood", "pointer": "River rises",
+        "spaces": [\{"page": 2, "lines": 4}, \{"page": 5, "lines": 5}]},
+      \{"story": "match", "pointer": "Cup final", "spaces": [\{"page": 6, "lines": 4}]}
+    ],
+    "standbys": ["otters", "clock"]
+  }
+  """
