@@ -1,0 +1,41 @@
+fn set(source: [u8]) -> List<Text> { typeset("flood", source, 40).lines }
+
+test "copy is set as a headline and indented paragraphs" {
+  source = "River rises\nThe river rose by two metres\novernight, and  is still rising.\n\n\nStay in.\nENDS\n"
+  expect typeset("flood", source, 40).headline == "River rises"
+  expect set(source) == [
+    "RIVER RISES",
+    "  The river rose by two metres",
+    "overnight, and is still rising.",
+    "  Stay in.",
+  ]
+}
+
+test "a byte-order mark, CR LF, tabs and blank lines at the ends make no difference" {
+  expect set("\u{feff}\r\nRain\r\n\r\nIt\tpoured.\r\n ENDS \r\n\r\n") == ["RAIN", "  It poured."]
+}
+
+test "no part of a file that's being written passes for the story" {
+  source = "Café\nIt ENDS\nsoon.\nENDS".bytes
+  expect set(source[..each(0..source.size)]) fails Flaw.unfinished
+}
+
+test "copy that can't be printed is refused" {
+  expect set(each("ENDS", "Rain\nENDS", "Rain\n\nENDS")) fails Flaw.no_body
+  expect set("Rain\nIt \u{1b}[2J poured.\nENDS") fails Flaw.unprintable
+  expect set(concat(["Rain\n", [u8(0xff)], "\nENDS"])) fails Flaw.not_utf8
+}
+
+test "a line is measured in columns, and may be exactly full" {
+  expect set("A\n{"é".repeat(36)} b c\nENDS") == ["A", "  {"é".repeat(36)} b", "c"]
+  expect set("A\n{"字".repeat(20)}\nENDS") == ["A", "  {"字".repeat(19)}", "字"]
+}
+
+type WordSize = Int where 1 <= it <= 100
+
+test "no line is too wide, and no letter is lost" (first: WordSize, rest: List<WordSize>) {
+  body = ([first] + rest).map(size => "{"x".repeat(size - 1)}字").join(" ")
+  lines = set("A\n{body}\nENDS")
+  expect lines.all(line => not line.is_blank() and unicode.display_width(line) <= 40)
+  expect lines[1..].join("").replace(" ", "") == body.replace(" ", "")
+}
