@@ -1,4 +1,6 @@
 // What the tests of several modules share.
+import ./plan { Name }
+import ./stories { Story }
 
 // The front page shares a plate with page 4, and points to a story on each of the other plates.
 pub const plan_json = """
@@ -14,3 +16,12 @@ pub const plan_json = """
     "standbys": ["otters", "clock"]
   }
   """
+
+// Returns finished copy that sets to this many lines, such as FLOOD NEWS, flood 2 and flood 3.
+pub fn copy_of(name: Str, lines: Int) -> Text {
+  var text = "{name} news\n"
+  for line in 2..=lines { text.add("\n{name} {line}\n") }
+  text + "ENDS\n"
+}
+
+pub fn story_of(name: Name, lines: Int) -> Story { stories.typeset(name, copy_of(name, lines), 40) }

@@ -1,0 +1,137 @@
+// What stands in each of the plan's slots, and the pages that follow from that. Pages are always
+// made up afresh from the slots, so no pointer or continuation can be left over from before.
+import ./legs { Leg, are_joined, flow, holds_story, is_chain, room }
+import ./pages { Page, Pointer, has_next, has_previous, has_start, nothing_dangles }
+import ./plan { Plan, Slot, front_page }
+import ./stories { Story }
+
+// While its story is awaited, a place has no story and no legs.
+pub type Place {
+  pub readonly slot: Slot,
+  pub readonly story: Story? = none,
+  pub readonly legs: List<Leg> = [],
+}
+  claim match @story {
+    some(story) => holds_story(@legs, story, @slot.spaces) and is_chain(@legs)
+    none => @legs.is_empty()
+  }
+
+pub fn Place.is_awaited(self) -> Bool { @story is none }
+pub fn Place.is_on(self, pages: [Int]) -> Bool { @slot.spaces.any(space => pages.has(space.page)) }
+
+// Returns false, and changes nothing, if the story doesn't fit.
+fn Place.fill(edit self, story: Story) -> Bool {
+  @legs = flow(story, @slot.spaces) else return false
+  @story = story
+  true
+}
+
+// The plan has the pointer's wording, so the front page needn't wait for the story.
+fn Place.pointer(self) -> Pointer? {
+  name = @story?.name else @slot.story
+  Pointer { story: name, wording: try @slot.pointer, page: @slot.spaces[0].page }
+}
+
+// There's a place for each of the plan's stories, in the same order.
+pub type Desk { pub readonly page_count: Size, pub readonly places: List<Place> }
+  claim every place in @places {
+    every space in place.slot.spaces { space.page <= @page_count }
+  }
+
+pub data TooLong { extra_lines: Int }
+
+pub fn Desk.new(plan: Plan) -> Desk {
+  page_count = plan.page_count()
+  places = plan.stories.map(slot => Place { slot })
+  if places.any(place => place.slot.spaces.any(space => space.page > page_count)) {
+    panic("a plan is checked as it's read")
+  }
+
+  Desk { page_count, places }
+}
+
+// Puts a story in its place, over any earlier version.
+pub fn Desk.file(edit self, at: Size, story: Story) {
+  require at < @places.size and story.name == @places[at].slot.story
+  claim if fails { identical(self, old self) } else { @places[at].story == story }
+
+  if not @places[at].fill(story) {
+    fail TooLong { extra_lines: story.lines.size - room(@places[at].slot.spaces) }
+  }
+}
+
+// The page has all of the legs that belong on it, and nothing that doesn't come from a place.
+spec fn is_made_up(page: Page, places: [Place]) -> Bool {
+  (every pointer in page.pointers {
+    any place in places { place.pointer() == pointer }
+  })
+    and (every leg in page.legs {
+      leg.page == page.number and any place in places { place.legs.has(leg) }
+    })
+    and every place in places {
+      every leg in place.legs {
+        if leg.page == page.number { page.legs.has(leg) }
+      }
+    }
+}
+
+fn Desk.page(self, number: Int) -> Page {
+  claim result.number == number and is_made_up(result, @places)
+
+  Page {
+    number,
+    pointers: if number == front_page { @places.filter_map(place => place.pointer()) } else { [] },
+    legs: @places.flat_map(place => place.legs.filter(leg => leg.page == number)),
+  }
+}
+
+// Returns the current version of these pages, or none while a story on them is awaited.
+pub fn Desk.pages(self, numbers: [Int]) -> List<Page>? {
+  if @places.any(place => place.is_awaited() and place.is_on(numbers)) { return none }
+  numbers.map(number => @page(number))
+}
+
+// Returns the current version of every page, or none while any story is awaited.
+pub fn Desk.edition(self) -> List<Page>? {
+  claim (result is none) == @places.any(place => place.is_awaited())
+  claim if result is some(edition) { edition.size == @page_count and nothing_dangles(edition) }
+
+  if @places.any(place => place.is_awaited()) { return none }
+  edition = List.filled_by(@page_count, at => @page(at + 1))
+  proof all_links_hold(self, edition)
+  edition
+}
+
+proof fn all_links_hold(desk: Desk, edition: [Page]) {
+  require edition.size == desk.page_count, every place in desk.places { not place.is_awaited() }
+  require every at, page in edition { page.number == at + 1 and is_made_up(page, desk.places) }
+  claim nothing_dangles(edition)
+
+  prove every place in desk.places { links_hold(place, edition) } by {
+    own_links_hold(place, edition)
+  }
+}
+
+spec fn links_hold(place: Place, edition: [Page]) -> Bool {
+  (if place.pointer() is some(pointer) { has_start(edition, pointer) })
+    and every leg in place.legs { has_next(edition, leg) and has_previous(edition, leg) }
+}
+
+proof fn own_links_hold(place: Place, edition: [Page]) {
+  require not place.is_awaited()
+  require every leg in place.legs {
+    leg.page <= edition.size and edition[leg.page - 1].legs.has(leg)
+  }
+
+  claim links_hold(place, edition)
+
+  prove every at, leg in place.legs {
+    if leg.continues_on is not none {
+      at + 1 < place.legs.size and are_joined(leg, place.legs[at + 1])
+    }
+  }
+
+  prove every at, leg in place.legs {
+    if leg.continued_from is not none { at > 0 and are_joined(place.legs[at - 1], leg) }
+  }
+}

@@ -1,0 +1,69 @@
+// A page, and how it's printed. Two equal Pages are the same version of that page.
+import unicode
+import ./legs { Leg, are_joined }
+import ./plan { Name, PageNumber, Plan, Width, pointer_width }
+
+pub data Pointer { story: Name, wording: Text, page: PageNumber }
+pub data Page { number: Int, pointers: List<Pointer>, legs: List<Leg> }
+
+// In these rules, `edition` has every page, in order.
+pub spec fn has_start(edition: [Page], pointer: Pointer) -> Bool {
+  pointer.page <= edition.size and any leg in edition[pointer.page - 1].legs {
+    leg.story == pointer.story and leg.lines.size > 0 and leg.continued_from is none
+  }
+}
+
+pub spec fn has_next(edition: [Page], leg: Leg) -> Bool {
+  page = leg.continues_on else return true
+  page <= edition.size and any next in edition[page - 1].legs { are_joined(leg, next) }
+}
+
+pub spec fn has_previous(edition: [Page], leg: Leg) -> Bool {
+  page = leg.continued_from else return true
+  page <= edition.size and any previous in edition[page - 1].legs { are_joined(previous, leg) }
+}
+
+// Every pointer and every continuation leads to its story, on the page that it names.
+pub spec fn nothing_dangles(edition: [Page]) -> Bool {
+  every at, page in edition {
+    page.number == at + 1
+      and every pointer in page.pointers { has_start(edition, pointer) }
+      and every leg in page.legs {
+        leg.page == page.number and has_next(edition, leg) and has_previous(edition, leg)
+      }
+  }
+}
+
+// Prints pages as text, with a form feed between them.
+pub fn render(pages: [Page], plan: Plan) -> Text {
+  pages.map(page => page.lines(plan).join("\n") + "\n").join("\u{c}")
+}
+
+fn Page.lines(self, plan: Plan) -> List<Text> {
+  folio = "Page {@number}"
+  title = unicode.fit(plan.title, plan.width - folio.size - 1)
+  rule = "-".repeat(plan.width)
+
+  var lines: List<Text> = ["{title} {folio}", "=".repeat(plan.width)]
+  for pointer in @pointers { lines.push(pointer.line(plan.width)) }
+  if not @pointers.is_empty() { lines.push(rule) }
+  for leg in @legs { lines.append(leg_lines(leg, plan.width) + [rule]) }
+  lines
+}
+
+// Only a standby's headline can be too wide, since the plan's own wording has been checked.
+fn Pointer.line(self, width: Width) -> Text {
+  wording = unicode.truncate(@wording, pointer_width(width))
+  target = " page {@page}"
+  unicode.pad_end("{wording} ", width - target.size, '.') + target
+}
+
+fn leg_lines(leg: Leg, width: Width) -> List<Text> {
+  catchline = leg.story.upper_ascii()
+  var lines = List<Text>()
+  if leg.continued_from is some(page) { lines.push("{catchline}, from page {page}") }
+  lines.extend(leg.lines)
+  if leg.continues_on is some(page) { lines.push("See {catchline}, page {page}".pad_start(width)) }
+  lines.grow_to(leg.depth, "")
+  lines
+}
