@@ -17,6 +17,7 @@ pub type Place {
   }
 
 pub fn Place.is_awaited(self) -> Bool { @story is none }
+pub fn Place.is_replaced(self) -> Bool { @story is some(story) and story.name != @slot.story }
 pub fn Place.is_on(self, pages: [Int]) -> Bool { @slot.spaces.any(space => pages.has(space.page)) }
 
 // Returns false, and changes nothing, if the story doesn't fit.
@@ -28,36 +29,100 @@ fn Place.fill(edit self, story: Story) -> Bool {
 
 // The plan has the pointer's wording, so the front page needn't wait for the story.
 fn Place.pointer(self) -> Pointer? {
-  name = @story?.name else @slot.story
-  Pointer { story: name, wording: try @slot.pointer, page: @slot.spaces[0].page }
+  // The words that were meant for a story never advertise its standby.
+  claim if result is some(pointer) and @story is some(story) {
+    pointer.story == story.name
+      and pointer.wording == if story.name == @slot.story { @slot.pointer } else { story.headline }
+  }
+
+  wording = try @slot.pointer
+  page = @slot.spaces[0].page
+  if @is_replaced() and @story is some(standby) {
+    return Pointer { story: standby.name, wording: standby.headline, page }
+  }
+
+  Pointer { story: @slot.story, wording, page }
 }
 
-// There's a place for each of the plan's stories, in the same order.
-pub type Desk { pub readonly page_count: Size, pub readonly places: List<Place> }
+pub type Desk {
+  pub readonly page_count: Size,
+  pub readonly places: List<Place>,    // one for each of the plan's stories, in the same order
+  pub readonly standbys: List<Story>,  // those that haven't been used
+}
   claim every place in @places {
     every space in place.slot.spaces { space.page <= @page_count }
   }
 
 pub data TooLong { extra_lines: Int }
 
-pub fn Desk.new(plan: Plan) -> Desk {
+pub fn Desk.new(plan: Plan, take standbys: List<Story>) -> Desk {
   page_count = plan.page_count()
   places = plan.stories.map(slot => Place { slot })
   if places.any(place => place.slot.spaces.any(space => space.page > page_count)) {
     panic("a plan is checked as it's read")
   }
 
-  Desk { page_count, places }
+  Desk { page_count, places, standbys }
 }
 
 // Puts a story in its place, over any earlier version.
 pub fn Desk.file(edit self, at: Size, story: Story) {
   require at < @places.size and story.name == @places[at].slot.story
+  require not @places[at].is_replaced()
   claim if fails { identical(self, old self) } else { @places[at].story == story }
 
   if not @places[at].fill(story) {
     fail TooLong { extra_lines: story.lines.size - room(@places[at].slot.spaces) }
   }
+}
+
+// Taking the longest standby that fits leaves the least blank paper. It also leaves the shorter
+// ones, which fit wherever it would have, so no choice could serve the other late stories better.
+fn Desk.best_standby(self, slot: Slot) -> Size? {
+  claim (result is not none) == @standbys.any(standby => standby.lines.size <= room(slot.spaces))
+  claim if result is some(best) {
+    best < @standbys.size and @standbys[best].lines.size <= room(slot.spaces)
+  }
+
+  fitting = @standbys.filter(standby => standby.lines.size <= room(slot.spaces))
+  longest = try fitting.map(standby => standby.lines.size).max()
+  @standbys.find_where(standby => standby.lines.size == longest)
+}
+
+// Gives an awaited story's place to a standby. Returns false if none of them fits.
+pub fn Desk.replace(edit self, at: Size) -> Bool {
+  require at < @places.size and @places[at].is_awaited()
+  claim result == old @standbys.any(standby => standby.lines.size <= room(@places[at].slot.spaces))
+  claim if result {
+    @places[at].slot == (old @places)[at].slot
+      and @places[at].story is some(standby)
+      and (old @standbys).has(standby)
+      and holds_story(@places[at].legs, standby, @places[at].slot.spaces)
+  } else {
+    identical(self, old self)
+  }
+
+  claim @places.size == old @places.size
+  claim every other, place in @places { other == at or place == (old @places)[other] }
+
+  best = @best_standby(@places[at].slot) else return false
+  standby = @standbys.remove(best)
+  @places[at].fill(standby)
+}
+
+// Returns the awaited stories that may yet change these pages: those that are on them, and those
+// that they point to and that a standby could replace.
+pub fn Desk.awaited_by(self, numbers: [Int]) -> List<Size> {
+  var awaited = List<Size>()
+  for at, place in @places {
+    if not place.is_awaited() { continue }
+    is_pointed_to = place.slot.pointer is not none and numbers.has(front_page)
+    if place.is_on(numbers) or (is_pointed_to and @best_standby(place.slot) is not none) {
+      awaited.push(at)
+    }
+  }
+
+  awaited
 }
 
 // The page has all of the legs that belong on it, and nothing that doesn't come from a place.

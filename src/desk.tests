@@ -1,6 +1,7 @@
 import ./samples { plan_json, story_of }
 
-fn empty_desk() -> Desk { Desk.new(plan.parse(plan_json)) }
+fn desk_with(standbys: [Story]) -> Desk { Desk.new(plan.parse(plan_json), copy standbys) }
+fn empty_desk() -> Desk { desk_with([]) }
 
 fn printed(desk: Desk, numbers: [Int]) -> Text? {
   pages.render(try desk.pages(numbers), plan.parse(plan_json))
@@ -53,4 +54,37 @@ test "a version that's too long changes nothing" {
   desk.file(0, story_of("budget", 6))
   expect desk.file(0, story_of("budget", 8)) fails TooLong { extra_lines: 2 }
   expect desk.places[0].story == story_of("budget", 6)
+}
+
+test "a standby takes over its story's pointer and continuation" {
+  var desk = desk_with([story_of("otters", 5)])
+  desk.file(0, story_of("budget", 4))
+  expect desk.replace(1)
+  expect printed(desk, [1, 2, 5]) is some(text)
+    and text.contains("otters news ..................... page 2")
+    and text.contains("See OTTERS, page 5")
+    and text.contains("OTTERS, from page 2")
+    and not text.contains("River")
+    and not text.contains("FLOOD")
+}
+
+test "a standby's headline is shortened to fit its pointer" {
+  var desk = desk_with([Story { ..story_of("otters", 2), headline: "o".repeat(50) }])
+  desk.file(0, story_of("budget", 4))
+  expect desk.replace(2)
+  expect printed(desk, [1]) is some(text) and text.contains("\n{"o".repeat(26)}… ..... page 6\n")
+}
+
+test "the longest standby that fits is used, and only once" {
+  var desk = desk_with([story_of("short", 2), story_of("huge", 8), story_of("exact", 7)])
+  expect desk.replace(1) and desk.replace(0) and not desk.replace(2)
+  expect desk.places.map(place => place.story?.name else "") == ["short", "exact", ""]
+}
+
+test "the front page may change while a story that it points to could be replaced" {
+  var desk = desk_with([story_of("otters", 5)])
+  expect desk.awaited_by([1, 4]) == [0, 1]  // The standby is too long for the match report.
+  expect desk.awaited_by([5, 6]) == [1, 2]
+  desk.file(1, story_of("flood", 3))
+  expect desk.awaited_by([1, 4]) == [0] and desk.awaited_by([2, 3]) == []
 }
