@@ -1,0 +1,104 @@
+// The two machines, and every plate that they've been given.
+import ./pages { Page }
+
+const machine_count = 2
+const failures_to_retire = 2
+
+pub type MachineId = Int where 0 <= it < machine_count
+
+// Each failure holds what went wrong. A machine that didn't start hasn't used up a plate.
+pub type Outcome = making | made | spoiled(Text) | not_started(Text)
+
+// One try at making a plate. `plate` is its position in the plan, and `number` counts its tries.
+pub data Attempt {
+  plate: Size,
+  number: Int,
+  machine: MachineId,
+  pages: List<Page>,
+  outcome: Outcome = :making,
+}
+
+pub fn Attempt.name(self) -> Text { "plate-{@plate + 1}-try-{@number}" }
+
+type Machine {
+  attempt: Size? = none,
+  free_at: Moment = Moment.epoch(),
+  failures_in_a_row: Int = 0,
+  is_retired: Bool = false,
+}
+
+pub type PlateRoom {
+  plate_time: Duration,
+  machines: [Machine; machine_count],
+  pub readonly attempts: List<Attempt> = [],
+}
+
+pub fn PlateRoom.new(plate_time: Duration) -> PlateRoom {
+  PlateRoom { plate_time, machines: [Machine {}; machine_count] }
+}
+
+pub fn PlateRoom.is_retired(self, id: MachineId) -> Bool { @machines[id].is_retired }
+
+// Returns a machine that can take a plate now, and prefers one that hasn't just failed.
+pub fn PlateRoom.free_machine(self, now: Moment) -> MachineId? {
+  var best: MachineId? = none
+  for id, machine in @machines {
+    if machine.is_retired or machine.attempt is not none or now < machine.free_at { continue }
+    if best is some(other) and @machines[other].failures_in_a_row <= machine.failures_in_a_row {
+      continue
+    }
+
+    best = id
+  }
+
+  best
+}
+
+// Returns how many more plates can be made by the deadline, if none is started before `from`.
+pub fn PlateRoom.capacity(self, from: Moment, deadline: Moment) -> Int {
+  @machines.sum(machine => {
+    start = max(from, machine.free_at)
+    if machine.is_retired or start > deadline { return 0 }
+    (deadline - start).micros() / @plate_time.micros()
+  })
+}
+
+// Returns true if this version of a plate has been made, or is being made. Old versions are kept,
+// so a correction that's taken back doesn't cost a third plate.
+pub fn PlateRoom.has(self, plate: Size, pages: [Page]) -> Bool {
+  @attempts.any(attempt => {
+    attempt.plate == plate and attempt.outcome is :making | :made and attempt.pages == pages
+  })
+}
+
+pub fn PlateRoom.prepare(self, machine: MachineId, plate: Size, take pages: List<Page>) -> Attempt {
+  Attempt { plate, number: @attempts.count(each => each.plate == plate) + 1, machine, pages }
+}
+
+pub fn PlateRoom.start(edit self, attempt: Attempt, now: Moment) {
+  edit machine = @machines[attempt.machine]
+  if machine.attempt is not none { panic("a machine makes one plate at a time") }
+  machine.attempt = @attempts.size
+  machine.free_at = now + @plate_time
+  @attempts.push(attempt)
+}
+
+// Records how a machine's plate came out, and returns that attempt. A machine that fails sits out
+// the rest of that plate's time, so that it can't spoil plates as fast as it's given them. One that
+// keeps failing is retired for the night, unless it's the only hope.
+pub fn PlateRoom.finish(edit self, id: MachineId, outcome: Outcome) -> Attempt {
+  require outcome is not :making
+
+  is_last = @machines.count(machine => not machine.is_retired) == 1
+  edit machine = @machines[id]
+  at = machine.attempt.take() else panic("only a busy machine finishes")
+  if outcome is :made {
+    machine = Machine {}
+  } else {
+    machine.failures_in_a_row += 1
+    machine.is_retired = machine.failures_in_a_row >= failures_to_retire and not is_last
+  }
+
+  @attempts[at].outcome = outcome
+  @attempts[at]
+}

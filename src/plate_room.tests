@@ -1,0 +1,59 @@
+fn at(time: Duration) -> Moment { Moment.epoch() + time }
+fn version(number: Int) -> List<Page> { [Page { number, pointers: [], legs: [] }] }
+
+fn PlateRoom.give(edit self, machine: MachineId, time: Duration) {
+  @start(@prepare(machine, 0, version(1)), at(time))
+}
+
+fn PlateRoom.spoil(edit self, machine: MachineId, time: Duration) {
+  @give(machine, time)
+  _ = @finish(machine, :spoiled("jammed"))
+}
+
+test "a machine is busy until it finishes, however long that takes" {
+  var room = PlateRoom.new(10s)
+  room.give(0, 0s)
+  expect room.free_machine(at(0s)) == 1
+  room.give(1, 0s)
+  expect room.free_machine(at(1m)) is none
+  expect room.finish(1, :made).name() == "plate-1-try-2"
+  expect room.free_machine(at(2s)) == 1
+}
+
+test "only whole plates count toward what there's time for" {
+  var room = PlateRoom.new(10s)
+  expect room.capacity(at(0s), at(30s)) == 6 and room.capacity(at(1ms), at(30s)) == 4
+  expect room.capacity(at(1m), at(30s)) == 0
+  room.give(0, 0s)
+  expect room.capacity(at(0s), at(30s)) == 5 and room.capacity(at(10s), at(30s)) == 4
+}
+
+test "a plate is in hand from when it's started, unless it's spoiled" {
+  var room = PlateRoom.new(10s)
+  room.spoil(0, 0s)
+  expect not room.has(0, version(1))
+  room.give(1, 0s)
+  expect room.has(0, version(1)) and not room.has(0, version(2)) and not room.has(1, version(1))
+}
+
+test "a machine that fails sits out its turn, and is then the second choice" {
+  var room = PlateRoom.new(10s)
+  room.spoil(0, 0s)
+  expect room.free_machine(at(10s)) == 1
+  room.give(1, 0s)
+  expect room.free_machine(at(9s)) is none and room.free_machine(at(10s)) == 0
+}
+
+test "two failures in a row retire a machine, but never the last one" {
+  var room = PlateRoom.new(10s)
+  room.spoil(0, 0s)
+  room.give(0, 10s)
+  _ = room.finish(0, :made)
+  room.spoil(0, 20s)
+  expect not room.is_retired(0)
+  room.spoil(0, 30s)
+  expect room.is_retired(0) and room.capacity(at(40s), at(70s)) == 3
+
+  for turn in 0..3 { room.spoil(1, 10s * turn) }
+  expect room.free_machine(at(30s)) == 1
+}
