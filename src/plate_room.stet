@@ -5,6 +5,7 @@ const machine_count = 2
 const failures_to_retire = 2
 
 pub type MachineId = Int where 0 <= it < machine_count
+pub type PlateTime = Duration where it >= 1s
 
 // Each failure holds what went wrong. A machine that didn't start hasn't used up a plate.
 pub type Outcome = making | made | spoiled(Text) | not_started(Text)
@@ -28,12 +29,12 @@ type Machine {
 }
 
 pub type PlateRoom {
-  plate_time: Duration,
+  plate_time: PlateTime,
   machines: [Machine; machine_count],
   pub readonly attempts: List<Attempt> = [],
 }
 
-pub fn PlateRoom.new(plate_time: Duration) -> PlateRoom {
+pub fn PlateRoom.new(plate_time: PlateTime) -> PlateRoom {
   PlateRoom { plate_time, machines: [Machine {}; machine_count] }
 }
 

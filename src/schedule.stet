@@ -1,0 +1,88 @@
+// Decides which plate to make next, and when a late story can be waited for no longer.
+//
+// A plate is owed until its last version is made or being made. While the machines have time for
+// all that are owed, late stories are waited for. Once a free machine can't be left idle, just
+// enough of them are replaced to give it one plate, and the others get a little longer.
+import ./desk { Desk }
+import ./pages { Page }
+import ./plan { Plate }
+import ./plate_room { Attempt, PlateRoom }
+
+// The schedule has to be asked again within this time, or its last safe moment may slip by.
+pub const look_ahead = 500ms
+
+// `deadline` is when the plates should be finished.
+pub data Schedule { plates: List<Plate>, deadline: Moment }
+
+// Returns this plate's pages, if they're complete and that version of them isn't in hand.
+fn Schedule.unmade(self, plate: Size, desk: Desk, room: PlateRoom) -> List<Page>? {
+  pages = try desk.pages(@plates[plate])
+  if room.has(plate, pages) { none } else { pages }
+}
+
+fn Schedule.is_settled(self, plate: Size, desk: Desk) -> Bool {
+  desk.awaited_by(@plates[plate]).is_empty()
+}
+
+// Returns how many plates there would be time for beyond those that are owed, if the free machines
+// were left idle for now. It's negative once they can't be.
+pub fn Schedule.slack(self, desk: Desk, room: PlateRoom, now: Moment) -> Int {
+  var owed = 0
+  for plate in 0..@plates.size {
+    if not @is_settled(plate, desk) or @unmade(plate, desk, room) is not none { owed += 1 }
+  }
+
+  room.capacity(now + look_ahead, @deadline) - owed
+}
+
+// Returns a plate for a free machine to start now, and replaces late stories if that's what it
+// takes. Call it until it returns none.
+pub fn Schedule.next(self, edit desk: Desk, room: PlateRoom, now: Moment) -> Attempt? {
+  claim if @slack(old desk, room, now) >= 0 { identical(desk, old desk) }
+
+  machine = try room.free_machine(now)
+  if @first_unmade(desk, room, settled: true) is some((plate, pages)) {
+    return room.prepare(machine, plate, pages)
+  }
+
+  slack = @slack(desk, room, now)
+  if slack == 0 { return none }
+  if slack < 0 and not @settle_one(edit desk) { return none }
+
+  // With time in hand, the front page is made before the stories that it points to are in. That
+  // plate is wasted if one is replaced, and otherwise it buys the other late stories more time.
+  (plate, pages) = try @first_unmade(desk, room, settled: slack < 0)
+  room.prepare(machine, plate, pages)
+}
+
+fn Schedule.first_unmade(self, desk: Desk, room: PlateRoom, settled: Bool) -> (Size, List<Page>)? {
+  for plate in 0..@plates.size {
+    if @is_settled(plate, desk) == settled and @unmade(plate, desk, room) is some(pages) {
+      return (plate, pages)
+    }
+  }
+
+  none
+}
+
+// Replaces the late stories of the plate that has fewest, and of those the last in the plan.
+// Returns false, and replaces nothing, if the standbys can't complete any plate.
+fn Schedule.settle_one(self, edit desk: Desk) -> Bool {
+  waiting = @plates.reversed().filter(plate => not desk.awaited_by(plate).is_empty())
+  for plate in waiting.sorted_by(plate => desk.awaited_by(plate).size) {
+    if with_standbys(copy desk, plate) is some(settled) {
+      desk = settled
+      return true
+    }
+  }
+
+  false
+}
+
+fn with_standbys(take desk: Desk, plate: Plate) -> Desk? {
+  while desk.awaited_by(plate).first() is some(at) {
+    if not desk.replace(at) { return none }
+  }
+
+  desk
+}
