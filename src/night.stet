@@ -1,0 +1,127 @@
+// The state of the night, and what each event does to it. Nothing here reads a file or a clock.
+import ./desk { Desk, TooLong }
+import ./plan { Plan }
+import ./plate_room { Attempt, MachineId, Outcome, PlateRoom }
+import ./release { Release }
+import ./schedule { Schedule }
+import ./stories { Flaw, Story }
+
+// What was found where a story's copy should be.
+pub type Filing = missing | unreadable(Text) | found(List<u8>)
+
+// Why the latest filing of a story isn't on its page.
+pub type Setback = missing | unreadable(Text) | flawed(Flaw) | too_long(Int) | too_late
+
+pub fn Setback.description(self) -> Text {
+  match self {
+    :missing => "there is no copy"
+    :unreadable(reason) => "the copy can't be read: {reason}"
+    :flawed(flaw) => flaw.description
+    :too_long(extra) => "the copy is {extra.with_noun("line", "lines")} too long"
+    :too_late => "the copy came too late"
+  }
+}
+
+pub data Latest { filing: Filing = :missing, setback: Setback? = Setback.missing }
+
+pub type Night {
+  pub readonly plan: Plan,
+  pub readonly press_time: Moment,
+  pub readonly desk: Desk,
+  pub readonly room: PlateRoom,
+  pub readonly latest: List<Latest>,  // one for each of the plan's stories
+  schedule: Schedule,
+  news: List<Text> = [],
+}
+
+pub fn Night.new(plan: Plan, take standbys: List<Story>, press_time: Moment) -> Night {
+  Night {
+    plan,
+    press_time,
+    desk: Desk.new(plan, standbys),
+    room: PlateRoom.new(plan.plate_time()),
+    latest: plan.stories.map(_ => Latest {}),
+    schedule: Schedule { plates: plan.plates, deadline: press_time - plan.spare_time() },
+  }
+}
+
+// Returns what the editor should be told since the last call.
+pub fn Night.take_news(edit self) -> List<Text> { replace(edit @news, []) }
+
+// Takes in what a story's file holds now. If it can't be used, any earlier version stands.
+pub fn Night.receive(edit self, at: Size, take filing: Filing, now: Moment) {
+  if filing == @latest[at].filing { return }
+
+  name = @plan.stories[at].story
+  was_awaited = @desk.places[at].is_awaited()
+  setback = @try_to_file(at, filing, now)
+  if setback is none {
+    @news.push(if was_awaited { "{name} is in" } else { "{name} is corrected" })
+  } else if setback is some(why) and setback != @latest[at].setback {
+    stands = if was_awaited or @desk.places[at].is_replaced() {
+      ""
+    } else {
+      ", so the earlier version stands"
+    }
+
+    @news.push("{name}: {why.description()}{stands}")
+  }
+
+  @latest[at] = Latest { filing, setback }
+}
+
+fn Night.try_to_file(edit self, at: Size, filing: Filing, now: Moment) -> Setback? {
+  story = match filing {
+    :missing => return :missing
+    :unreadable(reason) => return :unreadable(reason)
+    :found(source) => stories.typeset(@plan.stories[at].story, source, @plan.width) catch flaw {
+      return :flawed(flaw)
+    }
+  }
+
+  if @desk.places[at].is_replaced() { return :too_late }
+  var changed = copy @desk
+  changed.file(at, story) catch TooLong { extra_lines } { return :too_long(extra_lines) }
+  if not @desk.places[at].is_awaited() and not @has_time_for(changed, now) { return :too_late }
+  @desk = changed
+  none
+}
+
+// A correction mustn't cost the edition its press time. One that needs no more plates never does.
+fn Night.has_time_for(self, corrected: Desk, now: Moment) -> Bool {
+  slack = @schedule.slack(corrected, @room, now)
+  slack >= 0 or slack >= @schedule.slack(@desk, @room, now)
+}
+
+// Returns a plate that a free machine should start now. Pass it to `start` once it's been sent.
+pub fn Night.next_plate(edit self, now: Moment) -> Attempt? {
+  awaited = @desk.places.map(place => place.is_awaited())
+  attempt = @schedule.next(edit @desk, @room, now)
+  for at, place in @desk.places {
+    if awaited[at] and place.story is some(standby) {
+      @news.push("{place.slot.story} is late, so {standby.name} takes its place")
+    }
+  }
+
+  attempt
+}
+
+pub fn Night.start(edit self, attempt: Attempt, now: Moment) {
+  @room.start(attempt, now)
+  @news.push("machine {attempt.machine + 1} starts {attempt.name()}")
+}
+
+pub fn Night.finish(edit self, machine: MachineId, outcome: Outcome) {
+  name = @room.finish(machine, outcome).name()
+  @news.push(
+    if outcome is :spoiled(reason) | :not_started(reason) {
+      "machine {machine + 1} didn't make {name}: {reason}"
+    } else {
+      "machine {machine + 1} has made {name}"
+    }
+  )
+
+  if @room.is_retired(machine) { @news.push("machine {machine + 1} is out for the night") }
+}
+
+pub fn Night.release(self) -> Release? { release.release(@desk, @plan.plates, @room.attempts) }

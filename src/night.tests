@@ -1,0 +1,97 @@
+import ./samples { copy_of, plan_json, story_of }
+
+fn at(time: Duration) -> Moment { Moment.epoch() + time }
+
+// Press time is at 65 s, so the plates are due at 60 s.
+fn new_night() -> Night {
+  Night.new(plan.parse(plan_json), [story_of("otters", 6), story_of("clock", 3)], at(65s))
+}
+
+fn Night.write(edit self, story: Size, text: Str, time: Duration = 0s) {
+  @receive(story, :found(copy text.bytes), at(time))
+}
+
+// Makes all the plates that can be started, in no time, and returns the news.
+fn Night.work(edit self, time: Duration) -> List<Text> {
+  while @next_plate(at(time)) is some(attempt) {
+    @start(attempt, at(time))
+    @finish(attempt.machine, :made)
+  }
+
+  @take_news().filter(line => not line.contains(" starts "))
+}
+
+// Every story is in, and every plate is made.
+fn finished_night() -> Night {
+  var night = new_night()
+  for story, slot in copy night.plan.stories { night.write(story, copy_of(slot.story, 4)) }
+  _ = night.work(0s)
+  night
+}
+
+test "copy is waited for until it's finished and fits, and each setback is told once" {
+  var night = new_night()
+  for text in ["Cup", "Cup", "Cup final", copy_of("match", 5)] { night.write(2, text) }
+  night.receive(2, :unreadable("denied"), at(0s))
+  expect night.desk.places[2].is_awaited()
+  night.write(2, copy_of("match", 4))
+  expect night.take_news() == [
+    "match: the copy doesn't end with ENDS",
+    "match: the copy is 1 line too long",
+    "match: the copy can't be read: denied",
+    "match is in",
+  ]
+}
+
+test "a correction remakes just the plates that it changes" {
+  var night = finished_night()
+  night.write(1, copy_of("flood", 4).replace("flood 2", "flood two"), 10s)
+  expect night.release() is none
+  expect night.work(10s) == ["flood is corrected", "machine 1 has made plate-2-try-2"]
+
+  // Now it runs on to page 5.
+  night.write(1, copy_of("flood", 5), 20s)
+  expect night.work(20s).size == 3 and night.release() is not none
+}
+
+test "a correction that's taken back costs no more plates" {
+  var night = finished_night()
+  night.write(2, copy_of("match", 3), 10s)
+  _ = night.work(10s)
+  night.write(2, copy_of("match", 4), 20s)
+  expect night.work(20s) == ["match is corrected"]
+  expect night.release() is some(released) and released.mounted[2].name() == "plate-3-try-1"
+}
+
+test "a correction is refused once there's no time to remake its plate" {
+  var night = finished_night()
+  night.write(2, copy_of("match", 3), 49.5s)
+  expect night.work(49.5s) == ["match is corrected", "machine 1 has made plate-3-try-2"]
+  night.write(2, copy_of("match", 2), 49.6s)
+  expect night.work(49.6s) == ["match: the copy came too late, so the earlier version stands"]
+  expect night.desk.places[2].story == story_of("match", 3)
+}
+
+test "a correction to a plate that hasn't been started is always in time" {
+  var night = new_night()
+  for lines in [4, 3] { night.write(2, copy_of("match", lines), 59s) }
+  expect night.take_news() == ["match is in", "match is corrected"]
+}
+
+test "a finished story stands when its file is removed or reopened" {
+  var night = finished_night()
+  night.receive(2, each(:missing, :found([])), at(10s))
+  expect night.release() is not none and night.latest[2].setback is not none
+}
+
+test "a story that comes after its standby is held over" {
+  var night = new_night()
+  for story in 0..2 {
+    night.write(story, copy_of(night.plan.stories[story].story, 4))
+  }
+
+  expect night.work(50s).has("match is late, so clock takes its place")
+  night.write(2, copy_of("match", 4), 51s)
+  expect night.work(51s) == ["match: the copy came too late"]
+  expect night.desk.places[2].story?.name == "clock"
+}
