@@ -1,0 +1,93 @@
+// The editor's report, at the end of the night.
+import ./desk { Place }
+import ./night { Night }
+import ./plate_room { Attempt }
+import ./release { Release }
+
+pub type Ending = released(Release) | out_of_time | interrupted
+
+pub fn report(night: Night, ending: Ending) -> Text {
+  good = match ending {
+    :released(released) => released.mounted
+    :out_of_time | :interrupted => night.room.attempts.filter(attempt => is_current(attempt, night))
+  }
+
+  plates = good.sorted_by(attempt => attempt.plate).map(attempt => {
+    "{attempt.name()}: {page_list(night.plan.plates[attempt.plate])}"
+  })
+
+  opening = match ending {
+    :released(_) => "{night.plan.title} is released.\n"
+      + section("Plates for the press", plates)
+      + section("The edition as printed", night.desk.places.filter_map(place => printed(place)))
+    :out_of_time => not_released(night, "press time has come", good, plates)
+    :interrupted => not_released(night, "the run was interrupted", good, plates)
+  }
+
+  opening
+    + section("Stories held over", setbacks(night, place => place.is_replaced()))
+    + section("Changes left out", setbacks(night, place => place.story?.name == place.slot.story))
+    + section("Plates wasted", night.room.attempts.filter_map(each => waste(each, good, night)))
+}
+
+fn not_released(night: Night, why: Str, good: [Attempt], plates: [Text]) -> Text {
+  var unmade = List<Text>()
+  for at, plate in night.plan.plates {
+    if not good.any(attempt => attempt.plate == at) {
+      unmade.push("plate {at + 1}: {page_list(plate)}")
+    }
+  }
+
+  "{night.plan.title} is NOT released: {why}.\n"
+    + section("Stories still awaited", setbacks(night, place => place.is_awaited()))
+    + section("Plates still to make", unmade)
+    + section("Plates made", plates)
+}
+
+fn section(title: Str, items: [Text]) -> Text {
+  if items.is_empty() { return "\n{title}: none\n" }
+  "\n{title}:\n" + items.map(item => "  {item}\n").join("")
+}
+
+fn page_list(numbers: [Int]) -> Text {
+  "{if numbers.size == 1 { "page" } else { "pages" }} {numbers.map(page => "{page}").join(", ")}"
+}
+
+fn printed(place: Place) -> Text? {
+  story = try place.story
+  pages = place.legs.filter(leg => not leg.lines.is_empty()).map(leg => Int(leg.page))
+  pointer = if place.slot.pointer is none { "" } else { ", with a front-page pointer" }
+  standby = if place.is_replaced() { " (standby for {place.slot.story})" } else { "" }
+  "{story.name}{standby}: {page_list(pages)}{pointer}"
+}
+
+// Says what's wrong with the latest copy for each of these places, if anything is.
+fn setbacks(night: Night, is_wanted: fn(Place) -> Bool) -> List<Text> {
+  var lines = List<Text>()
+  for at, place in night.desk.places {
+    if is_wanted(place) and night.latest[at].setback is some(setback) {
+      lines.push("{place.slot.story}: {setback.description()}")
+    }
+  }
+
+  lines
+}
+
+fn is_current(attempt: Attempt, night: Night) -> Bool {
+  attempt.outcome is :made and night.desk.pages(night.plan.plates[attempt.plate]) == attempt.pages
+}
+
+fn waste(attempt: Attempt, good: [Attempt], night: Night) -> Text? {
+  if good.has(attempt) { return none }
+  reason = match attempt.outcome {
+    :not_started(_) => return none
+    :making => "it was stopped at the end of the night"
+    :spoiled(why) => "machine {attempt.machine + 1} spoiled it: {why}"
+    :made => {
+      changed = attempt.pages.filter(page => night.desk.pages([page.number]) != [page])
+      "{page_list(changed.map(page => page.number))} changed"
+    }
+  }
+
+  "{attempt.name()}: {reason}"
+}

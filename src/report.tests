@@ -1,0 +1,80 @@
+import ./plate_room { Outcome }
+import ./samples { copy_of, plan_json, story_of }
+import ./plan
+
+fn at(time: Duration) -> Moment { Moment.epoch() + time }
+
+// The budget and the flood are in, and the match report is unfinished.
+fn new_night() -> Night {
+  var night = Night.new(plan.parse(plan_json), [story_of("clock", 3)], at(65s))
+  for story, text in [copy_of("budget", 6), copy_of("flood", 4), "Cup final"] {
+    night.receive(story, :found(copy text.bytes), at(0s))
+  }
+
+  night
+}
+
+fn make_next(edit night: Night, time: Duration, outcome: Outcome) {
+  attempt = night.next_plate(at(time)) else panic("a plate is due")
+  night.start(attempt, at(time))
+  if outcome is not :making { night.finish(attempt.machine, outcome) }
+}
+
+test "a released edition" {
+  var night = new_night()
+  make_next(edit night, 0s, :spoiled("it exited with 3"))
+  for time in [0s, 0s, 50s, 50s] { make_next(edit night, time, :made) }
+  night.receive(1, :found(copy copy_of("flood", 9).bytes), at(51s))
+  expect report(night, :released(night.release() else panic("it's ready"))) == """
+    The Courier is released.
+
+    Plates for the press:
+      plate-1-try-2: pages 1, 4
+      plate-2-try-2: pages 2, 3
+      plate-3-try-1: pages 5, 6
+
+    The edition as printed:
+      budget: pages 1, 4
+      flood: page 2, with a front-page pointer
+      clock (standby for match): page 6, with a front-page pointer
+
+    Stories held over:
+      match: the copy doesn't end with ENDS
+
+    Changes left out:
+      flood: the copy is 2 lines too long
+
+    Plates wasted:
+      plate-2-try-1: machine 1 spoiled it: it exited with 3
+      plate-1-try-1: page 1 changed
+
+    """
+}
+
+test "an edition that isn't released" {
+  var night = new_night()
+  make_next(edit night, 0s, :not_started("it's missing"))
+  make_next(edit night, 0s, :made)
+  make_next(edit night, 0s, :making)
+  expect report(night, :interrupted) == """
+    The Courier is NOT released: the run was interrupted.
+
+    Stories still awaited:
+      match: the copy doesn't end with ENDS
+
+    Plates still to make:
+      plate 1: pages 1, 4
+      plate 3: pages 5, 6
+
+    Plates made:
+      plate-2-try-2: pages 2, 3
+
+    Stories held over: none
+
+    Changes left out: none
+
+    Plates wasted:
+      plate-1-try-1: it was stopped at the end of the night
+
+    """
+}
