@@ -1,0 +1,48 @@
+// The folder that the editor and the reporters fill: plan.json, standby/ and copy/.
+import io
+import ./night { Filing }
+import ./plan { BadPlan, Name, Plan }
+import ./stories { Flaw, Story }
+
+pub type Newsroom { folder: Path }
+
+// The night can't begin until the editor mends this.
+pub data NotReady { reason: Text }
+
+pub fn Newsroom.new(folder: Path) -> Newsroom { Newsroom { folder } }
+
+pub fn Newsroom.read_plan(self) -> Plan {
+  plan.parse(read_file("{@folder}/plan.json")) catch e {
+    fail match e {
+      BadPlan(bad) => NotReady { reason: "plan.json: {bad.reason}" }
+      io.Error(cause) => NotReady { reason: cause.unquoted() }
+    }
+  }
+}
+
+// Standbys are set before the night begins, so that none can let the editor down at the last
+// moment.
+pub fn Newsroom.read_standbys(self, page_plan: Plan) -> List<Story> {
+  page_plan.standbys.map(name => {
+    stories.typeset(name, read_file("{@folder}/standby/{name}.txt"), page_plan.width) catch e {
+      fail match e {
+        Flaw(flaw) => NotReady { reason: "standby/{name}.txt: {flaw.description}" }
+        io.Error(cause) => NotReady { reason: cause.unquoted() }
+      }
+    }
+  })
+}
+
+pub fn Newsroom.read_copy(self, name: Name) -> Filing {
+  source = read_file("{@folder}/copy/{name}.txt") catch e {
+    return if e.reason is :missing { :missing } else { :unreadable("{e.reason}") }
+  }
+
+  :found(source)
+}
+
+// Reading a named pipe would hold up the whole night.
+fn read_file(path: Path) -> List<u8> {
+  if io.stat(path) is some(stat) and stat.kind is not :file { fail io.error(path, :not_file) }
+  io.read(path)
+}

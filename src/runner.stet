@@ -1,0 +1,116 @@
+// The event loop. It watches the copy, the clock and both machines at once, until the night ends.
+import children { Children }
+import cli
+import exec
+import io
+import tasks
+import time
+import ./newsroom { Newsroom }
+import ./night { Night }
+import ./pages
+import ./plate_room { Attempt, MachineId, Outcome }
+import ./report { Ending }
+import ./schedule
+
+const poll_interval = schedule.look_ahead / 2
+
+// How long a machine's program has to clean up, between SIGTERM and SIGKILL.
+pub const grace = 2s
+
+pub data Setup { newsroom: Newsroom, machine: cli.Setting, plates_folder: Path }
+
+type Runner { setup: Setup, machines: Children<MachineId>, last_warning: Text = "" }
+
+pub fn run(edit night: Night, setup: Setup) -> Ending {
+  var runner = Runner { setup, machines: Children<MachineId>.new(0) }
+  ending = runner.work(edit night)
+  runner.machines.stop_all()
+  ending
+}
+
+fn Runner.work(edit self, edit night: Night) -> Ending {
+  while not tasks.is_canceled() {
+    // The copy is read first, so that nothing is replaced or released without a last look at it.
+    @read_copy(edit night)
+    tell_news(edit night)
+    if night.release() is some(released) { return :released(released) }
+    if Clock.now() >= night.press_time { return :out_of_time }
+
+    @start_plates(edit night)
+    tell_news(edit night)
+    tasks.limit_waits(min(poll_interval, night.press_time - Clock.now()), () => @machines.wait())
+    while @machines.next() is some(event) {
+      if event is :exited(machine, result) { night.finish(machine, outcome_of(result.status)) }
+    }
+  }
+
+  :interrupted
+}
+
+fn Runner.read_copy(self, edit night: Night) {
+  for at in 0..night.plan.stories.size {
+    filing = @setup.newsroom.read_copy(night.plan.stories[at].story)
+    if tasks.is_canceled() { return }  // A read that was canceled says nothing about the copy.
+    night.receive(at, filing, Clock.now())
+  }
+}
+
+fn Runner.start_plates(edit self, edit night: Night) {
+  while not tasks.is_canceled() and night.next_plate(Clock.now()) is some(attempt) {
+    @send(attempt, night) catch e {
+      // The next round tries again, since the editor may be able to mend this in time.
+      warning = "can't write {attempt.name()}: {e.reason}"
+      if warning != @last_warning { tell(warning, night) }
+      @last_warning = warning
+      return
+    }
+
+    night.start(attempt, Clock.now())
+  }
+}
+
+// Each try has a file of its own, so no file changes while a machine is reading it.
+fn Runner.send(edit self, attempt: Attempt, night: Night) {
+  file: Path = "{@setup.plates_folder}/{attempt.name()}.txt"
+  io.save(file, pages.render(attempt.pages, night.plan))
+
+  options = exec.Start {
+    output: :file("{@setup.plates_folder}/{attempt.name()}.log", :append),
+    error: :same_as_output,
+    group: :tree(0s),  // Stopping the program also stops whatever it started.
+    overrides: exec.any_environment(),
+  }
+
+  program = @setup.machine.setting()
+  started = exec.start("{program} {attempt.machine + 1} {exec.any_argument(file)}", options)
+
+  // A plate that's a little slow is still worth having.
+  time_limit = night.plan.plate_time() * 2
+  if not @machines.add(attempt.machine, started, time_limit, exec.StopOptions { grace }) {
+    panic("a plate is only given to a free machine")
+  }
+}
+
+fn outcome_of(status: exec.ExitStatus) -> Outcome {
+  match status {
+    :exited(0) => :made
+    :exited(code) => :spoiled("it exited with {code}")
+    :killed(signal) => :spoiled("it was killed by signal {signal}")
+    :timed_out => :spoiled("it took too long")
+    :needs_terminal => :spoiled("it needed the terminal")
+    :too_large | :canceled => :spoiled("it was stopped")
+    :not_runnable => :not_started("its program can't be run")
+    // After these, the program may have run anyway.
+    :failed(cause) if cause is :busy | :canceled | :other => :spoiled("{cause}")
+    :failed(cause) => :not_started("its program can't be started: {cause}")
+  }
+}
+
+fn tell_news(edit night: Night) {
+  for line in night.take_news() { tell(line, night) }
+}
+
+fn tell(line: Str, night: Night) {
+  left = Duration.from_seconds(max(night.press_time - Clock.now(), 0s).seconds())
+  io.print_error("[{time.format_duration(left)} to press] {line}")
+}
