@@ -1,6 +1,8 @@
 // close-edition NEWSROOM --press TIME --machine PROGRAM --out FOLDER
 import cli
 import io
+import sockets
+import tasks
 import time
 import ./newsroom { Newsroom, NotReady }
 import ./night { Night }
@@ -50,13 +52,12 @@ fn claim_folder(out: Path) {
   io.make_folders("{out}/plates")
 }
 
-fn begin(options: Options) -> Night {
-  press = press_time(options.press, Clock.now())
-  newsroom = Newsroom.new(options.newsroom.path())
+fn begin(newsroom: Newsroom, press: Str, out: Path) -> Night {
+  moment = press_time(press, Clock.now())
   plan = newsroom.read_plan()
   standbys = newsroom.read_standbys(plan)
-  claim_folder(options.out.path()) catch io.Error(e) { fail NotReady { reason: e.unquoted() } }
-  Night.new(plan, standbys, press)
+  claim_folder(out) catch io.Error(e) { fail NotReady { reason: e.unquoted() } }
+  Night.new(plan, standbys, moment)
 }
 
 // The plates are made whatever happens here, so each output is tried even if another is lost.
@@ -79,23 +80,23 @@ fn lost(cause: io.Error) -> Exit {
   :output_lost
 }
 
-fn close_edition(options: Options) -> Exit {
-  var night = begin(options) catch e {
-    io.print_error("{program_name}: {e.reason}")
-    return :not_ready
-  }
-
-  setup = runner.Setup {
-    newsroom: Newsroom.new(options.newsroom.path()),
-    machine: options.machine,
-    plates_folder: "{options.out.path()}/plates",
-  }
-
-  ending = runner.run(edit night, setup)
-  publish(night, ending, options.out.path())
-}
-
 fn main() -> u8 {
   options = cli.read<Options>(program_name) catch e { return cli.report(e) }
-  close_edition(options).code
+  newsroom = Newsroom.new(options.newsroom.path())
+  out = options.out.path()
+  var night = begin(newsroom, options.press, out) catch e {
+    io.print_error("{program_name}: {e.reason}")
+    return Exit.not_ready.code
+  }
+
+  setup = runner.Setup { newsroom, machine: options.machine, plates_folder: "{out}/plates" }
+
+  // A signal cancels the night, which then has to stop the machines and write its report.
+  (exit, received) = sockets.until_signal([:int, :term, :hup], runner.grace + 5s, () => {
+    ending = runner.run(edit night, setup)
+    tasks.uncanceled(forever, () => publish(night, ending, out))
+  })
+
+  if received is some(signal) { Signals.exit_with_signal(signal) }
+  exit.code
 }

@@ -1,7 +1,7 @@
 // These tests run the real main on a simulated machine, where a plate takes 9 s.
 import exec { Script }
 import server/scenarios {
-  CommandResult, HostProcess, read_file, run_command, start_command, wait, write_file,
+  CommandResult, read_file, run_command, set_disk_fault, start_command, wait, write_file,
 }
 import ./samples { copy_of, plan_json }
 
@@ -28,6 +28,7 @@ fn file(names: [Str]) {
 }
 
 fn contents(path: Str) -> Text { read_file(path) else panic("the file is missing") }
+fn pages_in(path: Str) -> List<Text> { contents(path).split('\u{c}').map(page => "{page}") }
 
 fn refusal(reason: Str) -> CommandResult {
   CommandResult { exit_code: 2, stderr: "close-edition: {reason}\n" }
@@ -44,7 +45,7 @@ test "with all the copy in, both machines work at once and nothing is wasted" {
     expect Exec.calls.filter(call => call[0] == "platesetter").map(call => call[1]).sorted()
       == ["1", "1", "2"]
 
-    pages = contents("out/edition.txt").split('\u{c}').list().map(page => "{page}")
+    pages = pages_in("out/edition.txt")
     expect pages.size == 6
     expect contents("out/plates/plate-1-try-1.txt") == "{pages[0]}\u{c}{pages[3]}"
   })
@@ -87,5 +88,90 @@ test "a night doesn't begin with a bad time, plan, standby or folder" {
     write_file("news/plan.json", plan_json.replace("[2, 3]", "[2]"))
     expect run_command(tonight) == refusal("plan.json: page 3 is on no plate")
     expect Exec.calls.all(call => call[0] != "platesetter")
+  })
+}
+
+test "a signal stops the machines, and the report says what was left" {
+  in_newsroom(() => {
+    file(["budget", "flood", "match"])
+    process = start_command(tonight)
+    wait(12s)
+    process.signal(:term)
+    expect process.wait_for_exit(3s) == 143
+    expect process.stdout().starts_with("The Courier is NOT released: the run was interrupted.")
+    expect process.stdout().ends_with("plate-3-try-1: it was stopped at the end of the night\n")
+    expect process.stdout() == contents("out/report.txt") and read_file("out/edition.txt") is none
+  })
+}
+
+test "a plate that's spoiled or stuck is made again" {
+  in_newsroom(() => {
+    file(["budget", "flood", "match"])
+    (script, reason) = each(
+      (Script { code: 3 }, "it exited with 3"),
+      (Script { steps: [:sleep(1h)], ignores_signals: true }, "it took too long"),
+    )
+
+    Exec.register("platesetter", script, ["./out/plates/plate-2-try-1.txt"])
+    result = run_command(tonight)
+    expect result.exit_code == 0 and result.stdout.contains("plate-2-try-2: pages 2, 3")
+    expect result.stdout.ends_with("wasted:\n  plate-2-try-1: machine 2 spoiled it: {reason}\n")
+  })
+}
+
+test "with a machine out, late stories are replaced sooner, and the edition is still on time" {
+  in_newsroom(() => {
+    file(["budget", "flood"])
+    Exec.register("platesetter", Script { code: 1 }, ["2"])
+    process = start_command(tonight.replace("65s", "105s"))
+    wait(30s)
+    write_file("news/copy/flood.txt", copy_of("flood", 3))
+    write_file("news/copy/budget.txt", copy_of("budget", 3))
+    expect process.wait_for_exit(70s) == 0
+    expect process.stderr().contains("machine 2 is out for the night")
+    expect process.stderr().contains("[25s to press] match is late, so clock takes its place")
+  })
+}
+
+test "a plate file that can't be written is tried again" {
+  in_newsroom(() => {
+    process = start_command(tonight)
+    wait(1s)
+    file(["budget", "flood", "match"])
+    set_disk_fault(:full)
+    wait(5s)
+    set_disk_fault(:ok)
+    expect process.wait_for_exit(20s) == 0 and process.stdout().ends_with("Plates wasted: none\n")
+    expect process.stderr().count("can't write plate-1-try-1") == 1
+  })
+}
+
+test "of two runs with one output folder, one makes the plates" {
+  in_newsroom(() => {
+    file(["budget", "flood", "match"])
+    results = simulate(only: [], () => tasks.map_index(2, _ => run_command(tonight)))
+    expect results.map(result => result.exit_code).sorted() == [0, 2]
+  })
+}
+
+test "whatever fails, a released edition is the one on the plates that the report names" {
+  set_time_limit(120s)
+  in_newsroom(() => {
+    file(["budget", "flood"])
+    result = simulate(() => run_command(tonight.replace("65s", "30s")))
+    if result.exit_code == 0 { expect result.stdout.starts_with("The Courier is released.") }
+    if not result.stdout.starts_with("The Courier is released.") { return }
+
+    var printed = List<Text>()
+    for line in result.stdout.lines()[3..6] {
+      printed.extend(pages_in("out/plates/{line.trim().cut(':').0}.txt"))
+    }
+
+    expect printed.size == 6
+    if read_file("out/edition.txt") is none {
+      expect result.exit_code != 0
+    } else {
+      expect printed.sorted() == pages_in("out/edition.txt")
+    }
   })
 }
