@@ -1,0 +1,71 @@
+#!/bin/sh
+# Runs the built program on the example, with real files, processes and signals.
+set -eu
+example=$(dirname "$0")/../example
+
+expect_text() {
+  grep -qF -- "$2" "$1" || { echo "expected '$2' in $1, but got: $(cat "$1")"; exit 1; }
+}
+
+wait_for() {
+  for _ in $(seq 300); do
+    [ -e "$1" ] && return
+    sleep 0.1
+  done
+  echo "$1 never appeared"
+  exit 1
+}
+
+# The cup final never ends, so a standby runs and the front page is made again. A named pipe in
+# place of the copy doesn't hold up the night.
+cp -r "$example" late
+rm late/copy/final.txt
+mkfifo late/copy/final.txt
+sed 's/"spare_seconds": 1/"spare_seconds": 6/' "$example/plan.json" > late/plan.json
+"$PROGRAM" late --press 16s --machine late/platesetter --out first > report
+expect_text report 'otters (standby for final): pages 3, 4'
+expect_text report "final: the copy can't be read"
+expect_text report 'plate-1-try-1: page 1 changed'
+expect_text first/plates/plate-1-try-2.txt 'Otters return to the mill race .......... page 3'
+expect_text first/plates/plate-1-try-2.log 'is exposing'
+expect_text first/edition.txt 'OTTERS, from page 3'
+cmp report first/report.txt
+
+# Here it's finished while the other plates are being made, so nothing is wasted.
+cp -r "$example" prompt
+"$PROGRAM" prompt --press 1m --machine prompt/platesetter --out second > report &
+night=$!
+wait_for second/plates/plate-1-try-1.log
+printf 'won on penalties.\nENDS\n' >> prompt/copy/final.txt
+wait "$night"
+expect_text report 'Plates wasted: none'
+expect_text second/edition.txt 'won on penalties.'
+
+# Both machines are at work at once, and a signal stops them and whatever they started.
+cat > stuck <<'END'
+#!/bin/sh
+sleep 50 &
+echo $! > "new.$1" && mv "new.$1" "helper.$1"
+wait
+END
+chmod +x stuck
+sed -i 's/"plate_seconds": 2/"plate_seconds": 30/' prompt/plan.json
+"$PROGRAM" prompt --press 5m --machine ./stuck --out third > report &
+night=$!
+wait_for helper.1
+wait_for helper.2
+kill -TERM "$night"
+code=0
+wait "$night" || code=$?
+[ "$code" = 143 ]
+expect_text report 'NOT released: the run was interrupted'
+[ ! -e third/edition.txt ]
+for helper in $(cat helper.1 helper.2); do
+  if kill -0 "$helper" 2> /dev/null; then echo "a machine's helper is still running"; exit 1; fi
+done
+
+# A report that can't be printed is still saved.
+code=0
+"$PROGRAM" prompt --press 5m --machine true --out fourth > /dev/full || code=$?
+[ "$code" = 3 ]
+expect_text fourth/report.txt 'is released'

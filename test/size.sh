@@ -1,0 +1,41 @@
+#!/bin/sh
+# Runs a very large paper: 256 pages on 32 plates, and 1,020 stories that are each continued. Half
+# of them never come, and there's no time to wait for them.
+set -eu
+pages=${PAGES:-256}
+mkdir -p news/copy news/standby
+
+awk -v pages="$pages" '
+function write(file, name,    paragraph) {
+  print "News of " name > file
+  for (paragraph = 0; paragraph < 20; paragraph++) {
+    print "\nThe quick brown fox jumps over the lazy dog, and the town council is said to be" > file
+    print "looking into the matter with some urgency, according to " name "." > file
+  }
+  print "ENDS" > file
+  close(file)
+}
+BEGIN {
+  printf "{\"title\": \"Sunday\", \"width\": 60, \"plate_seconds\": 60, \"spare_seconds\": 0, \"plates\": ["
+  for (page = 1; page <= pages; page++) {
+    printf "%s%d%s", page == 1 ? "[" : page % 8 == 1 ? ",[" : ",", page, page % 8 == 0 ? "]" : ""
+  }
+  printf "], \"stories\": ["
+  count = 4 * (pages - 1)
+  for (n = 0; n < count; n++) {
+    page = 2 + n % (pages - 1)
+    printf "%s{\"story\": \"s%d\", \"pointer\": \"Inside\", \"spaces\": ", n ? "," : "", n
+    printf "[{\"page\": %d, \"lines\": 40}, {\"page\": %d, \"lines\": 40}]}", page, 2 + (page + 20) % (pages - 1)
+    if (n % 2) write("news/copy/s" n ".txt", "s" n); else write("news/standby/b" n ".txt", "b" n)
+  }
+  printf "], \"standbys\": ["
+  for (n = 0; n < count; n += 2) printf "%s\"b%d\"", n ? "," : "", n
+  print "]}"
+}' > news/plan.json
+
+start=$(date +%s)
+"$PROGRAM" news --press 59s --machine true --out out > report 2> log
+echo "$pages pages took $(( $(date +%s) - start )) s"
+[ "$(grep -c '(standby for' report)" = $(( 2 * (pages - 1) )) ]
+[ "$(grep -c ', from page' out/edition.txt)" = $(( 4 * (pages - 1) )) ]
+grep -qx 'Plates wasted: none' report
