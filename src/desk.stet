@@ -84,8 +84,8 @@ fn Desk.best_standby(self, slot: Slot) -> Size? {
     best < @standbys.size and @standbys[best].lines.size <= room(slot.spaces)
   }
 
-  fitting = @standbys.filter(standby => standby.lines.size <= room(slot.spaces))
-  longest = try fitting.map(standby => standby.lines.size).max()
+  limit = room(slot.spaces)
+  longest = try @standbys.map(standby => standby.lines.size).filter(size => size <= limit).max()
   @standbys.find_where(standby => standby.lines.size == longest)
 }
 

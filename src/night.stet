@@ -80,15 +80,20 @@ fn Night.try_to_file(edit self, at: Size, filing: Filing, now: Moment) -> Setbac
   }
 
   if @desk.places[at].is_replaced() { return :too_late }
-  var changed = copy @desk
-  changed.file(at, story) catch TooLong { extra_lines } { return :too_long(extra_lines) }
-  if not @desk.places[at].is_awaited() and not @has_time_for(changed, now) { return :too_late }
-  @desk = changed
+  {
+    if not @desk.places[at].is_awaited() and not @has_time_for(at, story, now) { return :too_late }
+    @desk.file(at, story)
+  } catch TooLong { extra_lines } {
+    return :too_long(extra_lines)
+  }
+
   none
 }
 
 // A correction mustn't cost the edition its press time. One that needs no more plates never does.
-fn Night.has_time_for(self, corrected: Desk, now: Moment) -> Bool {
+fn Night.has_time_for(self, at: Size, correction: Story, now: Moment) -> Bool {
+  var corrected = copy @desk
+  corrected.file(at, correction)
   slack = @schedule.slack(corrected, @room, now)
   slack >= 0 or slack >= @schedule.slack(@desk, @room, now)
 }
