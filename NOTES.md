@@ -22,3 +22,26 @@ SPEC.md is a brief, so these were decided without the owner.
 6. If the machines keep to their time, there's time for every plate at the start, and there are
    standbys for the late stories, then the edition makes press time.
 7. Every plate that's started is reported, as one for the press or as wasted.
+
+## Other rules
+- The edition is released as soon as it's ready. It doesn't wait for press time in case of corrections.
+- The last safe moment is when a free machine can no longer stay idle, less up to half a second.
+  Then just one plate's late stories are replaced: those of the plate that has fewest, and in a tie,
+  of the last in the plan. If the standbys can't cover all of a plate's, it's passed over.
+- A late story gets the longest unused standby that fits, or the first listed of equal ones.
+- A replacement is final, even if the story comes a moment later.
+- Copy that's too long is never cut. It counts as late until it's filed shorter.
+- The front page is made before the stories that it points to are in, if there's time to make it again.
+- A correction is left out if the plates that it needs can't be made in time. The earlier version
+  stands, and is the current one. The correction isn't tried again unless its file changes.
+- A plate that goes out of date while it's being made is finished, unless the night ends first. It's
+  used after all if the correction is taken back.
+- A machine is stopped after twice `plate_seconds`. After any failure, it gets no other plate until
+  `plate_seconds` after it started that one. Two failures in a row put it out for the night, unless
+  the other machine is out already.
+- No plate is wasted by a machine whose program couldn't be started.
+- A plate file that can't be written is tried again until press time.
+- A headline is printed in capitals. In a pointer, a standby's is shortened to fit with an ellipsis.
+- A story has at most one space on a page, and one that starts on page 1 can't have a pointer.
+- A name is 1 to 20 lower-case letters, digits or hyphens. `width` is 40 to 1,000, a space is 3 to
+  10,000 lines, a page's number is at most 9,999, and each time in the plan is at most a day.
