@@ -1,6 +1,6 @@
 // What stands in each of the plan's slots, and the pages that follow from that. Pages are always
 // made up afresh from the slots, so no pointer or continuation can be left over from before.
-import ./legs { Leg, are_joined, flow, holds_story, is_chain, room }
+import ./legs { Leg, flow, holds_story, is_chain, room }
 import ./pages { Page, Pointer, has_next, has_previous, has_start, nothing_dangles }
 import ./plan { Plan, Slot, front_page }
 import ./stories { Story }
@@ -189,14 +189,4 @@ proof fn own_links_hold(place: Place, edition: [Page]) {
   }
 
   claim links_hold(place, edition)
-
-  prove every at, leg in place.legs {
-    if leg.continues_on is not none {
-      at + 1 < place.legs.size and are_joined(leg, place.legs[at + 1])
-    }
-  }
-
-  prove every at, leg in place.legs {
-    if leg.continued_from is not none { at > 0 and are_joined(place.legs[at - 1], leg) }
-  }
 }

@@ -69,11 +69,12 @@ pub fn flow(story: Story, spaces: Spaces) -> List<Leg>? {
 
   var legs = List<Leg>(), done = 0
   for at, space in spaces {
-    invariant legs.size == at and 0 <= done <= story.lines.size
-    invariant legs.flat_map(leg => leg.lines) == story.lines[..done]
-    invariant every i, leg in legs { fills(leg, story, spaces[i]) }
+    // The legs so far hold the start of the story, and are joined up.
+    invariant legs.size == at and legs.flat_map(leg => leg.lines) == story.lines[..done]
     invariant every i in 1..at { follows(legs[i - 1], legs[i]) }
     invariant if at > 0 { legs[0].lines.size > 0 and legs[0].continued_from is none }
+
+    // Either the story has ended, or it has filled every space so far and runs on to this one.
     invariant if at == 0 {
       done == 0
     } else if done == story.lines.size {
