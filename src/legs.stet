@@ -69,8 +69,11 @@ pub fn flow(story: Story, spaces: Spaces) -> List<Leg>? {
 
   var legs = List<Leg>(), done = 0
   for at, space in spaces {
-    // The legs so far hold the start of the story, and are joined up.
+    // The legs so far hold the start of the story.
     invariant legs.size == at and legs.flat_map(leg => leg.lines) == story.lines[..done]
+
+    // Each is in its own space, which is how the next one knows the page to point back to.
+    invariant every i, leg in legs { fills(leg, story, spaces[i]) }
     invariant every i in 1..at { follows(legs[i - 1], legs[i]) }
     invariant if at > 0 { legs[0].lines.size > 0 and legs[0].continued_from is none }
 
