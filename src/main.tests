@@ -119,6 +119,18 @@ test "a plate that's spoiled or stuck is made again" {
   })
 }
 
+test "machines that can't be started waste no plates, and nothing is released" {
+  in_newsroom(() => {
+    file(["budget", "flood", "match"])
+    Exec.register("broken", Script { runnable: false })
+    Exec.only_scripts = true
+    result = run_command(tonight.replace("platesetter", each("broken", "missing")))
+    expect result.exit_code == 1 and read_file("out/edition.txt") is none
+    expect result.stdout.contains("Plates made: none")
+    expect result.stdout.ends_with("Plates wasted: none\n")
+  })
+}
+
 test "with a machine out, late stories are replaced sooner, and the edition is still on time" {
   in_newsroom(() => {
     file(["budget", "flood"])

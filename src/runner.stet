@@ -29,6 +29,13 @@ pub fn run(edit night: Night, setup: Setup) -> Ending {
 }
 
 fn Runner.work(edit self, edit night: Night) -> Ending {
+  // A plate is only recorded as made when its own machine has just exited with 0.
+  claim before Night.finish(_, machine, outcome) {
+    last Children<MachineId>.next(_) returned some(:exited(exited, run))
+      and exited == machine
+      and (outcome is :made) == (run.status is :exited(0))
+  }
+
   while not tasks.is_canceled() {
     // The copy is read first, so that nothing is replaced or released without a last look at it.
     @read_copy(edit night)
@@ -92,6 +99,11 @@ fn Runner.send(edit self, attempt: Attempt, night: Night) {
 }
 
 fn outcome_of(status: exec.ExitStatus) -> Outcome {
+  claim (result is :made) == (status is :exited(0))
+
+  // A plate is only left off the list of wasted ones if its machine never ran.
+  claim if result is :not_started(_) { status is :not_runnable | :failed(_) }
+
   match status {
     :exited(0) => :made
     :exited(code) => :spoiled("it exited with {code}")

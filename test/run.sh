@@ -64,6 +64,24 @@ for helper in $(cat helper.1 helper.2); do
   if kill -0 "$helper" 2> /dev/null; then echo "a machine's helper is still running"; exit 1; fi
 done
 
+# A machine that's killed hasn't made its plate. Nor has one that's stopped for taking too long,
+# even if it then exits with 0.
+cat > unlucky <<'END'
+#!/bin/sh
+case $2 in
+  */plate-1-try-1.txt) kill -KILL $$ ;;
+  */plate-2-try-1.txt) trap 'exit 0' TERM; sleep 50 & wait ;;
+esac
+END
+chmod +x unlucky
+cp -r prompt hasty
+sed -i 's/"plate_seconds": 30/"plate_seconds": 2/' hasty/plan.json
+"$PROGRAM" hasty --press 5m --machine ./unlucky --out remade > report
+expect_text report 'plate-1-try-1: machine 1 spoiled it: it was killed by signal 9'
+expect_text report 'plate-2-try-1: machine 2 spoiled it: it took too long'
+expect_text report 'plate-1-try-2: pages 1, 6'
+expect_text report 'plate-2-try-2: pages 2, 5'
+
 # A report that can't be printed is still saved.
 code=0
 "$PROGRAM" prompt --press 5m --machine true --out fourth > /dev/full || code=$?
