@@ -1,7 +1,8 @@
 // These tests run the real main on a simulated machine, where a plate takes 9 s.
 import exec { Script }
 import server/scenarios {
-  CommandResult, read_file, run_command, set_disk_fault, start_command, wait, write_file,
+  CommandResult, HostProcess, read_file, run_command, set_disk_fault, start_command, wait,
+  write_file,
 }
 import ./samples { copy_of, plan_json }
 
@@ -63,6 +64,40 @@ test "a story runs if it comes just before the last safe moment, and not after" 
     expect process.stdout().contains("plate-1-try-1: page 1 changed") != is_in_time
     expect contents("out/edition.txt").contains("Cup final") == is_in_time
     expect contents("out/edition.txt").contains("clock news .") != is_in_time
+  })
+}
+
+// The last plate is then made at 18.2 s, between two regular looks at the copy.
+fn start_with_slower_machines() -> HostProcess {
+  Exec.register("slower", Script { steps: [:sleep(9.1s)] })
+  file(["budget", "flood", "match"])
+  start_command(tonight.replace("platesetter", "slower"))
+}
+
+test "a correction that's saved while the last plate is finishing is printed" {
+  in_newsroom(() => {
+    process = start_with_slower_machines()
+    wait(18.19s)
+    write_file("news/copy/match.txt", copy_of("match", 4).replace("match 4", "extra time"))
+    expect process.wait_for_exit(10s) == 0
+    expect contents("out/edition.txt").contains("extra time")
+    expect process.stdout().ends_with("Plates wasted:\n  plate-3-try-1: page 6 changed\n")
+  })
+}
+
+test "a signal that cuts short the last look at the copy stops the release" {
+  in_newsroom(() => {
+    process = start_with_slower_machines()
+    wait(18.19s)
+    write_file("news/copy/match.txt", copy_of("match", 3))
+    set_disk_fault(:stalled("news/copy/budget.txt"))
+    wait(1s)
+    process.signal(:term)
+    wait(1s)
+    set_disk_fault(:ok)
+    expect process.wait_for_exit(3s) == 143
+    expect process.stdout().starts_with("The Courier is NOT released: the run was interrupted.")
+    expect read_file("out/edition.txt") is none
   })
 }
 

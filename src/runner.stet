@@ -36,9 +36,11 @@ fn Runner.work(edit self, edit night: Night) -> Ending {
       and (outcome is :made) == (run.status is :exited(0))
   }
 
-  while not tasks.is_canceled() {
-    // The copy is read first, so that nothing is replaced or released without a last look at it.
-    @read_copy(edit night)
+  // Nothing is released or replaced without a look at all of the copy since the last wait.
+  claim before Night.release(_) { has_just_read_copy() }
+  claim before Night.next_plate(_, _) { has_just_read_copy() }
+
+  while @read_copy(edit night) {
     tell_news(edit night)
     if night.release() is some(released) { return :released(released) }
     if Clock.now() >= night.press_time { return :out_of_time }
@@ -54,12 +56,29 @@ fn Runner.work(edit self, edit night: Night) -> Ending {
   :interrupted
 }
 
-fn Runner.read_copy(self, edit night: Night) {
+spec fn has_just_read_copy() -> Bool {
+  last Runner.read_copy returned true
+    and Runner.read_copy.calls.size == Children<MachineId>.wait.calls.size + 1
+}
+
+// Returns false if the night has been canceled, and then some of the copy may not have been read.
+fn Runner.read_copy(self, edit night: Night) -> Bool {
+  // Each story is taken in, in turn, just as its own file was found.
+  claim if result { Night.receive.calls.size == (old night).plan.stories.size }
+  claim before Night.receive(_, at, filing, _) {
+    at == Night.receive.calls.size
+      and last Newsroom.read_copy(_, name) returned found
+      and name == (old night).plan.stories[at].story
+      and found == filing
+  }
+
   for at in 0..night.plan.stories.size {
     filing = @setup.newsroom.read_copy(night.plan.stories[at].story)
-    if tasks.is_canceled() { return }  // A read that was canceled says nothing about the copy.
+    if tasks.is_canceled() { return false }  // A canceled read says nothing about the copy.
     night.receive(at, filing, Clock.now())
   }
+
+  not tasks.is_canceled()
 }
 
 fn Runner.start_plates(edit self, edit night: Night) {
