@@ -2,7 +2,7 @@
 // made up afresh from the slots, so no pointer or continuation can be left over from before.
 import ./legs { Leg, flow, holds_story, is_chain, room }
 import ./pages { Page, Pointer, has_next, has_previous, has_start, nothing_dangles }
-import ./plan { Plan, Slot, front_page }
+import ./plan { Plan, Slot, front_page, is_sound, page_total }
 import ./stories { Story }
 
 // While its story is awaited, a place has no story and no legs.
@@ -56,13 +56,10 @@ pub type Desk {
 pub data TooLong { extra_lines: Int }
 
 pub fn Desk.new(plan: Plan, take standbys: List<Story>) -> Desk {
-  page_count = plan.page_count()
-  places = plan.stories.map(slot => Place { slot })
-  if places.any(place => place.slot.spaces.any(space => space.page > page_count)) {
-    panic("a plan is checked as it's read")
-  }
+  proved require is_sound(plan)
+  claim result.page_count == page_total(plan.plates)
 
-  Desk { page_count, places, standbys }
+  Desk { page_count: plan.page_count(), places: plan.stories.map(slot => Place { slot }), standbys }
 }
 
 // Puts a story in its place, over any earlier version.

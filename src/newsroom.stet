@@ -1,7 +1,7 @@
 // The folder that the editor and the reporters fill: plan.json, standby/ and copy/.
 import io
 import ./night { Filing }
-import ./plan { BadPlan, Name, Plan }
+import ./plan { BadPlan, Name, Plan, is_sound }
 import ./stories { Flaw, Story }
 
 pub type Newsroom { folder: Path }
@@ -12,6 +12,8 @@ pub data NotReady { reason: Text }
 pub fn Newsroom.new(folder: Path) -> Newsroom { Newsroom { folder } }
 
 pub fn Newsroom.read_plan(self) -> Plan {
+  claim if succeeds { is_sound(result) }
+
   plan.parse(read_file("{@folder}/plan.json")) catch e {
     fail match e {
       BadPlan(bad) => NotReady { reason: "plan.json: {bad.reason}" }

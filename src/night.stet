@@ -1,6 +1,6 @@
 // The state of the night, and what each event does to it. Nothing here reads a file or a clock.
 import ./desk { Desk, TooLong }
-import ./plan { Plan }
+import ./plan { Plan, covers, is_sound, page_total }
 import ./plate_room { Attempt, MachineId, Outcome, PlateRoom }
 import ./release { Release }
 import ./schedule { Schedule }
@@ -33,8 +33,13 @@ pub type Night {
   schedule: Schedule,
   news: List<Text> = [],
 }
+  // The plates that are scheduled and released have every page of the paper.
+  claim @desk.page_count == page_total(@plan.plates) and covers(@plan.plates, @desk.page_count)
+  claim @schedule.plates == @plan.plates
 
 pub fn Night.new(plan: Plan, take standbys: List<Story>, press_time: Moment) -> Night {
+  proved require is_sound(plan)
+
   Night {
     plan,
     press_time,

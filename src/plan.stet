@@ -60,7 +60,28 @@ pub fn Plan.page_count(self) -> Int { @plates.sum(plate => plate.size) }
 pub fn Plan.plate_time(self) -> Duration { Duration.from_seconds(@plate_seconds) }
 pub fn Plan.spare_time(self) -> Duration { Duration.from_seconds(@spare_seconds) }
 
+pub spec fn page_total(plates: [Plate]) -> Int { plates.sum(plate => plate.size) }
+
+pub spec fn covers(plates: [Plate], page_count: Int) -> Bool {
+  every page in 1..=page_count { is_on_a_plate(page, plates) }
+}
+
+pub spec fn is_on_a_plate(page: Int, plates: [Plate]) -> Bool {
+  any plate in plates {
+    any number in plate { number == page }
+  }
+}
+
+// What the rest of the program relies on in a plan.
+pub spec fn is_sound(plan: Plan) -> Bool {
+  covers(plan.plates, page_total(plan.plates)) and every slot in plan.stories {
+    every space in slot.spaces { space.page <= page_total(plan.plates) }
+  }
+}
+
 pub fn parse(source: [u8]) -> Plan {
+  claim if succeeds { is_sound(result) }
+
   plan = json.decode_strict<Plan>(source) catch e { fail BadPlan { reason: "{e}" } }
   plan.check_plates()
   plan.check_names()
@@ -69,9 +90,17 @@ pub fn parse(source: [u8]) -> Plan {
 }
 
 fn Plan.check_plates(self) {
+  claim if succeeds { covers(@plates, page_total(@plates)) }
+
   var seen = Set<Int>()
-  for plate in @plates {
-    for page in plate {
+  for at, plate in @plates {
+    invariant seen.size == page_total(@plates[..at])
+    invariant every page in seen { is_on_a_plate(page, @plates) }
+
+    for done, page in plate {
+      invariant seen.size == page_total(@plates[..at]) + done
+      invariant every other in seen { is_on_a_plate(other, @plates) }
+
       if not seen.add(page) {
         fail BadPlan { reason: "page {page} is on the plates twice" }
       }
@@ -92,6 +121,10 @@ fn Plan.check_names(self) {
 }
 
 fn Plan.check_slot(self, slot: Slot) {
+  claim if succeeds {
+    every space in slot.spaces { space.page <= page_total(@plates) }
+  }
+
   var seen = Set<Int>()
   for space in slot.spaces {
     if space.page > @page_count() {

@@ -1,7 +1,7 @@
 // Decides whether the edition may go to press. Only this module can make a Release.
 import ./desk { Desk }
 import ./pages { Page, nothing_dangles }
-import ./plan { Plate }
+import ./plan { Plate, covers, is_on_a_plate }
 import ./plate_room { Attempt }
 
 pub type Release {
@@ -9,6 +9,14 @@ pub type Release {
   pub readonly mounted: List<Attempt>,  // the one for the press, for each of the plan's plates
 }
   claim nothing_dangles(@edition)
+  // No page goes to press without a plate.
+  claim every page in @edition {
+    any attempt in @mounted { attempt.outcome is :made and attempt.pages.has(page) }
+  }
+  // No plate goes to press with a page that's out of date.
+  claim every attempt in @mounted {
+    every page in attempt.pages { @edition.has(page) }
+  }
 
 // The attempt came out well, and has this edition's version of each of the plate's pages.
 spec fn carries(attempt: Attempt, plate: [Int], edition: [Page]) -> Bool {
@@ -26,6 +34,7 @@ fn find_made(attempts: [Attempt], plate: Plate, edition: [Page]) -> Attempt? {
 }
 
 pub fn release(desk: Desk, plates: [Plate], attempts: [Attempt]) -> Release? {
+  proved require covers(plates, desk.page_count)
   claim if result is some(released) {
     desk.edition() == released.edition
       and released.mounted.size == plates.size
@@ -44,5 +53,25 @@ pub fn release(desk: Desk, plates: [Plate], attempts: [Attempt]) -> Release? {
   edition = try desk.edition()
   var mounted = List<Attempt>()
   for plate in plates { mounted.push(try find_made(attempts, plate, edition)) }
+  proof every_page_is_carried(edition, plates, mounted)
   Release { edition, mounted }
+}
+
+proof fn every_page_is_carried(edition: [Page], plates: [Plate], mounted: [Attempt]) {
+  require covers(plates, edition.size) and mounted.size == plates.size
+  require every at, attempt in mounted { carries(attempt, plates[at], edition) }
+  claim every page in edition {
+    any attempt in mounted { attempt.outcome is :made and attempt.pages.has(page) }
+  }
+
+  prove every at, page in edition {
+    any attempt in mounted { attempt.outcome is :made and attempt.pages.has(page) }
+  } by {
+    prove is_on_a_plate(at + 1, plates)
+    prove every i, plate in plates {
+      every j, number in plate {
+        if number == at + 1 { mounted[i].pages[j] == page and mounted[i].pages.has(page) }
+      }
+    }
+  }
 }

@@ -39,6 +39,7 @@ pub fn Schedule.slack(self, desk: Desk, room: PlateRoom, now: Moment) -> Int {
 // takes. Call it until it returns none.
 pub fn Schedule.next(self, edit desk: Desk, room: PlateRoom, now: Moment) -> Attempt? {
   claim if @slack(old desk, room, now) >= 0 { identical(desk, old desk) }
+  claim desk.page_count == old desk.page_count
 
   machine = try room.free_machine(now)
   if @first_unmade(desk, room, settled: true) is some((plate, pages)) {
