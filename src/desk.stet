@@ -27,13 +27,20 @@ fn Place.fill(edit self, story: Story) -> Bool {
   true
 }
 
+// The words that were meant for a story never advertise its standby.
+spec fn points_to(pointer: Pointer, place: Place) -> Bool {
+  pointer.page == place.slot.spaces[0].page
+    and if place.story is some(standby) and standby.name != place.slot.story {
+      pointer.story == standby.name and pointer.wording == standby.headline
+    } else {
+      pointer.story == place.slot.story and pointer.wording == place.slot.pointer
+    }
+}
+
 // The plan has the pointer's wording, so the front page needn't wait for the story.
 fn Place.pointer(self) -> Pointer? {
-  // The words that were meant for a story never advertise its standby.
-  claim if result is some(pointer) and @story is some(story) {
-    pointer.story == story.name
-      and pointer.wording == if story.name == @slot.story { @slot.pointer } else { story.headline }
-  }
+  claim (result is none) == (@slot.pointer is none)
+  claim if result is some(pointer) { points_to(pointer, self) }
 
   wording = try @slot.pointer
   page = @slot.spaces[0].page
@@ -53,11 +60,24 @@ pub type Desk {
     every space in place.slot.spaces { space.page <= @page_count }
   }
 
+pub spec fn has_slots(desk: Desk, slots: [Slot]) -> Bool {
+  desk.places.size == slots.size and every at, place in desk.places { place.slot == slots[at] }
+}
+
+// Awaited places may have been filled, and no other place has changed.
+pub spec fn only_fills_gaps(before: Desk, after: Desk) -> Bool {
+  after.page_count == before.page_count
+    and after.places.size == before.places.size
+    and every at, was in before.places {
+      after.places[at] == was or (was.story is none and after.places[at].slot == was.slot)
+    }
+}
+
 pub data TooLong { extra_lines: Int }
 
 pub fn Desk.new(plan: Plan, take standbys: List<Story>) -> Desk {
   proved require is_sound(plan)
-  claim result.page_count == page_total(plan.plates)
+  claim result.page_count == page_total(plan.plates) and has_slots(result, plan.stories)
 
   Desk { page_count: plan.page_count(), places: plan.stories.map(slot => Place { slot }), standbys }
 }
@@ -122,19 +142,28 @@ pub fn Desk.awaited_by(self, numbers: [Int]) -> List<Size> {
   awaited
 }
 
-// The page has all of the legs that belong on it, and nothing that doesn't come from a place.
-spec fn is_made_up(page: Page, places: [Place]) -> Bool {
-  (every pointer in page.pointers {
-    any place in places { place.pointer() == pointer }
+// The front page has each of the plan's pointers once, in order, and no other page has any.
+spec fn has_its_pointers(page: Page, places: [Place]) -> Bool {
+  if page.number != 1 { return page.pointers.is_empty() }
+  pointed_to = places.filter(place => place.slot.pointer is not none)
+  page.pointers.size == pointed_to.size
+    and every at, pointer in page.pointers { points_to(pointer, pointed_to[at]) }
+}
+
+// The page has all of the legs that belong on it, and none that doesn't come from a place.
+spec fn has_its_legs(page: Page, places: [Place]) -> Bool {
+  (every leg in page.legs {
+    leg.page == page.number and any place in places { place.legs.has(leg) }
   })
-    and (every leg in page.legs {
-      leg.page == page.number and any place in places { place.legs.has(leg) }
-    })
     and every place in places {
       every leg in place.legs {
         if leg.page == page.number { page.legs.has(leg) }
       }
     }
+}
+
+pub spec fn is_made_up(page: Page, places: [Place]) -> Bool {
+  has_its_pointers(page, places) and has_its_legs(page, places)
 }
 
 fn Desk.page(self, number: Int) -> Page {
@@ -149,6 +178,11 @@ fn Desk.page(self, number: Int) -> Page {
 
 // Returns the current version of these pages, or none while a story on them is awaited.
 pub fn Desk.pages(self, numbers: [Int]) -> List<Page>? {
+  claim if result is some(found) {
+    found.size == numbers.size
+      and every at, page in found { page.number == numbers[at] and is_made_up(page, @places) }
+  }
+
   if @places.any(place => place.is_awaited() and place.is_on(numbers)) { return none }
   numbers.map(number => @page(number))
 }
@@ -157,6 +191,9 @@ pub fn Desk.pages(self, numbers: [Int]) -> List<Page>? {
 pub fn Desk.edition(self) -> List<Page>? {
   claim (result is none) == @places.any(place => place.is_awaited())
   claim if result is some(edition) { edition.size == @page_count and nothing_dangles(edition) }
+  claim if result is some(edition) {
+    every page in edition { is_made_up(page, @places) }
+  }
 
   if @places.any(place => place.is_awaited()) { return none }
   edition = List.filled_by(@page_count, at => @page(at + 1))
@@ -175,8 +212,9 @@ proof fn all_links_hold(desk: Desk, edition: [Page]) {
 }
 
 spec fn links_hold(place: Place, edition: [Page]) -> Bool {
-  (if place.pointer() is some(pointer) { has_start(edition, pointer) })
-    and every leg in place.legs { has_next(edition, leg) and has_previous(edition, leg) }
+  (every pointer: Pointer {
+    if points_to(pointer, place) { has_start(edition, pointer) }
+  }) and every leg in place.legs { has_next(edition, leg) and has_previous(edition, leg) }
 }
 
 proof fn own_links_hold(place: Place, edition: [Page]) {

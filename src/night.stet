@@ -1,5 +1,5 @@
 // The state of the night, and what each event does to it. Nothing here reads a file or a clock.
-import ./desk { Desk, TooLong }
+import ./desk { Desk, TooLong, has_slots, is_made_up }
 import ./plan { Plan, covers, is_sound, page_total }
 import ./plate_room { Attempt, MachineId, Outcome, PlateRoom }
 import ./release { Release }
@@ -36,6 +36,8 @@ pub type Night {
   // The plates that are scheduled and released have every page of the paper.
   claim @desk.page_count == page_total(@plan.plates) and covers(@plan.plates, @desk.page_count)
   claim @schedule.plates == @plan.plates
+  // The desk has a place for each of the plan's stories, with its spaces and its pointer.
+  claim has_slots(@desk, @plan.stories)
 
 pub fn Night.new(plan: Plan, take standbys: List<Story>, press_time: Moment) -> Night {
   proved require is_sound(plan)
@@ -134,4 +136,13 @@ pub fn Night.finish(edit self, machine: MachineId, outcome: Outcome) {
   if @room.is_retired(machine) { @news.push("machine {machine + 1} is out for the night") }
 }
 
-pub fn Night.release(self) -> Release? { release.release(@desk, @plan.plates, @room.attempts) }
+pub fn Night.release(self) -> Release? {
+  claim if result is some(released) {
+    released.edition.size == page_total(@plan.plates)
+      and (every place in @desk.places { place.story is not none })
+      and (every page in released.edition { is_made_up(page, @desk.places) })
+      and every attempt in released.mounted { @room.attempts.has(attempt) }
+  }
+
+  release.release(@desk, @plan.plates, @room.attempts)
+}

@@ -27,6 +27,13 @@ fn only_block(blocks: [Block], page: Int, first_line: Str) -> Size {
     else panic("it was counted")
 }
 
+// Returns each line of the front page's index as its wording and the page that it names.
+pub fn read_pointers(printed: Str) -> List<(Text, Int)> {
+  blocks_of(printed)
+    .filter(block => block.page == 1 and block.lines[0].contains(" ..."))
+    .flat_map(block => block.lines.map(line => ("{line.cut_text(" ...").0}", last_number(line))))
+}
+
 // Returns each story's lines by its name. Fails the test if a pointer or a continuation leads
 // nowhere, a story starts twice, or there's a part that no story leads to.
 pub fn read_edition(printed: Str) -> Map<Text, List<Text>> {

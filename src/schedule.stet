@@ -3,7 +3,7 @@
 // A plate is owed until its last version is made or being made. While the machines have time for
 // all that are owed, late stories are waited for. Once a free machine can't be left idle, just
 // enough of them are replaced to give it one plate, and the others get a little longer.
-import ./desk { Desk }
+import ./desk { Desk, only_fills_gaps }
 import ./pages { Page }
 import ./plan { Plate }
 import ./plate_room { Attempt, PlateRoom }
@@ -39,7 +39,7 @@ pub fn Schedule.slack(self, desk: Desk, room: PlateRoom, now: Moment) -> Int {
 // takes. Call it until it returns none.
 pub fn Schedule.next(self, edit desk: Desk, room: PlateRoom, now: Moment) -> Attempt? {
   claim if @slack(old desk, room, now) >= 0 { identical(desk, old desk) }
-  claim desk.page_count == old desk.page_count
+  claim only_fills_gaps(old desk, desk)
 
   machine = try room.free_machine(now)
   if @first_unmade(desk, room, settled: true) is some((plate, pages)) {
@@ -81,7 +81,11 @@ fn Schedule.settle_one(self, edit desk: Desk) -> Bool {
 }
 
 fn with_standbys(take desk: Desk, plate: Plate) -> Desk? {
+  claim if result is some(settled) { only_fills_gaps(old desk, settled) }
+
   while desk.awaited_by(plate).first() is some(at) {
+    invariant only_fills_gaps(old desk, desk)
+
     if not desk.replace(at) { return none }
   }
 

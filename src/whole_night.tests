@@ -4,7 +4,7 @@ import ./night { Night }
 import ./pages
 import ./plan { Plan, Slot, Space }
 import ./plate_room { MachineId, Outcome }
-import ./reader { read_edition }
+import ./reader { read_edition, read_pointers }
 import ./report { Ending }
 import ./samples { copy_of, story_of }
 import ./legs
@@ -119,14 +119,30 @@ fn lines_of(name: Str, count: Int) -> List<Text> {
   List.filled_by(count, at => if at == 0 { "{name.upper_ascii()} NEWS" } else { "{name} {at + 1}" })
 }
 
+// Each of the plan's pointers is printed, for its story or for the standby that the report names.
+fn check_pointers(page_plan: Plan, plates: Str, report_text: Str) {
+  var expected = List<(Text, Int)>()
+  for slot in page_plan.stories {
+    wording = slot.pointer else continue
+    standby = page_plan.standbys.first_where(
+      name => report_text.contains("  {name} (standby for {slot.story})")
+    )
+    expected.push((standby.map(name => "{name} news") else "{wording}", Int(slot.spaces[0].page)))
+  }
+
+  expect read_pointers(plates) == expected
+}
+
 // Reads the plates that go to the press, and sets them beside the copy and the report.
 fn check_edition(script: Script, played: Played) {
   text = report.report(played.night, played.ending)
   for attempt in played.night.room.attempts { expect text.count("  {attempt.name()}:") == 1 }
 
   :released(released) = played.ending else return
-  printed =
-    read_edition(released.mounted.map(each => pages.render(each.pages, script.plan)).join("\u{c}"))
+  plates = released.mounted.map(each => pages.render(each.pages, script.plan)).join("\u{c}")
+  printed = read_edition(plates)
+  expect plates.count("\u{c}") + 1 == script.plan.plates.sum(plate => plate.size)
+  check_pointers(script.plan, plates, text)
   expect printed.size == script.plan.stories.size
   for at, name in script.plan.standbys {
     if printed.get(name) is some(lines) { expect lines == lines_of(name, script.standby_lines[at]) }
