@@ -1,9 +1,11 @@
 // What stands in each of the plan's slots, and the pages that follow from that. Pages are always
 // made up afresh from the slots, so no pointer or continuation can be left over from before.
-import ./legs { Leg, flow, holds_story, is_chain, room }
-import ./pages { Page, Pointer, has_next, has_previous, has_start, nothing_dangles }
-import ./plan { Plan, Slot, front_page, is_sound, page_total }
-import ./stories { Story }
+import ./legs { Leg, flow, holds_story, is_chain, is_start, room }
+import ./pages {
+  Page, Pointer, has_next, has_previous, has_start, nothing_dangles, nothing_runs_twice,
+}
+import ./plan { Name, Plan, Slot, front_page, is_on_pages, is_sound, page_total }
+import ./stories { Story, have_names }
 
 // While its story is awaited, a place has no story and no legs.
 pub type Place {
@@ -56,27 +58,48 @@ pub type Desk {
   pub readonly places: List<Place>,    // one for each of the plan's stories, in the same order
   pub readonly standbys: List<Story>,  // those that haven't been used
 }
-  claim every place in @places {
-    every space in place.slot.spaces { space.page <= @page_count }
+  claim every place in @places { is_on_pages(place.slot, @page_count) }
+  // No story is in two places, or in another's place.
+  claim every at, place in @places {
+    every other_at, other in @places {
+      at == other_at
+        or (place.slot.story != other.slot.story
+          and name_in(place) != name_in(other)
+          and name_in(place) != other.slot.story)
+    }
   }
+  // A standby that's still on the list is in no place, and can't be taken for another story.
+  claim @standbys.all_distinct(standby => standby.name)
+  claim every standby in @standbys {
+    every place in @places {
+      standby.name != name_in(place) and standby.name != place.slot.story
+    }
+  }
+
+spec fn name_in(place: Place) -> Name {
+  if place.story is some(story) { story.name } else { place.slot.story }
+}
 
 pub spec fn has_slots(desk: Desk, slots: [Slot]) -> Bool {
   desk.places.size == slots.size and every at, place in desk.places { place.slot == slots[at] }
 }
 
-// Awaited places may have been filled, and no other place has changed.
+// Standbys may have taken awaited places, and no other place has changed.
 pub spec fn only_fills_gaps(before: Desk, after: Desk) -> Bool {
   after.page_count == before.page_count
     and after.places.size == before.places.size
     and every at, was in before.places {
-      after.places[at] == was or (was.story is none and after.places[at].slot == was.slot)
+      after.places[at] == was
+        or (was.story is none
+          and after.places[at].slot == was.slot
+          and name_in(after.places[at]) != was.slot.story)
     }
 }
 
 pub data TooLong { extra_lines: Int }
 
 pub fn Desk.new(plan: Plan, take standbys: List<Story>) -> Desk {
-  proved require is_sound(plan)
+  proved require is_sound(plan) and have_names(standbys, plan.standbys)
   claim result.page_count == page_total(plan.plates) and has_slots(result, plan.stories)
 
   Desk { page_count: plan.page_count(), places: plan.stories.map(slot => Place { slot }), standbys }
@@ -113,7 +136,10 @@ pub fn Desk.replace(edit self, at: Size) -> Bool {
   claim if result {
     @places[at].slot == (old @places)[at].slot
       and @places[at].story is some(standby)
-      and (old @standbys).has(standby)
+      and standby.name != @places[at].slot.story
+      and (any used, each in old @standbys {
+        each == standby and @standbys == (old @standbys).without(used)
+      })
       and holds_story(@places[at].legs, standby, @places[at].slot.spaces)
   } else {
     identical(self, old self)
@@ -168,7 +194,9 @@ pub spec fn is_made_up(page: Page, places: [Place]) -> Bool {
 
 fn Desk.page(self, number: Int) -> Page {
   claim result.number == number and is_made_up(result, @places)
+  claim result.legs.all_distinct(leg => leg.story)
 
+  proof one_leg_each(@places, number)
   Page {
     number,
     pointers: if number == front_page { @places.filter_map(place => place.pointer()) } else { [] },
@@ -191,6 +219,7 @@ pub fn Desk.pages(self, numbers: [Int]) -> List<Page>? {
 pub fn Desk.edition(self) -> List<Page>? {
   claim (result is none) == @places.any(place => place.is_awaited())
   claim if result is some(edition) { edition.size == @page_count and nothing_dangles(edition) }
+  claim if result is some(edition) { nothing_runs_twice(edition) }
   claim if result is some(edition) {
     every page in edition { is_made_up(page, @places) }
   }
@@ -198,6 +227,7 @@ pub fn Desk.edition(self) -> List<Page>? {
   if @places.any(place => place.is_awaited()) { return none }
   edition = List.filled_by(@page_count, at => @page(at + 1))
   proof all_links_hold(self, edition)
+  proof one_start_each(self, edition)
   edition
 }
 
@@ -224,4 +254,40 @@ proof fn own_links_hold(place: Place, edition: [Page]) {
   }
 
   claim links_hold(place, edition)
+}
+
+proof fn one_leg_each(places: [Place], number: Int) {
+  require places.all_distinct(place => name_in(place))
+  require every place in places { place.slot.spaces.all_distinct(space => space.page) }
+  claim places
+    .flat_map(place => place.legs.filter(leg => leg.page == number))
+    .all_distinct(leg => leg.story)
+
+  last = places.last() else return
+  rest = places[..places.size - 1]
+  one_leg_each(rest, number)
+  prove last.legs.all_distinct(leg => leg.page)
+  prove last.legs.filter(leg => leg.page == number).size <= 1
+  prove every leg in last.legs { leg.story == name_in(last) }
+  prove every leg in rest.flat_map(place => place.legs.filter(leg => leg.page == number)) {
+    leg.story != name_in(last)
+  }
+
+  prove places.flat_map(place => place.legs.filter(leg => leg.page == number))
+    == rest.flat_map(place => place.legs.filter(leg => leg.page == number))
+      + last.legs.filter(leg => leg.page == number)
+}
+
+proof fn one_start_each(desk: Desk, edition: [Page]) {
+  require every page in edition {
+    has_its_legs(page, desk.places) and page.legs.all_distinct(leg => leg.story)
+  }
+
+  claim nothing_runs_twice(edition)
+
+  prove every place in desk.places {
+    every leg in place.legs {
+      leg.story == name_in(place) and if is_start(leg) { leg.page == place.slot.spaces[0].page }
+    }
+  }
 }

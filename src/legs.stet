@@ -19,6 +19,8 @@ pub spec fn height(leg: Leg) -> Int {
     + (if leg.continues_on is none { 0 } else { 1 })
 }
 
+pub spec fn is_start(leg: Leg) -> Bool { leg.lines.size > 0 and leg.continued_from is none }
+
 // A reader who turns from the first leg finds the second, and can turn back.
 pub spec fn are_joined(first: Leg, second: Leg) -> Bool {
   first.story == second.story

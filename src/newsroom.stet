@@ -2,7 +2,7 @@
 import io
 import ./night { Filing }
 import ./plan { BadPlan, Name, Plan, is_sound }
-import ./stories { Flaw, Story }
+import ./stories { Flaw, Story, have_names }
 
 pub type Newsroom { folder: Path }
 
@@ -25,6 +25,8 @@ pub fn Newsroom.read_plan(self) -> Plan {
 // Standbys are set before the night begins, so that none can let the editor down at the last
 // moment.
 pub fn Newsroom.read_standbys(self, page_plan: Plan) -> List<Story> {
+  claim if succeeds { have_names(result, page_plan.standbys) }
+
   page_plan.standbys.map(name => {
     stories.typeset(name, read_file("{@folder}/standby/{name}.txt"), page_plan.width) catch e {
       fail match e {

@@ -4,7 +4,7 @@ import ./plan { Plan, covers, is_sound, page_total }
 import ./plate_room { Attempt, MachineId, Outcome, PlateRoom }
 import ./release { Release }
 import ./schedule { Schedule }
-import ./stories { Flaw, Story }
+import ./stories { Flaw, Story, have_names }
 
 // What was found where a story's copy should be.
 pub type Filing = missing | unreadable(Text) | found(List<u8>)
@@ -40,7 +40,7 @@ pub type Night {
   claim has_slots(@desk, @plan.stories)
 
 pub fn Night.new(plan: Plan, take standbys: List<Story>, press_time: Moment) -> Night {
-  proved require is_sound(plan)
+  proved require is_sound(plan) and have_names(standbys, plan.standbys)
 
   Night {
     plan,

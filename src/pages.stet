@@ -1,6 +1,6 @@
 // A page, and how it's printed. Two equal Pages are the same version of that page.
 import unicode
-import ./legs { Leg, are_joined }
+import ./legs { Leg, are_joined, is_start }
 import ./plan { Name, PageNumber, Plan, Width, pointer_width }
 
 pub data Pointer { story: Name, wording: Text, page: PageNumber }
@@ -8,9 +8,8 @@ pub data Page { number: Int, pointers: List<Pointer>, legs: List<Leg> }
 
 // In these rules, `edition` has every page, in order.
 pub spec fn has_start(edition: [Page], pointer: Pointer) -> Bool {
-  pointer.page <= edition.size and any leg in edition[pointer.page - 1].legs {
-    leg.story == pointer.story and leg.lines.size > 0 and leg.continued_from is none
-  }
+  pointer.page <= edition.size
+    and any leg in edition[pointer.page - 1].legs { leg.story == pointer.story and is_start(leg) }
 }
 
 pub spec fn has_next(edition: [Page], leg: Leg) -> Bool {
@@ -31,6 +30,21 @@ pub spec fn nothing_dangles(edition: [Page]) -> Bool {
       and every leg in page.legs {
         leg.page == page.number and has_next(edition, leg) and has_previous(edition, leg)
       }
+  }
+}
+
+// No page has two legs of one story, and no story starts on two pages.
+pub spec fn nothing_runs_twice(edition: [Page]) -> Bool {
+  every page in edition {
+    page.legs.all_distinct(leg => leg.story) and every other in edition {
+      every leg in page.legs {
+        every twin in other.legs {
+          if is_start(leg) and is_start(twin) and leg.story == twin.story {
+            page.number == other.number
+          }
+        }
+      }
+    }
   }
 }
 

@@ -74,9 +74,23 @@ pub spec fn is_on_a_plate(page: Int, plates: [Plate]) -> Bool {
 
 // What the rest of the program relies on in a plan.
 pub spec fn is_sound(plan: Plan) -> Bool {
-  covers(plan.plates, page_total(plan.plates)) and every slot in plan.stories {
-    every space in slot.spaces { space.page <= page_total(plan.plates) }
-  }
+  covers(plan.plates, page_total(plan.plates))
+    and has_distinct_names(plan)
+    and every slot in plan.stories { is_on_pages(slot, page_total(plan.plates)) }
+}
+
+spec fn has_distinct_names(plan: Plan) -> Bool {
+  plan.stories.all_distinct(slot => slot.story)
+    and plan.standbys.all_distinct(name => name)
+    and every slot in plan.stories {
+      every name in plan.standbys { name != slot.story }
+    }
+}
+
+// Each of the slot's spaces is on a different page of the paper.
+pub spec fn is_on_pages(slot: Slot, page_count: Int) -> Bool {
+  slot.spaces.all_distinct(space => space.page)
+    and every space in slot.spaces { space.page <= page_count }
 }
 
 pub fn parse(source: [u8]) -> Plan {
@@ -114,19 +128,31 @@ fn Plan.check_plates(self) {
 
 // A reader follows a continuation by its story's name, so no two may share one.
 fn Plan.check_names(self) {
+  claim if succeeds { has_distinct_names(self) }
+
+  names = @stories.map(slot => slot.story) + @standbys
   var seen = Set<Text>()
-  for name in @stories.map(slot => slot.story) + @standbys {
+  for at, name in names {
+    invariant every i in 0..at { seen.has(names[i]) }
+    invariant every j in 0..at {
+      every i in 0..j { names[i] != names[j] }
+    }
+
     if not seen.add(name) { fail BadPlan { reason: "the name {name} is used twice" } }
   }
+
+  prove every at, slot in @stories { names[at] == slot.story }
+  prove every at, name in @standbys { names[@stories.size + at] == name }
 }
 
 fn Plan.check_slot(self, slot: Slot) {
-  claim if succeeds {
-    every space in slot.spaces { space.page <= page_total(@plates) }
-  }
+  claim if succeeds { is_on_pages(slot, page_total(@plates)) }
 
   var seen = Set<Int>()
-  for space in slot.spaces {
+  for at, space in slot.spaces {
+    invariant every i in 0..at { seen.has(slot.spaces[i].page) }
+    invariant slot.spaces[..at].all_distinct(each => each.page)
+
     if space.page > @page_count() {
       fail BadPlan { reason: "{slot.story} is on page {space.page}, which is on no plate" }
     }

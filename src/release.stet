@@ -1,6 +1,6 @@
 // Decides whether the edition may go to press. Only this module can make a Release.
 import ./desk { Desk }
-import ./pages { Page, nothing_dangles }
+import ./pages { Page, nothing_dangles, nothing_runs_twice }
 import ./plan { Plate, covers, is_on_a_plate }
 import ./plate_room { Attempt }
 
@@ -8,7 +8,7 @@ pub type Release {
   pub readonly edition: List<Page>,
   pub readonly mounted: List<Attempt>,  // the one for the press, for each of the plan's plates
 }
-  claim nothing_dangles(@edition)
+  claim nothing_dangles(@edition) and nothing_runs_twice(@edition)
   // No page goes to press without a plate.
   claim every page in @edition {
     any attempt in @mounted { attempt.outcome is :made and attempt.pages.has(page) }

@@ -11,6 +11,10 @@ pub type Lines = List<Text> where it.size > 0
 // `lines` is all that's printed, beginning with the headline.
 pub data Story { name: Name, headline: Text, lines: Lines }
 
+pub spec fn have_names(stories: [Story], names: [Name]) -> Bool {
+  stories.size == names.size and every at, story in stories { story.name == names[at] }
+}
+
 pub table Flaw | description: Str {
   unfinished   | "the copy doesn't end with ENDS"
   no_body      | "the copy needs a headline and some text"
@@ -19,6 +23,8 @@ pub table Flaw | description: Str {
 }
 
 pub fn typeset(name: Name, source: [u8], width: Width) -> Story {
+  claim if succeeds { result.name == name }
+
   // A file that's still being written may stop in the middle of a character.
   text = source.trim_partial_char().utf8() else fail Flaw.not_utf8
   all_lines = unicode.trim(text.trim_prefix("\u{feff}")).lines().map(line => single_spaced(line))
