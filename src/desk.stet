@@ -110,6 +110,7 @@ pub fn Desk.file(edit self, at: Size, story: Story) {
   require at < @places.size and story.name == @places[at].slot.story
   require not @places[at].is_replaced()
   claim if fails { identical(self, old self) } else { @places[at].story == story }
+  claim succeeds == (story.lines.size <= room(@places[at].slot.spaces))
 
   if not @places[at].fill(story) {
     fail TooLong { extra_lines: story.lines.size - room(@places[at].slot.spaces) }

@@ -1,6 +1,7 @@
 // The state of the night, and what each event does to it. Nothing here reads a file or a clock.
-import ./desk { Desk, TooLong, has_slots, is_made_up }
-import ./plan { Plan, covers, is_sound, page_total }
+import ./desk { Desk, Place, TooLong, has_slots, is_made_up, only_fills_gaps }
+import ./legs
+import ./plan { Plan, Width, covers, is_sound, page_total }
 import ./plate_room { Attempt, MachineId, Outcome, PlateRoom }
 import ./release { Release }
 import ./schedule { Schedule }
@@ -37,7 +38,17 @@ pub type Night {
   claim @desk.page_count == page_total(@plan.plates) and covers(@plan.plates, @desk.page_count)
   claim @schedule.plates == @plan.plates
   // The desk has a place for each of the plan's stories, with its spaces and its pointer.
-  claim has_slots(@desk, @plan.stories)
+  claim has_slots(@desk, @plan.stories) and @latest.size == @plan.stories.size
+  // A place has the latest copy of its own story, or else there's a setback to report.
+  claim every at, latest in @latest {
+    if latest.setback is none { is_set_from(@desk.places[at], latest.filing, @plan.width) }
+  }
+
+spec fn is_set_from(place: Place, filing: Filing, width: Width) -> Bool {
+  filing is :found(source)
+    and stories.typeset(place.slot.story, source, width) returns story
+    and place.story == story
+}
 
 pub fn Night.new(plan: Plan, take standbys: List<Story>, press_time: Moment) -> Night {
   proved require is_sound(plan) and have_names(standbys, plan.standbys)
@@ -57,11 +68,38 @@ pub fn Night.take_news(edit self) -> List<Text> { replace(edit @news, []) }
 
 // Takes in what a story's file holds now. If it can't be used, any earlier version stands.
 pub fn Night.receive(edit self, at: Size, take filing: Filing, now: Moment) {
+  require at < @latest.size
+  claim @latest[at].filing == filing
+
+  // No other story changes, and nor does this one if there's a setback.
+  claim every other, place in @desk.places {
+    place == (old @desk).places[other] or (other == at and @latest[at].setback is none)
+  }
+
+  // A replacement is final.
+  claim if (old @desk).places[at].is_replaced() { @desk == old @desk }
+
+  // An awaited story is never turned away if it's finished and fits, however late it is.
+  claim if filing != (old @latest)[at].filing
+      and (old @desk).places[at].is_awaited()
+      and filing is :found(source)
+      and stories.typeset(@plan.stories[at].story, source, @plan.width) returns story
+      and story.lines.size <= legs.room(@plan.stories[at].spaces) {
+    @desk.places[at].story == story
+  }
+
   if filing == @latest[at].filing { return }
 
   name = @plan.stories[at].story
   was_awaited = @desk.places[at].is_awaited()
-  setback = @try_to_file(at, filing, now)
+  var setback: Setback? = none
+  @desk.file(at, @story_to_file(at, filing, now)) catch e {
+    setback = match e {
+      Setback(why) => why
+      TooLong(excess) => :too_long(excess.extra_lines)
+    }
+  }
+
   if setback is none {
     @news.push(if was_awaited { "{name} is in" } else { "{name} is corrected" })
   } else if setback is some(why) and setback != @latest[at].setback {
@@ -77,24 +115,20 @@ pub fn Night.receive(edit self, at: Size, take filing: Filing, now: Moment) {
   @latest[at] = Latest { filing, setback }
 }
 
-fn Night.try_to_file(edit self, at: Size, filing: Filing, now: Moment) -> Setback? {
+// Sets the copy, or fails with the reason that it can't be used.
+fn Night.story_to_file(self, at: Size, filing: Filing, now: Moment) -> Story {
   story = match filing {
-    :missing => return :missing
-    :unreadable(reason) => return :unreadable(reason)
+    :missing => fail Setback.missing
+    :unreadable(reason) => fail Setback.unreadable(reason)
     :found(source) => stories.typeset(@plan.stories[at].story, source, @plan.width) catch flaw {
-      return :flawed(flaw)
+      fail Setback.flawed(flaw)
     }
   }
 
-  if @desk.places[at].is_replaced() { return :too_late }
-  {
-    if not @desk.places[at].is_awaited() and not @has_time_for(at, story, now) { return :too_late }
-    @desk.file(at, story)
-  } catch TooLong { extra_lines } {
-    return :too_long(extra_lines)
-  }
-
-  none
+  place = @desk.places[at]
+  if place.is_replaced() { fail Setback.too_late }
+  if not place.is_awaited() and not @has_time_for(at, story, now) { fail Setback.too_late }
+  story
 }
 
 // A correction mustn't cost the edition its press time. One that needs no more plates never does.
@@ -107,6 +141,10 @@ fn Night.has_time_for(self, at: Size, correction: Story, now: Moment) -> Bool {
 
 // Returns a plate that a free machine should start now. Pass it to `start` once it's been sent.
 pub fn Night.next_plate(edit self, now: Moment) -> Attempt? {
+  // A story that's in is never given up, and nor is any while the machines have time to spare.
+  claim only_fills_gaps(old @desk, @desk)
+  claim if @schedule.slack(old @desk, @room, now) >= 0 { @desk == old @desk }
+
   awaited = @desk.places.map(place => place.is_awaited())
   attempt = @schedule.next(edit @desk, @room, now)
   for at, place in @desk.places {
