@@ -62,6 +62,15 @@ fn begin(newsroom: Newsroom, press: Str, out: Path) -> Night {
 
 // The plates are made whatever happens here, so each output is tried even if another is lost.
 fn publish(night: Night, ending: Ending, out: Path) -> Exit {
+  claim if result is :released { ending is :released(_) and io.save never failed }
+  claim if result is :not_released { ending is not :released(_) and io.save never failed }
+
+  // Apart from the report, all that's saved is a released edition.
+  claim before io.save(_, text, _) {
+    (ending is :released(released) and text == pages.render(released.edition, night.plan).bytes)
+      or text == report.report(night, ending).bytes
+  }
+
   var exit: Exit = if ending is :released(_) { :released } else { :not_released }
   if ending is :released(released) {
     io.save("{out}/edition.txt", pages.render(released.edition, night.plan)) catch e {

@@ -2,7 +2,7 @@
 import ./desk { Desk, Place, TooLong, has_slots, is_made_up, only_fills_gaps }
 import ./legs
 import ./plan { Plan, Width, covers, is_sound, page_total }
-import ./plate_room { Attempt, MachineId, Outcome, PlateRoom }
+import ./plate_room { Attempt, MachineId, Outcome, PlateRoom, records }
 import ./release { Release }
 import ./schedule { Schedule }
 import ./stories { Flaw, Story, have_names }
@@ -43,6 +43,9 @@ pub type Night {
   claim every at, latest in @latest {
     if latest.setback is none { is_set_from(@desk.places[at], latest.filing, @plan.width) }
   }
+  // Nothing else adds to the record of plates or alters it, and nothing else changes a page.
+  claim every method except [start, finish] { @room.attempts == (old @room).attempts }
+  claim every method except [receive, next_plate] { @desk == old @desk }
 
 spec fn is_set_from(place: Place, filing: Filing, width: Width) -> Bool {
   filing is :found(source)
@@ -157,11 +160,15 @@ pub fn Night.next_plate(edit self, now: Moment) -> Attempt? {
 }
 
 pub fn Night.start(edit self, attempt: Attempt, now: Moment) {
+  claim attempt.outcome is :making and @room.attempts == (old @room).attempts + [attempt]
+
   @room.start(attempt, now)
   @news.push("machine {attempt.machine + 1} starts {attempt.name()}")
 }
 
 pub fn Night.finish(edit self, machine: MachineId, outcome: Outcome) {
+  claim records((old @room).attempts, @room.attempts, machine, outcome)
+
   name = @room.finish(machine, outcome).name()
   @news.push(
     if outcome is :spoiled(reason) | :not_started(reason) {

@@ -33,6 +33,26 @@ pub type PlateRoom {
   machines: [Machine; machine_count],
   pub readonly attempts: List<Attempt> = [],
 }
+  // A busy machine knows its own plate, and no other plate is being made.
+  claim every id, machine in @machines {
+    if machine.attempt is some(at) { at < @attempts.size and is_on_machine(@attempts[at], id) }
+  }
+  claim every at, attempt in @attempts {
+    if attempt.outcome is :making { @machines[attempt.machine].attempt == at }
+  }
+  // However they fail, one machine is left to try.
+  claim any machine in @machines { not machine.is_retired }
+
+spec fn is_on_machine(attempt: Attempt, id: Int) -> Bool {
+  attempt.outcome is :making and attempt.machine == id
+}
+
+// The plate that this machine was making has this outcome, and nothing else has changed.
+pub spec fn records(before: [Attempt], after: [Attempt], id: Int, outcome: Outcome) -> Bool {
+  after.size == before.size and every at, was in before {
+    after[at] == if is_on_machine(was, id) { Attempt { ..was, outcome } } else { was }
+  }
+}
 
 pub fn PlateRoom.new(plate_time: PlateTime) -> PlateRoom {
   PlateRoom { plate_time, machines: [Machine {}; machine_count] }
@@ -77,6 +97,9 @@ pub fn PlateRoom.prepare(self, machine: MachineId, plate: Size, take pages: List
 }
 
 pub fn PlateRoom.start(edit self, attempt: Attempt, now: Moment) {
+  require attempt.outcome is :making
+  claim @attempts == old @attempts + [attempt]
+
   edit machine = @machines[attempt.machine]
   if machine.attempt is not none { panic("a machine makes one plate at a time") }
   machine.attempt = @attempts.size
@@ -89,6 +112,7 @@ pub fn PlateRoom.start(edit self, attempt: Attempt, now: Moment) {
 // keeps failing is retired for the night, unless it's the only hope.
 pub fn PlateRoom.finish(edit self, id: MachineId, outcome: Outcome) -> Attempt {
   require outcome is not :making
+  claim records(old @attempts, @attempts, id, outcome)
 
   is_last = @machines.count(machine => not machine.is_retired) == 1
   edit machine = @machines[id]

@@ -78,6 +78,8 @@ fn is_current(attempt: Attempt, night: Night) -> Bool {
 }
 
 fn waste(attempt: Attempt, good: [Attempt], night: Night) -> Text? {
+  claim (result is none) == (good.has(attempt) or attempt.outcome is :not_started(_))
+
   if good.has(attempt) { return none }
   reason = match attempt.outcome {
     :not_started(_) => return none

@@ -36,6 +36,10 @@ fn Runner.work(edit self, edit night: Night) -> Ending {
       and (outcome is :made) == (run.status is :exited(0))
   }
 
+  claim if result is :released(released) {
+    last Night.release(_) returned some(found) and found == released
+  }
+
   // Nothing is released or replaced without a look at all of the copy since the last wait.
   claim before Night.release(_) { has_just_read_copy() }
   claim before Night.next_plate(_, _) { has_just_read_copy() }
@@ -82,6 +86,13 @@ fn Runner.read_copy(self, edit night: Night) -> Bool {
 }
 
 fn Runner.start_plates(edit self, edit night: Night) {
+  // Just the plates that are sent are recorded, each with the pages that were sent.
+  claim before Night.start(_, attempt, _) {
+    last Runner.send(_, sent, _) returned _ and sent == attempt
+  }
+
+  claim after Runner.send(_, sent, _) returned _ { Night.start(attempt: sent) called }
+
   while not tasks.is_canceled() and night.next_plate(Clock.now()) is some(attempt) {
     @send(attempt, night) catch e {
       // The next round tries again, since the editor may be able to mend this in time.
@@ -97,6 +108,14 @@ fn Runner.start_plates(edit self, edit night: Night) {
 
 // Each try has a file of its own, so no file changes while a machine is reading it.
 fn Runner.send(edit self, attempt: Attempt, night: Night) {
+  // A machine is only started once its plate's pages are saved, and only if this then succeeds.
+  claim before exec.start(_, _) {
+    last io.save(_, text, _) returned _ and text == pages.render(attempt.pages, night.plan).bytes
+  }
+
+  claim exec.start.calls.size == if succeeds { 1 } else { 0 }
+  claim before Children<MachineId>.add(_, machine, _, _, _) { machine == attempt.machine }
+
   file: Path = "{@setup.plates_folder}/{attempt.name()}.txt"
   io.save(file, pages.render(attempt.pages, night.plan))
 
