@@ -101,6 +101,21 @@ test "a signal that cuts short the last look at the copy stops the release" {
   })
 }
 
+test "a story that comes while another plate's file is being saved isn't replaced" {
+  in_newsroom(() => {
+    process = start_command(tonight)
+    wait(39s)
+    file(["budget", "flood"])
+    set_disk_fault(:slow(1s))
+    wait(0.5s)
+    file(["match"])
+    wait(4s)
+    set_disk_fault(:ok)
+    expect process.wait_for_exit(22s) == 0
+    expect process.stdout().contains("Stories held over: none")
+  })
+}
+
 test "without a standby for a late story, nothing is released" {
   in_newsroom(() => {
     process = start_command(tonight)

@@ -40,7 +40,8 @@ fn Runner.work(edit self, edit night: Night) -> Ending {
     last Night.release(_) returned some(found) and found == released
   }
 
-  // Nothing is released or replaced without a look at all of the copy since the last wait.
+  // Nothing is released or replaced without a look at all of the copy since the last wait, and
+  // since the last plate was chosen and sent.
   claim before Night.release(_) { has_just_read_copy() }
   claim before Night.next_plate(_, _) { has_just_read_copy() }
 
@@ -49,9 +50,11 @@ fn Runner.work(edit self, edit night: Night) -> Ending {
     if night.release() is some(released) { return :released(released) }
     if Clock.now() >= night.press_time { return :out_of_time }
 
-    @start_plates(edit night)
+    // Sending a plate takes time, so the copy is read again before the other machine gets one.
+    has_more_to_do = @start_plate(edit night) and night.room.free_machine(Clock.now()) is not none
     tell_news(edit night)
-    tasks.limit_waits(min(poll_interval, night.press_time - Clock.now()), () => @machines.wait())
+    pause = if has_more_to_do { 0s } else { min(poll_interval, night.press_time - Clock.now()) }
+    tasks.limit_waits(pause, () => @machines.wait())
     while @machines.next() is some(event) {
       if event is :exited(machine, result) { night.finish(machine, outcome_of(result.status)) }
     }
@@ -63,6 +66,7 @@ fn Runner.work(edit self, edit night: Night) -> Ending {
 spec fn has_just_read_copy() -> Bool {
   last Runner.read_copy returned true
     and Runner.read_copy.calls.size == Children<MachineId>.wait.calls.size + 1
+    and Runner.read_copy.calls.size == Night.next_plate.calls.size + 1
 }
 
 // Returns false if the night has been canceled, and then some of the copy may not have been read.
@@ -85,7 +89,8 @@ fn Runner.read_copy(self, edit night: Night) -> Bool {
   not tasks.is_canceled()
 }
 
-fn Runner.start_plates(edit self, edit night: Night) {
+// Returns true if a plate was started.
+fn Runner.start_plate(edit self, edit night: Night) -> Bool {
   // Just the plates that are sent are recorded, each with the pages that were sent.
   claim before Night.start(_, attempt, _) {
     last Runner.send(_, sent, _) returned _ and sent == attempt
@@ -93,17 +98,17 @@ fn Runner.start_plates(edit self, edit night: Night) {
 
   claim after Runner.send(_, sent, _) returned _ { Night.start(attempt: sent) called }
 
-  while not tasks.is_canceled() and night.next_plate(Clock.now()) is some(attempt) {
-    @send(attempt, night) catch e {
-      // The next round tries again, since the editor may be able to mend this in time.
-      warning = "can't write {attempt.name()}: {e.reason}"
-      if warning != @last_warning { tell(warning, night) }
-      @last_warning = warning
-      return
-    }
-
-    night.start(attempt, Clock.now())
+  attempt = night.next_plate(Clock.now()) else return false
+  @send(attempt, night) catch e {
+    // The next round tries again, since the editor may be able to mend this in time.
+    warning = "can't write {attempt.name()}: {e.reason}"
+    if warning != @last_warning { tell(warning, night) }
+    @last_warning = warning
+    return false
   }
+
+  night.start(attempt, Clock.now())
+  true
 }
 
 // Each try has a file of its own, so no file changes while a machine is reading it.
