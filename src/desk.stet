@@ -125,6 +125,12 @@ fn Desk.best_standby(self, slot: Slot) -> Size? {
     best < @standbys.size and @standbys[best].lines.size <= room(slot.spaces)
   }
 
+  claim if result is some(best) {
+    every other in @standbys {
+      other.lines.size <= @standbys[best].lines.size or other.lines.size > room(slot.spaces)
+    }
+  }
+
   limit = room(slot.spaces)
   longest = try @standbys.map(standby => standby.lines.size).filter(size => size <= limit).max()
   @standbys.find_where(standby => standby.lines.size == longest)

@@ -3,7 +3,7 @@ import random
 import ./night { Night }
 import ./pages
 import ./plan { Plan, Slot, Space }
-import ./plate_room { MachineId, Outcome }
+import ./plate_room { Attempt, MachineId, Outcome }
 import ./reader { read_edition, read_pointers }
 import ./report { Ending }
 import ./samples { copy_of, story_of }
@@ -13,11 +13,19 @@ const step = 500ms
 const plate_time = 4s
 const spare_time = 2s
 
-// A plate that's being made, and how it will come out.
-data Job { machine: MachineId, ends: Duration, outcome: Outcome }
+// A plate that a machine was given, and how it comes out.
+data Job { attempt: Attempt, began: Duration, ends: Duration, outcome: Outcome }
 data Delivery { time: Duration, story: Size, lines: Int }
-data Script { plan: Plan, standby_lines: List<Int>, deliveries: List<Delivery>, deadline: Duration }
-data Played { night: Night, ending: Ending, time: Duration }
+
+data Script {
+  plan: Plan,
+  standby_lines: List<Int>,
+  is_stocked: Bool,
+  deliveries: List<Delivery>,
+  deadline: Duration,
+}
+
+data Played { night: Night, ending: Ending, time: Duration, jobs: List<Job> }
 
 fn shuffled_pages(edit rng: random.Rng, count: Int) -> List<plan.PageNumber> {
   var numbers = List.filled_by(count, at => plan.PageNumber(at + 1))
@@ -67,23 +75,89 @@ fn random_script(edit rng: random.Rng, is_stocked: Bool) -> Script {
   Script {
     plan: page_plan,
     standby_lines,
+    is_stocked,
     deliveries: deliveries.sorted_by(each => each.time),
     deadline,
   }
 }
 
-fn random_job(edit rng: random.Rng, machine: MachineId, now: Duration, may_fail: Bool) -> Job {
+fn random_job(edit rng: random.Rng, attempt: Attempt, now: Duration, may_fail: Bool) -> Job {
   time = if rng.below(2) == 0 {
     plate_time
   } else {
     step * (1 + rng.below(if may_fail { 16 } else { 8 }))
   }
 
-  Job {
-    machine,
-    ends: now + time,
-    outcome: if may_fail and rng.below(4) == 0 { :spoiled("jam") } else { :made },
+  outcome: Outcome = match if may_fail { rng.below(8) } else { 7 } {
+    0 | 1 => :spoiled("jam")
+    2 => :not_started("busy")
+    else => :made
   }
+
+  Job { attempt, began: now, ends: now + time, outcome }
+}
+
+// A plain model of the last safe moment, which shares no code with the schedule. It leaves the free
+// machines idle for one more step, and then queues up every plate that may still have to be made.
+fn can_wait(script: Script, night: Night, jobs: [Job], time: Duration) -> Bool {
+  var queues = List<Duration>()
+  for machine in 0..2 {
+    if night.room.is_retired(machine) { continue }
+    queues.push(max(time + step, due_back(machine, jobs, time)))
+  }
+
+  for plate in script.plan.plates {
+    if not may_change(plate, night) and is_in_hand(plate, night, jobs, time) { continue }
+    queues.sort()
+    queues[0] += plate_time
+    if queues[0] > script.deadline { return false }
+  }
+
+  true
+}
+
+fn due_back(machine: MachineId, jobs: [Job], time: Duration) -> Duration {
+  job = jobs.last_where(each => each.attempt.machine == machine) else return 0s
+  if job.ends <= time and job.outcome is :made { job.ends } else { job.began + plate_time }
+}
+
+fn is_free(machine: MachineId, night: Night, jobs: [Job], time: Duration) -> Bool {
+  not night.room.is_retired(machine)
+    and due_back(machine, jobs, time) <= time
+    and jobs.all(job => job.attempt.machine != machine or job.ends <= time)
+}
+
+fn may_change(plate: plan.Plate, night: Night) -> Bool {
+  night.desk.places.filter(place => place.story is none).any(place => {
+    spaces = place.slot.spaces
+    has_standby = night.desk.standbys.any(standby => legs.flow(standby, spaces) is not none)
+    spaces.any(space => plate.has(space.page))
+      or (plate.has(1) and place.slot.pointer is not none and has_standby)
+  })
+}
+
+fn is_in_hand(plate: plan.Plate, night: Night, jobs: [Job], time: Duration) -> Bool {
+  current = night.desk.pages(plate)
+  jobs.any(job => current == job.attempt.pages and (job.ends > time or job.outcome is :made))
+}
+
+// Asks for the next plate, and checks the answer against the model.
+fn next_plate(script: Script, edit night: Night, jobs: [Job], time: Duration) -> Attempt? {
+  had_time = can_wait(script, night, jobs, time)
+  unused = night.desk.standbys.size
+  attempt = night.next_plate(Moment.epoch() + time)
+
+  // A story is only given up when it can't be waited for, and a plate can be started at once.
+  if night.desk.standbys.size < unused { expect not had_time and attempt is not none }
+
+  if attempt is some(started) {
+    expect is_free(started.machine, night, jobs, time)
+    expect not is_in_hand(script.plan.plates[started.plate], night, jobs, time)
+  } else if script.is_stocked and not had_time {
+    expect not is_free(0, night, jobs, time) and not is_free(1, night, jobs, time)
+  }
+
+  attempt
 }
 
 fn play(script: Script, edit rng: random.Rng, may_fail: Bool) -> Played {
@@ -95,20 +169,23 @@ fn play(script: Script, edit rng: random.Rng, may_fail: Bool) -> Played {
   var jobs = List<Job>(), time = 0s
   loop {
     now = Moment.epoch() + time
-    for job in jobs.filter(job => job.ends == time) { night.finish(job.machine, job.outcome) }
+    for job in jobs.filter(job => job.ends == time) {
+      night.finish(job.attempt.machine, job.outcome)
+    }
+
     for delivery in script.deliveries.filter(each => each.time == time) {
       text = copy_of(script.plan.stories[delivery.story].story, delivery.lines)
       night.receive(delivery.story, :found(copy text.bytes), now)
     }
 
     if night.release() is some(released) {
-      return Played { night, ending: :released(released), time }
+      return Played { night, ending: :released(released), time, jobs }
     }
 
-    if now >= night.press_time { return Played { night, ending: :out_of_time, time } }
-    while night.next_plate(now) is some(attempt) {
+    if now >= night.press_time { return Played { night, ending: :out_of_time, time, jobs } }
+    while next_plate(script, edit night, jobs, time) is some(attempt) {
       night.start(attempt, now)
-      jobs.push(random_job(edit rng, attempt.machine, time, may_fail))
+      jobs.push(random_job(edit rng, attempt, time, may_fail))
     }
 
     time += step
@@ -133,10 +210,35 @@ fn check_pointers(page_plan: Plan, plates: Str, report_text: Str) {
   expect read_pointers(plates) == expected
 }
 
+fn section(report_text: Str, title: Str) -> Str {
+  rest = report_text.cut_text("\n{title}:").1 else panic("the report has no such section")
+  rest.cut_text("\n\n").0
+}
+
+// Each plate that was started is reported once, and it's wasted unless it's good and current.
+fn check_plates(played: Played, report_text: Str) {
+  is_released = played.ending is :released(_)
+  good = section(report_text, if is_released { "Plates for the press" } else { "Plates made" })
+  wasted = section(report_text, "Plates wasted")
+  for job in played.jobs {
+    line = "  {job.attempt.name()}:"
+    has_ended = job.ends <= played.time
+    is_current =
+      played.night.desk.pages(played.night.plan.plates[job.attempt.plate]) == job.attempt.pages
+    expected = match job.outcome {
+      :not_started(_) if has_ended => (0, 0)
+      :made if has_ended and is_current => (1, 0)
+      else => (0, 1)
+    }
+
+    expect (good.count(line), wasted.count(line)) == expected
+  }
+}
+
 // Reads the plates that go to the press, and sets them beside the copy and the report.
 fn check_edition(script: Script, played: Played) {
   text = report.report(played.night, played.ending)
-  for attempt in played.night.room.attempts { expect text.count("  {attempt.name()}:") == 1 }
+  check_plates(played, text)
 
   :released(released) = played.ending else return
   plates = released.mounted.map(each => pages.render(each.pages, script.plan)).join("\u{c}")
@@ -150,6 +252,8 @@ fn check_edition(script: Script, played: Played) {
 
   for at, slot in script.plan.stories {
     expect text.contains("(standby for {slot.story})") == not printed.has(slot.story)
+    expect section(text, "Stories held over").contains("  {slot.story}:")
+      == not printed.has(slot.story)
     lines = printed.get(slot.story) else continue
     versions = script.deliveries.filter(each => each.story == at and each.time <= played.time)
     expect versions.any(version => lines == lines_of(slot.story, version.lines))
