@@ -1,4 +1,6 @@
-import ./samples { plan_json, story_of }
+import ./plan { PageNumber, Space }
+import ./reader { read_edition, read_pointers }
+import ./samples { lines_of, plan_json, story_of }
 
 fn desk_with(standbys: [Story]) -> Desk { Desk.new(plan.parse(plan_json), copy standbys) }
 fn empty_desk() -> Desk { desk_with([]) }
@@ -87,4 +89,28 @@ test "the front page may change while a story that it points to could be replace
   expect desk.awaited_by([5, 6]) == [1, 2]
   desk.file(1, story_of("flood", 3))
   expect desk.awaited_by([1, 4]) == [0] and desk.awaited_by([2, 3]) == []
+}
+
+// Generated nights are small. Here the names are as long as they may be, and only differ at the
+// end.
+test "a large edition is printed in full, and every pointer and continuation can be followed" {
+  slots = List.filled_by(60, at => Slot {
+    story: "a-very-long-name-{at.zero_pad(3)}",
+    spaces: [Space { page: 2 + 17 * at, lines: 50 }, Space { page: 1010, lines: 50 }],
+    pointer: "a-very-long-name-{at.zero_pad(3)}",
+  })
+
+  large = Plan {
+    ..plan.parse(plan_json),
+    plates: List.filled_by(1010, at => [PageNumber(at + 1)]),
+    stories: slots,
+    standbys: [],
+  }
+
+  var desk = Desk.new(large, [])
+  for at, slot in slots { desk.file(at, story_of(slot.story, 98)) }
+  text = pages.render(desk.edition() else panic("every story is in"), large)
+  expect read_pointers(text) == slots.map(slot => ("{slot.story}", Int(slot.spaces[0].page)))
+  expect read_edition(text) == Map.of(slots, slot => ("{slot.story}", lines_of(slot.story, 98)))
+  expect text.lines().all(line => line.trim_prefix("\u{c}").size <= 40)
 }

@@ -1,6 +1,6 @@
 // A page, and how it's printed. Two equal Pages are the same version of that page.
 import unicode
-import ./legs { Leg, are_joined, is_start }
+import ./legs { Leg, are_joined, height, is_start }
 import ./plan { Name, PageNumber, Plan, Width, pointer_width }
 
 pub data Pointer { story: Name, wording: Text, page: PageNumber }
@@ -73,6 +73,10 @@ fn Pointer.line(self, width: Width) -> Text {
 }
 
 fn leg_lines(leg: Leg, width: Width) -> List<Text> {
+  // A leg that fits is printed whole, and takes up just its space.
+  claim if height(leg) <= leg.depth { result.size == leg.depth }
+  claim leg.lines.is_prefix_of(result[if leg.continued_from is none { 0 } else { 1 }..])
+
   catchline = leg.story.upper_ascii()
   var lines = List<Text>()
   if leg.continued_from is some(page) { lines.push("{catchline}, from page {page}") }

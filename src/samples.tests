@@ -25,3 +25,8 @@ pub fn copy_of(name: Str, lines: Int) -> Text {
 }
 
 pub fn story_of(name: Name, lines: Int) -> Story { stories.typeset(name, copy_of(name, lines), 40) }
+
+// Returns that copy as a reader should find it, without the indents.
+pub fn lines_of(name: Str, count: Int) -> List<Text> {
+  List.filled_by(count, at => if at == 0 { "{name.upper_ascii()} NEWS" } else { "{name} {at + 1}" })
+}

@@ -39,3 +39,12 @@ test "no line is too wide, and no letter is lost" (first: WordSize, rest: List<W
   expect lines.all(line => not line.is_blank() and unicode.display_width(line) <= 40)
   expect lines[1..].join("").replace(" ", "") == body.replace(" ", "")
 }
+
+test "a long headline is wrapped too" {
+  expect set("{"word ".repeat(9)}\nText.\nENDS")
+    == ["WORD ".repeat(8).trim_end(), "WORD", "  Text."]
+}
+
+test "a story that's been added to after its ENDS is unfinished again" {
+  expect set("Rain\nIt poured.\nENDS\nAnd then") fails Flaw.unfinished
+}

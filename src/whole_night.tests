@@ -6,7 +6,7 @@ import ./plan { Plan, Slot, Space }
 import ./plate_room { Attempt, MachineId, Outcome }
 import ./reader { read_edition, read_pointers }
 import ./report { Ending }
-import ./samples { copy_of, story_of }
+import ./samples { copy_of, lines_of, story_of }
 import ./legs
 
 const step = 500ms
@@ -190,10 +190,6 @@ fn play(script: Script, edit rng: random.Rng, may_fail: Bool) -> Played {
 
     time += step
   }
-}
-
-fn lines_of(name: Str, count: Int) -> List<Text> {
-  List.filled_by(count, at => if at == 0 { "{name.upper_ascii()} NEWS" } else { "{name} {at + 1}" })
 }
 
 // Each of the plan's pointers is printed, for its story or for the standby that the report names.
