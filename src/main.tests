@@ -116,6 +116,40 @@ test "a story that comes while another plate's file is being saved isn't replace
   })
 }
 
+test "with no spare time and machines that take all of theirs, the edition makes press time" {
+  in_newsroom(() => {
+    write_file("news/plan.json", plan_json.replace(`"spare_seconds": 5`, `"spare_seconds": 0`))
+    Exec.register("slowest", Script { steps: [:sleep(10s)] })
+    file(["budget", "flood"])
+
+    // The last safe moment may fall anywhere between two looks at the clock.
+    press = 30s + 25ms * each(0..21)
+    result = run_command("news --press {press.ms()}ms --machine slowest --out out")
+    expect result.exit_code == 0 and result.stdout.contains("clock (standby for match)")
+  })
+}
+
+test "a correction runs if there's time to remake its plate, and is reported if there isn't" {
+  in_newsroom(() => {
+    file(["budget", "flood"])
+    is_in_time = each(true, false)
+    process = start_command(tonight)
+    wait(if is_in_time { 39s } else { 51s })
+    write_file("news/copy/flood.txt", copy_of("flood", 4).replace("flood 2", "flood two"))
+    expect process.wait_for_exit(21s) == 0
+    expect contents("out/edition.txt").contains("flood two") == is_in_time
+    expect process.stdout().contains("left out:\n  flood: the copy came too late") != is_in_time
+  })
+}
+
+test "press time can be given in any zone" {
+  in_newsroom(() => {
+    press = time.format(Clock.now() + 2h + 65s).replace("Z", "+02:00")
+    process = start_command(tonight.replace("65s", press))
+    expect process.wait_for_exit(64s) is none and process.wait_for_exit(2s) == 1
+  })
+}
+
 test "without a standby for a late story, nothing is released" {
   in_newsroom(() => {
     process = start_command(tonight)
@@ -148,6 +182,7 @@ test "a signal stops the machines, and the report says what was left" {
     wait(12s)
     process.signal(:term)
     expect process.wait_for_exit(3s) == 143
+    expect Exec.signals.first() == :term  // The machine has a chance to clean up.
     expect process.stdout().starts_with("The Courier is NOT released: the run was interrupted.")
     expect process.stdout().ends_with("plate-3-try-1: it was stopped at the end of the night\n")
     expect process.stdout() == contents("out/report.txt") and read_file("out/edition.txt") is none
@@ -166,6 +201,33 @@ test "a plate that's spoiled or stuck is made again" {
     result = run_command(tonight)
     expect result.exit_code == 0 and result.stdout.contains("plate-2-try-2: pages 2, 3")
     expect result.stdout.ends_with("wasted:\n  plate-2-try-1: machine 2 spoiled it: {reason}\n")
+  })
+}
+
+test "a slow plate is kept if it takes less than twice its time, and is then told to stop" {
+  in_newsroom(() => {
+    file(["budget", "flood", "match"])
+    time_taken = each(19.5s, 20.5s)
+    Exec.register("platesetter", Script { steps: [:sleep(time_taken)] }, [
+      "./out/plates/plate-2-try-1.txt",
+    ])
+    result = run_command(tonight)
+    expect result.exit_code == 0
+    expect result.stdout.contains("plate-2-try-1: pages 2, 3") == (time_taken < 20s)
+  })
+}
+
+test "a machine that fails at once gets no other plate until that one's time is up" {
+  in_newsroom(() => {
+    file(["budget", "flood", "match"])
+    Exec.register("jammed", Script { code: 1 })
+    process = start_command(tonight.replace("platesetter", "jammed"))
+    wait(0.2s)
+    expect process.stderr().count(" starts ") == 2  // Neither machine waits for the next look.
+    wait(9.5s)
+    expect process.stderr().count(" starts ") == 2
+    wait(1s)
+    expect process.stderr().count(" starts ") == 4
   })
 }
 

@@ -23,7 +23,7 @@ test "a machine is busy until it finishes, however long that takes" {
 test "only whole plates count toward what there's time for" {
   var room = PlateRoom.new(10s)
   expect room.capacity(at(0s), at(30s)) == 6 and room.capacity(at(1ms), at(30s)) == 4
-  expect room.capacity(at(1m), at(30s)) == 0
+  expect room.capacity(at(1m), at(30s)) == 0 and room.capacity(at(0s), at(24h)) == 17_280
   room.give(0, 0s)
   expect room.capacity(at(0s), at(30s)) == 5 and room.capacity(at(10s), at(30s)) == 4
 }
