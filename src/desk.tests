@@ -83,6 +83,11 @@ test "the longest standby that fits is used, and only once" {
   expect desk.places.map(place => place.story?.name else "") == ["short", "exact", ""]
 }
 
+test "of equal standbys, the first listed is used" {
+  var desk = desk_with([story_of("otters", 3), story_of("clock", 3)])
+  expect desk.replace(2) and desk.places[2].story?.name == "otters"
+}
+
 test "the front page may change while a story that it points to could be replaced" {
   var desk = desk_with([story_of("otters", 5)])
   expect desk.awaited_by([1, 4]) == [0, 1]  // The standby is too long for the match report.

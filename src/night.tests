@@ -95,3 +95,13 @@ test "a story that comes after its standby is held over" {
   expect night.work(51s) == ["match: the copy came too late"]
   expect night.desk.places[2].story?.name == "clock"
 }
+
+// NOTES.md has this as an open question.
+test "a replacement is final, even if another late story then has no standby" {
+  var night = Night.new(plan.parse(plan_json), [story_of("clock", 3)], at(65s))
+  night.write(0, copy_of("budget", 4))
+  expect night.work(40s).has("flood is late, so clock takes its place")
+  night.write(1, copy_of("flood", 4), 41s)
+  _ = night.work(64s)
+  expect night.release() is none and night.desk.places[2].is_awaited()
+}

@@ -69,6 +69,12 @@ test "only as many stories are given up as one plate needs" {
   expect night.running() == ["budget", "otters", "clock"]
 }
 
+test "of plates with equally few late stories, the last in the plan gives way first" {
+  var night = shift(60s, two_standbys())
+  night.schedule.plates = [[2, 5], [1, 4], [3, 6]]
+  expect night.turn(39.6s) == ["plate-3-try-1"] and night.running() == ["", "", "clock"]
+}
+
 test "a story that no standby fits is waited for past the deadline" {
   var night = shift(60s, [story_of("otters", 5)])
   for at in 0..2 { night.file(at) }

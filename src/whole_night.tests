@@ -231,12 +231,27 @@ fn check_plates(played: Played, report_text: Str) {
   }
 }
 
+// If there's no edition, the editor is told just which stories and plates it lacks.
+fn check_what_is_left(played: Played, report_text: Str) {
+  for place in played.night.desk.places {
+    line = "  {place.slot.story}:"
+    expect section(report_text, "Stories still awaited").contains(line) == (place.story is none)
+    expect section(report_text, "Stories held over").contains(line) == place.is_replaced()
+  }
+
+  finished = played.jobs.filter(job => job.ends <= played.time)
+  for at, plate in played.night.plan.plates {
+    expect section(report_text, "Plates still to make").contains("  plate {at + 1}:")
+      != is_in_hand(plate, played.night, finished, played.time)
+  }
+}
+
 // Reads the plates that go to the press, and sets them beside the copy and the report.
 fn check_edition(script: Script, played: Played) {
   text = report.report(played.night, played.ending)
   check_plates(played, text)
 
-  :released(released) = played.ending else return
+  :released(released) = played.ending else return check_what_is_left(played, text)
   plates = released.mounted.map(each => pages.render(each.pages, script.plan)).join("\u{c}")
   printed = read_edition(plates)
   expect plates.count("\u{c}") + 1 == script.plan.plates.sum(plate => plate.size)
