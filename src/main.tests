@@ -142,6 +142,19 @@ test "a correction runs if there's time to remake its plate, and is reported if 
   })
 }
 
+test "a correction is too late even for an idle machine, if it couldn't finish in time" {
+  in_newsroom(() => {
+    file(["budget", "flood"])
+    process = start_command(tonight)
+    wait(45s)
+    file(["match"])
+    wait(6s)
+    write_file("news/copy/flood.txt", copy_of("flood", 3))
+    expect process.wait_for_exit(4s) == 0
+    expect process.stdout().contains("left out:\n  flood: the copy came too late")
+  })
+}
+
 test "press time can be given in any zone" {
   in_newsroom(() => {
     press = time.format(Clock.now() + 2h + 65s).replace("Z", "+02:00")
