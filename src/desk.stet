@@ -1,6 +1,6 @@
 // What stands in each of the plan's slots, and the pages that follow from that. Pages are always
 // made up afresh from the slots, so no pointer or continuation can be left over from before.
-import ./legs { Leg, flow, holds_story, is_chain, is_start, room }
+import ./legs { Leg, flow, holds_story, is_chain, room }
 import ./pages {
   Page, Pointer, has_next, has_previous, has_start, nothing_dangles, nothing_runs_twice,
 }
@@ -270,11 +270,10 @@ proof fn one_leg_each(places: [Place], number: Int) {
     .flat_map(place => place.legs.filter(leg => leg.page == number))
     .all_distinct(leg => leg.story)
 
+  // The last place adds at most one leg, and no earlier place has its story.
   last = places.last() else return
   rest = places[..places.size - 1]
   one_leg_each(rest, number)
-  prove last.legs.all_distinct(leg => leg.page)
-  prove last.legs.filter(leg => leg.page == number).size <= 1
   prove every leg in last.legs { leg.story == name_in(last) }
   prove every leg in rest.flat_map(place => place.legs.filter(leg => leg.page == number)) {
     leg.story != name_in(last)
@@ -291,10 +290,4 @@ proof fn one_start_each(desk: Desk, edition: [Page]) {
   }
 
   claim nothing_runs_twice(edition)
-
-  prove every place in desk.places {
-    every leg in place.legs {
-      leg.story == name_in(place) and if is_start(leg) { leg.page == place.slot.spaces[0].page }
-    }
-  }
 }

@@ -76,6 +76,8 @@ pub fn flow(story: Story, spaces: Spaces) -> List<Leg>? {
 
     // Each is in its own space, which is how the next one knows the page to point back to.
     invariant every i, leg in legs { fills(leg, story, spaces[i]) }
+
+    // They're joined up. The prover can find this by itself, but it takes far longer.
     invariant every i in 1..at { follows(legs[i - 1], legs[i]) }
     invariant if at > 0 { legs[0].lines.size > 0 and legs[0].continued_from is none }
 

@@ -113,7 +113,6 @@ fn Plan.check_plates(self) {
 
     for done, page in plate {
       invariant seen.size == page_total(@plates[..at]) + done
-      invariant every other in seen { is_on_a_plate(other, @plates) }
 
       if not seen.add(page) {
         fail BadPlan { reason: "page {page} is on the plates twice" }
@@ -140,19 +139,13 @@ fn Plan.check_names(self) {
 
     if not seen.add(name) { fail BadPlan { reason: "the name {name} is used twice" } }
   }
-
-  prove every at, slot in @stories { names[at] == slot.story }
-  prove every at, name in @standbys { names[@stories.size + at] == name }
 }
 
 fn Plan.check_slot(self, slot: Slot) {
   claim if succeeds { is_on_pages(slot, page_total(@plates)) }
 
   var seen = Set<Int>()
-  for at, space in slot.spaces {
-    invariant every i in 0..at { seen.has(slot.spaces[i].page) }
-    invariant slot.spaces[..at].all_distinct(each => each.page)
-
+  for space in slot.spaces {
     if space.page > @page_count() {
       fail BadPlan { reason: "{slot.story} is on page {space.page}, which is on no plate" }
     }

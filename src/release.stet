@@ -1,7 +1,7 @@
 // Decides whether the edition may go to press. Only this module can make a Release.
 import ./desk { Desk }
 import ./pages { Page, nothing_dangles, nothing_runs_twice }
-import ./plan { Plate, covers, is_on_a_plate }
+import ./plan { Plate, covers }
 import ./plate_room { Attempt }
 
 pub type Release {
@@ -62,16 +62,5 @@ proof fn every_page_is_carried(edition: [Page], plates: [Plate], mounted: [Attem
   require every at, attempt in mounted { carries(attempt, plates[at], edition) }
   claim every page in edition {
     any attempt in mounted { attempt.outcome is :made and attempt.pages.has(page) }
-  }
-
-  prove every at, page in edition {
-    any attempt in mounted { attempt.outcome is :made and attempt.pages.has(page) }
-  } by {
-    prove is_on_a_plate(at + 1, plates)
-    prove every i, plate in plates {
-      every j, number in plate {
-        if number == at + 1 { mounted[i].pages[j] == page and mounted[i].pages.has(page) }
-      }
-    }
   }
 }

@@ -84,8 +84,6 @@ fn with_standbys(take desk: Desk, plate: Plate) -> Desk? {
   claim if result is some(settled) { only_fills_gaps(old desk, settled) }
 
   while desk.awaited_by(plate).first() is some(at) {
-    invariant only_fills_gaps(old desk, desk)
-
     if not desk.replace(at) { return none }
   }
 
