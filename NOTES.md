@@ -8,6 +8,12 @@ SPEC.md is a brief, so these were decided without the owner.
 - **Does a short standby fit?** Here it does, and the rest of its space is left blank.
 - **What if no standby fits a late story?** The story is awaited until press time. If it doesn't
   come, the edition isn't released. Nothing is cut, and no page goes out with a hole for it.
+- **Should a replacement be undone to save the edition?** Here it isn't. If two stories are late and
+  one standby fits both, it may go to the one that then comes. If the other never does, the edition
+  isn't released, though the standby could have been moved.
+- **Who allows for the program's own time?** Here the editor does, in `spare_seconds`. Reading the
+  copy and saving a plate's file aren't in the schedule. So with a slow disk or many plates, no
+  spare time and machines that take all of `plate_seconds`, rule 6 can fail.
 - **Can a finished story be pulled?** Not by removing its file or its last line, since an editor
   does both for a moment as it saves. The last finished version runs, unless another replaces it.
 - **Should a night that was stopped carry on where it left off?** Here it doesn't. A new run needs a
@@ -25,6 +31,8 @@ SPEC.md is a brief, so these were decided without the owner.
 
 ## Other rules
 - The edition is released as soon as it's ready. It doesn't wait for press time in case of corrections.
+- A signal that comes before the last look at the copy is over stops the release, even if every
+  plate is made.
 - The last safe moment is when a free machine can no longer stay idle, less up to half a second.
   Then just one plate's late stories are replaced: those of the plate that has fewest, and in a tie,
   of the last in the plan. If the standbys can't cover all of a plate's, it's passed over.

@@ -182,6 +182,8 @@ pub fn Night.finish(edit self, machine: MachineId, outcome: Outcome) {
 }
 
 pub fn Night.release(self) -> Release? {
+  // Nothing else is asked of the edition, so one that's ready is never held back.
+  claim result == release.release(@desk, @plan.plates, @room.attempts)
   claim if result is some(released) {
     released.edition.size == page_total(@plan.plates)
       and (every place in @desk.places { place.story is not none })
