@@ -116,6 +116,17 @@ test "a story that comes while another plate's file is being saved isn't replace
   })
 }
 
+test "a story whose file hangs is late, and doesn't hold up the night" {
+  in_newsroom(() => {
+    file(["budget", "flood", "match"])
+    set_disk_fault(:stalled("news/copy/match.txt"))
+    process = start_command(tonight)
+    expect process.wait_for_exit(65s) == 0
+    expect process.stdout().contains("clock (standby for match)")
+    expect process.stdout().contains("held over:\n  match: the copy can't be read")
+  })
+}
+
 test "with no spare time and machines that take all of theirs, the edition makes press time" {
   in_newsroom(() => {
     write_file("news/plan.json", plan_json.replace(`"spare_seconds": 5`, `"spare_seconds": 0`))
