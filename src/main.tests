@@ -127,6 +127,36 @@ test "a story whose file hangs is late, and doesn't hold up the night" {
   })
 }
 
+// The match report never comes. The other stories are read before anything hangs.
+fn start_and_hang(after: Duration) -> HostProcess {
+  write_file("news/plan.json", plan_json.replace(`"spare_seconds": 5`, `"spare_seconds": 15`))
+  file(["budget", "flood"])
+  process = start_command(tonight.replace("65s", "75s"))
+  wait(after)
+  set_disk_fault(:stalled(each("news/copy/budget.txt", "news/copy/match.txt", "news/copy")))
+  process
+}
+
+test "whatever copy hangs, and whenever, the edition makes press time" {
+  in_newsroom(() => {
+    after = each(1s, 20s, 49s, 55s)
+    process = start_and_hang(after)
+    expect process.wait_for_exit(75s - after) == 0
+    expect process.stdout().contains("clock (standby for match)")
+    expect contents("out/edition.txt").contains("budget 4")
+  })
+}
+
+test "whatever copy hangs, a signal ends the night with a report" {
+  in_newsroom(() => {
+    process = start_and_hang(1s)
+    wait(each(0.5s, 30s))
+    process.signal(:term)
+    expect process.wait_for_exit(0.5s) == 143
+    expect process.stdout().starts_with("The Courier is NOT released: the run was interrupted.")
+  })
+}
+
 test "with no spare time and machines that take all of theirs, the edition makes press time" {
   in_newsroom(() => {
     write_file("news/plan.json", plan_json.replace(`"spare_seconds": 5`, `"spare_seconds": 0`))
