@@ -37,6 +37,8 @@ SPEC.md is a brief, so these were decided without the owner.
   Then just one plate's late stories are replaced: those of the plate that has fewest, and in a tie,
   of the last in the plan. If the standbys can't cover all of a plate's, it's passed over.
 - A late story gets the longest unused standby that fits, or the first listed of equal ones.
+- A story's file that doesn't answer within a second can't be read, for that look at the copy. The
+  story is late, or its earlier version stands.
 - A replacement is final, even if the story comes a moment later.
 - Copy that's too long is never cut. It counts as late until it's filed shorter.
 - The front page is made before the stories that it points to are in, if there's time to make it again.

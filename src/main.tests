@@ -127,10 +127,11 @@ test "a story whose file hangs is late, and doesn't hold up the night" {
   })
 }
 
-// The match report never comes. The other stories are read before anything hangs.
+// The match report is never finished. The other stories are read before anything hangs.
 fn start_and_hang(after: Duration) -> HostProcess {
   write_file("news/plan.json", plan_json.replace(`"spare_seconds": 5`, `"spare_seconds": 15`))
   file(["budget", "flood"])
+  write_file("news/copy/match.txt", "Cup final")
   process = start_command(tonight.replace("65s", "75s"))
   wait(after)
   set_disk_fault(:stalled(each("news/copy/budget.txt", "news/copy/match.txt", "news/copy")))
