@@ -158,6 +158,19 @@ test "whatever copy hangs, a signal ends the night with a report" {
   })
 }
 
+test "a last plate that's made in time counts, though the copy was being read at press time" {
+  in_newsroom(() => {
+    file(["budget", "flood", "match"])
+    process = start_command(tonight.replace("65s", "18.3s"))
+    wait(17.6s)
+    set_disk_fault(:stalled("news/copy/budget.txt"))
+    wait(0.9s)
+    set_disk_fault(:ok)
+    expect process.wait_for_exit(1s) == 0
+    expect process.stdout().ends_with("Plates wasted: none\n")
+  })
+}
+
 test "with no spare time and machines that take all of theirs, the edition makes press time" {
   in_newsroom(() => {
     write_file("news/plan.json", plan_json.replace(`"spare_seconds": 5`, `"spare_seconds": 0`))
