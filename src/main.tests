@@ -171,6 +171,49 @@ test "a last plate that's made in time counts, though the copy was being read at
   })
 }
 
+// The last plate is made at 18 s. From this time on, each look at the copy takes a second.
+fn start_with_slow_looks(from: Duration, press: Duration) -> HostProcess {
+  file(["budget", "flood", "match"])
+  process = start_command(tonight.replace("65s", "{press.ms()}ms"))
+  wait(from)
+  set_disk_fault(:stalled("news/copy/budget.txt"))
+  process
+}
+
+test "wherever the looks at the copy fall, plates that are made by press time are released" {
+  in_newsroom(() => {
+    process = start_with_slow_looks(15.1s + 250ms * each(0..5), each(18.1s, 18.5s, 19s))
+    expect process.wait_for_exit(6s) == 0
+  })
+}
+
+test "wherever the looks at the copy fall, a plate that's made before a signal isn't wasted" {
+  in_newsroom(() => {
+    from = 15.1s + 250ms * each(0..5)
+    process = start_with_slow_looks(from, 65s)
+    wait(18.1s - from)
+    process.signal(:term)
+    expect process.wait_for_exit(1s) == 143
+    expect process.stdout().contains("Plates still to make: none")
+    expect process.stdout().ends_with("Plates wasted: none\n")
+  })
+}
+
+test "press time waits for one more look at the copy at most, and no plate is started after it" {
+  in_newsroom(() => {
+    process = start_with_slow_looks(6.1s + 250ms * each(0..5), each(8.5s, 9s))
+    expect process.wait_for_exit(5s) == 1
+    expect process.stderr().count(" starts ") == 2
+  })
+}
+
+test "a plate that's made just after press time is too late" {
+  in_newsroom(() => {
+    file(["budget", "flood", "match"])
+    expect run_command(tonight.replace("65s", "17.9s")).exit_code == 1
+  })
+}
+
 test "with no spare time and machines that take all of theirs, the edition makes press time" {
   in_newsroom(() => {
     write_file("news/plan.json", plan_json.replace(`"spare_seconds": 5`, `"spare_seconds": 0`))
