@@ -31,6 +31,9 @@ SPEC.md is a brief, so these were decided without the owner.
 
 ## Other rules
 - The edition is released as soon as it's ready. It doesn't wait for press time in case of corrections.
+- If the program is held up past press time, as by a slow file or Ctrl-Z, it can't tell when a plate
+  came out. It counts those that are made by then, and releases the edition if that completes it.
+  It starts no plate after press time.
 - A signal that comes before the last look at the copy is over stops the release, even if every
   plate is made.
 - The last safe moment is when a free machine can no longer stay idle, less up to half a second.

@@ -148,6 +148,10 @@ pub fn Night.next_plate(edit self, now: Moment) -> Attempt? {
   claim only_fills_gaps(old @desk, @desk)
   claim if @schedule.slack(old @desk, @room, now) >= 0 { @desk == old @desk }
 
+  // Nothing is begun after press time.
+  claim if now >= @press_time { result is none and @desk == old @desk }
+
+  if now >= @press_time { return none }
   awaited = @desk.places.map(place => place.is_awaited())
   attempt = @schedule.next(edit @desk, @room, now)
   for at, place in @desk.places {

@@ -14,6 +14,9 @@ import ./schedule
 
 const poll_interval = schedule.look_ahead / 2
 
+// When the night is over, the machines get this long to say what they've already made.
+const last_call = 10ms
+
 // How long a machine's program has to clean up, between SIGTERM and SIGKILL.
 pub const grace = 2s
 
@@ -45,22 +48,32 @@ fn Runner.work(edit self, edit night: Night) -> Ending {
   claim before Night.release(_) { has_just_read_copy() }
   claim before Night.next_plate(_, _) { has_just_read_copy() }
 
+  var is_past_press = false
   while @read_copy(edit night) {
     tell_news(edit night)
     if night.release() is some(released) { return :released(released) }
-    if Clock.now() >= night.press_time { return :out_of_time }
+    if is_past_press { return :out_of_time }
 
     // Sending a plate takes time, so the copy is read again before the other machine gets one.
     has_more_to_do = @start_plate(edit night) and night.room.free_machine(Clock.now()) is not none
     tell_news(edit night)
-    pause = if has_more_to_do { 0s } else { min(poll_interval, night.press_time - Clock.now()) }
-    tasks.limit_waits(pause, () => @machines.wait())
-    while @machines.next() is some(event) {
-      if event is :exited(machine, result) { night.finish(machine, outcome_of(result.status)) }
-    }
+    pause = min(poll_interval, max(night.press_time - Clock.now(), last_call))
+    @hear_from_machines(edit night, if has_more_to_do { 0s } else { pause })
+
+    // The clock is read here, since a plate may be made while the copy is being read.
+    is_past_press = Clock.now() >= night.press_time
   }
 
+  tasks.uncanceled(forever, () => @hear_from_machines(edit night, last_call))
   :interrupted
+}
+
+// Records the plates that have come out, and waits this long for one if none has.
+fn Runner.hear_from_machines(edit self, edit night: Night, pause: Duration) {
+  tasks.limit_waits(pause, () => @machines.wait())
+  while @machines.next() is some(event) {
+    if event is :exited(machine, result) { night.finish(machine, outcome_of(result.status)) }
+  }
 }
 
 spec fn has_just_read_copy() -> Bool {
