@@ -253,6 +253,21 @@ test "a correction is too late even for an idle machine, if it couldn't finish i
   })
 }
 
+test "a correction that had no time at first runs once quick machines have made some" {
+  in_newsroom(() => {
+    Exec.register("quick", Script { steps: [:sleep(2s)] })
+    file(["budget", "flood", "match"])
+    process = start_command("news --press 30s --machine quick --out out")
+    wait(1s)
+    write_file("news/copy/budget.txt", copy_of("budget", 3))
+    write_file("news/copy/flood.txt", copy_of("flood", 4).replace("flood 2", "flood two"))
+    expect process.wait_for_exit(10s) == 0
+    expect process.stderr().count("flood: the copy came too late") == 1
+    expect contents("out/edition.txt").contains("flood two")
+    expect process.stdout().contains("Changes left out: none")
+  })
+}
+
 test "press time can be given in any zone" {
   in_newsroom(() => {
     press = time.format(Clock.now() + 2h + 65s).replace("Z", "+02:00")
