@@ -91,6 +91,13 @@ pub fn Night.receive(edit self, at: Size, take filing: Filing, now: Moment) {
     @desk.places[at].story == story
   }
 
+  // A correction is only too late if there's no time for it now, whatever there was before.
+  claim if @latest[at].setback is some(:too_late) and not @desk.places[at].is_replaced() {
+    filing is :found(source)
+      and stories.typeset(@plan.stories[at].story, source, @plan.width) returns story
+      and (old self).has_time_for(at, story, now) returns false
+  }
+
   if filing == @latest[at].filing { return }
 
   name = @plan.stories[at].story

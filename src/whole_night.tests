@@ -1,5 +1,6 @@
 // Plays whole nights on generated plans, with generated copy and machines.
 import random
+import ./desk { Desk }
 import ./night { Night }
 import ./pages
 import ./plan { Plan, Slot, Space }
@@ -99,21 +100,26 @@ fn random_job(edit rng: random.Rng, attempt: Attempt, now: Duration, may_fail: B
 
 // A plain model of the last safe moment, which shares no code with the schedule. It leaves the free
 // machines idle for one more step, and then queues up every plate that may still have to be made.
-fn can_wait(script: Script, night: Night, jobs: [Job], time: Duration) -> Bool {
+fn can_wait(script: Script, night: Night, owed: Int, jobs: [Job], time: Duration) -> Bool {
   var queues = List<Duration>()
   for machine in 0..2 {
     if night.room.is_retired(machine) { continue }
     queues.push(max(time + step, due_back(machine, jobs, time)))
   }
 
-  for plate in script.plan.plates {
-    if not may_change(plate, night) and is_in_hand(plate, night, jobs, time) { continue }
+  for _ in 0..owed {
     queues.sort()
     queues[0] += plate_time
     if queues[0] > script.deadline { return false }
   }
 
   true
+}
+
+fn plates_owed(script: Script, desk: Desk, jobs: [Job], time: Duration) -> Int {
+  script.plan.plates.count(
+    plate => may_change(plate, desk) or not is_in_hand(plate, desk, jobs, time)
+  )
 }
 
 fn due_back(machine: MachineId, jobs: [Job], time: Duration) -> Duration {
@@ -127,23 +133,23 @@ fn is_free(machine: MachineId, night: Night, jobs: [Job], time: Duration) -> Boo
     and jobs.all(job => job.attempt.machine != machine or job.ends <= time)
 }
 
-fn may_change(plate: plan.Plate, night: Night) -> Bool {
-  night.desk.places.filter(place => place.story is none).any(place => {
+fn may_change(plate: plan.Plate, desk: Desk) -> Bool {
+  desk.places.filter(place => place.story is none).any(place => {
     spaces = place.slot.spaces
-    has_standby = night.desk.standbys.any(standby => legs.flow(standby, spaces) is not none)
+    has_standby = desk.standbys.any(standby => legs.flow(standby, spaces) is not none)
     spaces.any(space => plate.has(space.page))
       or (plate.has(1) and place.slot.pointer is not none and has_standby)
   })
 }
 
-fn is_in_hand(plate: plan.Plate, night: Night, jobs: [Job], time: Duration) -> Bool {
-  current = night.desk.pages(plate)
+fn is_in_hand(plate: plan.Plate, desk: Desk, jobs: [Job], time: Duration) -> Bool {
+  current = desk.pages(plate)
   jobs.any(job => current == job.attempt.pages and (job.ends > time or job.outcome is :made))
 }
 
 // Asks for the next plate, and checks the answer against the model.
 fn next_plate(script: Script, edit night: Night, jobs: [Job], time: Duration) -> Attempt? {
-  had_time = can_wait(script, night, jobs, time)
+  had_time = can_wait(script, night, plates_owed(script, night.desk, jobs, time), jobs, time)
   unused = night.desk.standbys.size
   attempt = night.next_plate(Moment.epoch() + time)
 
@@ -152,12 +158,28 @@ fn next_plate(script: Script, edit night: Night, jobs: [Job], time: Duration) ->
 
   if attempt is some(started) {
     expect is_free(started.machine, night, jobs, time)
-    expect not is_in_hand(script.plan.plates[started.plate], night, jobs, time)
+    expect not is_in_hand(script.plan.plates[started.plate], night.desk, jobs, time)
   } else if script.is_stocked and not had_time {
     expect not is_free(0, night, jobs, time) and not is_free(1, night, jobs, time)
   }
 
   attempt
+}
+
+// Shows the night a story's file. If that's a correction that fits, it has to be on its page just
+// when the model has time for it now, or it needs no more plates.
+fn receive(script: Script, edit night: Night, delivery: Delivery, jobs: [Job], time: Duration) {
+  at = delivery.story
+  name = script.plan.stories[at].story
+  var desk = copy night.desk
+  night.receive(at, :found(copy copy_of(name, delivery.lines).bytes), Moment.epoch() + time)
+  if desk.places[at].story?.name != name { return }
+
+  owed_before = plates_owed(script, desk, jobs, time)
+  desk.file(at, story_of(name, delivery.lines)) catch _ { return }
+  owed = plates_owed(script, desk, jobs, time)
+  has_time = owed <= owed_before or can_wait(script, night, owed, jobs, time)
+  expect (night.desk == desk) == has_time
 }
 
 fn play(script: Script, edit rng: random.Rng, may_fail: Bool) -> Played {
@@ -173,9 +195,15 @@ fn play(script: Script, edit rng: random.Rng, may_fail: Bool) -> Played {
       night.finish(job.attempt.machine, job.outcome)
     }
 
-    for delivery in script.deliveries.filter(each => each.time == time) {
-      text = copy_of(script.plan.stories[delivery.story].story, delivery.lines)
-      night.receive(delivery.story, :found(copy text.bytes), now)
+    // Each file is read at every step, whether or not it has changed.
+    for story in 0..script.plan.stories.size {
+      earlier = script.deliveries.last_where(each => each.story == story and each.time < time)
+      fresh = script.deliveries.filter(each => each.story == story and each.time == time)
+      if earlier is some(delivery) and fresh.is_empty() {
+        receive(script, edit night, delivery, jobs, time)
+      }
+
+      for delivery in fresh { receive(script, edit night, delivery, jobs, time) }
     }
 
     if night.release() is some(released) {
@@ -242,7 +270,7 @@ fn check_what_is_left(played: Played, report_text: Str) {
   finished = played.jobs.filter(job => job.ends <= played.time)
   for at, plate in played.night.plan.plates {
     expect section(report_text, "Plates still to make").contains("  plate {at + 1}:")
-      != is_in_hand(plate, played.night, finished, played.time)
+      != is_in_hand(plate, played.night.desk, finished, played.time)
   }
 }
 
