@@ -46,7 +46,8 @@ SPEC.md is a brief, so these were decided without the owner.
 - Copy that's too long is never cut. It counts as late until it's filed shorter.
 - The front page is made before the stories that it points to are in, if there's time to make it again.
 - A correction is left out if the plates that it needs can't be made in time. The earlier version
-  stands, and is the current one. The correction isn't tried again unless its file changes.
+  stands, and is the current one. The correction goes in after all if time comes free before the
+  edition is released.
 - A plate that goes out of date while it's being made is finished, unless the night ends first. It's
   used after all if the correction is taken back.
 - A machine is stopped after twice `plate_seconds`. After any failure, it gets no other plate until

@@ -98,7 +98,9 @@ pub fn Night.receive(edit self, at: Size, take filing: Filing, now: Moment) {
       and (old self).has_time_for(at, story, now) returns false
   }
 
-  if filing == @latest[at].filing { return }
+  // Time can come free, as when a machine is quick, so a correction that had none is judged again.
+  needs_time = @latest[at].setback is some(:too_late) and not @desk.places[at].is_replaced()
+  if filing == @latest[at].filing and not needs_time { return }
 
   name = @plan.stories[at].story
   was_awaited = @desk.places[at].is_awaited()
