@@ -39,3 +39,23 @@ echo "$pages pages took $(( $(date +%s) - start )) s"
 [ "$(grep -c '(standby for' report)" = $(( 2 * (pages - 1) )) ]
 [ "$(grep -c ', from page' out/edition.txt)" = $(( 4 * (pages - 1) )) ]
 grep -qx 'Plates wasted: none' report
+
+# Every story is changed at once, when there's no time left to remake a plate. Those corrections are
+# judged at each look, which mustn't hold up the last story.
+for standby in news/standby/b*.txt; do mv "$standby" "news/copy/s${standby##*/b}"; done
+mv news/copy/s0.txt last.txt
+sed -i 's/"spare_seconds": 0/"spare_seconds": 600/; s/"standbys": \[.*\]}/"standbys": []}/' news/plan.json
+"$PROGRAM" news --press 5m --machine true --out changed > report 2> log &
+night=$!
+for _ in $(seq 200); do
+  [ "$(grep -c 'has made' log)" = $(( pages / 8 - 2 )) ] && break
+  sleep 0.1
+done
+start=$(date +%s)
+sed -i 's/lazy/idle/' news/copy/*.txt
+mv last.txt news/copy/s0.txt
+wait "$night"
+took=$(( $(date +%s) - start ))
+echo "after a change to every story, the last one took $took s"
+[ "$took" -le 30 ]
+[ "$(grep -c 'came too late' report)" -gt $(( 3 * pages )) ]
