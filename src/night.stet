@@ -32,8 +32,10 @@ pub type Night {
   pub readonly room: PlateRoom,
   pub readonly latest: List<Latest>,  // one for each of the plan's stories
   schedule: Schedule,
+  known_owed: Int? = none,  // kept while corrections wait, since it's slow to count
   news: List<Text> = [],
 }
+  claim if @known_owed is some(owed) { owed == @schedule.owed(@desk, @room) }
   // The plates that are scheduled and released have every page of the paper.
   claim @desk.page_count == page_total(@plan.plates) and covers(@plan.plates, @desk.page_count)
   claim @schedule.plates == @plan.plates
@@ -113,6 +115,7 @@ pub fn Night.receive(edit self, at: Size, take filing: Filing, now: Moment) {
   }
 
   if setback is none {
+    @known_owed = none
     @news.push(if was_awaited { "{name} is in" } else { "{name} is corrected" })
   } else if setback is some(why) and setback != @latest[at].setback {
     stands = if was_awaited or @desk.places[at].is_replaced() {
@@ -122,6 +125,10 @@ pub fn Night.receive(edit self, at: Size, take filing: Filing, now: Moment) {
     }
 
     @news.push("{name}: {why.description()}{stands}")
+  }
+
+  if setback is some(:too_late) and @known_owed is none {
+    @known_owed = @schedule.owed(@desk, @room)
   }
 
   @latest[at] = Latest { filing, setback }
@@ -145,10 +152,13 @@ fn Night.story_to_file(self, at: Size, filing: Filing, now: Moment) -> Story {
 
 // A correction mustn't cost the edition its press time. One that needs no more plates never does.
 fn Night.has_time_for(self, at: Size, correction: Story, now: Moment) -> Bool {
-  var corrected = copy @desk
-  corrected.file(at, correction)
-  slack = @schedule.slack(corrected, @room, now)
-  slack >= 0 or slack >= @schedule.slack(@desk, @room, now)
+  spaces = @plan.stories[at].spaces
+  version = legs.flow(correction, spaces)
+    else fail TooLong { extra_lines: correction.lines.size - legs.room(spaces) }
+
+  extra = @schedule.extra_owed(version, @desk, @room)
+  extra <= 0
+    or extra + (@known_owed else @schedule.owed(@desk, @room)) <= @schedule.capacity(@room, now)
 }
 
 // Returns a plate that a free machine should start now. Pass it to `start` once it's been sent.
@@ -162,6 +172,7 @@ pub fn Night.next_plate(edit self, now: Moment) -> Attempt? {
 
   if now >= @press_time { return none }
   awaited = @desk.places.map(place => place.is_awaited())
+  @known_owed = none
   attempt = @schedule.next(edit @desk, @room, now)
   for at, place in @desk.places {
     if awaited[at] and place.story is some(standby) {
@@ -175,6 +186,7 @@ pub fn Night.next_plate(edit self, now: Moment) -> Attempt? {
 pub fn Night.start(edit self, attempt: Attempt, now: Moment) {
   claim attempt.outcome is :making and @room.attempts == (old @room).attempts + [attempt]
 
+  @known_owed = none
   @room.start(attempt, now)
   @news.push("machine {attempt.machine + 1} starts {attempt.name()}")
 }
@@ -182,6 +194,7 @@ pub fn Night.start(edit self, attempt: Attempt, now: Moment) {
 pub fn Night.finish(edit self, machine: MachineId, outcome: Outcome) {
   claim records((old @room).attempts, @room.attempts, machine, outcome)
 
+  @known_owed = none
   name = @room.finish(machine, outcome).name()
   @news.push(
     if outcome is :spoiled(reason) | :not_started(reason) {

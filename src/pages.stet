@@ -48,6 +48,12 @@ pub spec fn nothing_runs_twice(edition: [Page]) -> Bool {
   }
 }
 
+// Returns the page as it would be with another version of a story, which has these legs.
+pub fn Page.with_legs(self, version: [Leg]) -> Page {
+  new_leg = version.first_where(leg => leg.page == @number) else return self
+  Page { ..self, legs: @legs.map(leg => if leg.story == new_leg.story { new_leg } else { leg }) }
+}
+
 // Prints pages as text, with a form feed between them.
 pub fn render(pages: [Page], plan: Plan) -> Text {
   pages.map(page => page.lines(plan).join("\n") + "\n").join("\u{c}")

@@ -4,6 +4,7 @@
 // all that are owed, late stories are waited for. Once a free machine can't be left idle, just
 // enough of them are replaced to give it one plate, and the others get a little longer.
 import ./desk { Desk, only_fills_gaps }
+import ./legs { Leg }
 import ./pages { Page }
 import ./plan { Plate }
 import ./plate_room { Attempt, PlateRoom }
@@ -24,15 +25,37 @@ fn Schedule.is_settled(self, plate: Size, desk: Desk) -> Bool {
   desk.awaited_by(@plates[plate]).is_empty()
 }
 
-// Returns how many plates there would be time for beyond those that are owed, if the free machines
-// were left idle for now. It's negative once they can't be.
-pub fn Schedule.slack(self, desk: Desk, room: PlateRoom, now: Moment) -> Int {
+// Returns how many plates are owed. That takes a while, since it makes up every page.
+pub fn Schedule.owed(self, desk: Desk, room: PlateRoom) -> Int {
   var owed = 0
   for plate in 0..@plates.size {
     if not @is_settled(plate, desk) or @unmade(plate, desk, room) is not none { owed += 1 }
   }
 
-  room.capacity(now + look_ahead, @deadline) - owed
+  owed
+}
+
+// Returns how many more would be owed, if a story that's in had these legs in place of its own.
+pub fn Schedule.extra_owed(self, legs: [Leg], desk: Desk, room: PlateRoom) -> Int {
+  var extra = 0
+  for plate, numbers in @plates {
+    if not legs.any(leg => numbers.has(leg.page)) or not @is_settled(plate, desk) { continue }
+    pages = desk.pages(numbers) else panic("a settled plate has all of its stories")
+    if room.has(plate, pages) { extra += 1 }
+    if room.has(plate, pages.map(page => page.with_legs(legs))) { extra -= 1 }
+  }
+
+  extra
+}
+
+// Returns how many plates there would be time for, if the free machines were left idle for now.
+pub fn Schedule.capacity(self, room: PlateRoom, now: Moment) -> Int {
+  room.capacity(now + look_ahead, @deadline)
+}
+
+// Returns how many of those aren't owed. It's negative once the free machines can't be left idle.
+pub fn Schedule.slack(self, desk: Desk, room: PlateRoom, now: Moment) -> Int {
+  @capacity(room, now) - @owed(desk, room)
 }
 
 // Returns a plate for a free machine to start now, and replaces late stories if that's what it
