@@ -35,6 +35,7 @@ pub type Night {
   known_owed: Int? = none,  // kept while corrections wait, since it's slow to count
   news: List<Text> = [],
 }
+  // The count that's kept is never out of date.
   claim if @known_owed is some(owed) { owed == @schedule.owed(@desk, @room) }
   // The plates that are scheduled and released have every page of the paper.
   claim @desk.page_count == page_total(@plan.plates) and covers(@plan.plates, @desk.page_count)
