@@ -17,10 +17,10 @@ SPEC.md is a brief, so these were decided without the owner.
   only the one that was put out recovers, the edition is lost. Trying it again could waste plates.
 - **Who allows for the program's own time?** Here the editor does, in `spare_seconds`. Reading the
   copy and saving a plate's file aren't in the schedule. So with a slow disk or many plates, no
-  spare time and machines that take all of `plate_seconds`, rule 6 can fail. Each story's
-  file that hangs adds a second to every look at the copy, and there's a look before each plate.
-- **Should an edition be released after press time?** Here it is, if the program was held up, as by a
-  slow file or Ctrl-Z, and then finds every plate made. It can't tell when they came out.
+  spare time and machines that take all of `plate_seconds`, rule 6 can fail. Each story's file that
+  hangs adds a second to every look at the copy, and there's a look before each plate.
+- **Should an edition be released after press time?** Here it is, if the program was held up, as by
+  a slow file or Ctrl-Z, and then finds every plate made. It can't tell when they came out.
 - **Should the night go on if its output hangs?** Here it waits, and can miss press time, if nobody
   reads its progress, as after Ctrl-S, or if the `--out` disk hangs. It could drop progress instead.
 - **What is an `ENDS` in the middle of a story?** Here it's text, and is printed, as when a reporter
@@ -45,7 +45,8 @@ SPEC.md is a brief, so these were decided without the owner.
 7. Every plate that's started is reported, as one for the press or as wasted.
 
 ## Other rules
-- The edition is released as soon as it's ready. It doesn't wait for press time in case of corrections.
+- The edition is released as soon as it's ready. It doesn't wait for press time in case of
+  corrections.
 - After press time, no plate is chosen and no story is replaced.
 - A signal that comes before the last look at the copy is over stops the release, even if every
   plate is made.
@@ -60,7 +61,8 @@ SPEC.md is a brief, so these were decided without the owner.
   direction, counts as late until it's filed without it.
 - A replacement is final, even if the story comes a moment later.
 - Copy that's too long is never cut. It counts as late until it's filed shorter.
-- The front page is made before the stories that it points to are in, if there's time to make it again.
+- The front page is made before the stories that it points to are in, if there's time to make it
+  again.
 - A correction is left out if the plates that it needs can't be made in time. The earlier version
   stands, and is the current one. The correction goes in after all if time comes free before the
   edition is released.
