@@ -3,36 +3,17 @@
 ## Open questions
 SPEC.md is a brief, so these were decided without the owner.
 
-- **What is a plate machine?** Here it's a program that the editor names. It gets a machine's number
-  and a plate file, and exits with 0 once the plate is made.
-- **Does a short standby fit?** Here it does, and the rest of its space is left blank.
-- **What if no standby fits a late story?** The story is awaited until press time. If it doesn't
-  come, the edition isn't released. Nothing is cut, and no page goes out with a hole for it.
 - **Should a replacement be undone to save the edition?** Here it isn't. If two stories are late and
   one standby fits both, it may go to the one that then comes. If the other never does, the edition
   isn't released, though the standby could have been moved.
-- **Should a story be given up while its plate waits for another that has no standby?** Here it can
-  be, so that the front page that points to it is ready. Waiting for both might have saved it.
 - **Should a machine that's out get another chance?** Here it doesn't. If both fail for a while, and
   only the one that was put out recovers, the edition is lost. Trying it again could waste plates.
-- **Who allows for the program's own time?** Here the editor does, in `spare_seconds`. Reading the
-  copy and saving a plate's file aren't in the schedule. So with a slow disk or many plates, no
-  spare time and machines that take all of `plate_seconds`, rule 6 can fail. Each story's file that
-  hangs adds a second to every look at the copy, and there's a look before each plate.
-- **Should an edition be released after press time?** Here it is, if the program was held up, as by
-  a slow file or Ctrl-Z, and then finds every plate made. It can't tell when they came out.
-- **Should the night go on if its output hangs?** Here it waits, and can miss press time, if nobody
-  reads its progress, as after Ctrl-S, or if the `--out` disk hangs. It could drop progress instead.
+- **Should the night go on if nobody reads its progress?** Here it waits, as after Ctrl-S, and can
+  miss press time. It could drop progress instead.
 - **What is an `ENDS` in the middle of a story?** Here it's text, and is printed, as when a reporter
   adds a paragraph after the first one. It could be dropped, or the copy refused.
-- **Can a standby be corrected during the night?** Here it can't. The standbys and the plan are read
-  once, and a later change to them isn't reported.
 - **Should `--machine` be checked at the start?** Here it's first run for the first plate. So if all
   the copy is late, a misspelled name only shows at the last safe moment.
-- **Can a finished story be pulled?** Not by removing its file or its last line, since an editor
-  does both for a moment as it saves. The last finished version runs, unless another replaces it.
-- **Should a night that was stopped carry on where it left off?** Here it doesn't. A new run needs a
-  new output folder, and makes every plate again.
 
 ## Rules that must always hold
 1. Every continuation and pointer in a released edition leads to the right story on the right page.
@@ -47,13 +28,24 @@ SPEC.md is a brief, so these were decided without the owner.
 ## Other rules
 - The edition is released as soon as it's ready. It doesn't wait for press time in case of
   corrections.
-- After press time, no plate is chosen and no story is replaced.
+- After press time, no plate is chosen and no story is replaced. The edition is still released if
+  the program was held up, as by a slow file or Ctrl-Z, and then finds every plate made.
+- Reading the copy and saving a plate's file aren't in the schedule. The editor allows for them in
+  `spare_seconds`, or rule 6 can fail. If the `--out` disk hangs, the night waits for it.
+- A night that was stopped doesn't carry on. A new run makes every plate again.
 - A signal that comes before the last look at the copy is over stops the release, even if every
   plate is made.
 - The last safe moment is when a free machine can no longer stay idle, less up to half a second.
   Then just one plate's late stories are replaced: those of the plate that has fewest, and in a tie,
   of the last in the plan. If the standbys can't cover all of a plate's, it's passed over.
-- A late story gets the longest unused standby that fits, or the first listed of equal ones.
+- A late story gets the longest unused standby that fits, or the first listed of equal ones. The
+  rest of its space is left blank.
+- A late story that no standby fits is awaited until press time, and the edition isn't released
+  without it. Nothing is cut, and no page goes out with a hole for it.
+- A story can be given up while its plate waits for another that has no standby, so that the front
+  page that points to it is ready.
+- A finished story can't be pulled by removing its file or its last line. The last finished version
+  runs, unless another replaces it.
 - A story's file that doesn't answer within a second can't be read, for that look at the copy. The
   story is late, or its earlier version stands.
 - Copy can't be read through a link that leads out of the newsroom's folder.
