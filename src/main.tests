@@ -425,3 +425,50 @@ test "whatever fails, a released edition is the one on the plates that the repor
     }
   })
 }
+
+// The ticket's cases have plates of a second, which these machines make at once.
+fn in_small_newsroom(plan_text: Str, scene: fn()) {
+  files: [(Str, [u8])] = [
+    ("news/plan.json", plan_text),
+    ("news/standby/otters.txt", "Otters return\n\nA pair was seen at the mill.\n\nENDS\n"),
+    ("news/copy/flood.txt", "Flood warning\n\nThe river peaks tonight.\n\nENDS\n"),
+  ]
+
+  Exec.register("platesetter", Script {})
+  scenarios.run(main, autostart: false, files: files, scene)
+}
+
+const one_story_plan = """
+  \{
+    "title": "The Courier", "width": 40, "plate_seconds": 1, "spare_seconds": 1, "plates": [[1, 2]],
+    "stories": [\{"story": "flood", "spaces": [\{"page": 1, "lines": 3}]}], "standbys": ["otters"]
+  }
+  """
+
+const one_story_report = """
+  The Courier is released.
+
+  Plates for the press:
+    plate-1-try-1: pages 1, 2
+
+  The edition as printed:
+    flood: page 1
+
+  Stories held over: none
+
+  Changes left out: none
+
+  Plates wasted: none
+
+  """
+
+test "an earlier ENDS isn't printed, and takes up no room" {
+  in_small_newsroom(one_story_plan, () => {
+    rest = each("ENDS\nThe bridge is shut.\n\nENDS\n", "\nThe bridge is shut.\n\nENDS\n\nENDS\n")
+    write_file("news/copy/flood.txt", "Flood warning\n\nThe river peaks tonight.\n{rest}")
+    result = run_command(tonight.replace("65s", "4s"))
+    expect result.exit_code == 0 and result.stdout == one_story_report
+    expect contents("out/edition.txt")
+      .contains("\nFLOOD WARNING\n  The river peaks tonight.\n  The bridge is shut.\n---")
+  })
+}
