@@ -48,3 +48,23 @@ test "a long headline is wrapped too" {
 test "a story that's been added to after its ENDS is unfinished again" {
   expect set("Rain\nIt poured.\nENDS\nAnd then") fails Flaw.unfinished
 }
+
+table CopyLine | typed: Str        | meant: Str {
+  words        | "It poured."      | "It poured."
+  blank        | ""                | ""
+  mark         | "ENDS"            | ""
+  spaced_mark  | "\t ENDS\u{a0}\r" | ""
+  in_a_line    | "ENDS in sight"   | "ENDS in sight"
+}
+
+fn set_or_flaw(lines: [Str]) -> List<Text> {
+  set(lines.join("\n") + "\nENDS\n") catch flaw { ["{flaw.description}"] }
+}
+
+test "wherever an earlier ENDS line stands, it's a blank line" (lines: List<CopyLine>) {
+  printed = set_or_flaw(lines.map(line => line.typed))
+  expect printed == set_or_flaw(lines.map(line => line.meant))
+  if lines.count(line => line is :words | :in_a_line) >= 2 {
+    expect printed.join(" ").count("ENDS") == lines.count(line => line is :in_a_line)
+  }
+}
