@@ -10,8 +10,6 @@ SPEC.md is a brief, so these were decided without the owner.
   only the one that was put out recovers, the edition is lost. Trying it again could waste plates.
 - **Should the night go on if nobody reads its progress?** Here it waits, as after Ctrl-S, and can
   miss press time. It could drop progress instead.
-- **What is an `ENDS` in the middle of a story?** Here it's text, and is printed, as when a reporter
-  adds a paragraph after the first one. It could be dropped, or the copy refused.
 - **Should `--machine` be checked at the start?** Here it's first run for the first plate. So if all
   the copy is late, a misspelled name only shows at the last safe moment.
 
@@ -24,6 +22,7 @@ SPEC.md is a brief, so these were decided without the owner.
 6. If the machines keep to their time, there's time for every plate at the start, and there are
    standbys for the late stories, then the edition makes press time.
 7. Every plate that's started is reported, as one for the press or as wasted.
+8. A reporter's ENDS line is never printed.
 
 ## Other rules
 - The edition is released as soon as it's ready. It doesn't wait for press time in case of

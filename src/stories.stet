@@ -33,9 +33,9 @@ pub fn typeset(name: Name, source: [u8], width: Width) -> Story {
     fail Flaw.unprintable
   }
 
-  if all_lines.size < 3 { fail Flaw.no_body }
-  headline = all_lines[0]
-  body = paragraphs(all_lines[1..all_lines.size - 1])
+  first = all_lines.find_where(line => not is_break(line)) else fail Flaw.no_body
+  headline = all_lines[first]
+  body = paragraphs(all_lines[first + 1..])
   if body.is_empty() { fail Flaw.no_body }
 
   var lines = wrap(unicode.upper(headline), "", width)
@@ -45,9 +45,12 @@ pub fn typeset(name: Name, source: [u8], width: Width) -> Story {
 
 fn single_spaced(line: Str) -> Text { unicode.words(line).join(" ") }
 
+// A reporter may add to a story after its ENDS and end it again, so every ENDS is a blank line.
+fn is_break(line: Str) -> Bool { line.is_empty() or line == end_mark }
+
 fn paragraphs(lines: [Text]) -> List<Text> {
   var found = List<Text>()
-  for run in lines.split_where(line => line.is_empty()) {
+  for run in lines.split_where(line => is_break(line)) {
     if not run.is_empty() { found.push(run.join(" ")) }
   }
 
