@@ -472,3 +472,12 @@ test "an earlier ENDS isn't printed, and takes up no room" {
       .contains("\nFLOOD WARNING\n  The river peaks tonight.\n  The bridge is shut.\n---")
   })
 }
+
+test "a misspelled machine is refused at the start, and leaves --out free for the next try" {
+  in_small_newsroom(one_story_plan, () => {
+    Exec.only_scripts = true
+    result = run_command("news --press 4s --machine ./platesettr --out out")
+    expect result.exit_code == 2 and result.stdout == "" and result.stderr.contains("--machine")
+    expect run_command("news --press 4s --machine platesetter --out out").stdout == one_story_report
+  })
+}

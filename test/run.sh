@@ -87,3 +87,14 @@ code=0
 "$PROGRAM" prompt --press 5m --machine true --out fourth > /dev/full || code=$?
 [ "$code" = 3 ]
 expect_text fourth/report.txt 'is released'
+
+# A machine that can't be found or run is refused before anything is put in --out.
+cp unlucky not-executable
+chmod -x not-executable
+for machine in ./platesettr platesettr unlucky ./not-executable ./prompt ''; do
+  code=0
+  "$PROGRAM" prompt --press 2s --machine "$machine" --out refused > report 2> log || code=$?
+  [ "$code" = 2 ] || { echo "--machine '$machine' exited with $code"; exit 1; }
+  expect_text log '--machine'
+  [ ! -e refused ]
+done
