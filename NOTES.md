@@ -10,8 +10,6 @@ SPEC.md is a brief, so these were decided without the owner.
   only the one that was put out recovers, the edition is lost. Trying it again could waste plates.
 - **Should the night go on if nobody reads its progress?** Here it waits, as after Ctrl-S, and can
   miss press time. It could drop progress instead.
-- **Should `--machine` be checked at the start?** Here it's first run for the first plate. So if all
-  the copy is late, a misspelled name only shows at the last safe moment.
 
 ## Rules that must always hold
 1. Every continuation and pointer in a released edition leads to the right story on the right page.
@@ -62,7 +60,8 @@ SPEC.md is a brief, so these were decided without the owner.
 - A machine is stopped after twice `plate_seconds`. After any failure, it gets no other plate until
   `plate_seconds` after it started that one. Two failures in a row put it out for the night, unless
   the other machine is out already.
-- No plate is wasted by a machine whose program couldn't be started.
+- No plate is wasted by a machine whose program couldn't be started. That can still happen, as when
+  it's removed during the night, or is a script whose `#!` line is wrong.
 - A plate file that can't be written is tried again until press time.
 - A headline is printed in capitals. In a pointer, a standby's is shortened to fit with an ellipsis.
 - A story has at most one space on a page, and one that starts on page 1 can't have a pointer.

@@ -52,10 +52,11 @@ fn claim_folder(out: Path) {
   io.make_folders("{out}/plates")
 }
 
-fn begin(newsroom: Newsroom, press: Str, out: Path) -> Night {
+fn begin(setup: runner.Setup, press: Str, out: Path) -> Night {
   moment = press_time(press, Clock.now())
-  plan = newsroom.read_plan()
-  standbys = newsroom.read_standbys(plan)
+  plan = setup.newsroom.read_plan()
+  standbys = setup.newsroom.read_standbys(plan)
+  setup.check_machine()
   claim_folder(out) catch io.Error(e) { fail NotReady { reason: e.unquoted() } }
   Night.new(plan, standbys, moment)
 }
@@ -93,12 +94,11 @@ fn main() -> u8 {
   options = cli.read<Options>(program_name) catch e { return cli.report(e) }
   newsroom = Newsroom.new(options.newsroom.path())
   out = options.out.path()
-  var night = begin(newsroom, options.press, out) catch e {
+  setup = runner.Setup { newsroom, machine: options.machine, plates_folder: "{out}/plates" }
+  var night = begin(setup, options.press, out) catch e {
     io.print_error("{program_name}: {e.reason}")
     return Exit.not_ready.code
   }
-
-  setup = runner.Setup { newsroom, machine: options.machine, plates_folder: "{out}/plates" }
 
   // A signal cancels the night, which then has to stop the machines and write its report.
   (exit, received) = sockets.until_signal([:int, :term, :hup], runner.grace + 5s, () => {

@@ -359,13 +359,15 @@ test "a machine that fails at once gets no other plate until that one's time is 
 
 test "machines that can't be started waste no plates, and nothing is released" {
   in_newsroom(() => {
-    file(["budget", "flood", "match"])
-    Exec.register("broken", Script { runnable: false })
     Exec.only_scripts = true
-    result = run_command(tonight.replace("platesetter", each("broken", "missing")))
-    expect result.exit_code == 1 and read_file("out/edition.txt") is none
-    expect result.stdout.contains("Plates made: none")
-    expect result.stdout.ends_with("Plates wasted: none\n")
+    process = start_command(tonight)
+    wait(1s)
+    Exec.scripts = []  // The program is removed or broken after the night has begun.
+    if each(true, false) { Exec.register("platesetter", Script { runnable: false }) }
+    file(["budget", "flood", "match"])
+    expect process.wait_for_exit(65s) == 1 and read_file("out/edition.txt") is none
+    expect process.stdout().contains("Plates made: none")
+    expect process.stdout().ends_with("Plates wasted: none\n")
   })
 }
 

@@ -5,7 +5,7 @@ import exec
 import io
 import tasks
 import time
-import ./newsroom { Newsroom }
+import ./newsroom { Newsroom, NotReady }
 import ./night { Night }
 import ./pages
 import ./plate_room { Attempt, MachineId, Outcome }
@@ -21,6 +21,13 @@ const last_call = 10ms
 pub const grace = 2s
 
 pub data Setup { newsroom: Newsroom, machine: cli.Setting, plates_folder: Path }
+
+// Looks for the machines' program as `send` will, and doesn't run it.
+pub fn Setup.check_machine(self) {
+  exec.check_exists("{@machine.setting()}") catch cause {
+    fail NotReady { reason: "--machine must be a program that can be run: {cause}" }
+  }
+}
 
 type Runner { setup: Setup, machines: Children<MachineId>, last_warning: Text = "" }
 
