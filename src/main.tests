@@ -483,3 +483,24 @@ test "a misspelled machine is refused at the start, and leaves --out free for th
     expect run_command("news --press 4s --machine platesetter --out out").stdout == one_story_report
   })
 }
+
+test "a machine that was put out comes back when the other fails too, and can save the edition" {
+  in_small_newsroom(one_story_plan, () => {
+    Exec.register("platesetter", Script { code: 1 }, ["2"])
+    for _ in 0..2 { Exec.register_once("platesetter", Script { code: 1 }, ["1"]) }
+    result = run_command(tonight.replace("65s", "7s"))
+    expect result.exit_code == 0 and result.stderr.count("machine 1 is back") == 1
+    expect result.stdout == one_story_report
+      .replace("try-1", "try-5")
+      .replace(
+        " wasted: none",
+        """
+           wasted:
+            plate-1-try-1: machine 1 spoiled it: it exited with 1
+            plate-1-try-2: machine 2 spoiled it: it exited with 1
+            plate-1-try-3: machine 1 spoiled it: it exited with 1
+            plate-1-try-4: machine 2 spoiled it: it exited with 1
+          """,
+      )
+  })
+}
