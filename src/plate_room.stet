@@ -42,6 +42,12 @@ pub type PlateRoom {
   }
   // However they fail, one machine is left to try.
   claim any machine in @machines { not machine.is_retired }
+  // A machine is only out while it has failed twice in a row and the other hasn't.
+  claim every id, machine in @machines {
+    if machine.is_retired {
+      machine.failures_in_a_row >= 2 and @machines[1 - id].failures_in_a_row < 2
+    }
+  }
 
 spec fn is_on_machine(attempt: Attempt, id: Int) -> Bool {
   attempt.outcome is :making and attempt.machine == id

@@ -57,3 +57,40 @@ test "two failures in a row retire a machine, but never the last one" {
   for turn in 0..3 { room.spoil(1, 10s * turn) }
   expect room.free_machine(at(30s)) == 1
 }
+
+// Hands out one plate until it's made, and returns how many tries failed. A failure takes this
+// long.
+fn PlateRoom.tries_until(edit self, working: MachineId, from: Duration, failure: Duration) -> Int {
+  var time = from, failed = 0
+  while failed < 100 {
+    match @free_machine(at(time)) {
+      none => time += 1s
+      some(machine) if machine == working => break
+      some(machine) => {
+        @spoil(machine, time)
+        time += failure
+        failed += 1
+      }
+    }
+  }
+
+  failed
+}
+
+data Run { machine: MachineId, is_made: Bool, plates: Few }
+type Few = Int where 1 <= it <= 6
+
+test "whatever went before, a machine that works soon gets the plate" (history: List<Run>) {
+  var room = PlateRoom.new(10s), time = 0s
+  for run in history {
+    for _ in 0..run.plates {
+      if room.is_retired(run.machine) { break }
+      room.give(run.machine, time)
+      _ = room.finish(run.machine, if run.is_made { :made } else { :spoiled("jammed") })
+      time += 10s
+    }
+  }
+
+  // The other needs two failures to be doubted, and may then go first once, as an equal.
+  expect room.tries_until(each(0, 1), time, each(0s, 20s)) <= 3
+}
