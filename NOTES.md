@@ -6,8 +6,6 @@ SPEC.md is a brief, so these were decided without the owner.
 - **Should a replacement be undone to save the edition?** Here it isn't. If two stories are late and
   one standby fits both, it may go to the one that then comes. If the other never does, the edition
   isn't released, though the standby could have been moved.
-- **Should a machine that's out get another chance?** Here it doesn't. If both fail for a while, and
-  only the one that was put out recovers, the edition is lost. Trying it again could waste plates.
 - **Should the night go on if nobody reads its progress?** Here it waits, as after Ctrl-S, and can
   miss press time. It could drop progress instead.
 
@@ -21,6 +19,7 @@ SPEC.md is a brief, so these were decided without the owner.
    standbys for the late stories, then the edition makes press time.
 7. Every plate that's started is reported, as one for the press or as wasted.
 8. A reporter's ENDS line is never printed.
+9. The night never stalls on a working machine that's left out.
 
 ## Other rules
 - The edition is released as soon as it's ready. It doesn't wait for press time in case of
@@ -58,8 +57,12 @@ SPEC.md is a brief, so these were decided without the owner.
 - A plate that goes out of date while it's being made is finished, unless the night ends first. It's
   used after all if the correction is taken back.
 - A machine is stopped after twice `plate_seconds`. After any failure, it gets no other plate until
-  `plate_seconds` after it started that one. Two failures in a row put it out for the night, unless
-  the other machine is out already.
+  `plate_seconds` after it started that one. Of two free machines, the one with fewer failures in a
+  row goes first, or between equals, machine 1.
+- Two failures in a row put a machine out, unless the other has failed twice in a row too. Then the
+  one that's out comes back as its equal, and neither is put out until one of them has made a plate.
+  Until then neither counts as more than one failure behind, so they take turns. After that, the
+  other's next failure puts it out.
 - No plate is wasted by a machine whose program couldn't be started. That can still happen, as when
   it's removed during the night, or is a script whose `#!` line is wrong.
 - A plate file that can't be written is tried again until press time.

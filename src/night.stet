@@ -196,6 +196,8 @@ pub fn Night.finish(edit self, machine: MachineId, outcome: Outcome) {
   claim records((old @room).attempts, @room.attempts, machine, outcome)
 
   @known_owed = none
+  other: MachineId = 1 - machine
+  was_other_out = @room.is_retired(other)
   name = @room.finish(machine, outcome).name()
   @news.push(
     if outcome is :spoiled(reason) | :not_started(reason) {
@@ -206,6 +208,9 @@ pub fn Night.finish(edit self, machine: MachineId, outcome: Outcome) {
   )
 
   if @room.is_retired(machine) { @news.push("machine {machine + 1} is out for the night") }
+  if was_other_out and not @room.is_retired(other) {
+    @news.push("machine {other + 1} is back, since machine {machine + 1} is failing too")
+  }
 }
 
 pub fn Night.release(self) -> Release? {

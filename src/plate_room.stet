@@ -115,21 +115,29 @@ pub fn PlateRoom.start(edit self, attempt: Attempt, now: Moment) {
 
 // Records how a machine's plate came out, and returns that attempt. A machine that fails sits out
 // the rest of that plate's time, so that it can't spoil plates as fast as it's given them. One that
-// keeps failing is retired for the night, unless it's the only hope.
+// keeps failing is retired, but only while the other is doing better.
 pub fn PlateRoom.finish(edit self, id: MachineId, outcome: Outcome) -> Attempt {
   require outcome is not :making
   claim records(old @attempts, @attempts, id, outcome)
 
-  is_last = @machines.count(machine => not machine.is_retired) == 1
-  edit machine = @machines[id]
-  at = machine.attempt.take() else panic("only a busy machine finishes")
-  if outcome is :made {
-    machine = Machine {}
-  } else {
-    machine.failures_in_a_row += 1
-    machine.is_retired = machine.failures_in_a_row >= failures_to_retire and not is_last
-  }
-
+  at = @machines[id].attempt.take() else panic("only a busy machine finishes")
+  if outcome is :made { @machines[id] = Machine {} } else { count_failure(edit @machines, id) }
   @attempts[at].outcome = outcome
   @attempts[at]
+}
+
+fn count_failure(edit machines: [Machine; machine_count], id: MachineId) {
+  other = 1 - id
+  machines[id].failures_in_a_row += 1
+  failures = machines[id].failures_in_a_row
+  other_failures = machines[other].failures_in_a_row
+  if failures < failures_to_retire { return }
+  machines[id].is_retired = other_failures < failures_to_retire
+  if machines[id].is_retired { return }
+
+  // Both are failing. Neither may fall more than one behind, or its old failures would keep it
+  // waiting after it has recovered.
+  machines[other].is_retired = false
+  machines[other].failures_in_a_row = min(other_failures, failures)
+  machines[id].failures_in_a_row = min(failures, other_failures + 1)
 }

@@ -44,7 +44,7 @@ test "a machine that fails sits out its turn, and is then the second choice" {
   expect room.free_machine(at(9s)) is none and room.free_machine(at(10s)) == 0
 }
 
-test "two failures in a row retire a machine, but never the last one" {
+test "two failures in a row retire a machine, until the other has failed twice too" {
   var room = PlateRoom.new(10s)
   room.spoil(0, 0s)
   room.give(0, 10s)
@@ -54,8 +54,27 @@ test "two failures in a row retire a machine, but never the last one" {
   room.spoil(0, 30s)
   expect room.is_retired(0) and room.capacity(at(40s), at(70s)) == 3
 
-  for turn in 0..3 { room.spoil(1, 10s * turn) }
-  expect room.free_machine(at(30s)) == 1
+  room.spoil(1, 10s)
+  expect room.is_retired(0)
+  room.spoil(1, 20s)
+  expect not room.is_retired(0) and room.capacity(at(40s), at(70s)) == 6
+
+  // It still sits out its last plate's time, and then goes first, as an equal.
+  expect room.free_machine(at(39s)) == 1 and room.free_machine(at(40s)) == 0
+}
+
+test "when both are failing, neither is put out until one has made a plate" {
+  var room = PlateRoom.new(10s)
+  for turn in 0..10 {
+    room.spoil(turn % 2, 10s * turn)
+    expect room.is_retired(0) == (turn == 2) and not room.is_retired(1)
+  }
+
+  room.give(0, 100s)
+  _ = room.finish(0, :made)
+  expect not room.is_retired(1)
+  room.spoil(1, 100s)
+  expect room.is_retired(1)
 }
 
 // Hands out one plate until it's made, and returns how many tries failed. A failure takes this
@@ -93,4 +112,10 @@ test "whatever went before, a machine that works soon gets the plate" (history: 
 
   // The other needs two failures to be doubted, and may then go first once, as an equal.
   expect room.tries_until(each(0, 1), time, each(0s, 20s)) <= 3
+}
+
+test "a machine that has failed many more times than the other isn't kept waiting for that" {
+  var room = PlateRoom.new(10s)
+  for turn, machine in [1, 1, 0, 0, 0, 0, 0, 0] { room.spoil(machine, 10s * turn) }
+  expect room.tries_until(0, 80s, 20s) == 1
 }
