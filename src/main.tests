@@ -1,8 +1,8 @@
 // These tests run the real main on a simulated machine, where a plate takes 9 s.
 import exec { Script }
 import server/scenarios {
-  CommandResult, HostProcess, read_file, run_command, set_disk_fault, start_command, wait,
-  write_file,
+  CommandResult, HostProcess, becomes_true, read_file, run_command, set_disk_fault, start_command,
+  wait, write_file,
 }
 import ./samples { copy_of, plan_json }
 
@@ -502,5 +502,107 @@ test "a machine that was put out comes back when the other fails too, and can sa
             plate-1-try-4: machine 2 spoiled it: it exited with 1
           """,
       )
+  })
+}
+
+const late_stories_plan = """
+  \{
+    "title": "The Courier", "width": 40, "plate_seconds": 1, "spare_seconds": 4,
+    "plates": [[1, 2], [3, 4]],
+    "stories": [
+      \{"story": "flood", "spaces": [\{"page": 1, "lines": 4}]},
+      \{"story": "council", "spaces": [\{"page": 2, "lines": 4}], "pointer": "Budget vote"},
+      \{"story": "final", "spaces": [\{"page": 3, "lines": 5}], "pointer": "Cup final"}
+    ],
+    "standbys": ["otters"]
+  }
+  """
+
+// The council story never comes, and the final comes just after the otters have taken its place.
+fn run_with_late_final() -> HostProcess {
+  process = start_command(tonight.replace("65s", "7s"))
+  expect becomes_true(3s, () => process.stderr().contains("final is late, so otters takes"))
+  write_file("news/copy/final.txt", "Rovers win\n\nIt went to penalties.\n\nENDS\n")
+  expect process.wait_for_exit(7s) is not none
+  process
+}
+
+test "a replaced story is taken back when another needs its standby" {
+  in_small_newsroom(late_stories_plan, () => {
+    process = run_with_late_final()
+    expect process.exit_code() == 0
+    expect process.stderr().count("final is taken back, so otters is free") == 1
+    expect contents("out/plates/plate-1-try-1.txt").contains("""
+      Otters return ................... page 2
+      Cup final ....................... page 3
+      """)
+    expect process.stdout() == """
+      The Courier is released.
+
+      Plates for the press:
+        plate-1-try-1: pages 1, 2
+        plate-2-try-2: pages 3, 4
+
+      The edition as printed:
+        flood: page 1
+        otters (standby for council): page 2, with a front-page pointer
+        final: page 3, with a front-page pointer
+
+      Stories held over:
+        council: there is no copy
+
+      Changes left out: none
+
+      Plates wasted:
+        plate-2-try-1: page 3 changed
+
+      """
+  })
+}
+
+test "a replacement stands if the other story has a standby of its own" {
+  in_small_newsroom(late_stories_plan.replace(`["otters"]`, `["otters", "clock"]`), () => {
+    write_file("news/standby/clock.txt", "Clock mended\n\nIt strikes the hours again.\n\nENDS\n")
+    process = run_with_late_final()
+    expect process.exit_code() == 0 and process.stdout().ends_with("""
+        clock (standby for council): page 2, with a front-page pointer
+        otters (standby for final): page 3, with a front-page pointer
+
+      Stories held over:
+        council: there is no copy
+        final: the copy came too late
+
+      Changes left out: none
+
+      Plates wasted: none
+
+      """)
+  })
+}
+
+test "a replacement stands if its standby is too long for the other story" {
+  in_small_newsroom(late_stories_plan.replace(`2, "lines": 4`, `2, "lines": 3`), () => {
+    write_file("news/standby/otters.txt", copy_of("otters", 4))
+    process = run_with_late_final()
+    expect process.exit_code() == 1 and process.stdout() == """
+      The Courier is NOT released: press time has come.
+
+      Stories still awaited:
+        council: there is no copy
+
+      Plates still to make:
+        plate 1: pages 1, 2
+
+      Plates made:
+        plate-2-try-1: pages 3, 4
+
+      Stories held over:
+        final: the copy came too late
+
+      Changes left out: none
+
+      Plates wasted: none
+
+      """
   })
 }
