@@ -9,6 +9,7 @@ import ./reader { read_edition, read_pointers }
 import ./report { Ending }
 import ./samples { copy_of, lines_of, story_of }
 import ./legs
+import ./stories { Story }
 
 const step = 500ms
 const plate_time = 4s
@@ -101,16 +102,27 @@ fn random_job(edit rng: random.Rng, attempt: Attempt, now: Duration, may_fail: B
 // A plain model of the last safe moment, which shares no code with the schedule. It leaves the free
 // machines idle for one more step, and then queues up every plate that may still have to be made.
 fn can_wait(script: Script, night: Night, owed: Int, jobs: [Job], time: Duration) -> Bool {
+  is_done_by(script.deadline, time + step, night, owed, jobs, time)
+}
+
+fn is_done_by(
+  end: Duration,
+  start: Duration,
+  night: Night,
+  owed: Int,
+  jobs: [Job],
+  time: Duration,
+) -> Bool {
   var queues = List<Duration>()
   for machine in 0..2 {
     if night.room.is_retired(machine) { continue }
-    queues.push(max(time + step, due_back(machine, jobs, time)))
+    queues.push(max(start, due_back(machine, jobs, time)))
   }
 
   for _ in 0..owed {
     queues.sort()
     queues[0] += plate_time
-    if queues[0] > script.deadline { return false }
+    if queues[0] > end { return false }
   }
 
   true
@@ -182,12 +194,39 @@ fn receive(script: Script, edit night: Night, delivery: Delivery, jobs: [Job], t
   expect (night.desk == desk) == has_time
 }
 
+// Returns a replaced story's latest copy, if that fits, and its standby fits an awaited story that
+// no unused standby fits.
+fn copy_to_take_back(script: Script, desk: Desk, at: Size, time: Duration) -> Story? {
+  slot = script.plan.stories[at]
+  standby = try desk.places[at].story
+  latest = try script.deliveries.last_where(each => each.story == at and each.time <= time)
+  story = story_of(slot.story, latest.lines)
+  is_needed = desk.places.any(other => {
+    other.story is none
+      and legs.flow(standby, other.slot.spaces) is not none
+      and desk.standbys.all(unused => legs.flow(unused, other.slot.spaces) is none)
+  })
+
+  is_replaced = standby.name != slot.story
+  if is_replaced and is_needed and legs.flow(story, slot.spaces) is not none { story } else { none }
+}
+
+// With time to make every plate again, no standby is kept from a story that needs it.
+fn check_standbys(script: Script, night: Night, jobs: [Job], time: Duration) {
+  press = script.deadline + script.plan.spare_time()
+  if not is_done_by(press, time, night, script.plan.plates.size, jobs, time) { return }
+  for at in 0..script.plan.stories.size {
+    expect copy_to_take_back(script, night.desk, at, time) is none
+  }
+}
+
 fn play(script: Script, edit rng: random.Rng, may_fail: Bool) -> Played {
   standbys = List.filled_by(
     script.standby_lines.size,
     at => story_of(script.plan.standbys[at], script.standby_lines[at]),
   )
-  var night = Night.new(script.plan, standbys, Moment.epoch() + script.deadline + spare_time)
+  var night =
+    Night.new(script.plan, standbys, Moment.epoch() + script.deadline + script.plan.spare_time())
   var jobs = List<Job>(), time = 0s
   loop {
     now = Moment.epoch() + time
@@ -211,6 +250,7 @@ fn play(script: Script, edit rng: random.Rng, may_fail: Bool) -> Played {
     }
 
     if now >= night.press_time { return Played { night, ending: :out_of_time, time, jobs } }
+    check_standbys(script, night, jobs, time)
     while next_plate(script, edit night, jobs, time) is some(attempt) {
       night.start(attempt, now)
       jobs.push(random_job(edit rng, attempt, time, may_fail))
@@ -325,4 +365,29 @@ test "with bad machines and few standbys, an edition that's released is right" (
   var rng = random.new(seed)
   script = random_script(edit rng, rng.below(2) == 0)
   check_edition(script, play(script, edit rng, true))
+}
+
+// There are too few standbys, and most stories only come in the spare time, which is longer.
+fn script_short_of_standbys(edit rng: random.Rng) -> Script {
+  var script = random_script(edit rng, true)
+  count = script.plan.stories.size
+  script.is_stocked = false
+  script.plan.standbys.truncate((count + 1) / 2)
+  script.standby_lines.truncate((count + 1) / 2)
+  script.plan.spare_seconds = rng.below(20)
+  script.deliveries = List
+    .filled_by(2 * count, _ => Delivery {
+      time: max(script.deadline - 8s, 0s) + step * rng.below(30),
+      story: rng.below(count),
+      lines: 2 + rng.below(4),
+    })
+    .sorted_by(each => each.time)
+
+  script
+}
+
+test "when standbys run short, they go where they're needed, and the edition is right" (seed: u64) {
+  var rng = random.new(seed)
+  script = script_short_of_standbys(edit rng)
+  check_edition(script, play(script, edit rng, rng.below(4) == 0))
 }
