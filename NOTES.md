@@ -3,9 +3,6 @@
 ## Open questions
 SPEC.md is a brief, so these were decided without the owner.
 
-- **Should a replacement be undone to save the edition?** Here it isn't. If two stories are late and
-  one standby fits both, it may go to the one that then comes. If the other never does, the edition
-  isn't released, though the standby could have been moved.
 - **Should the night go on if nobody reads its progress?** Here it waits, as after Ctrl-S, and can
   miss press time. It could drop progress instead.
 
@@ -20,6 +17,7 @@ SPEC.md is a brief, so these were decided without the owner.
 7. Every plate that's started is reported, as one for the press or as wasted.
 8. A reporter's ENDS line is never printed.
 9. The night never stalls on a working machine that's left out.
+10. A replacement is only undone by taking the story back, as below. Rules 1 to 3 still hold then.
 
 ## Other rules
 - The edition is released as soon as it's ready. It doesn't wait for press time in case of
@@ -47,7 +45,11 @@ SPEC.md is a brief, so these were decided without the owner.
 - Copy can't be read through a link that leads out of the newsroom's folder.
 - A no-break space is set as an ordinary one. Copy with a control character, or an invisible mark of
   direction, counts as late until it's filed without it.
-- A replacement is final, even if the story comes a moment later.
+- A replaced story is taken back when its latest copy is finished and fits, its standby fits an
+  awaited story that no unused standby fits, and the plates then needed can be made by press time,
+  spare time included. That's judged at each look, and not while its file can't be read.
+- Of several such stories, the first in the plan is taken back, and the others are judged afresh.
+  Its standby becomes unused, and is given out as usual.
 - Copy that's too long is never cut. It counts as late until it's filed shorter.
 - The front page is made before the stories that it points to are in, if there's time to make it
   again.

@@ -160,6 +160,66 @@ pub fn Desk.replace(edit self, at: Size) -> Bool {
   @places[at].fill(standby)
 }
 
+// The standby fits an awaited story that no unused standby fits.
+pub spec fn is_needed(standby: Story, desk: Desk) -> Bool {
+  any place in desk.places {
+    place.story is none
+      and standby.lines.size <= room(place.slot.spaces)
+      and every unused in desk.standbys { unused.lines.size > room(place.slot.spaces) }
+  }
+}
+
+// Returns the replaced stories whose standbys another story needs, in the plan's order.
+pub fn Desk.holding_up_others(self) -> List<Size> {
+  claim every at in result {
+    at < @places.size
+      and @places[at].is_replaced()
+      and @places[at].story is some(standby)
+      and is_needed(standby, self)
+  }
+
+  stranded = @places.filter(place => place.is_awaited() and @best_standby(place.slot) is none)
+  limit = stranded.map(place => room(place.slot.spaces)).max() else return []
+  var found = List<Size>()
+  for at, place in @places {
+    if place.is_replaced() and place.story is some(standby) and standby.lines.size <= limit {
+      found.push(at)
+    }
+  }
+
+  found
+}
+
+// Gives a replaced story its place again, and returns the standby, which is now unused. One that's
+// needed is shorter than every unused one, so its position in the list can't break a tie.
+pub fn Desk.take_back(edit self, at: Size, story: Story) -> Story {
+  require at < @places.size and story.name == @places[at].slot.story
+  require @places[at].is_replaced() and story.lines.size <= room(@places[at].slot.spaces)
+  claim @places[at].story == story and (old @places)[at].story == result
+  claim @standbys == old @standbys + [result]
+
+  standby = copy @places[at].story else panic("a replaced story has a standby")
+  if not @places[at].fill(story) { panic("the story fits") }
+  @standbys.push(standby)
+  standby
+}
+
+// Returns the front page's pointers as they would be if a replaced story were taken back, or none
+// if its standby could then replace a story that they point to.
+pub fn Desk.pointers_if_taken_back(self, at: Size) -> List<Pointer>? {
+  standby = @places[at].story else panic("a replaced story has a standby")
+  var pointers = List<Pointer>()
+  for other, place in @places {
+    pointer = (if other == at { Place { slot: place.slot }.pointer() } else { place.pointer() })
+      else continue
+
+    if place.is_awaited() and standby.lines.size <= room(place.slot.spaces) { return none }
+    pointers.push(pointer)
+  }
+
+  pointers
+}
+
 // Returns the awaited stories that may yet change these pages: those that are on them, and those
 // that they point to and that a standby could replace.
 pub fn Desk.awaited_by(self, numbers: [Int]) -> List<Size> {

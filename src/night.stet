@@ -1,5 +1,5 @@
 // The state of the night, and what each event does to it. Nothing here reads a file or a clock.
-import ./desk { Desk, Place, TooLong, has_slots, is_made_up, only_fills_gaps }
+import ./desk { Desk, Place, TooLong, has_slots, is_made_up, is_needed, only_fills_gaps }
 import ./legs
 import ./plan { Plan, Width, covers, is_sound, page_total }
 import ./plate_room { Attempt, MachineId, Outcome, PlateRoom, records }
@@ -48,7 +48,7 @@ pub type Night {
   }
   // Nothing else adds to the record of plates or alters it, and nothing else changes a page.
   claim every method except [start, finish] { @room.attempts == (old @room).attempts }
-  claim every method except [receive, next_plate] { @desk == old @desk }
+  claim every method except [receive, take_back, next_plate] { @desk == old @desk }
 
 spec fn is_set_from(place: Place, filing: Filing, width: Width) -> Bool {
   filing is :found(source)
@@ -82,7 +82,7 @@ pub fn Night.receive(edit self, at: Size, take filing: Filing, now: Moment) {
     place == (old @desk).places[other] or (other == at and @latest[at].setback is none)
   }
 
-  // A replacement is final.
+  // New copy alone never undoes a replacement.
   claim if (old @desk).places[at].is_replaced() { @desk == old @desk }
 
   // An awaited story is never turned away if it's finished and fits, however late it is.
@@ -160,6 +160,50 @@ fn Night.has_time_for(self, at: Size, correction: Story, now: Moment) -> Bool {
   extra = @schedule.extra_owed(version, @desk, @room)
   extra <= 0
     or extra + (@known_owed else @schedule.owed(@desk, @room)) <= @schedule.capacity(@room, now)
+}
+
+// Takes back the first replaced story that has come, and whose standby another story needs. Call it
+// after a whole look at the copy, until it returns false.
+pub fn Night.take_back(edit self, now: Moment) -> Bool {
+  claim if not result { @desk == old @desk }
+  claim if now >= @press_time { not result }
+
+  // Just one place changes, from a standby that's needed to its story's latest copy, and only if
+  // there's time for the plates. That standby is then unused.
+  claim if result {
+    any at, was in (old @desk).places {
+      was.is_replaced()
+        and was.story is some(standby)
+        and is_needed(standby, old @desk)
+        and is_set_from(@desk.places[at], (old @latest)[at].filing, @plan.width)
+        and @schedule.owed(old @desk, @room)
+            + @schedule.extra_owed_if_taken_back(at, old @desk, @room)
+          <= @room.capacity(now, @press_time)
+        and @desk.standbys == (old @desk).standbys + [standby]
+        and every other, place in @desk.places { other == at or place == (old @desk).places[other] }
+    }
+  }
+
+  candidates = @desk.holding_up_others()
+  if candidates.is_empty() or now >= @press_time { return false }
+
+  // This may save the edition, so the spare time is used too.
+  plates_to_spare = @room.capacity(now, @press_time) - @schedule.owed(@desk, @room)
+  for at in candidates {
+    slot = @plan.stories[at]
+    :found(source) = @latest[at].filing else continue
+    if @schedule.extra_owed_if_taken_back(at, @desk, @room) > plates_to_spare { continue }
+    story = stories.typeset(slot.story, source, @plan.width) catch _ { continue }
+    if story.lines.size > legs.room(slot.spaces) { continue }
+
+    standby = @desk.take_back(at, story)
+    @latest[at].setback = none
+    @known_owed = none
+    @news.push("{story.name} is taken back, so {standby.name} is free for another late story")
+    return true
+  }
+
+  false
 }
 
 // Returns a plate that a free machine should start now. Pass it to `start` once it's been sent.

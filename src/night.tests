@@ -96,12 +96,45 @@ test "a story that comes after its standby is held over" {
   expect night.desk.places[2].story?.name == "clock"
 }
 
-// NOTES.md has this as an open question.
-test "a replacement is final, even if another late story then has no standby" {
+// The flood has the only standby, which the match report needs too.
+fn night_short_of_a_standby() -> Night {
   var night = Night.new(plan.parse(plan_json), [story_of("clock", 3)], at(65s))
   night.write(0, copy_of("budget", 4))
   expect night.work(40s).has("flood is late, so clock takes its place")
+  night
+}
+
+test "a story is taken back just while its plates can be made by press time" {
+  var night = night_short_of_a_standby()
   night.write(1, copy_of("flood", 4), 41s)
-  _ = night.work(64s)
-  expect night.release() is none and night.desk.places[2].is_awaited()
+
+  // All three plates are needed, which takes two turns.
+  expect not night.take_back(at(45.001s)) and night.take_back(at(45s))
+  expect not night.take_back(at(45s))
+
+  // The standby is given out as usual, so the match report still gets until its last safe moment.
+  expect night.work(45s).last() == "machine 1 has made plate-2-try-2"
+  expect night.work(50s).has("match is late, so clock takes its place")
+  expect night.release() is not none and night.desk.places[1].story == story_of("flood", 4)
+}
+
+test "a story isn't taken back unless its latest copy is finished and fits" {
+  var night = night_short_of_a_standby()
+  night.write(1, copy_of("flood", 4), 41s)
+  filing: Filing = each(
+    :missing,
+    :unreadable("busy"),
+    :found(copy "Flood".bytes),
+    :found(copy copy_of("flood", 8).bytes),
+  )
+
+  night.receive(1, filing, at(42s))
+  expect not night.take_back(at(42s))
+}
+
+test "a replacement is final once the story that needed its standby has come" {
+  var night = night_short_of_a_standby()
+  night.write(1, copy_of("flood", 4), 41s)
+  night.write(2, copy_of("match", 4), 41s)
+  expect not night.take_back(at(41s))
 }

@@ -1,7 +1,7 @@
 // A page, and how it's printed. Two equal Pages are the same version of that page.
 import unicode
 import ./legs { Leg, are_joined, height, is_start }
-import ./plan { Name, PageNumber, Plan, Width, pointer_width }
+import ./plan { Name, PageNumber, Plan, Width, front_page, pointer_width }
 
 pub data Pointer { story: Name, wording: Text, page: PageNumber }
 pub data Page { number: Int, pointers: List<Pointer>, legs: List<Leg> }
@@ -52,6 +52,11 @@ pub spec fn nothing_runs_twice(edition: [Page]) -> Bool {
 pub fn Page.with_legs(self, version: [Leg]) -> Page {
   new_leg = version.first_where(leg => leg.page == @number) else return self
   Page { ..self, legs: @legs.map(leg => if leg.story == new_leg.story { new_leg } else { leg }) }
+}
+
+// Returns the page as it would be if the front page had these pointers.
+pub fn Page.with_pointers(self, pointers: [Pointer]) -> Page {
+  if @number == front_page { Page { ..self, pointers: copy pointers } } else { self }
 }
 
 // Prints pages as text, with a form feed between them.

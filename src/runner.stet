@@ -50,9 +50,10 @@ fn Runner.work(edit self, edit night: Night) -> Ending {
     last Night.release(_) returned some(found) and found == released
   }
 
-  // Nothing is released or replaced without a look at all of the copy since the last wait, and
-  // since the last plate was chosen and sent.
+  // Nothing is released, taken back or replaced without a look at all of the copy since the last
+  // wait, and since the last plate was chosen and sent.
   claim before Night.release(_) { has_just_read_copy() }
+  claim before Night.take_back(_, _) { has_just_read_copy() }
   claim before Night.next_plate(_, _) { has_just_read_copy() }
 
   var is_past_press = false
@@ -60,6 +61,7 @@ fn Runner.work(edit self, edit night: Night) -> Ending {
     tell_news(edit night)
     if night.release() is some(released) { return :released(released) }
     if is_past_press { return :out_of_time }
+    while night.take_back(Clock.now()) {}
 
     // Sending a plate takes time, so the copy is read again before the other machine gets one.
     has_more_to_do = @start_plate(edit night) and night.room.free_machine(Clock.now()) is not none

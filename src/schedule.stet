@@ -6,7 +6,7 @@
 import ./desk { Desk, only_fills_gaps }
 import ./legs { Leg }
 import ./pages { Page }
-import ./plan { Plate }
+import ./plan { Plate, front_page }
 import ./plate_room { Attempt, PlateRoom }
 
 // The schedule has to be asked again within this time, or its last safe moment may slip by.
@@ -43,6 +43,23 @@ pub fn Schedule.extra_owed(self, legs: [Leg], desk: Desk, room: PlateRoom) -> In
     pages = desk.pages(numbers) else panic("a settled plate has all of its stories")
     if room.has(plate, pages) { extra += 1 }
     if room.has(plate, pages.map(page => page.with_legs(legs))) { extra -= 1 }
+  }
+
+  extra
+}
+
+// Returns how many more would be owed, if a replaced story were taken back. No plate has had that
+// story, but the front page may have been made early, with its pointer.
+pub fn Schedule.extra_owed_if_taken_back(self, at: Size, desk: Desk, room: PlateRoom) -> Int {
+  var extra = 0
+  for plate, numbers in @plates {
+    has_story = desk.places[at].is_on(numbers)
+    if not (has_story or numbers.has(front_page)) or not @is_settled(plate, desk) { continue }
+    pages = desk.pages(numbers) else panic("a settled plate has all of its stories")
+    if room.has(plate, pages) { extra += 1 }
+    if not has_story and desk.pointers_if_taken_back(at) is some(pointers) {
+      if room.has(plate, pages.map(page => page.with_pointers(pointers))) { extra -= 1 }
+    }
   }
 
   extra

@@ -211,13 +211,28 @@ fn copy_to_take_back(script: Script, desk: Desk, at: Size, time: Duration) -> St
   if is_replaced and is_needed and legs.flow(story, slot.spaces) is not none { story } else { none }
 }
 
-// With time to make every plate again, no standby is kept from a story that needs it.
-fn check_standbys(script: Script, night: Night, jobs: [Job], time: Duration) {
+// Returns the desk with the first story taken back that has time for its plates by press time.
+fn with_one_taken_back(script: Script, night: Night, jobs: [Job], time: Duration) -> Desk? {
   press = script.deadline + script.plan.spare_time()
-  if not is_done_by(press, time, night, script.plan.plates.size, jobs, time) { return }
   for at in 0..script.plan.stories.size {
-    expect copy_to_take_back(script, night.desk, at, time) is none
+    story = copy_to_take_back(script, night.desk, at, time) else continue
+    var desk = copy night.desk
+    _ = desk.take_back(at, story)
+    if is_done_by(press, time, night, plates_owed(script, desk, jobs, time), jobs, time) {
+      return desk
+    }
   }
+
+  none
+}
+
+// Just the stories that the model takes back are taken back, in the same order.
+fn take_back(script: Script, edit night: Night, jobs: [Job], time: Duration) {
+  while with_one_taken_back(script, night, jobs, time) is some(expected) {
+    expect night.take_back(Moment.epoch() + time) and night.desk == expected
+  }
+
+  expect not night.take_back(Moment.epoch() + time)
 }
 
 fn play(script: Script, edit rng: random.Rng, may_fail: Bool) -> Played {
@@ -250,7 +265,7 @@ fn play(script: Script, edit rng: random.Rng, may_fail: Bool) -> Played {
     }
 
     if now >= night.press_time { return Played { night, ending: :out_of_time, time, jobs } }
-    check_standbys(script, night, jobs, time)
+    take_back(script, edit night, jobs, time)
     while next_plate(script, edit night, jobs, time) is some(attempt) {
       night.start(attempt, now)
       jobs.push(random_job(edit rng, attempt, time, may_fail))
