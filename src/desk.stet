@@ -194,7 +194,7 @@ pub fn Desk.holding_up_others(self) -> List<Size> {
 // needed is shorter than every unused one, so its position in the list can't break a tie.
 pub fn Desk.take_back(edit self, at: Size, story: Story) -> Story {
   require at < @places.size and story.name == @places[at].slot.story
-  require @places[at].is_replaced() and story.lines.size <= room(@places[at].slot.spaces)
+  proved require @places[at].is_replaced() and story.lines.size <= room(@places[at].slot.spaces)
   claim @places[at].story == story and (old @places)[at].story == result
   claim @standbys == old @standbys + [result]
 
