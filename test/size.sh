@@ -40,6 +40,27 @@ echo "$pages pages took $(( $(date +%s) - start )) s"
 [ "$(grep -c ', from page' out/edition.txt)" = $(( 4 * (pages - 1) )) ]
 grep -qx 'Plates wasted: none' report
 
+# An extra page's stories find the standbys gone, and then every replaced story comes. There's no
+# time to take any back. They're judged at each look, which mustn't hold up that page once it's ready.
+cp -r news short
+extra=$(seq 100 | sed 's/.*/{"story": "x&", "spaces": [{"page": '$(( pages + 1 ))', "lines": 80}]},/' | tr -d '\n')
+sed -i "s/\"plates\": \[/&[$(( pages + 1 ))],/; s/\"stories\": \[/&$extra/" short/plan.json
+"$PROGRAM" short --press 59s --machine true --out judged > report 2> log &
+night=$!
+for _ in $(seq 300); do
+  [ "$(grep -c 'has made' log)" = $(( pages / 8 )) ] && break
+  sleep 0.1
+done
+for standby in short/standby/b*.txt; do mv "$standby" "short/copy/s${standby##*/b}"; done
+sleep 1
+start=$(date +%s)
+for story in $(seq 100); do cp short/copy/s1.txt "short/copy/x$story.txt"; done
+wait "$night"
+took=$(( $(date +%s) - start ))
+echo "with every replaced story waiting to be taken back, the last page took $took s"
+[ "$took" -le 10 ]
+[ "$(grep -c 'came too late' report)" = $(( 2 * (pages - 1) )) ]
+
 # Every story is changed at once, when there's no time left to remake a plate. Those corrections are
 # judged at each look, which mustn't hold up the last story.
 for standby in news/standby/b*.txt; do mv "$standby" "news/copy/s${standby##*/b}"; done
