@@ -1,0 +1,72 @@
+#!/usr/bin/env python3
+# Runs a paper of 24 stories on six plates, with things that only a real system can hold up.
+import fcntl, json, os, signal, subprocess, sys, time
+from concurrent.futures import ThreadPoolExecutor
+from pathlib import Path
+
+STORIES = [f"s{n}" for n in range(24)]
+
+
+def write_paper(folder):
+    for kind, prefix in ("copy", ""), ("standby", "for-"):
+        (folder / kind).mkdir(parents=True)
+        for story in STORIES:
+            (folder / kind / f"{prefix}{story}.txt").write_text(f"{prefix}{story}\n\nText.\n\nENDS\n")
+    (folder / "plan.json").write_text(json.dumps({
+        "title": "The Courier", "width": 40, "plate_seconds": 1, "spare_seconds": 10,
+        "plates": [[page, page + 1] for page in range(1, 12, 2)],
+        "stories": [
+            {"story": story, "spaces": [{"page": 1 + n // 2, "lines": 4}]}
+            for n, story in enumerate(STORIES)
+        ],
+        "standbys": [f"for-{story}" for story in STORIES],
+    }))
+
+
+def start(folder, **streams):
+    options = ["--press", "20s", "--machine", "true", "--out", folder / "out"]
+    return subprocess.Popen([os.environ["PROGRAM"], folder, *options], **streams)
+
+
+def finish(night, folder):
+    try:
+        assert night.wait(20) == 0, f"{folder} exited with {night.returncode}"
+    finally:
+        night.kill()
+    return (folder / "out/report.txt").read_text()
+
+
+# Takes a lease on the file, as a file server does. Closing the result ends it.
+def hold(path):
+    file = open(path, "r+")
+    fcntl.fcntl(file, fcntl.F_SETLEASE, fcntl.F_WRLCK)
+    return file
+
+
+def held_copy(folder, count):
+    held = [hold(folder / f"copy/{story}.txt") for story in STORIES[:count]]
+    report = finish(start(folder, stdout=subprocess.DEVNULL, stderr=subprocess.DEVNULL), folder)
+    for n, story in enumerate(STORIES):
+        assert (f"(standby for {story})" in report) == (n < len(held)), report
+
+
+def run(name, case, *arguments):
+    write_paper(Path(name))
+    case(Path(name), *arguments)
+
+
+signal.signal(signal.SIGIO, signal.SIG_IGN)  # The system asks for each lease back.
+try:
+    Path("probe").touch()
+    hold("probe").close()
+except OSError as error:
+    Path(os.environ["SKIP_FILE"]).write_text(f"this disk has no leases: {error}")
+    sys.exit(0)
+
+CASES = [
+    ("one-held", held_copy, 1),
+    ("six-held", held_copy, 6),
+    ("all-held", held_copy, 24),
+]
+with ThreadPoolExecutor(len(CASES)) as pool:
+    list(pool.map(lambda case: run(*case), CASES))
