@@ -1,5 +1,7 @@
 // These tests run the real main on a simulated machine, where a plate takes 9 s.
 import exec { Script }
+import file_details
+import json
 import server/scenarios {
   CommandResult, HostProcess, becomes_true, read_file, run_command, set_disk_fault, start_command,
   wait, write_file,
@@ -604,5 +606,57 @@ test "a replacement stands if its standby is too long for the other story" {
       Plates wasted: none
 
       """
+  })
+}
+
+// Each story has a standby, and all are on one plate, which has to be started 3 s before press
+// time. The files of those that are held are links to one that hangs.
+fn hold_copy(is_held: [Bool]) {
+  names = List.filled_by(is_held.size, at => "s{at}")
+  slots = names.map(name => "\{\"story\": \"{name}\", \"spaces\": [\{\"page\": 1, \"lines\": 3}]}")
+  write_file(
+    "news/plan.json",
+    """
+      \{
+        "title": "The Courier", "width": 40, "plate_seconds": 1, "spare_seconds": 2, "plates": [[1]],
+        "stories": [{slots.join(", ")}], "standbys": {json.encode(names.map(name => "for-{name}"))}
+      }
+      """,
+  )
+
+  write_file("news/copy/held", copy_of("held", 2))
+  for at, name in names {
+    write_file("news/standby/for-{name}.txt", copy_of("standby", 2))
+    if is_held[at] {
+      file_details.make_symlink("held", "news/copy/{name}.txt")
+    } else {
+      write_file("news/copy/{name}.txt", copy_of(name, 2))
+    }
+  }
+
+  set_disk_fault(:stalled("news/copy/held"))
+}
+
+test "however many files hang, the night loses about a second, and the others are read" {
+  in_newsroom(() => {
+    count = each(2, 100)
+    one_in = each(1, 2, 99)
+    is_held = List.filled_by(count, at => at % one_in == 0)
+    hold_copy(is_held)
+    process = start_command(tonight.replace("65s", "3s"))
+    expect becomes_true(1.3s, () => process.stderr().contains("starts plate-1-try-1"))
+    for at in 0..count {
+      expect process.stderr().contains(" s{at} is in") != is_held[at]
+    }
+  })
+}
+
+test "however long files hang, they're read once they answer" {
+  in_newsroom(() => {
+    hold_copy([true, true, true])
+    process = start_command(tonight.replace("65s", "1h"))
+    wait(each(1.5s, 5s, 5m))
+    set_disk_fault(:ok)
+    expect becomes_true(0.5s, () => process.stderr().count(" is in") == 3)
   })
 }
