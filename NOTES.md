@@ -16,7 +16,7 @@ SPEC.md is a brief, so these were decided without the owner.
    standbys for the late stories, then the edition makes press time.
 7. Every plate that's started is reported, as one for the press or as wasted.
 8. A reporter's ENDS line is never printed.
-9. The night never stalls on a working machine that's left out.
+9. The night never stalls on copy that hangs, or on a working machine that's left out.
 10. A replacement is only undone by taking the story back, as below. Rules 1 to 3 still hold then.
 
 ## Other rules
@@ -41,7 +41,10 @@ SPEC.md is a brief, so these were decided without the owner.
 - A finished story can't be pulled by removing its file or its last line. The last finished version
   runs, unless another replaces it.
 - A story's file that doesn't answer within a second can't be read, for that look at the copy. The
-  story is late, or its earlier version stands.
+  story is late, or its earlier version stands. Files that hang share that second, and later looks
+  don't wait for one until it has answered. It's then read afresh.
+- A read that's stuck is tried again after 2 s, then 4 s and so on, so a file that's saved over a
+  stuck one may take that long to be seen. A lease doesn't delay it like that.
 - Copy can't be read through a link that leads out of the newsroom's folder.
 - A no-break space is set as an ordinary one. Copy with a control character, or an invisible mark of
   direction, counts as late until it's filed without it.

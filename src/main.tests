@@ -173,8 +173,8 @@ test "a last plate that's made in time counts, though the copy was being read at
   })
 }
 
-// The last plate is made at 18 s. From this time on, each look at the copy takes a second.
-fn start_with_slow_looks(from: Duration, press: Duration) -> HostProcess {
+// The last plate is made at 18 s. The first look at the copy after `from` takes a second.
+fn start_with_slow_look(from: Duration, press: Duration) -> HostProcess {
   file(["budget", "flood", "match"])
   process = start_command(tonight.replace("65s", "{press.ms()}ms"))
   wait(from)
@@ -184,15 +184,15 @@ fn start_with_slow_looks(from: Duration, press: Duration) -> HostProcess {
 
 test "wherever the looks at the copy fall, plates that are made by press time are released" {
   in_newsroom(() => {
-    process = start_with_slow_looks(15.1s + 250ms * each(0..5), each(18.1s, 18.5s, 19s))
+    process = start_with_slow_look(15.1s + 250ms * each(0..12), each(18.1s, 18.5s, 19s))
     expect process.wait_for_exit(6s) == 0
   })
 }
 
 test "wherever the looks at the copy fall, a plate that's made before a signal isn't wasted" {
   in_newsroom(() => {
-    from = 15.1s + 250ms * each(0..5)
-    process = start_with_slow_looks(from, 65s)
+    from = 17.1s + 150ms * each(0..5)
+    process = start_with_slow_look(from, 65s)
     wait(18.1s - from)
     process.signal(:term)
     expect process.wait_for_exit(1s) == 143
@@ -203,7 +203,7 @@ test "wherever the looks at the copy fall, a plate that's made before a signal i
 
 test "press time waits for one more look at the copy at most, and no plate is started after it" {
   in_newsroom(() => {
-    process = start_with_slow_looks(6.1s + 250ms * each(0..5), each(8.5s, 9s))
+    process = start_with_slow_look(6.1s + 250ms * each(0..10), each(8.5s, 9s))
     expect process.wait_for_exit(5s) == 1
     expect process.stderr().count(" starts ") == 2
   })

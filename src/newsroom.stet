@@ -1,13 +1,9 @@
 // The folder that the editor and the reporters fill: plan.json, standby/ and copy/.
 import cores
 import io
-import tasks
 import ./night { Filing }
 import ./plan { BadPlan, Name, Plan, is_sound }
 import ./stories { Flaw, Story, have_names }
-
-// How long the night waits for one story's file, each time that it looks.
-const read_limit = 1s
 
 pub type Newsroom { folder: Path }
 
@@ -42,21 +38,17 @@ pub fn Newsroom.read_standbys(self, page_plan: Plan) -> List<Story> {
   })
 }
 
-pub fn Newsroom.read_copy(self, name: Name) -> Filing {
-  source = read_in_time("{@folder}/copy/{name}.txt") catch e {
+// This may hang, but it only holds up its own task. Returns none if that's interrupted.
+pub fn Newsroom.read_copy(self, name: Name) -> Filing? {
+  source = cores.without_blocking(() => read_file("{@folder}/copy/{name}.txt")) catch e {
     return match e {
-      io.Error(cause) if cause.reason is :missing => :missing
-      io.Error(cause) => :unreadable("{cause.reason}")
-      cores.Interrupted(_) => :unreadable("its file isn't answering")
+      io.Error(cause) if cause.reason is :missing => Filing.missing
+      io.Error(cause) => Filing.unreadable("{cause.reason}")
+      cores.Interrupted(_) => none
     }
   }
 
-  :found(source)
-}
-
-// A file can hang, as when a file server holds it for a reporter, and the night has to go on.
-fn read_in_time(path: Path) -> List<u8> {
-  tasks.limit_waits(read_limit, () => cores.without_blocking(() => read_file(path)))
+  Filing.found(source)
 }
 
 // Reading a named pipe would hold up the whole night.

@@ -5,6 +5,7 @@ import exec
 import io
 import tasks
 import time
+import ./copy_tray { CopyTray, Tray }
 import ./newsroom { Newsroom, NotReady }
 import ./night { Night }
 import ./pages
@@ -33,7 +34,14 @@ type Runner { setup: Setup, machines: Children<MachineId>, last_warning: Text = 
 
 pub fn run(edit night: Night, setup: Setup) -> Ending {
   var runner = Runner { setup, machines: Children<MachineId>.new(0) }
-  ending = runner.work(edit night)
+  names = night.plan.stories.map(slot => slot.story)
+  ending = with Tray = CopyTray.new() {
+    tasks.cancel_when(
+      () => runner.work(edit night),
+      () => copy_tray.serve(at => setup.newsroom.read_copy(names[at])),
+    )
+  }
+
   runner.machines.stop_all()
   ending
 }
@@ -57,7 +65,7 @@ fn Runner.work(edit self, edit night: Night) -> Ending {
   claim before Night.next_plate(_, _) { has_just_read_copy() }
 
   var is_past_press = false
-  while @read_copy(edit night) {
+  while read_copy(edit night) {
     tell_news(edit night)
     if night.release() is some(released) { return :released(released) }
     if is_past_press { return :out_of_time }
@@ -86,26 +94,30 @@ fn Runner.hear_from_machines(edit self, edit night: Night, pause: Duration) {
 }
 
 spec fn has_just_read_copy() -> Bool {
-  last Runner.read_copy returned true
-    and Runner.read_copy.calls.size == Children<MachineId>.wait.calls.size + 1
-    and Runner.read_copy.calls.size == Night.next_plate.calls.size + 1
+  last read_copy returned true
+    and read_copy.calls.size == Children<MachineId>.wait.calls.size + 1
+    and read_copy.calls.size == Night.next_plate.calls.size + 1
 }
 
 // Returns false if the night has been canceled, and then some of the copy may not have been read.
-fn Runner.read_copy(self, edit night: Night) -> Bool {
-  // Each story is taken in, in turn, just as its own file was found.
+fn read_copy(edit night: Night) -> Bool {
+  // Each story is taken in, in turn, just as this look found its own file.
   claim if result { Night.receive.calls.size == (old night).plan.stories.size }
   claim before Night.receive(_, at, filing, _) {
     at == Night.receive.calls.size
-      and last Newsroom.read_copy(_, name) returned found
-      and name == (old night).plan.stories[at].story
-      and found == filing
+      and last copy_tray.look(_) returned answers
+      and if answers.get(at) is some(found) { filing == found } else { filing is :unreadable(_) }
   }
 
+  answers = copy_tray.look(night.plan.stories.size)
   for at in 0..night.plan.stories.size {
-    filing = @setup.newsroom.read_copy(night.plan.stories[at].story)
-    if tasks.is_canceled() { return false }  // A canceled read says nothing about the copy.
-    night.receive(at, filing, Clock.now())
+    if answers.get(at) is some(filing) {
+      night.receive(at, filing, Clock.now())
+    } else if tasks.is_canceled() {
+      return false  // A canceled read says nothing about the copy.
+    } else {
+      night.receive(at, :unreadable("its file isn't answering"), Clock.now())
+    }
   }
 
   not tasks.is_canceled()

@@ -50,6 +50,18 @@ def held_copy(folder, count):
         assert (f"(standby for {story})" in report) == (n < len(held)), report
 
 
+# One file is let go, and another is saved anew while the old one is still held.
+def held_for_a_while(folder):
+    held = [hold(folder / f"copy/{story}.txt") for story in STORIES]
+    night = start(folder, stdout=subprocess.DEVNULL, stderr=subprocess.DEVNULL)
+    time.sleep(3)
+    held[0].close()
+    (folder / "new.txt").write_text("New\n\nText.\n\nENDS\n")
+    (folder / "new.txt").rename(folder / "copy/s1.txt")
+    report = finish(night, folder)
+    assert "  s0: page 1\n  s1: page 1\n" in report and report.count("(standby") == 22, report
+
+
 def run(name, case, *arguments):
     write_paper(Path(name))
     case(Path(name), *arguments)
@@ -67,6 +79,7 @@ CASES = [
     ("one-held", held_copy, 1),
     ("six-held", held_copy, 6),
     ("all-held", held_copy, 24),
+    ("let-go", held_for_a_while),
 ]
 with ThreadPoolExecutor(len(CASES)) as pool:
     list(pool.map(lambda case: run(*case), CASES))
