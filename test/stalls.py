@@ -1,6 +1,6 @@
 #!/usr/bin/env python3
 # Runs a paper of 24 stories on six plates, with things that only a real system can hold up.
-import fcntl, json, os, signal, subprocess, sys, time
+import fcntl, json, os, pty, signal, subprocess, sys, termios, time
 from concurrent.futures import ThreadPoolExecutor
 from pathlib import Path
 
@@ -62,6 +62,25 @@ def held_for_a_while(folder):
     assert "  s0: page 1\n  s1: page 1\n" in report and report.count("(standby") == 22, report
 
 
+# The terminal is stopped as by Ctrl-S. The report waits for it, but is saved first.
+def stopped_terminal(folder):
+    screen, terminal = pty.openpty()
+    termios.tcflow(terminal, termios.TCOOFF)
+    night = start(folder, stdout=terminal, stderr=terminal)
+    give_up = time.monotonic() + 20
+    while not (folder / "out/report.txt").exists() and time.monotonic() < give_up:
+        time.sleep(0.1)
+    was_saved = (folder / "out/report.txt").exists() and (folder / "out/edition.txt").exists()
+    termios.tcflow(terminal, termios.TCOON)
+    report = finish(night, folder)
+    assert was_saved, "nothing was saved while the terminal was stopped"
+    os.close(terminal)
+    shown = b""
+    while not shown.endswith(b"wasted: none\r\n"):
+        shown += os.read(screen, 4096)
+    assert shown.decode().replace("\r", "").endswith(report), shown
+
+
 def run(name, case, *arguments):
     write_paper(Path(name))
     case(Path(name), *arguments)
@@ -80,6 +99,7 @@ CASES = [
     ("six-held", held_copy, 6),
     ("all-held", held_copy, 24),
     ("let-go", held_for_a_while),
+    ("stopped", stopped_terminal),
 ]
 with ThreadPoolExecutor(len(CASES)) as pool:
     list(pool.map(lambda case: run(*case), CASES))
