@@ -66,6 +66,10 @@ fn publish(night: Night, ending: Ending, out: Path) -> Exit {
   claim if result is :released { ending is :released(_) and io.save never failed }
   claim if result is :not_released { ending is not :released(_) and io.save never failed }
 
+  // No message that's left unread can keep the report from being saved.
+  claim never uses Log
+  claim before io.write_stdout(_) { io.save(data: report.report(night, ending).bytes) called }
+
   // Apart from the report, all that's saved is a released edition.
   claim before io.save(_, text, _) {
     (ending is :released(released) and text == pages.render(released.edition, night.plan).bytes)

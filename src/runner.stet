@@ -33,6 +33,10 @@ pub fn Setup.check_machine(self) {
 type Runner { setup: Setup, machines: Children<MachineId>, last_warning: Text = "" }
 
 pub fn run(edit night: Night, setup: Setup) -> Ending {
+  // An ordinary print blocks the whole program while nobody reads it.
+  claim never uses Log
+  claim never uses Stdout
+
   var runner = Runner { setup, machines: Children<MachineId>.new(0) }
   names = night.plan.stories.map(slot => slot.story)
   ending = with Tray = CopyTray.new() {
