@@ -3,8 +3,6 @@
 ## Open questions
 SPEC.md is a brief, so these were decided without the owner.
 
-- **Should the night go on if nobody reads its progress?** Here it waits, as after Ctrl-S, and can
-  miss press time. It could drop progress instead.
 
 ## Rules that must always hold
 1. Every continuation and pointer in a released edition leads to the right story on the right page.
@@ -16,7 +14,7 @@ SPEC.md is a brief, so these were decided without the owner.
    standbys for the late stories, then the edition makes press time.
 7. Every plate that's started is reported, as one for the press or as wasted.
 8. A reporter's ENDS line is never printed.
-9. The night never stalls on copy that hangs, or on a working machine that's left out.
+9. The night never stalls on hung copy, unread progress, or a working machine that's left out.
 10. A replacement is only undone by taking the story back, as below. Rules 1 to 3 still hold then.
 
 ## Other rules
@@ -70,6 +68,10 @@ SPEC.md is a brief, so these were decided without the owner.
   other's next failure puts it out.
 - No plate is wasted by a machine whose program couldn't be started. That can still happen, as when
   it's removed during the night, or is a script whose `#!` line is wrong.
+- Progress that isn't being read is kept, and is shown in order once it is. At the end, what's left
+  is dropped if none is read for 5 s, or a second after a signal has stopped the night.
+- The edition and the report are saved first. The report is then printed after the progress, and
+  waits for its reader, so the program doesn't exit while its terminal is stopped.
 - A plate file that can't be written is tried again until press time.
 - A headline is printed in capitals. In a pointer, a standby's is shortened to fit with an ellipsis.
 - A story has at most one space on a page, and one that starts on page 1 can't have a pointer.

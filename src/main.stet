@@ -7,6 +7,7 @@ import time
 import ./newsroom { Newsroom, NotReady }
 import ./night { Night }
 import ./pages
+import ./progress { Progress }
 import ./report { Ending }
 import ./runner
 
@@ -62,12 +63,12 @@ fn begin(setup: runner.Setup, press: Str, out: Path) -> Night {
 }
 
 // The plates are made whatever happens here, so each output is tried even if another is lost.
-fn publish(night: Night, ending: Ending, out: Path) -> Exit {
+fn publish(night: Night, ending: Ending, out: Path, edit progress: Progress) -> Exit {
   claim if result is :released { ending is :released(_) and io.save never failed }
   claim if result is :not_released { ending is not :released(_) and io.save never failed }
 
   // No message that's left unread can keep the report from being saved.
-  claim never uses Log
+  claim never uses Log except [Progress.add]
   claim before io.write_stdout(_) { io.save(data: report.report(night, ending).bytes) called }
 
   // Apart from the report, all that's saved is a released edition.
@@ -79,18 +80,26 @@ fn publish(night: Night, ending: Ending, out: Path) -> Exit {
   var exit: Exit = if ending is :released(_) { :released } else { :not_released }
   if ending is :released(released) {
     io.save("{out}/edition.txt", pages.render(released.edition, night.plan)) catch e {
-      exit = lost(e)
+      exit = lost(e, edit progress)
     }
   }
 
   text = report.report(night, ending)
-  io.save("{out}/report.txt", text) catch e { exit = lost(e) }
-  io.write_stdout(text) catch e { exit = lost(e) }
+  io.save("{out}/report.txt", text) catch e { exit = lost(e, edit progress) }
+
+  // The progress comes first, since both may go to one terminal. After a signal, time is short.
+  time_limit = if ending is :interrupted { 1s } else { forever }
+  tasks.limit_waits(time_limit, () => progress.finish())
+  io.write_stdout(text) catch e {
+    exit = lost(e, edit progress)
+    tasks.limit_waits(time_limit, () => progress.finish())
+  }
+
   exit
 }
 
-fn lost(cause: io.Error) -> Exit {
-  io.print_error("{program_name}: output was lost: {cause.unquoted()}")
+fn lost(cause: io.Error, edit progress: Progress) -> Exit {
+  progress.add("{program_name}: output was lost: {cause.unquoted()}")
   :output_lost
 }
 
@@ -106,8 +115,9 @@ fn main() -> u8 {
 
   // A signal cancels the night, which then has to stop the machines and write its report.
   (exit, received) = sockets.until_signal([:int, :term, :hup], runner.grace + 5s, () => {
-    ending = runner.run(edit night, setup)
-    tasks.uncanceled(forever, () => publish(night, ending, out))
+    var progress = Progress.open()
+    ending = runner.run(edit night, setup, edit progress)
+    tasks.uncanceled(forever, () => publish(night, ending, out, edit progress))
   })
 
   if received is some(signal) { Signals.exit_with_signal(signal) }

@@ -10,6 +10,7 @@ import ./newsroom { Newsroom, NotReady }
 import ./night { Night }
 import ./pages
 import ./plate_room { Attempt, MachineId, Outcome }
+import ./progress { Progress }
 import ./report { Ending }
 import ./schedule
 
@@ -32,16 +33,16 @@ pub fn Setup.check_machine(self) {
 
 type Runner { setup: Setup, machines: Children<MachineId>, last_warning: Text = "" }
 
-pub fn run(edit night: Night, setup: Setup) -> Ending {
+pub fn run(edit night: Night, setup: Setup, edit progress: Progress) -> Ending {
   // An ordinary print blocks the whole program while nobody reads it.
-  claim never uses Log
+  claim never uses Log except [Progress.add]
   claim never uses Stdout
 
   var runner = Runner { setup, machines: Children<MachineId>.new(0) }
   names = night.plan.stories.map(slot => slot.story)
   ending = with Tray = CopyTray.new() {
     tasks.cancel_when(
-      () => runner.work(edit night),
+      () => runner.work(edit night, edit progress),
       () => copy_tray.serve(at => setup.newsroom.read_copy(names[at])),
     )
   }
@@ -50,7 +51,7 @@ pub fn run(edit night: Night, setup: Setup) -> Ending {
   ending
 }
 
-fn Runner.work(edit self, edit night: Night) -> Ending {
+fn Runner.work(edit self, edit night: Night, edit progress: Progress) -> Ending {
   // A plate is only recorded as made when its own machine has just exited with 0.
   claim before Night.finish(_, machine, outcome) {
     last Children<MachineId>.next(_) returned some(:exited(exited, run))
@@ -70,14 +71,15 @@ fn Runner.work(edit self, edit night: Night) -> Ending {
 
   var is_past_press = false
   while read_copy(edit night) {
-    tell_news(edit night)
+    tell_news(edit night, edit progress)
     if night.release() is some(released) { return :released(released) }
     if is_past_press { return :out_of_time }
     while night.take_back(Clock.now()) {}
 
     // Sending a plate takes time, so the copy is read again before the other machine gets one.
-    has_more_to_do = @start_plate(edit night) and night.room.free_machine(Clock.now()) is not none
-    tell_news(edit night)
+    has_more_to_do =
+      @start_plate(edit night, edit progress) and night.room.free_machine(Clock.now()) is not none
+    tell_news(edit night, edit progress)
     pause = min(poll_interval, max(night.press_time - Clock.now(), last_call))
     @hear_from_machines(edit night, if has_more_to_do { 0s } else { pause })
 
@@ -128,7 +130,7 @@ fn read_copy(edit night: Night) -> Bool {
 }
 
 // Returns true if a plate was started.
-fn Runner.start_plate(edit self, edit night: Night) -> Bool {
+fn Runner.start_plate(edit self, edit night: Night, edit progress: Progress) -> Bool {
   // Just the plates that are sent are recorded, each with the pages that were sent.
   claim before Night.start(_, attempt, _) {
     last Runner.send(_, sent, _) returned _ and sent == attempt
@@ -140,7 +142,7 @@ fn Runner.start_plate(edit self, edit night: Night) -> Bool {
   @send(attempt, night) catch e {
     // The next round tries again, since the editor may be able to mend this in time.
     warning = "can't write {attempt.name()}: {e.reason}"
-    if warning != @last_warning { tell(warning, night) }
+    if warning != @last_warning { tell(warning, night, edit progress) }
     @last_warning = warning
     return false
   }
@@ -199,11 +201,12 @@ fn outcome_of(status: exec.ExitStatus) -> Outcome {
   }
 }
 
-fn tell_news(edit night: Night) {
-  for line in night.take_news() { tell(line, night) }
+fn tell_news(edit night: Night, edit progress: Progress) {
+  progress.write_ready()  // Earlier lines may be waiting, even if there's no news.
+  for line in night.take_news() { tell(line, night, edit progress) }
 }
 
-fn tell(line: Str, night: Night) {
+fn tell(line: Str, night: Night, edit progress: Progress) {
   left = Duration.from_seconds(max(night.press_time - Clock.now(), 0s).seconds())
-  io.print_error("[{time.format_duration(left)} to press] {line}")
+  progress.add("[{time.format_duration(left)} to press] {line}")
 }

@@ -81,6 +81,54 @@ def stopped_terminal(folder):
     assert shown.decode().replace("\r", "").endswith(report), shown
 
 
+# Returns a pipe that has no room left, and the bytes that fill it.
+def full_pipe():
+    reading, writing = os.pipe()
+    filler = b"." * fcntl.fcntl(writing, fcntl.F_SETPIPE_SZ, 4096)
+    os.write(writing, filler)
+    return reading, writing, filler
+
+
+def never_read(folder):
+    reading, writing, _ = full_pipe()
+    night = start(folder, stdout=subprocess.PIPE, stderr=writing)
+    assert finish(night, folder) == night.stdout.read().decode()
+
+
+def never_read_and_stopped(folder):
+    reading, writing, _ = full_pipe()
+    (folder / "copy/s0.txt").unlink()
+    night = start(folder, stdout=subprocess.PIPE, stderr=writing)
+    while not (folder / "out/plates/plate-6-try-1.log").exists() and night.poll() is None:
+        time.sleep(0.1)
+    night.terminate()
+    assert night.wait(4) == -signal.SIGTERM and b"interrupted" in night.stdout.read()
+
+
+def reader_gone(folder):
+    reading, writing = os.pipe()
+    os.close(reading)
+    finish(start(folder, stdout=subprocess.DEVNULL, stderr=writing), folder)
+
+
+# The reader begins late, before or after the end of the night, and still gets every line in order.
+def read_late(folder, is_last_story_in):
+    reading, writing, filler = full_pipe()
+    if not is_last_story_in:
+        (folder / "copy/s23.txt").unlink()
+    night = start(folder, stdout=writing, stderr=writing)
+    os.close(writing)
+    time.sleep(2)
+    shown = os.fdopen(reading, "rb").read().removeprefix(filler).decode()
+    report = finish(night, folder)
+    assert shown.endswith(report), shown
+    lines = [line.split(" to press] ")[1] for line in shown.removesuffix(report).splitlines()]
+    assert lines[:23] == [f"{story} is in" for story in STORIES[:23]], shown
+    for plate in range(1, 7):
+        steps = [line.split(" ", 2)[2] for line in lines if f"plate-{plate}-" in line]
+        assert steps == [f"starts plate-{plate}-try-1", f"has made plate-{plate}-try-1"], shown
+
+
 def run(name, case, *arguments):
     write_paper(Path(name))
     case(Path(name), *arguments)
@@ -100,6 +148,11 @@ CASES = [
     ("all-held", held_copy, 24),
     ("let-go", held_for_a_while),
     ("stopped", stopped_terminal),
+    ("never-read", never_read),
+    ("never-read-stopped", never_read_and_stopped),
+    ("reader-gone", reader_gone),
+    ("read-during", read_late, False),
+    ("read-after", read_late, True),
 ]
 with ThreadPoolExecutor(len(CASES)) as pool:
     list(pool.map(lambda case: run(*case), CASES))
