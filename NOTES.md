@@ -1,8 +1,12 @@
 # Notes
 
 ## Open questions
-SPEC.md is a brief, so these were decided without the owner.
-
+- **Should two stories be taken back for one plate?** Here they aren't. Say that two awaited stories
+  share a plate, and two replaced ones have come. The first is taken back, and its standby then fits
+  both, so the second no longer qualifies. One standby can't complete the plate, so it's never given
+  out, and the edition is lost. That follows the owner's rule, which could count standbys instead.
+- **Should the program exit while its terminal is stopped?** Here it saves the edition and the
+  report, and then waits to print the report. It could give up on that, and exit with 3.
 
 ## Rules that must always hold
 1. Every continuation and pointer in a released edition leads to the right story on the right page.
@@ -63,15 +67,13 @@ SPEC.md is a brief, so these were decided without the owner.
   `plate_seconds` after it started that one. Of two free machines, the one with fewer failures in a
   row goes first, or between equals, machine 1.
 - Two failures in a row put a machine out, unless the other has failed twice in a row too. Then the
-  one that's out comes back as its equal, and neither is put out until one of them has made a plate.
-  Until then neither counts as more than one failure behind, so they take turns. After that, the
-  other's next failure puts it out.
+  one that's out comes back as its equal, and neither counts as more than one failure behind.
+  Neither is put out again until one has made a plate. The other's next failure then puts it out.
 - No plate is wasted by a machine whose program couldn't be started. That can still happen, as when
   it's removed during the night, or is a script whose `#!` line is wrong.
 - Progress that isn't being read is kept, and is shown in order once it is. At the end, what's left
-  is dropped if none is read for 5 s, or a second after a signal has stopped the night.
-- The edition and the report are saved first. The report is then printed after the progress, and
-  waits for its reader, so the program doesn't exit while its terminal is stopped.
+  is dropped if none is read for 5 s, or after 1 s if a signal stopped the night.
+- The edition and the report are saved first. The report is then printed, after the progress.
 - A plate file that can't be written is tried again until press time.
 - A headline is printed in capitals. In a pointer, a standby's is shortened to fit with an ellipsis.
 - A story has at most one space on a page, and one that starts on page 1 can't have a pointer.
