@@ -10,8 +10,8 @@ STORIES = [f"s{n}" for n in range(24)]
 def write_paper(folder):
     for kind, prefix in ("copy", ""), ("standby", "for-"):
         (folder / kind).mkdir(parents=True)
-        for story in STORIES:
-            (folder / kind / f"{prefix}{story}.txt").write_text(f"{prefix}{story}\n\nText.\n\nENDS\n")
+        for name in (prefix + story for story in STORIES):
+            (folder / kind / f"{name}.txt").write_text(f"{name}\n\nText.\n\nENDS\n")
     (folder / "plan.json").write_text(json.dumps({
         "title": "The Courier", "width": 40, "plate_seconds": 1, "spare_seconds": 10,
         "plates": [[page, page + 1] for page in range(1, 12, 2)],
@@ -130,7 +130,6 @@ def read_late(folder, is_last_story_in):
 
 
 def run(name, case, *arguments):
-    write_paper(Path(name))
     case(Path(name), *arguments)
 
 
@@ -154,5 +153,9 @@ CASES = [
     ("read-during", read_late, False),
     ("read-after", read_late, True),
 ]
+
+# A lease is refused while a file is open elsewhere, so all are written before anything is forked.
+for name, *_ in CASES:
+    write_paper(Path(name))
 with ThreadPoolExecutor(len(CASES)) as pool:
     list(pool.map(lambda case: run(*case), CASES))
