@@ -1,25 +1,27 @@
 # Notes
 
 ## Open questions
-- **Should two stories be taken back for one plate?** Here they aren't. Say that two awaited stories
-  share a plate, and two replaced ones have come. The first is taken back, and its standby then fits
-  both, so the second no longer qualifies. One standby can't complete the plate, so it's never given
-  out, and the edition is lost. That follows the owner's rule, which could count standbys instead.
-- **Should the program exit while its terminal is stopped?** Here it saves the edition and the
-  report, and then waits to print the report. It could give up on that, and exit with 3.
+- **Should a story be lost when a different cut would have saved it?** Here it is. Say that it's one
+  line too long, its limit is 2, and its last two paragraphs have 1 and 3 lines. The last goes
+  first, which passes the limit, so nothing is cut. That follows the owner's rule, which could pass
+  over a paragraph that's too long instead.
 
 ## Rules that must always hold
 1. Every continuation and pointer in a released edition leads to the right story on the right page.
 2. A late story is replaced only by a standby that fits its space.
 3. The edition is released only when every plate carries the current version of its pages.
-4. A story runs whole or not at all, and no story runs twice.
+4. Every paragraph of a story that runs is either printed whole and in order, or listed in the
+   report as cut. No story runs twice.
 5. No story is given up while there's still time to wait for it.
 6. If the machines keep to their time, there's time for every plate at the start, and there are
    standbys for the late stories, then the edition makes press time.
 7. Every plate that's started is reported, as one for the press or as wasted.
-8. A reporter's ENDS line is never printed.
+8. A reporter's ENDS, TRIM or MUST line is never printed.
 9. The night never stalls on hung copy, unread progress, or a working machine that's left out.
 10. A replacement is only undone by taking the story back, as below. Rules 1 to 3 still hold then.
+11. No story loses its headline, its first paragraph, a MUST paragraph or more than its limit, and
+    one that fits loses nothing. Rules 1 to 3 still hold after any cut.
+12. Each story is taken in from its own file, as that look at the copy found it.
 
 ## Other rules
 - The edition is released as soon as it's ready. It doesn't wait for press time in case of
@@ -37,7 +39,7 @@
 - A late story gets the longest unused standby that fits, or the first listed of equal ones. The
   rest of its space is left blank.
 - A late story that no standby fits is awaited until press time, and the edition isn't released
-  without it. Nothing is cut, and no page goes out with a hole for it.
+  without it. No standby is cut, and no page goes out with a hole for it.
 - A story can be given up while its plate waits for another that has no standby, so that the front
   page that points to it is ready.
 - A finished story can't be pulled by removing its file or its last line. The last finished version
@@ -50,12 +52,24 @@
 - Copy can't be read through a link that leads out of the newsroom's folder.
 - A no-break space is set as an ordinary one. Copy with a control character, or an invisible mark of
   direction, counts as late until it's filed without it.
-- A replaced story is taken back when its latest copy is finished and fits, its standby fits an
-  awaited story that no unused standby fits, and the plates then needed can be made by press time,
-  spare time included. That's judged at each look, and not while its file can't be read.
+- A replaced story is taken back when its latest copy is finished and fits, freeing its standby
+  would let more of the awaited stories have a fitting standby each, and the plates then needed can
+  be made by press time, spare time included. That's judged at each look, and not while its file
+  can't be read.
 - Of several such stories, the first in the plan is taken back, and the others are judged afresh.
-  Its standby becomes unused, and is given out as usual.
-- Copy that's too long is never cut. It counts as late until it's filed shorter.
+  Its standby becomes unused, has its old place in the list, and is given out as usual.
+- A line that says only `TRIM` or `MUST`, in capitals, is blank wherever it stands, even after the
+  last `ENDS`. It marks the next paragraph, if there is one. A paragraph with both marks is MUST.
+- Copy that's too long loses its TRIM paragraphs, last first, and then its unmarked ones, last
+  first, until it fits. Then each TRIM paragraph that there's room for is put back, first to last.
+- A story's limit is its own `max_cut`, or else the plan's, or else 0. It counts printed lines, of
+  unmarked paragraphs only. A `max_cut` of `null` is refused.
+- If copy can't be cut to fit, or would pass its limit, nothing is cut. It's too long by its uncut
+  length, and counts as late until it's filed again.
+- Copy that can be cut to fit counts as fitting, at once, and each filing is cut afresh. A
+  correction that changes only what's cut needs no plate, so it's never too late.
+- Progress gives the lines that were cut, TRIM ones included, each time that a cut version goes on
+  the pages. The report lists what's cut from the versions that are on the pages at the end.
 - The front page is made before the stories that it points to are in, if there's time to make it
   again.
 - A correction is left out if the plates that it needs can't be made in time. The earlier version
@@ -73,7 +87,8 @@
   it's removed during the night, or is a script whose `#!` line is wrong.
 - Progress that isn't being read is kept, and is shown in order once it is. At the end, what's left
   is dropped if none is read for 5 s, or after 1 s if a signal stopped the night.
-- The edition and the report are saved first. The report is then printed, after the progress.
+- The edition and the report are saved first. The report is then printed, after the progress. If
+  standard output is a stopped terminal, the program waits to print it, and only then exits.
 - A plate file that can't be written is tried again until press time.
 - A headline is printed in capitals. In a pointer, a standby's is shortened to fit with an ellipsis.
 - A story has at most one space on a page, and one that starts on page 1 can't have a pointer.
