@@ -1,12 +1,23 @@
 // Turns a reporter's copy into lines of type. Copy is a headline, then paragraphs with blank lines
-// between them, and then a line that says ENDS.
+// between them, and then a line that says ENDS. A line that says TRIM or MUST marks a paragraph.
 import unicode
 import ./plan { Name, Width }
 
 const end_mark = "ENDS"
+const trim_mark = "TRIM"
+const must_mark = "MUST"
 const indent = "  "
 
 pub type Lines = List<Text> where it.size > 0
+
+// A TRIM paragraph may be cut, and a MUST paragraph may not.
+pub type Mark = unmarked | trim | must
+
+// `number` counts from 1 after the headline. `text` is all of it on one line.
+pub data Paragraph { number: Int, mark: Mark, text: Text, lines: List<Text> }
+
+// Finished copy, set a paragraph at a time. `heading` is the headline as it's printed.
+pub data Draft { name: Name, headline: Text, heading: Lines, paragraphs: List<Paragraph> }
 
 // `lines` is all that's printed, beginning with the headline.
 pub data Story { name: Name, headline: Text, lines: Lines }
@@ -25,36 +36,56 @@ pub table Flaw | description: Str {
 pub fn typeset(name: Name, source: [u8], width: Width) -> Story {
   claim if succeeds { result.name == name }
 
+  draft(name, source, width).story()
+}
+
+pub fn Draft.story(take self) -> Story {
+  var lines: List<Text> = take @heading
+  for paragraph in take @paragraphs { lines.append(take paragraph.lines) }
+  Story { name: @name, headline: @headline, lines }
+}
+
+pub fn draft(name: Name, source: [u8], width: Width) -> Draft {
+  claim if succeeds { result.name == name }
+
   // A file that's still being written may stop in the middle of a character.
   text = source.trim_partial_char().utf8() else fail Flaw.not_utf8
   all_lines = unicode.trim(text.trim_prefix("\u{feff}")).lines().map(line => single_spaced(line))
-  if all_lines.last() != end_mark { fail Flaw.unfinished }
+  if all_lines.last_where(line => not is_blank(line)) != end_mark { fail Flaw.unfinished }
   if all_lines.any(line => line.chars.any(char => char.is_unsafe_to_print())) {
     fail Flaw.unprintable
   }
 
   first = all_lines.find_where(line => not is_break(line)) else fail Flaw.no_body
   headline = all_lines[first]
-  body = paragraphs(all_lines[first + 1..])
-  if body.is_empty() { fail Flaw.no_body }
-
-  var lines = wrap(unicode.upper(headline), "", width)
-  for paragraph in body { lines.append(wrap(paragraph, indent, width)) }
-  Story { name, headline, lines }
+  paragraphs = set_paragraphs(all_lines[first + 1..], width)
+  if paragraphs.is_empty() { fail Flaw.no_body }
+  Draft { name, headline, heading: wrap(unicode.upper(headline), "", width), paragraphs }
 }
 
 fn single_spaced(line: Str) -> Text { unicode.words(line).join(" ") }
 
-// A reporter may add to a story after its ENDS and end it again, so every ENDS is a blank line.
-fn is_break(line: Str) -> Bool { line.is_empty() or line == end_mark }
+fn is_blank(line: Str) -> Bool { line.is_empty() or line == trim_mark or line == must_mark }
 
-fn paragraphs(lines: [Text]) -> List<Text> {
-  var found = List<Text>()
-  for run in lines.split_where(line => is_break(line)) {
-    if not run.is_empty() { found.push(run.join(" ")) }
+// A reporter may add to a story after its ENDS and end it again, so every ENDS is a blank line.
+fn is_break(line: Str) -> Bool { is_blank(line) or line == end_mark }
+
+fn set_paragraphs(lines: [Text], width: Width) -> List<Paragraph> {
+  var found = List<Paragraph>(), mark = Mark.unmarked
+  for run in lines.chunks_by(line => is_break(line)) {
+    if is_break(run[0]) {
+      mark = mark_in(run)
+    } else {
+      text = run.join(" ")
+      found.push(Paragraph { number: found.size + 1, mark, lines: wrap(text, indent, width), text })
+    }
   }
 
   found
+}
+
+fn mark_in(gap: [Text]) -> Mark {
+  if gap.has(must_mark) { :must } else if gap.has(trim_mark) { :trim } else { :unmarked }
 }
 
 // Fills each line with as many words as fit. Only a word that's wider than a line is broken.

@@ -55,16 +55,46 @@ table CopyLine | typed: Str        | meant: Str {
   mark         | "ENDS"            | ""
   spaced_mark  | "\t ENDS\u{a0}\r" | ""
   in_a_line    | "ENDS in sight"   | "ENDS in sight"
+  trim         | "TRIM"            | ""
+  must         | " MUST\r"         | ""
 }
 
 fn set_or_flaw(lines: [Str]) -> List<Text> {
   set(lines.join("\n") + "\nENDS\n") catch flaw { ["{flaw.description}"] }
 }
 
-test "wherever an earlier ENDS line stands, it's a blank line" (lines: List<CopyLine>) {
+test "wherever a mark or an earlier ENDS stands, it's a blank line" (lines: List<CopyLine>) {
   printed = set_or_flaw(lines.map(line => line.typed))
   expect printed == set_or_flaw(lines.map(line => line.meant))
   if lines.count(line => line is :words | :in_a_line) >= 2 {
     expect printed.join(" ").count("ENDS") == lines.count(line => line is :in_a_line)
   }
+}
+
+fn marks(source: Str) -> List<Mark> { draft("flood", source, 40).paragraphs.map(each => each.mark) }
+
+test "a mark is for the next paragraph alone, whatever blank lines come between" {
+  gap = each("", "\n", "ENDS\n\n")
+  expect marks("Rain\nOne.\nTRIM\n{gap}Two.\n\nThree.\nMUST\n{gap}Four.\nTRIM\nENDS")
+    == [:unmarked, :trim, :unmarked, :must]
+}
+
+test "a paragraph with both marks is MUST" {
+  expect marks("Rain\nOne.\n{each("TRIM\nMUST", "MUST\n\nTRIM")}\nTwo.\nENDS") == [:unmarked, :must]
+}
+
+test "only a whole line in capitals is a mark" {
+  expect set("Rain\nTrim\nMUST go\nTRIM MUST\nENDS") == ["RAIN", "  Trim MUST go TRIM MUST"]
+}
+
+test "a mark neither finishes a story nor reopens it" {
+  expect set("Rain\nIt poured.\nENDS\n{each("TRIM", "\nMUST\n")}") == ["RAIN", "  It poured."]
+  expect set("Rain\nIt poured.\nMUST") fails Flaw.unfinished
+  expect set("Rain\nTRIM\nENDS") fails Flaw.no_body
+}
+
+test "a paragraph keeps its number, and its text as it was before it was wrapped" {
+  word = "x".repeat(50)
+  last = draft("flood", "Rain\nOne.\n\n\nA  {word}\n\tfell.\nENDS", 40).paragraphs[1]
+  expect last.number == 2 and last.text == "A {word} fell." and last.lines.size == 3
 }
