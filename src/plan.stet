@@ -13,6 +13,9 @@ pub type Width = Int where 40 <= it <= 1000
 // The shallowest space has room for a line of the story between two of them.
 pub type Depth = Int where 3 <= it <= 10_000
 
+// How many lines of unmarked paragraphs a story may lose.
+pub type MaxCut = Int where 0 <= it <= 10_000
+
 pub type PageNumber = Int where 1 <= it <= 9999
 pub type Seconds = Int where 0 <= it <= 86_400
 pub type PlateSeconds = Int where 1 <= it <= 86_400
@@ -27,8 +30,9 @@ pub data Space { page: PageNumber, lines: Depth }
 // The room that's kept for one story.
 pub data Slot {
   story: Name,
-  spaces: Spaces,          // in reading order
-  pointer: Label? = none,  // the wording of its pointer on the front page, if it has one
+  spaces: Spaces,            // in reading order
+  pointer: Label? = none,    // the wording of its pointer on the front page, if it has one
+  max_cut: MaxCut?? = none,  // overrides the plan's; the inner none is a null, which is refused
 }
 
 pub data Plan {
@@ -36,6 +40,7 @@ pub data Plan {
   width: Width,
   plate_seconds: PlateSeconds,  // the longest that a machine should take over a plate
   spare_seconds: Seconds,       // kept free before press time, in case a machine fails
+  max_cut: MaxCut = 0,
   plates: Plates,
   stories: List<Slot>,
   standbys: List<Name>,
@@ -59,6 +64,10 @@ pub fn pointer_width(width: Width) -> Int { width - " .. page 9999".size }
 pub fn Plan.page_count(self) -> Int { @plates.sum(plate => plate.size) }
 pub fn Plan.plate_time(self) -> Duration { Duration.from_seconds(@plate_seconds) }
 pub fn Plan.spare_time(self) -> Duration { Duration.from_seconds(@spare_seconds) }
+
+pub fn Plan.max_cut_for(self, slot: Slot) -> MaxCut {
+  if slot.max_cut is some(some(own)) { own } else { @max_cut }
+}
 
 pub spec fn page_total(plates: [Plate]) -> Int { plates.sum(plate => plate.size) }
 
@@ -153,6 +162,11 @@ fn Plan.check_slot(self, slot: Slot) {
     if not seen.add(space.page) {
       fail BadPlan { reason: "{slot.story} has two spaces on page {space.page}" }
     }
+  }
+
+  // A null could mean no cuts, no limit or the plan's limit.
+  if slot.max_cut is some(none) {
+    fail BadPlan { reason: "the max_cut of {slot.story} must be a number, or be left out" }
   }
 
   wording = slot.pointer else return

@@ -43,3 +43,24 @@ test "a misspelled field or a number that's out of range is refused" {
   expect refusal(`"lines": 5`, `"lines": 2`).contains("must be 3 to 10000")
   expect refusal(`"plate_seconds": 10`, `"plate_seconds": 0`).contains("must be 1 to 86400")
 }
+
+fn limits(plan_text: Str) -> List<Int> {
+  plan = parse(plan_text)
+  plan.stories.map(slot => Int(plan.max_cut_for(slot)))
+}
+
+test "a story's limit is its own max_cut, or else the plan's, or else 0" {
+  expect limits(plan_json) == [0, 0, 0]
+  expect limits(
+    plan_json
+      .replace(`"width"`, `"max_cut": 3, "width"`)
+      .replace(`"flood",`, `"flood", "max_cut": 0,`)
+      .replace(`"match",`, `"match", "max_cut": 10000,`)
+  ) == [3, 0, 10_000]
+}
+
+test "a bad max_cut is refused by name, in the plan or in a story" {
+  field = each(`"width"`, `"story": "flood"`)
+  value = each("-1", "10001", "1.5", `"2"`, "true", "null", "[1]", "99999999999999999999")
+  expect refusal(field, "\"max_cut\": {value}, {field}").contains("max_cut")
+}
