@@ -14,13 +14,13 @@ pub type Lines = List<Text> where it.size > 0
 pub type Mark = unmarked | trim | must
 
 // `number` counts from 1 after the headline. `text` is all of it on one line.
-pub data Paragraph { number: Int, mark: Mark, text: Text, lines: List<Text> }
+pub data Paragraph { number: Int, mark: Mark, text: Text, lines: List<Text>, is_cut: Bool = false }
 
 // Finished copy, set a paragraph at a time. `heading` is the headline as it's printed.
 pub data Draft { name: Name, headline: Text, heading: Lines, paragraphs: List<Paragraph> }
 
-// `lines` is all that's printed, beginning with the headline.
-pub data Story { name: Name, headline: Text, lines: Lines }
+// `lines` is all that's printed, beginning with the headline. `cuts` is the rest of the copy.
+pub data Story { name: Name, headline: Text, lines: Lines, cuts: List<Paragraph> = [] }
 
 pub spec fn have_names(stories: [Story], names: [Name]) -> Bool {
   stories.size == names.size and every at, story in stories { story.name == names[at] }
@@ -33,6 +33,7 @@ pub table Flaw | description: Str {
   unprintable  | "the copy has a control character"
 }
 
+// Sets all of the copy, as a standby is set.
 pub fn typeset(name: Name, source: [u8], width: Width) -> Story {
   claim if succeeds { result.name == name }
 
@@ -40,9 +41,12 @@ pub fn typeset(name: Name, source: [u8], width: Width) -> Story {
 }
 
 pub fn Draft.story(take self) -> Story {
-  var lines: List<Text> = take @heading
-  for paragraph in take @paragraphs { lines.append(take paragraph.lines) }
-  Story { name: @name, headline: @headline, lines }
+  var lines: List<Text> = take @heading, cuts = List<Paragraph>()
+  for paragraph in take @paragraphs {
+    if paragraph.is_cut { cuts.push(paragraph) } else { lines.append(take paragraph.lines) }
+  }
+
+  Story { name: @name, headline: @headline, lines, cuts }
 }
 
 pub fn draft(name: Name, source: [u8], width: Width) -> Draft {
