@@ -1,10 +1,17 @@
 // Cuts whole paragraphs from copy that's too long, as a sub-editor would.
-import ./plan { MaxCut }
-import ./stories { Draft, Mark, Paragraph }
+import ./legs
+import ./plan { MaxCut, Plan, Slot }
+import ./stories { Draft, Mark, Paragraph, Story }
+
+// Sets a story's copy for its slot. Copy that can't be cut to fit is set whole, and is too long.
+pub fn set_to_fit(source: [u8], slot: Slot, plan: Plan) -> Story {
+  draft = stories.draft(slot.story, source, plan.width)
+  cut_to_fit(draft, legs.room(slot.spaces), plan.max_cut_for(slot)).story()
+}
 
 // Marks the paragraphs that have to go. If the copy can't be made to fit, or would pass its limit,
 // none is marked.
-pub fn cut_to_fit(take draft: Draft, room: Int, max_cut: MaxCut) -> Draft {
+fn cut_to_fit(take draft: Draft, room: Int, max_cut: MaxCut) -> Draft {
   var excess = draft.heading.size + draft.paragraphs.sum(each => each.lines.size) - room
   if excess <= 0 { return draft }
 

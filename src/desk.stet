@@ -5,7 +5,7 @@ import ./pages {
   Page, Pointer, has_next, has_previous, has_start, nothing_dangles, nothing_runs_twice,
 }
 import ./plan { Name, Plan, Slot, front_page, is_on_pages, is_sound, page_total }
-import ./stories { Story, have_names }
+import ./stories { Paragraph, Story, have_names }
 
 // While its story is awaited, a place has no story and no legs.
 pub type Place {
@@ -21,6 +21,10 @@ pub type Place {
 pub fn Place.is_awaited(self) -> Bool { @story is none }
 pub fn Place.is_replaced(self) -> Bool { @story is some(story) and story.name != @slot.story }
 pub fn Place.is_on(self, pages: [Int]) -> Bool { @slot.spaces.any(space => pages.has(space.page)) }
+
+pub fn Place.cuts(self) -> [Paragraph] {
+  if @story is some(story) { story.cuts } else { [] }
+}
 
 // Returns false, and changes nothing, if the story doesn't fit.
 fn Place.fill(edit self, story: Story) -> Bool {

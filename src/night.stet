@@ -1,7 +1,8 @@
 // The state of the night, and what each event does to it. Nothing here reads a file or a clock.
+import ./cutting { set_to_fit }
 import ./desk { Desk, Place, TooLong, has_slots, is_made_up, is_needed, only_fills_gaps }
 import ./legs
-import ./plan { Plan, Width, covers, is_sound, page_total }
+import ./plan { Plan, covers, is_sound, page_total }
 import ./plate_room { Attempt, MachineId, Outcome, PlateRoom, records }
 import ./release { Release }
 import ./schedule { Schedule }
@@ -44,15 +45,15 @@ pub type Night {
   claim has_slots(@desk, @plan.stories) and @latest.size == @plan.stories.size
   // A place has the latest copy of its own story, or else there's a setback to report.
   claim every at, latest in @latest {
-    if latest.setback is none { is_set_from(@desk.places[at], latest.filing, @plan.width) }
+    if latest.setback is none { is_set_from(@desk.places[at], latest.filing, @plan) }
   }
   // Nothing else adds to the record of plates or alters it, and nothing else changes a page.
   claim every method except [start, finish] { @room.attempts == (old @room).attempts }
   claim every method except [receive, take_back, next_plate] { @desk == old @desk }
 
-spec fn is_set_from(place: Place, filing: Filing, width: Width) -> Bool {
+spec fn is_set_from(place: Place, filing: Filing, plan: Plan) -> Bool {
   filing is :found(source)
-    and stories.typeset(place.slot.story, source, width) returns story
+    and set_to_fit(source, place.slot, plan) returns story
     and place.story == story
 }
 
@@ -89,7 +90,7 @@ pub fn Night.receive(edit self, at: Size, take filing: Filing, now: Moment) {
   claim if filing != (old @latest)[at].filing
       and (old @desk).places[at].is_awaited()
       and filing is :found(source)
-      and stories.typeset(@plan.stories[at].story, source, @plan.width) returns story
+      and set_to_fit(source, @plan.stories[at], @plan) returns story
       and story.lines.size <= legs.room(@plan.stories[at].spaces) {
     @desk.places[at].story == story
   }
@@ -97,7 +98,7 @@ pub fn Night.receive(edit self, at: Size, take filing: Filing, now: Moment) {
   // A correction is only too late if there's no time for it now, whatever there was before.
   claim if @latest[at].setback is some(:too_late) and not @desk.places[at].is_replaced() {
     filing is :found(source)
-      and stories.typeset(@plan.stories[at].story, source, @plan.width) returns story
+      and set_to_fit(source, @plan.stories[at], @plan) returns story
       and (old self).has_time_for(at, story, now) returns false
   }
 
@@ -118,6 +119,7 @@ pub fn Night.receive(edit self, at: Size, take filing: Filing, now: Moment) {
   if setback is none {
     @known_owed = none
     @news.push(if was_awaited { "{name} is in" } else { "{name} is corrected" })
+    @news.append(news_of_cuts(@desk.places[at]))
   } else if setback is some(why) and setback != @latest[at].setback {
     stands = if was_awaited or @desk.places[at].is_replaced() {
       ""
@@ -135,12 +137,21 @@ pub fn Night.receive(edit self, at: Size, take filing: Filing, now: Moment) {
   @latest[at] = Latest { filing, setback }
 }
 
+fn news_of_cuts(place: Place) -> List<Text> {
+  lines = place.cuts().sum(paragraph => paragraph.lines.size)
+  if lines == 0 {
+    []
+  } else {
+    ["{place.slot.story} is cut by {lines.with_noun("line", "lines")}"]
+  }
+}
+
 // Sets the copy, or fails with the reason that it can't be used.
 fn Night.story_to_file(self, at: Size, filing: Filing, now: Moment) -> Story {
   story = match filing {
     :missing => fail Setback.missing
     :unreadable(reason) => fail Setback.unreadable(reason)
-    :found(source) => stories.typeset(@plan.stories[at].story, source, @plan.width) catch flaw {
+    :found(source) => set_to_fit(source, @plan.stories[at], @plan) catch flaw {
       fail Setback.flawed(flaw)
     }
   }
@@ -175,7 +186,7 @@ pub fn Night.take_back(edit self, now: Moment) -> Bool {
       was.is_replaced()
         and was.story is some(standby)
         and is_needed(standby, old @desk)
-        and is_set_from(@desk.places[at], (old @latest)[at].filing, @plan.width)
+        and is_set_from(@desk.places[at], (old @latest)[at].filing, @plan)
         and @schedule.owed(old @desk, @room)
             + @schedule.extra_owed_if_taken_back(at, old @desk, @room)
           <= @room.capacity(now, @press_time)
@@ -193,13 +204,14 @@ pub fn Night.take_back(edit self, now: Moment) -> Bool {
     slot = @plan.stories[at]
     :found(source) = @latest[at].filing else continue
     if @schedule.extra_owed_if_taken_back(at, @desk, @room) > plates_to_spare { continue }
-    story = stories.typeset(slot.story, source, @plan.width) catch _ { continue }
+    story = set_to_fit(source, slot, @plan) catch _ { continue }
     if story.lines.size > legs.room(slot.spaces) { continue }
 
     standby = @desk.take_back(at, story)
     @latest[at].setback = none
     @known_owed = none
     @news.push("{story.name} is taken back, so {standby.name} is free for another late story")
+    @news.append(news_of_cuts(@desk.places[at]))
     return true
   }
 

@@ -138,3 +138,49 @@ test "a replacement is final once the story that needed its standby has come" {
   night.write(2, copy_of("match", 4), 41s)
   expect not night.take_back(at(41s))
 }
+
+// The match report fits its four lines once this TRIM paragraph has gone.
+fn match_with(extra: Str) -> Text { copy_of("match", 4).replace("ENDS", "TRIM\n{extra}\nENDS") }
+
+test "each filing is cut afresh, and the editor is told by how many lines" {
+  var night = new_night()
+  for text in [match_with("word ".repeat(9)), match_with("word"), match_with("word")] {
+    night.write(2, text)
+  }
+
+  night.write(2, match_with("word").replace("match 4", ""))
+  expect night.desk.places[2].story?.lines.last() == "  word"
+  expect night.take_news() == [
+    "match is in",
+    "match is cut by 2 lines",
+    "match is corrected",
+    "match is cut by 1 line",
+    "match is corrected",
+  ]
+}
+
+test "copy that can't be cut to fit is too long by its uncut length" {
+  var night = new_night()
+  night.write(2, match_with("One.\n\nTwo."))
+  expect night.take_news() == ["match: the copy is 2 lines too long"]
+}
+
+test "a correction that changes only what's cut is never too late, and needs no plate" {
+  var night = finished_night()
+  time = each(59s, 66s)
+  night.write(2, match_with("One."), time)
+  night.write(2, match_with("Two."), time)
+  expect night.latest[2].setback is none and night.release() is not none
+  expect night.desk.places[2].cuts().map(cut => cut.text) == ["Two."]
+}
+
+test "a story is taken back if it can be cut to fit" {
+  var night = night_short_of_a_standby()
+  night.write(1, copy_of("flood", 7).replace("ENDS", "TRIM\nMore.\nENDS"), 41s)
+  expect night.take_back(at(41s))
+    and night.take_news() == [
+      "flood: the copy came too late",
+      "flood is taken back, so clock is free for another late story",
+      "flood is cut by 1 line",
+    ]
+}

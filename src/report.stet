@@ -24,7 +24,9 @@ pub fn report(night: Night, ending: Ending) -> Text {
     :interrupted => not_released(night, "the run was interrupted", good, plates)
   }
 
+  cuts = night.desk.places.flat_map(place => paragraphs_cut(place))
   opening
+    + (if cuts.is_empty() { "" } else { section("Paragraphs cut", cuts) })
     + section("Stories held over", setbacks(night, place => place.is_replaced()))
     + section("Changes left out", setbacks(night, place => place.story?.name == place.slot.story))
     + section("Plates wasted", night.room.attempts.filter_map(each => waste(each, good, night)))
@@ -59,6 +61,10 @@ fn printed(place: Place) -> Text? {
   pointer = if place.slot.pointer is none { "" } else { ", with a front-page pointer" }
   standby = if place.is_replaced() { " (standby for {place.slot.story})" } else { "" }
   "{story.name}{standby}: {page_list(pages)}{pointer}"
+}
+
+fn paragraphs_cut(place: Place) -> List<Text> {
+  place.cuts().map(cut => "{place.slot.story}, paragraph {cut.number}: {cut.text}")
 }
 
 // Says what's wrong with the latest copy for each of these places, if anything is.
