@@ -9,7 +9,7 @@ import ./reader { read_edition, read_pointers }
 import ./report { Ending }
 import ./samples { copy_of, lines_of, story_of }
 import ./legs
-import ./stories { Story }
+import ./stories { Paragraph, Story }
 
 const step = 500ms
 const plate_time = 4s
@@ -40,7 +40,24 @@ fn random_slot(edit rng: random.Rng, story: Text, page_count: Int) -> Slot {
   spaces =
     numbers.first_items(1 + rng.below(3)).map(page => Space { page, lines: 3 + rng.below(3) })
   has_pointer = spaces[0].page != 1 and rng.below(2) == 0
-  Slot { story, spaces, pointer: if has_pointer { "{story} inside" } else { none } }
+  var slot = Slot { story, spaces, pointer: if has_pointer { "{story} inside" } else { none } }
+  if rng.below(4) == 0 { slot.max_cut = some(some(rng.below(4))) }
+  slot
+}
+
+// Returns a delivery as it should be set. Each of its paragraphs is one unmarked line, so it just
+// loses its last lines, if its limit allows.
+fn version_of(page_plan: Plan, delivery: Delivery) -> Story {
+  slot = page_plan.stories[delivery.story]
+  room = legs.room(slot.spaces)
+  limit = if slot.max_cut is some(some(own)) { own } else { page_plan.max_cut }
+  if not (0 < delivery.lines - room <= limit) { return story_of(slot.story, delivery.lines) }
+  cuts = List.filled_by(delivery.lines - room, at => {
+    text = "{slot.story} {room + at + 1}"
+    Paragraph { number: room + at, mark: :unmarked, lines: ["  {text}"], text, is_cut: true }
+  })
+
+  Story { ..story_of(slot.story, room), cuts }
 }
 
 // There's always time to make every plate once. With `is_stocked`, each story can have a standby.
@@ -69,6 +86,7 @@ fn random_script(edit rng: random.Rng, is_stocked: Bool) -> Script {
     width: 40,
     plate_seconds: plate_time.seconds(),
     spare_seconds: spare_time.seconds(),
+    max_cut: if rng.below(2) == 0 { 0 } else { rng.below(4) },
     plates,
     stories,
     standbys: List.filled_by(standby_lines.size, at => plan.Name("standby{at}")),
@@ -188,7 +206,7 @@ fn receive(script: Script, edit night: Night, delivery: Delivery, jobs: [Job], t
   if desk.places[at].story?.name != name { return }
 
   owed_before = plates_owed(script, desk, jobs, time)
-  desk.file(at, story_of(name, delivery.lines)) catch _ { return }
+  desk.file(at, version_of(script.plan, delivery)) catch _ { return }
   owed = plates_owed(script, desk, jobs, time)
   has_time = owed <= owed_before or can_wait(script, night, owed, jobs, time)
   expect (night.desk == desk) == has_time
@@ -200,7 +218,7 @@ fn copy_to_take_back(script: Script, desk: Desk, at: Size, time: Duration) -> St
   slot = script.plan.stories[at]
   standby = try desk.places[at].story
   latest = try script.deliveries.last_where(each => each.story == at and each.time <= time)
-  story = story_of(slot.story, latest.lines)
+  story = version_of(script.plan, latest)
   is_needed = desk.places.any(other => {
     other.story is none
       and legs.flow(standby, other.slot.spaces) is not none
@@ -329,10 +347,27 @@ fn check_what_is_left(played: Played, report_text: Str) {
   }
 }
 
+// Returns the text of each paragraph that the report lists as cut from this story. They have to
+// follow on from the paragraphs that are printed.
+fn listed_as_cut(report_text: Str, name: Str, printed_lines: Int) -> List<Text> {
+  var texts = List<Text>()
+  for line in report_text.lines() {
+    rest = line.strip_prefix("  {name}, paragraph ") else continue
+    (number, some(text)) = rest.cut_text(": ") else panic("a cut has its text")
+    expect number.to_int() == printed_lines + texts.size
+    texts.push(text)
+  }
+
+  texts
+}
+
 // Reads the plates that go to the press, and sets them beside the copy and the report.
 fn check_edition(script: Script, played: Played) {
   text = report.report(played.night, played.ending)
   check_plates(played, text)
+  cut_count = played.night.desk.places.sum(place => place.cuts().size)
+  expect text.count(", paragraph ") == cut_count
+  expect text.contains("Paragraphs cut") == (cut_count > 0)
 
   :released(released) = played.ending else return check_what_is_left(played, text)
   plates = released.mounted.map(each => pages.render(each.pages, script.plan)).join("\u{c}")
@@ -348,7 +383,10 @@ fn check_edition(script: Script, played: Played) {
     expect text.contains("(standby for {slot.story})") == not printed.has(slot.story)
     expect section(text, "Stories held over").contains("  {slot.story}:")
       == not printed.has(slot.story)
-    lines = printed.get(slot.story) else continue
+
+    // What's printed and what's listed as cut make up one whole version.
+    on_pages = printed.get(slot.story) else continue
+    lines = on_pages + listed_as_cut(text, slot.story, on_pages.size)
     versions = script.deliveries.filter(each => each.story == at and each.time <= played.time)
     expect versions.any(version => lines == lines_of(slot.story, version.lines))
 
@@ -370,7 +408,7 @@ test "with good machines and enough standbys, the edition is right and on time" 
   for delivery in script.deliveries {
     place = played.night.desk.places[delivery.story]
     if delivery.time + plenty_of_time <= script.deadline
-        and delivery.lines <= legs.room(place.slot.spaces) {
+        and version_of(script.plan, delivery).lines.size <= legs.room(place.slot.spaces) {
       expect not place.is_replaced()
     }
   }
