@@ -61,6 +61,7 @@ pub type Desk {
   pub readonly page_count: Size,
   pub readonly places: List<Place>,    // one for each of the plan's stories, in the same order
   pub readonly standbys: List<Story>,  // those that haven't been used
+  ranks: Map<Name, Int>,               // where each standby comes in the plan's list
 }
   claim every place in @places { is_on_pages(place.slot, @page_count) }
   // No story is in two places, or in another's place.
@@ -106,7 +107,10 @@ pub fn Desk.new(plan: Plan, take standbys: List<Story>) -> Desk {
   proved require is_sound(plan) and have_names(standbys, plan.standbys)
   claim result.page_count == page_total(plan.plates) and has_slots(result, plan.stories)
 
-  Desk { page_count: plan.page_count(), places: plan.stories.map(slot => Place { slot }), standbys }
+  var ranks = Map<Name, Int>()
+  for at, standby in standbys { ranks[standby.name] = at }
+  places = plan.stories.map(slot => Place { slot })
+  Desk { page_count: plan.page_count(), places, standbys, ranks }
 }
 
 // Puts a story in its place, over any earlier version.
@@ -164,13 +168,41 @@ pub fn Desk.replace(edit self, at: Size) -> Bool {
   @places[at].fill(standby)
 }
 
-// The standby fits an awaited story that no unused standby fits.
+// How many more awaited stories there are with this much room or less than unused standbys that
+// short. At least that many of them can't have a standby.
+spec fn shortage(desk: Desk, lines: Int) -> Int {
+  desk.places.count(place => place.story is none and room(place.slot.spaces) <= lines)
+    - desk.standbys.count(unused => unused.lines.size <= lines)
+}
+
+// A standby that fits one room fits any larger one, so the stories that must go without are as many
+// as the worst shortage. One more standby serves one more story just if it eases that shortage, and
+// there's none as bad among the rooms that are too small for it.
 pub spec fn is_needed(standby: Story, desk: Desk) -> Bool {
   any place in desk.places {
     place.story is none
       and standby.lines.size <= room(place.slot.spaces)
-      and every unused in desk.standbys { unused.lines.size > room(place.slot.spaces) }
+      and shortage(desk, room(place.slot.spaces)) > 0
+      and every other in desk.places {
+        if other.story is none and standby.lines.size > room(other.slot.spaces) {
+          shortage(desk, room(other.slot.spaces)) < shortage(desk, room(place.slot.spaces))
+        }
+      }
   }
+}
+
+// Returns the length of the longest standby that would let one more awaited story have one, which
+// is the smallest room with the worst shortage. Returns 0 if they can all have one already.
+fn Desk.longest_needed(self) -> Int {
+  rooms = @places.filter(place => place.is_awaited()).map(place => room(place.slot.spaces))
+  lengths = @standbys.map(standby => standby.lines.size)
+  var longest = 0, worst = 0
+  for lines in rooms {
+    short = rooms.count(each => each <= lines) - lengths.count(each => each <= lines)
+    if short > worst or (short == worst and lines < longest) { (longest, worst) = (lines, short) }
+  }
+
+  longest
 }
 
 // Returns the replaced stories whose standbys another story needs, in the plan's order.
@@ -182,8 +214,8 @@ pub fn Desk.holding_up_others(self) -> List<Size> {
       and is_needed(standby, self)
   }
 
-  stranded = @places.filter(place => place.is_awaited() and @best_standby(place.slot) is none)
-  limit = stranded.map(place => room(place.slot.spaces)).max() else return []
+  if not @places.any(place => place.is_replaced()) { return [] }
+  limit = @longest_needed()
   var found = List<Size>()
   for at, place in @places {
     if place.is_replaced() and place.story is some(standby) and standby.lines.size <= limit {
@@ -194,17 +226,21 @@ pub fn Desk.holding_up_others(self) -> List<Size> {
   found
 }
 
-// Gives a replaced story its place again, and returns the standby, which is now unused. One that's
-// needed is shorter than every unused one, so its position in the list can't break a tie.
+pub spec fn gains_just(standby: Story, before: [Story], after: [Story]) -> Bool {
+  any at, each in after { each == standby and after.without(at) == before }
+}
+
+// Gives a replaced story its place again, and returns the standby, which is now unused. That goes
+// back where the plan lists it, since the first listed of equal ones is given out first.
 pub fn Desk.take_back(edit self, at: Size, story: Story) -> Story {
   require at < @places.size and story.name == @places[at].slot.story
   proved require @places[at].is_replaced() and story.lines.size <= room(@places[at].slot.spaces)
   claim @places[at].story == story and (old @places)[at].story == result
-  claim @standbys == old @standbys + [result]
+  claim gains_just(result, old @standbys, @standbys)
 
   standby = copy @places[at].story else panic("a replaced story has a standby")
   if not @places[at].fill(story) { panic("the story fits") }
-  @standbys.push(standby)
+  @standbys.insert(@standbys.count(each => @ranks[each.name] < @ranks[standby.name]), standby)
   standby
 }
 

@@ -1,6 +1,6 @@
 import ./plan { PageNumber, Space }
 import ./reader { read_edition, read_pointers }
-import ./samples { lines_of, plan_json, story_of }
+import ./samples { lines_of, most_served, plan_json, story_of }
 
 fn desk_with(standbys: [Story]) -> Desk { Desk.new(plan.parse(plan_json), copy standbys) }
 fn empty_desk() -> Desk { desk_with([]) }
@@ -118,4 +118,38 @@ test "a large edition is printed in full, and every pointer and continuation can
   expect read_pointers(text) == slots.map(slot => ("{slot.story}", Int(slot.spaces[0].page)))
   expect read_edition(text) == Map.of(slots, slot => ("{slot.story}", lines_of(slot.story, 98)))
   expect text.lines().all(line => line.trim_prefix("\u{c}").size <= 40)
+}
+
+test "a standby that's freed has its old place in the list" {
+  var desk = desk_with([story_of("otters", 3), story_of("clock", 3), story_of("fair", 3)])
+  expect desk.replace(0) and desk.replace(1)
+  for at in each([0, 1], [1, 0]) {
+    _ = desk.take_back(at, story_of(desk.places[at].slot.story, 3))
+  }
+
+  expect desk.standbys.map(standby => standby.name) == ["otters", "clock", "fair"]
+}
+
+type Length = Int where 3 <= it <= 7
+type Lengths = List<Length> where it.size <= 5
+
+test "a standby is needed just if freeing it lets more awaited stories have one each" (
+  rooms: Lengths,
+  unused: Lengths,
+) {
+  awaited = List.filled_by(rooms.size, at => Slot {
+    story: "late{at}",
+    spaces: [Space { page: 2, lines: rooms[at] }],
+  })
+
+  spares = List.filled_by(unused.size, at => story_of("spare{at}", unused[at]))
+  for lines in 2..=8 {
+    standby = story_of("otters", lines)
+    replaced = Slot { story: "flood", spaces: [Space { page: 1, lines: 8 }] }
+    var desk = Desk.new(Plan { ..plan.parse(plan_json), stories: [replaced] + awaited }, [standby])
+    expect desk.replace(0)
+    desk.standbys = spares
+    is_needed = most_served(awaited, spares + [standby]) > most_served(awaited, spares)
+    expect desk.holding_up_others().size == if is_needed { 1 } else { 0 }
+  }
 }

@@ -920,3 +920,59 @@ test "a night doesn't begin with a bad max_cut" {
     expect result.exit_code == 2 and result.stdout == "" and result.stderr.contains("max_cut")
   })
 }
+
+test "two stories are taken back when two on one plate need their standbys" {
+  fields = """
+    "spare_seconds": 4, "plates": [[1, 2], [3, 4]], "standbys": ["otters", "clock"], "stories": [
+      \{"story": "council", "spaces": [\{"page": 1, "lines": 3}]},
+      \{"story": "school", "spaces": [\{"page": 2, "lines": 3}]},
+      \{"story": "final", "spaces": [\{"page": 3, "lines": 3}]},
+      \{"story": "derby", "spaces": [\{"page": 4, "lines": 3}]}
+    ]
+    """
+
+  in_small_newsroom(plan_with(fields), () => {
+    write_file("news/standby/clock.txt", "Clock mended\n\nIt strikes the hours again.\n\nENDS\n")
+    process = start_command(tonight.replace("65s", "7s"))
+    expect becomes_true(3s, () => process.stderr().contains("starts plate-2-try-1"))
+    wait(0.1s)
+    write_copy("derby", ["Derby drawn", "Neither side scored."])
+
+    // If they don't come between the same two looks, their plate is remade for each.
+    is_together = each(true, false)
+    if not is_together { wait(0.5s) }
+    write_copy("final", [
+      "Rovers win",
+      "It went to penalties.",
+      "TRIM\nThe crowd was a record.",
+      "The score was 4-3.",
+    ])
+
+    expect process.wait_for_exit(7s) == 0 and process.stdout() == """
+      The Courier is released.
+
+      Plates for the press:
+        plate-1-try-1: pages 1, 2
+        plate-2-try-{if is_together { 2 } else { 3 }}: pages 3, 4
+
+      The edition as printed:
+        otters (standby for council): page 1
+        clock (standby for school): page 2
+        final: page 3
+        derby: page 4
+
+      Paragraphs cut:
+        final, paragraph 2: The crowd was a record.
+
+      Stories held over:
+        council: there is no copy
+        school: there is no copy
+
+      Changes left out: none
+
+      Plates wasted:
+        plate-2-try-1: pages 3, 4 changed
+      {if is_together { "" } else { "  plate-2-try-2: page 3 changed\n" }}
+      """
+  })
+}

@@ -1,6 +1,8 @@
 // The state of the night, and what each event does to it. Nothing here reads a file or a clock.
 import ./cutting { set_to_fit }
-import ./desk { Desk, Place, TooLong, has_slots, is_made_up, is_needed, only_fills_gaps }
+import ./desk {
+  Desk, Place, TooLong, gains_just, has_slots, is_made_up, is_needed, only_fills_gaps,
+}
 import ./legs
 import ./plan { Plan, covers, is_sound, page_total }
 import ./plate_room { Attempt, MachineId, Outcome, PlateRoom, records }
@@ -190,7 +192,7 @@ pub fn Night.take_back(edit self, now: Moment) -> Bool {
         and @schedule.owed(old @desk, @room)
             + @schedule.extra_owed_if_taken_back(at, old @desk, @room)
           <= @room.capacity(now, @press_time)
-        and @desk.standbys == (old @desk).standbys + [standby]
+        and gains_just(standby, (old @desk).standbys, @desk.standbys)
         and every other, place in @desk.places { other == at or place == (old @desk).places[other] }
     }
   }

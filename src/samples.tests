@@ -1,5 +1,6 @@
 // What the tests of several modules share.
-import ./plan { Name }
+import ./plan { Name, Slot }
+import ./legs
 import ./stories { Story }
 
 // The front page shares a plate with page 4, and points to a story on each of the other plates.
@@ -29,4 +30,18 @@ pub fn story_of(name: Name, lines: Int) -> Story { stories.typeset(name, copy_of
 // Returns that copy as a reader should find it, without the indents.
 pub fn lines_of(name: Str, count: Int) -> List<Text> {
   List.filled_by(count, at => if at == 0 { "{name.upper_ascii()} NEWS" } else { "{name} {at + 1}" })
+}
+
+// Returns how many of these slots can have a fitting standby each, by trying every way to deal
+// them.
+pub fn most_served(slots: [Slot], standbys: [Story]) -> Int {
+  slot = slots.first() else return 0
+  var most = most_served(slots[1..], standbys)
+  for standby in standbys {
+    if most == min(slots.size, standbys.size) { break }
+    if legs.flow(standby, slot.spaces) is none { continue }
+    most = max(most, 1 + most_served(slots[1..], standbys.filter(each => each != standby)))
+  }
+
+  most
 }

@@ -7,7 +7,7 @@ import ./plan { Plan, Slot, Space }
 import ./plate_room { Attempt, MachineId, Outcome }
 import ./reader { read_edition, read_pointers }
 import ./report { Ending }
-import ./samples { copy_of, lines_of, story_of }
+import ./samples { copy_of, lines_of, most_served, story_of }
 import ./legs
 import ./stories { Paragraph, Story }
 
@@ -212,21 +212,17 @@ fn receive(script: Script, edit night: Night, delivery: Delivery, jobs: [Job], t
   expect (night.desk == desk) == has_time
 }
 
-// Returns a replaced story's latest copy, if that fits, and its standby fits an awaited story that
-// no unused standby fits.
+// Returns a replaced story's latest copy, if that fits, and freeing its standby would let more of
+// the awaited stories have a fitting standby each.
 fn copy_to_take_back(script: Script, desk: Desk, at: Size, time: Duration) -> Story? {
   slot = script.plan.stories[at]
   standby = try desk.places[at].story
   latest = try script.deliveries.last_where(each => each.story == at and each.time <= time)
   story = version_of(script.plan, latest)
-  is_needed = desk.places.any(other => {
-    other.story is none
-      and legs.flow(standby, other.slot.spaces) is not none
-      and desk.standbys.all(unused => legs.flow(unused, other.slot.spaces) is none)
-  })
-
-  is_replaced = standby.name != slot.story
-  if is_replaced and is_needed and legs.flow(story, slot.spaces) is not none { story } else { none }
+  if standby.name == slot.story or legs.flow(story, slot.spaces) is none { return none }
+  awaited = desk.places.filter(place => place.story is none).map(place => place.slot)
+  is_needed = most_served(awaited, desk.standbys + [standby]) > most_served(awaited, desk.standbys)
+  if is_needed { story } else { none }
 }
 
 // Returns the desk with the first story taken back that has time for its plates by press time.
