@@ -62,7 +62,8 @@ def held_for_a_while(folder):
     assert "  s0: page 1\n  s1: page 1\n" in report and report.count("(standby") == 22, report
 
 
-# The terminal is stopped as by Ctrl-S. The report waits for it, but is saved first.
+# The terminal is stopped as by Ctrl-S. The report is saved first, and then waits for it, for
+# longer than the progress does.
 def stopped_terminal(folder):
     screen, terminal = pty.openpty()
     termios.tcflow(terminal, termios.TCOOFF)
@@ -71,9 +72,12 @@ def stopped_terminal(folder):
     while not (folder / "out/report.txt").exists() and time.monotonic() < give_up:
         time.sleep(0.1)
     was_saved = (folder / "out/report.txt").exists() and (folder / "out/edition.txt").exists()
+    time.sleep(7)
+    has_waited = night.poll() is None
     termios.tcflow(terminal, termios.TCOON)
     report = finish(night, folder)
     assert was_saved, "nothing was saved while the terminal was stopped"
+    assert has_waited, "the program didn't wait to print the report"
     os.close(terminal)
     shown = b""
     while not shown.endswith(b"wasted: none\r\n"):
