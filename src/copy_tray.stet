@@ -2,6 +2,7 @@
 // own, since one can hang, as when a file server holds it for a reporter.
 import tasks
 import ./night { Filing }
+import ./plan { Name }
 
 // How long a look waits for the files that it has asked for.
 const read_limit = 1s
@@ -12,62 +13,86 @@ const turn_limit = 50ms
 const asked = tasks.Notify.new()
 const answered = tasks.Notify.new()
 
-// Passes requests from `look` to `serve`, and answers back. A story is its position in the plan.
+// Passes requests from `look` to `serve`, and answers back.
 pub shared port Tray = CopyTray { ask, next_request, answer, has_all_answers, take_answers }
 
+// A read of one story's file, and the look that it's for.
+pub type Request { pub readonly story: Name, look: Int }
+
 pub type CopyTray {
-  requests: Deque<Size> = Deque(),
-  under_way: Set<Size> = Set(),  // the reads that haven't ended, whichever look asked for them
-  expected: Set<Size> = Set(),   // those of them that this look asked for
-  answers: Map<Size, Filing> = Map(),
+  look: Int = 0,  // how many looks have ended
+  requests: Deque<Request> = Deque(),
+  under_way: Set<Name> = Set(),  // the reads that haven't ended, whichever look asked for them
+  expected: Set<Name> = Set(),   // those of them that this look asked for
+  answers: Map<Name, Filing> = Map(),
+}
+  // No request is for a look that's still to come, so one for this look was made during it.
+  claim every request in @requests { request.look <= @look }
+  claim every method except [take_answers] { @look == old @look }
+  claim every method except [answer, take_answers] { identical(@answers, old @answers) }
+
+pub fn CopyTray.new() -> CopyTray {
+  claim result.answers.is_empty()
+
+  CopyTray {}
 }
 
-pub fn CopyTray.new() -> CopyTray { CopyTray {} }
-
 // A file that's still hanging from an earlier look isn't asked for again, or waited for.
-fn CopyTray.ask(edit self, story: Size) {
-  claim if (old @under_way).has(story) { @requests == old @requests and @expected == old @expected }
+fn CopyTray.ask(edit self, story: Name) {
+  claim if (old @under_way).has(story) {
+    @requests == old @requests and @expected == old @expected
+  } else {
+    @requests.items() == (old @requests).items() + [Request { story, look: @look }]
+  }
 
   if not @under_way.add(story) { return }
   @expected.add(story)
-  @requests.push_back(story)
+  @requests.push_back(Request { story, look: @look })
   asked.wake_all()
 }
 
-fn CopyTray.next_request(edit self) -> Size? { @requests.pop_front() }
+fn CopyTray.next_request(edit self) -> Request? {
+  claim result == (old @requests).items().first()
+
+  @requests.pop_front()
+}
 
 // An answer to an earlier look may be out of date, so it's dropped.
-fn CopyTray.answer(edit self, story: Size, take filing: Filing) {
-  claim every other: Size {
-    if other == story and (old @expected).has(story) {
+fn CopyTray.answer(edit self, request: Request, take filing: Filing) {
+  claim every other: Name {
+    if other == request.story and request.look == @look {
       @answers.get(other) == filing
     } else {
       @answers.get(other) == (old @answers).get(other)
     }
   }
 
-  @under_way.swap_remove(story)
-  if @expected.swap_remove(story) { @answers[story] = filing }
+  @under_way.swap_remove(request.story)
+  @expected.swap_remove(request.story)
+  if request.look == @look { @answers[request.story] = filing }
   answered.wake_all()
 }
 
 fn CopyTray.has_all_answers(self) -> Bool { @expected.is_empty() }
 
 // Ends the look.
-fn CopyTray.take_answers(edit self) -> Map<Size, Filing> {
+fn CopyTray.take_answers(edit self) -> Map<Name, Filing> {
   claim result == old @answers and @answers.is_empty() and @expected.is_empty()
+  claim @look > old @look
 
+  @look += 1
   @expected = Set()
   replace(edit @answers, Map())
 }
 
 // Returns what's in each story's file now, and leaves out those that don't answer.
-pub fn look(story_count: Size) -> Map<Size, Filing> {
-  claim before Tray.take_answers() { Tray.ask.calls.size == story_count }
-  claim before Tray.ask(story) { story == Tray.ask.calls.size }
+pub fn look(names: [Name]) -> Map<Name, Filing> {
+  claim before Tray.take_answers() { Tray.ask.calls.size == names.size }
+  claim before Tray.ask(story) { names.get(Tray.ask.calls.size) == story }
+  claim last Tray.take_answers() returned answers and identical(answers, result)
 
   var is_prompt = true
-  for story in 0..story_count {
+  for story in names {
     Tray.ask(story)
     is_prompt = is_prompt and answered.wait_until(turn_limit, () => Tray.has_all_answers())
   }
@@ -76,21 +101,21 @@ pub fn look(story_count: Size) -> Map<Size, Filing> {
   Tray.take_answers()
 }
 
-// Reads the files that are asked for, until it's canceled. `read` returns none if it's interrupted.
-pub fn serve(read: concurrent fn(Size) -> Filing?) {
-  tasks.workers(
-    () => asked.wait_for_item(() => Tray.next_request()),
-    story => {
-      // A fresh try may get through where one is stuck, as when the file has been replaced. But
-      // each that's given up may keep a thread for good, so they're made less and less often.
-      var patience = read_limit * 2
-      while not tasks.is_canceled() {
-        if tasks.limit_waits(patience, () => read(story)) is some(filing) {
-          return Tray.answer(story, filing)
-        }
+// Gives each request a task, until it's canceled. `fetch` should call `fulfill`.
+pub fn serve(fetch: concurrent fn(Request)) {
+  tasks.workers(() => asked.wait_for_item(() => Tray.next_request()), request => fetch(request))
+}
 
-        patience = patience * 2
-      }
-    },
-  )
+// Answers a request with what `read` finds. That returns none if it's interrupted.
+pub fn fulfill(request: Request, read: fn() -> Filing?) {
+  // A fresh try may get through where one is stuck, as when the file has been replaced. But each
+  // that's given up may keep a thread for good, so they're made less and less often.
+  var patience = read_limit * 2
+  while not tasks.is_canceled() {
+    if tasks.limit_waits(patience, () => read()) is some(filing) {
+      return Tray.answer(request, filing)
+    }
+
+    patience = patience * 2
+  }
 }

@@ -25,6 +25,14 @@ fn read(story: Size) -> Filing? {
   if has_answered { filing_of(story, read_number) } else { none }
 }
 
+// Each story is named by its number.
+fn names(count: Size) -> List<Name> { List.filled_by(count, story => Name("{story}")) }
+
+fn fetch(request: Request) {
+  story = request.story.to_int() else panic("the name is a number")
+  fulfill(request, () => read(story))
+}
+
 with Tray = CopyTray.new()
 
 table Speed | delay: Duration {
@@ -43,26 +51,27 @@ test "a look is quick, and has a fresh answer from just the files that give one"
       for _ in 0..4 {
         start = Clock.now()
         earlier_reads = Files.counts().begun
-        answers = look(speeds.size)
+        answers = look(names(speeds.size))
         expect Clock.now() - start <= 1.05s + 1ms * speeds.size
         for story, speed in speeds {
           is_fresh = List
             .filled_by(Files.counts().begun - earlier_reads, n => earlier_reads + n)
-            .any(read_number => answers.get(story) == filing_of(story, read_number))
-          expect answers.has(story) == is_fresh and is_fresh == (speed.delay < 1s)
+            .any(read_number => answers.get("{story}") == filing_of(story, read_number))
+          expect answers.has("{story}") == is_fresh and is_fresh == (speed.delay < 1s)
         }
 
         _ = tasks.sleep(250ms)
       }
     },
-    () => serve(read),
+    () => serve(request => fetch(request)),
   )
 }
 
 test "files that answer promptly are opened one at a time"
     with Files = FakeFiles { delays: List.filled(100, 10ms) } {
   sim.set_max_delay(0ms)
-  expect tasks.cancel_when(() => look(100), () => serve(read)).size == 100
+  expect tasks.cancel_when(() => look(names(100)), () => serve(request => fetch(request))).size
+    == 100
   expect Files.counts().most_open == 1
 }
 
@@ -73,13 +82,13 @@ test "files that hang for hours are waited for once, and leave few calls hanging
     () => {
       start = Clock.now()
       for _ in 0..180 {
-        expect look(3).is_empty()
+        expect look(names(3)).is_empty()
         _ = tasks.sleep(1m)
       }
 
       expect Clock.now() - start <= 3h + 1.1s and Files.counts().begun <= 3 * 13
     },
-    () => serve(read),
+    () => serve(request => fetch(request)),
   )
 }
 
@@ -87,11 +96,11 @@ test "a file that answers again is read, even if its first read stays stuck"
     with Files = FakeFiles { delays: [24h] } {
   tasks.cancel_when(
     () => {
-      expect look(1).is_empty()
+      expect look(names(1)).is_empty()
       Files.set_delay(0, 1ms)
       _ = tasks.sleep(1.1s)
-      expect look(1).has(0)
+      expect look(names(1)).has("0")
     },
-    () => serve(read),
+    () => serve(request => fetch(request)),
   )
 }

@@ -175,30 +175,46 @@ spec fn shortage(desk: Desk, lines: Int) -> Int {
     - desk.standbys.count(unused => unused.lines.size <= lines)
 }
 
-// A standby that fits one room fits any larger one, so the stories that must go without are as many
-// as the worst shortage. One more standby serves one more story just if it eases that shortage, and
-// there's none as bad among the rooms that are too small for it.
-pub spec fn is_needed(standby: Story, desk: Desk) -> Bool {
-  any place in desk.places {
-    place.story is none
-      and standby.lines.size <= room(place.slot.spaces)
-      and shortage(desk, room(place.slot.spaces)) > 0
-      and every other in desk.places {
-        if other.story is none and standby.lines.size > room(other.slot.spaces) {
-          shortage(desk, room(other.slot.spaces)) < shortage(desk, room(place.slot.spaces))
-        }
+// An awaited story has this much room, standbys are short for it, and less so for any with less.
+spec fn is_bottleneck(lines: Int, desk: Desk) -> Bool {
+  (any place in desk.places { place.story is none and room(place.slot.spaces) == lines })
+    and shortage(desk, lines) > 0
+    and every other in desk.places {
+      if other.story is none and room(other.slot.spaces) < lines {
+        shortage(desk, room(other.slot.spaces)) < shortage(desk, lines)
       }
-  }
+    }
+}
+
+// A standby that fits one room fits any larger one, so as many stories must go without as the worst
+// shortage says. One more standby therefore serves one more story just if it fits the smallest
+// room with the worst shortage, which is the largest bottleneck.
+pub spec fn is_needed(standby: Story, desk: Desk) -> Bool {
+  any lines: Int { standby.lines.size <= lines and is_bottleneck(lines, desk) }
 }
 
 // Returns the length of the longest standby that would let one more awaited story have one, which
 // is the smallest room with the worst shortage. Returns 0 if they can all have one already.
 fn Desk.longest_needed(self) -> Int {
+  claim result == 0 or is_bottleneck(result, self)
+
   rooms = @places.filter(place => place.is_awaited()).map(place => room(place.slot.spaces))
   lengths = @standbys.map(standby => standby.lines.size)
   var longest = 0, worst = 0
-  for lines in rooms {
+  for at, lines in rooms {
+    invariant if worst == 0 {
+      longest == 0
+    } else {
+      worst > 0 and rooms.has(longest) and worst == shortage(self, longest)
+    }
+
+    invariant every i in 0..at {
+      shortage(self, rooms[i]) < worst
+        or (shortage(self, rooms[i]) == worst and longest <= rooms[i])
+    }
+
     short = rooms.count(each => each <= lines) - lengths.count(each => each <= lines)
+    prove short == shortage(self, lines)
     if short > worst or (short == worst and lines < longest) { (longest, worst) = (lines, short) }
   }
 

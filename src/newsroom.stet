@@ -38,9 +38,15 @@ pub fn Newsroom.read_standbys(self, page_plan: Plan) -> List<Story> {
   })
 }
 
+fn Newsroom.copy_file(self, name: Name) -> Path { "{@folder}/copy/{name}.txt" }
+
 // This may hang, but it only holds up its own task. Returns none if that's interrupted.
 pub fn Newsroom.read_copy(self, name: Name) -> Filing? {
-  source = cores.without_blocking(() => read_file("{@folder}/copy/{name}.txt")) catch e {
+  // No other story's file is read, and copy is just what that read gave.
+  claim before read_file(path) { path == @copy_file(name) }
+  claim if result is some(:found(source)) { last read_file(_) returned bytes and bytes == source }
+
+  source = cores.without_blocking(() => read_file(@copy_file(name))) catch e {
     return match e {
       io.Error(cause) if cause.reason is :missing => Filing.missing
       io.Error(cause) => Filing.unreadable("{cause.reason}")
@@ -53,6 +59,11 @@ pub fn Newsroom.read_copy(self, name: Name) -> Filing? {
 
 // Reading a named pipe would hold up the whole night.
 fn read_file(path: Path) -> List<u8> {
+  claim before io.stat(looked_at) { looked_at == path }
+  claim if succeeds {
+    last io.read(from, _) returned bytes and from == path and bytes == result
+  }
+
   if io.stat(path) is some(stat) and stat.kind is not :file { fail io.error(path, :not_file) }
   io.read(path)
 }

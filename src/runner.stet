@@ -5,7 +5,7 @@ import exec
 import io
 import tasks
 import time
-import ./copy_tray { CopyTray, Tray }
+import ./copy_tray { CopyTray, Request, Tray }
 import ./newsroom { Newsroom, NotReady }
 import ./night { Night }
 import ./pages
@@ -38,17 +38,34 @@ pub fn run(edit night: Night, setup: Setup, edit progress: Progress) -> Ending {
   claim never uses Log except [Progress.add]
   claim never uses Stdout
 
+  // There's no other way for copy to get into the tray, out of it, or onto the desk.
+  claim never uses Tray.answer except [fetch]
+  claim never uses Tray.ask except [copy_tray.look]
+  claim never uses Tray.take_answers except [copy_tray.look]
+  claim never uses Night.receive except [read_copy]
+
   var runner = Runner { setup, machines: Children<MachineId>.new(0) }
-  names = night.plan.stories.map(slot => slot.story)
   ending = with Tray = CopyTray.new() {
     tasks.cancel_when(
       () => runner.work(edit night, edit progress),
-      () => copy_tray.serve(at => setup.newsroom.read_copy(names[at])),
+      () => copy_tray.serve(request => fetch(request, setup.newsroom)),
     )
   }
 
   runner.machines.stop_all()
   ending
+}
+
+fn fetch(request: Request, newsroom: Newsroom) {
+  // A request is only answered with what's just been read from its own story's file.
+  claim before Tray.answer(answered, filing) {
+    answered == request
+      and last Newsroom.read_copy(_, name) returned some(found)
+      and name == request.story
+      and found == filing
+  }
+
+  copy_tray.fulfill(request, () => newsroom.read_copy(request.story))
 }
 
 fn Runner.work(edit self, edit night: Night, edit progress: Progress) -> Ending {
@@ -112,12 +129,19 @@ fn read_copy(edit night: Night) -> Bool {
   claim before Night.receive(_, at, filing, _) {
     at == Night.receive.calls.size
       and last copy_tray.look(_) returned answers
-      and if answers.get(at) is some(found) { filing == found } else { filing is :unreadable(_) }
+      and if answers.get((old night).plan.stories[at].story) is some(found) {
+        filing == found
+      } else {
+        filing is :unreadable(_)
+      }
   }
 
-  answers = copy_tray.look(night.plan.stories.size)
-  for at in 0..night.plan.stories.size {
-    if answers.get(at) is some(filing) {
+  claim before copy_tray.look(asked) { asked == (old night).plan.stories.map(slot => slot.story) }
+
+  names = night.plan.stories.map(slot => slot.story)
+  answers = copy_tray.look(names)
+  for at, name in names {
+    if answers.get(name) is some(filing) {
       night.receive(at, filing, Clock.now())
     } else if tasks.is_canceled() {
       return false  // A canceled read says nothing about the copy.
