@@ -38,6 +38,7 @@ pub fn Newsroom.read_standbys(self, page_plan: Plan) -> List<Story> {
   })
 }
 
+// Only the claim below calls this, so that a slip in the code's own path can't change both.
 fn Newsroom.copy_file(self, name: Name) -> Path { "{@folder}/copy/{name}.txt" }
 
 // This may hang, but it only holds up its own task. Returns none if that's interrupted.
@@ -45,8 +46,9 @@ pub fn Newsroom.read_copy(self, name: Name) -> Filing? {
   // No other story's file is read, and copy is just what that read gave.
   claim before read_file(path) { path == @copy_file(name) }
   claim if result is some(:found(source)) { last read_file(_) returned bytes and bytes == source }
+  claim if result is some(:missing | :unreadable(_)) { read_file failed _ }
 
-  source = cores.without_blocking(() => read_file(@copy_file(name))) catch e {
+  source = cores.without_blocking(() => read_file("{@folder}/copy/{name}.txt")) catch e {
     return match e {
       io.Error(cause) if cause.reason is :missing => Filing.missing
       io.Error(cause) => Filing.unreadable("{cause.reason}")
