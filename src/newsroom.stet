@@ -27,6 +27,9 @@ pub fn Newsroom.read_plan(self) -> Plan {
 // moment.
 pub fn Newsroom.read_standbys(self, page_plan: Plan) -> List<Story> {
   claim if succeeds { have_names(result, page_plan.standbys) }
+  claim if succeeds {
+    every standby in result { standby.cuts.is_empty() }
+  }
 
   page_plan.standbys.map(name => {
     stories.typeset(name, read_file("{@folder}/standby/{name}.txt"), page_plan.width) catch e {

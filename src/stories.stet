@@ -33,14 +33,30 @@ pub table Flaw | description: Str {
   unprintable  | "the copy has a control character"
 }
 
+pub spec fn is_uncut(paragraphs: [Paragraph]) -> Bool {
+  every at, paragraph in paragraphs { paragraph.number == at + 1 and not paragraph.is_cut }
+}
+
 // Sets all of the copy, as a standby is set.
 pub fn typeset(name: Name, source: [u8], width: Width) -> Story {
-  claim if succeeds { result.name == name }
+  claim if succeeds { result.name == name and result.cuts.is_empty() }
 
   draft(name, source, width).story()
 }
 
+// The story is the headline and then each paragraph that isn't cut, whole and in order. It lists
+// the others.
+pub spec fn is_set_as(draft: Draft, story: Story) -> Bool {
+  story.name == draft.name
+    and story.lines
+      == draft.heading
+        + draft.paragraphs.filter(each => not each.is_cut).flat_map(each => each.lines)
+    and story.cuts == draft.paragraphs.filter(each => each.is_cut)
+}
+
 pub fn Draft.story(take self) -> Story {
+  claim is_set_as(old self, result)
+
   var lines: List<Text> = take @heading, cuts = List<Paragraph>()
   for paragraph in take @paragraphs {
     if paragraph.is_cut { cuts.push(paragraph) } else { lines.append(take paragraph.lines) }
@@ -50,7 +66,7 @@ pub fn Draft.story(take self) -> Story {
 }
 
 pub fn draft(name: Name, source: [u8], width: Width) -> Draft {
-  claim if succeeds { result.name == name }
+  claim if succeeds { result.name == name and is_uncut(result.paragraphs) }
 
   // A file that's still being written may stop in the middle of a character.
   text = source.trim_partial_char().utf8() else fail Flaw.not_utf8
@@ -75,6 +91,8 @@ fn is_blank(line: Str) -> Bool { line.is_empty() or line == trim_mark or line ==
 fn is_break(line: Str) -> Bool { is_blank(line) or line == end_mark }
 
 fn set_paragraphs(lines: [Text], width: Width) -> List<Paragraph> {
+  claim is_uncut(result)
+
   var found = List<Paragraph>(), mark = Mark.unmarked
   for run in lines.chunks_by(line => is_break(line)) {
     if is_break(run[0]) {
