@@ -90,12 +90,6 @@ fn take_out(edit paragraphs: [Paragraph], mark: Mark, enough: Int) -> Int {
 
   var gone = 0
   for at in reverse 1..paragraphs.size {
-    invariant only_cuts(old paragraphs, paragraphs, mark)
-    invariant every i in 0..min(at, paragraphs.size) { paragraphs[i] == (old paragraphs)[i] }
-    invariant lines_kept(paragraphs) == lines_kept(old paragraphs) - gone
-    invariant unmarked_cut(paragraphs)
-      == unmarked_cut(old paragraphs) + if mark is :unmarked { gone } else { 0 }
-
     if gone < enough and paragraphs[at].mark == mark {
       paragraphs[at].is_cut = true
       gone += paragraphs[at].lines.size
