@@ -80,3 +80,20 @@ took=$(( $(date +%s) - start ))
 echo "after a change to every story, the last one took $took s"
 [ "$took" -le 30 ]
 [ "$(grep -c 'came too late' report)" -gt $(( 3 * pages )) ]
+
+# The deepest space and the largest limit, with half a million TRIM paragraphs besides. The story
+# loses all of those and exactly its limit, and the report lists each one.
+mkdir -p overset/copy
+cat > overset/plan.json <<'END'
+{"title": "Sunday", "width": 40, "plate_seconds": 1, "spare_seconds": 0, "max_cut": 10000,
+ "plates": [[1]], "standbys": [], "stories": [{"story": "saga", "spaces": [{"page": 1, "lines": 10000}]}]}
+END
+awk 'BEGIN {
+  print "Saga"
+  for (n = 1; n <= 519999; n++) print (n < 20000 ? "" : "TRIM") "\nPart " n
+  print "ENDS"
+}' > overset/copy/saga.txt
+"$PROGRAM" overset --press 30s --machine true --out cut > report 2> log
+grep -q 'saga is cut by 510,000 lines' log
+seq 519999 > parts
+{ sed -n 's/^  Part //p' cut/edition.txt; sed -n 's/^  saga, paragraph \(.*\): Part \1$/\1/p' report; } | cmp - parts
