@@ -1,10 +1,10 @@
 # Notes
 
 ## Open questions
-- **Should a story be lost when a different cut would have saved it?** Here it is. Say that it's one
-  line too long, its limit is 2, and its last two paragraphs have 1 and 3 lines. The last goes
-  first, which passes the limit, so nothing is cut. That follows the owner's rule, which could pass
-  over a paragraph that's too long instead.
+- **Should a story get the standby that it names even if that could lose the edition?** Here it
+  doesn't, because of rule 6. Say that the final names the clock, and the otters fit it too, but
+  only the clock fits the council story, which is still awaited. The final gets the otters. If the
+  council story then comes, the clock was kept for nothing, but that can't be known in time.
 
 ## Rules that must always hold
 1. Every continuation and pointer in a released edition leads to the right story on the right page.
@@ -22,6 +22,8 @@
 11. No story loses its headline, its first paragraph, a MUST paragraph or more than its limit, and
     one that fits loses nothing. Rules 1 to 3 still hold after any cut.
 12. Each story is taken in from its own file, as that look at the copy found it.
+13. In a released edition, a replaced story has the standby that it names, if it names one, or else
+    the report says that it hasn't.
 
 ## Other rules
 - The edition is released as soon as it's ready. It doesn't wait for press time in case of
@@ -36,8 +38,18 @@
 - The last safe moment is when a free machine can no longer stay idle, less up to half a second.
   Then just one plate's late stories are replaced: those of the plate that has fewest, and in a tie,
   of the last in the plan. If the standbys can't cover all of a plate's, it's passed over.
-- A late story gets the longest unused standby that fits, or the first listed of equal ones. The
-  rest of its space is left blank.
+- A late story gets the standby that it names, if that's unused, fits and can be spared.
+- Otherwise it gets the longest unused standby that fits, or the first listed of equal ones. It
+  passes over those that awaited stories name, if another fits and can be spared. The rest of its
+  space is left blank.
+- A standby can be spared unless taking it could break rule 6: some of the awaited stories could
+  have a fitting standby each, along with all that are being replaced now, and then they couldn't.
+  The longest that fits can always be spared.
+- Of the stories that are replaced for one plate, those that can have the standbys that they name go
+  first, and then the rest, each in the plan's order.
+- A story's `standby` has to be one of the plan's `standbys`, so `null` is refused. One that's too
+  long for the story is accepted, and is still passed over while the story is awaited.
+- No story is taken back, and no standby is moved, just so that a story can have the one it names.
 - A late story that no standby fits is awaited until press time, and the edition isn't released
   without it. No standby is cut, and no page goes out with a hole for it.
 - A story can be given up while its plate waits for another that has no standby, so that the front
@@ -62,6 +74,8 @@
   last `ENDS`. It marks the next paragraph, if there is one. A paragraph with both marks is MUST.
 - Copy that's too long loses its TRIM paragraphs, last first, and then its unmarked ones, last
   first, until it fits. Then each TRIM paragraph that there's room for is put back, first to last.
+  No paragraph is passed over for a shorter one further up, even to save the story, since that could
+  leave a later one unexplained. It's for the reporter to allow, with TRIM.
 - A story's limit is its own `max_cut`, or else the plan's, or else 0. It counts printed lines, of
   unmarked paragraphs only. A `max_cut` of `null` is refused.
 - If copy can't be cut to fit, or would pass its limit, nothing is cut. It's too long by its uncut
