@@ -33,6 +33,7 @@ pub data Slot {
   spaces: Spaces,            // in reading order
   pointer: Label? = none,    // the wording of its pointer on the front page, if it has one
   max_cut: MaxCut?? = none,  // overrides the plan's; the inner none is a null, which is refused
+  standby: Label?? = none,   // the standby that it would like; a null is refused here too
 }
 
 pub data Plan {
@@ -69,6 +70,10 @@ pub fn Plan.max_cut_for(self, slot: Slot) -> MaxCut {
   if slot.max_cut is some(some(own)) { own } else { @max_cut }
 }
 
+pub fn Slot.named_standby(self) -> Str? {
+  if @standby is some(some(name)) { name } else { none }
+}
+
 pub spec fn page_total(plates: [Plate]) -> Int { plates.sum(plate => plate.size) }
 
 pub spec fn covers(plates: [Plate], page_count: Int) -> Bool {
@@ -102,13 +107,25 @@ pub spec fn is_on_pages(slot: Slot, page_count: Int) -> Bool {
     and every space in slot.spaces { space.page <= page_count }
 }
 
+spec fn has_listed_standby(slot: Slot, plan: Plan) -> Bool {
+  slot.standby is none
+    or any name in plan.standbys { slot.standby is some(some(own)) and own == name }
+}
+
 pub fn parse(source: [u8]) -> Plan {
   claim if succeeds { is_sound(result) }
+  claim if succeeds {
+    every slot in result.stories { has_listed_standby(slot, result) }
+  }
 
   plan = json.decode_strict<Plan>(source) catch e { fail BadPlan { reason: "{e}" } }
   plan.check_plates()
   plan.check_names()
-  for slot in plan.stories { plan.check_slot(slot) }
+  for slot in plan.stories {
+    plan.check_slot(slot)
+    plan.check_standby(slot)
+  }
+
   plan
 }
 
@@ -177,5 +194,18 @@ fn Plan.check_slot(self, slot: Slot) {
   room = pointer_width(@width)
   if unicode.display_width(wording) > room {
     fail BadPlan { reason: "the pointer to {slot.story} is wider than {room} columns" }
+  }
+}
+
+fn Plan.check_standby(self, slot: Slot) {
+  claim succeeds == has_listed_standby(slot, self)
+
+  if slot.standby is some(none) {
+    fail BadPlan { reason: "the standby of {slot.story} must be a name, or be left out" }
+  }
+
+  name = slot.named_standby() else return
+  if not @standbys.any(listed => listed == name) {
+    fail BadPlan { reason: "the standby of {slot.story} is {name}, which isn't in standbys" }
   }
 }

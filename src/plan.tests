@@ -64,3 +64,19 @@ test "a bad max_cut is refused by name, in the plan or in a story" {
   value = each("-1", "10001", "1.5", `"2"`, "true", "null", "[1]", "99999999999999999999")
   expect refusal(field, "\"max_cut\": {value}, {field}").contains("max_cut")
 }
+
+test "several stories may name one standby" {
+  plan = parse(plan_json.replace(`"pointer"`, `"standby": "clock", "pointer"`))
+  expect plan.stories.map(slot => "{slot.named_standby() else ""}") == ["", "clock", "clock"]
+}
+
+test "a standby that isn't on the list is refused by name" {
+  name = each("legends", "Otters", "otters ", "budget", "flood", "../otters")
+  expect refusal(`"flood",`, "\"flood\", \"standby\": \"{name}\",")
+    == "the standby of flood is {name}, which isn't in standbys"
+}
+
+test "a standby that isn't a name is refused" {
+  value = each("null", `""`, `"a\nb"`, "0", "true", `["otters"]`)
+  expect refusal(`"flood",`, "\"flood\", \"standby\": {value},").contains("standby")
+}
