@@ -59,8 +59,16 @@ fn printed(place: Place) -> Text? {
   story = try place.story
   pages = place.legs.filter(leg => not leg.lines.is_empty()).map(leg => Int(leg.page))
   pointer = if place.slot.pointer is none { "" } else { ", with a front-page pointer" }
-  standby = if place.is_replaced() { " (standby for {place.slot.story})" } else { "" }
-  "{story.name}{standby}: {page_list(pages)}{pointer}"
+  "{story.name}{standby_note(place)}: {page_list(pages)}{pointer}"
+}
+
+fn standby_note(place: Place) -> Text {
+  if not place.is_replaced() { return "" }
+  if place.slot.named_standby() is some(named) and place.story?.name != named {
+    return " (standby for {place.slot.story}, in place of {named})"
+  }
+
+  " (standby for {place.slot.story})"
 }
 
 fn paragraphs_cut(place: Place) -> List<Text> {

@@ -5,8 +5,8 @@ import ./plan
 fn at(time: Duration) -> Moment { Moment.epoch() + time }
 
 // The budget and the flood are in, and the match report is unfinished.
-fn new_night() -> Night {
-  var night = Night.new(plan.parse(plan_json), [story_of("clock", 3)], at(65s))
+fn new_night(plan_text: Str = plan_json) -> Night {
+  var night = Night.new(plan.parse(plan_text), [story_of("clock", 3)], at(65s))
   for story, text in [copy_of("budget", 6), copy_of("flood", 4), "Cup final"] {
     night.receive(story, :found(copy text.bytes), at(0s))
   }
@@ -77,4 +77,21 @@ test "an edition that isn't released" {
       plate-1-try-1: it was stopped at the end of the night
 
     """
+}
+
+// The flood and the match report both name this standby. The clock is the only one to be had.
+fn report_naming(standby: Str) -> Text {
+  var night = new_night(plan_json.replace(`"pointer"`, "\"standby\": \"{standby}\", \"pointer\""))
+  for _ in 0..3 { make_next(edit night, 50s, :made) }
+  report(night, :released(night.release() else panic("it's ready")))
+}
+
+test "the report only changes for a replaced story that hasn't the standby that it names" {
+  expect report_naming("clock").contains("""
+      flood: page 2, with a front-page pointer
+      clock (standby for match): page 6, with a front-page pointer
+    """)
+
+  expect report_naming("otters")
+    == report_naming("clock").replace("for match)", "for match, in place of otters)")
 }
