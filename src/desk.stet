@@ -127,7 +127,7 @@ pub fn Desk.file(edit self, at: Size, story: Story) {
 
 // Taking the longest standby that fits leaves the least blank paper. It also leaves the shorter
 // ones, which fit wherever it would have, so no choice could serve the other late stories better.
-fn Desk.best_standby(self, slot: Slot) -> Size? {
+fn Desk.longest_standby(self, slot: Slot) -> Size? {
   claim (result is not none) == @standbys.any(standby => standby.lines.size <= room(slot.spaces))
   claim if result is some(best) {
     best < @standbys.size and @standbys[best].lines.size <= room(slot.spaces)
@@ -143,6 +143,46 @@ fn Desk.best_standby(self, slot: Slot) -> Size? {
   longest = try @standbys.map(standby => standby.lines.size).filter(size => size <= limit).max()
   @standbys.find_where(standby => standby.lines.size == longest)
 }
+
+// For one amount of room: by how many the awaited stories with no more than that outnumber the
+// unused standbys that fit it.
+data Level { lines: Int, shortage: Int }
+
+// Returns true if a story can take this standby, which fits it, and leave the others no worse off
+// than if it took the longest. Any of the awaited stories may turn out to be late.
+fn Desk.can_spare(self, standby: Story, slot: Slot) -> Bool {
+  lengths = @standbys.map(each => each.lines.size)
+  limit = room(slot.spaces)
+  if not lengths.any(length => standby.lines.size < length <= limit) { return true }
+
+  rooms = @places.filter(place => place.is_awaited()).map(place => room(place.slot.spaces))
+  levels = Set.of(rooms).map(lines => Level {
+    lines,
+    shortage: rooms.count(each => each <= lines) - lengths.count(each => each <= lines),
+  })
+
+  not levels.any(level => {
+    standby.lines.size <= level.lines
+      and lengths.any(length => level.lines < length <= limit)
+      and could_use_all(level, levels)
+  })
+}
+
+// The awaited stories with this much room or less could use up every standby that fits it.
+fn could_use_all(level: Level, levels: [Level]) -> Bool {
+  level.shortage >= 0
+    and levels.all(other => other.lines > level.lines or other.shortage <= level.shortage)
+}
+
+// Returns the standby that a story names, if that's unused, fits and can be spared.
+fn Desk.own_standby(self, slot: Slot) -> Size? {
+  name = try slot.named_standby()
+  own = try @standbys.find_where(standby => standby.name == name)
+  fits = @standbys[own].lines.size <= room(slot.spaces)
+  if fits and @can_spare(@standbys[own], slot) { own } else { none }
+}
+
+fn Desk.choose_standby(self, slot: Slot) -> Size? { @own_standby(slot) else @longest_standby(slot) }
 
 // Gives an awaited story's place to a standby. Returns false if none of them fits.
 pub fn Desk.replace(edit self, at: Size) -> Bool {
@@ -163,8 +203,8 @@ pub fn Desk.replace(edit self, at: Size) -> Bool {
   claim @places.size == old @places.size
   claim every other, place in @places { other == at or place == (old @places)[other] }
 
-  best = @best_standby(@places[at].slot) else return false
-  standby = @standbys.remove(best)
+  chosen = @choose_standby(@places[at].slot) else return false
+  standby = @standbys.remove(chosen)
   @places[at].fill(standby)
 }
 
@@ -283,7 +323,7 @@ pub fn Desk.awaited_by(self, numbers: [Int]) -> List<Size> {
   for at, place in @places {
     if not place.is_awaited() { continue }
     is_pointed_to = place.slot.pointer is not none and numbers.has(front_page)
-    if place.is_on(numbers) or (is_pointed_to and @best_standby(place.slot) is not none) {
+    if place.is_on(numbers) or (is_pointed_to and @longest_standby(place.slot) is not none) {
       awaited.push(at)
     }
   }

@@ -153,3 +153,53 @@ test "a standby is needed just if freeing it lets more awaited stories have one 
     expect desk.holding_up_others().size == if is_needed { 1 } else { 0 }
   }
 }
+
+// An awaited story, with this much room, that names this standby unless it's empty.
+fn awaiting(story: Name, lines: Int, standby: Str = "") -> Slot {
+  var slot = Slot { story, spaces: [Space { page: 2, lines }] }
+  if not standby.is_empty() { slot.standby = some(some("{standby}")) }
+  slot
+}
+
+// The otters have 6 lines, the legends 5 and the clock 3.
+fn desk_awaiting(slots: [Slot]) -> Desk {
+  standbys: List<Story> = [story_of("clock", 3), story_of("legends", 5), story_of("otters", 6)]
+  Desk.new(Plan { ..plan.parse(plan_json), stories: copy slots }, standbys)
+}
+
+fn Desk.running(self) -> List<Text> { @places.map(place => place.story?.name else "") }
+
+test "a story gets the standby that it names, unless another has had it first" {
+  var desk = desk_awaiting([awaiting("derby", 6, "clock"), awaiting("final", 6, "clock")])
+  expect desk.replace(1) and desk.replace(0) and desk.running() == ["otters", "clock"]
+}
+
+test "a story doesn't get the standby that it names if that's too long" {
+  var desk = desk_awaiting([awaiting("final", 5, "otters")])
+  expect desk.replace(0) and desk.running() == ["legends"]
+}
+
+test "a story doesn't get the standby that it names while another may have no other" {
+  var desk = desk_awaiting([awaiting("final", 6, "clock"), awaiting("council", 3)])
+  is_in = each(true, false)
+  if is_in { desk.file(1, story_of("council", 3)) }
+  expect desk.replace(0) and desk.running()[0] == if is_in { "clock" } else { "otters" }
+}
+
+test "a standby is kept for the story that needs it, even if there aren't enough for all" {
+  others = List.filled_by(3, at => awaiting("late{at}", 6))
+  var desk = desk_awaiting([awaiting("final", 6, "clock"), awaiting("council", 3)] + others)
+  expect desk.replace(0) and desk.running()[0] == "otters"
+}
+
+test "a story gets the standby that it names if there's no longer one for it, whoever needs it" {
+  var desk = desk_awaiting([awaiting("final", 4, "clock"), awaiting("council", 3)])
+  expect desk.replace(0) and desk.running()[0] == "clock"
+}
+
+test "a freed standby goes to the story that names it" {
+  var desk = desk_awaiting([awaiting("derby", 6, "clock"), awaiting("final", 6, "clock")])
+  expect desk.replace(0)
+  _ = desk.take_back(0, story_of("derby", 3))
+  expect desk.replace(1) and desk.running() == ["derby", "clock"]
+}
