@@ -182,7 +182,24 @@ fn Desk.own_standby(self, slot: Slot) -> Size? {
   if fits and @can_spare(@standbys[own], slot) { own } else { none }
 }
 
-fn Desk.choose_standby(self, slot: Slot) -> Size? { @own_standby(slot) else @longest_standby(slot) }
+// Returns the longest standby that fits and that no awaited story names, if that can be spared. If
+// it can't, nor can a shorter one.
+fn Desk.unnamed_standby(self, slot: Slot) -> Size? {
+  var named = Set<Text>()
+  for place in @places {
+    if place.is_awaited() and place.slot.named_standby() is some(name) { named.add(name) }
+  }
+
+  limit = room(slot.spaces)
+  lengths = @standbys.map(each => if named.has(each.name) { 0 } else { each.lines.size })
+  longest = try lengths.filter(length => 0 < length <= limit).max()
+  found = try lengths.find(longest)
+  if @can_spare(@standbys[found], slot) { found } else { none }
+}
+
+fn Desk.choose_standby(self, slot: Slot) -> Size? {
+  @own_standby(slot) else @unnamed_standby(slot) else @longest_standby(slot)
+}
 
 // Gives an awaited story's place to a standby. Returns false if none of them fits.
 pub fn Desk.replace(edit self, at: Size) -> Bool {

@@ -203,3 +203,28 @@ test "a freed standby goes to the story that names it" {
   _ = desk.take_back(0, story_of("derby", 3))
   expect desk.replace(1) and desk.running() == ["derby", "clock"]
 }
+
+test "a standby that's named is passed over until its story is in" {
+  var desk = desk_awaiting([awaiting("council", 6), awaiting("final", 6, "otters")])
+  is_in = each(true, false)
+  if is_in { desk.file(1, story_of("final", 3)) }
+  expect desk.replace(0) and desk.running()[0] == if is_in { "otters" } else { "legends" }
+}
+
+test "a story that can't have its own standby passes over those that others name" {
+  var desk = desk_awaiting([awaiting("derby", 5, "otters"), awaiting("final", 6, "legends")])
+  expect desk.replace(0) and desk.replace(1) and desk.running() == ["clock", "legends"]
+}
+
+test "a standby that's named isn't passed over if no other fits" {
+  var desk = desk_awaiting([awaiting("council", 3), awaiting("final", 6, "clock")])
+  expect desk.replace(0) and desk.replace(1) and desk.running() == ["clock", "otters"]
+}
+
+// There are too few for all three, but the final may come, and then the other two can have one
+// each.
+test "a standby that's named isn't passed over for one that another story may need" {
+  var desk =
+    desk_awaiting([awaiting("derby", 5), awaiting("final", 5, "legends"), awaiting("council", 3)])
+  expect desk.replace(0) and desk.replace(2) and desk.running() == ["legends", "", "clock"]
+}
