@@ -144,47 +144,63 @@ fn Desk.longest_standby(self, slot: Slot) -> Size? {
   @standbys.find_where(standby => standby.lines.size == longest)
 }
 
-// For one amount of room: by how many the awaited stories with no more than that outnumber the
-// unused standbys that fit it.
-data Level { lines: Int, shortage: Int }
+// The unused standbys that fit some amount of room, beside the stories with no more room than that.
+data Level {
+  lines: Int,
+  shortage: Int,   // how many more awaited stories there are than standbys
+  left_over: Int,  // how many more standbys there are than stories that are being replaced now
+}
 
 // Returns true if a story can take this standby, which fits it, and leave the others no worse off
-// than if it took the longest. Any of the awaited stories may turn out to be late.
-fn Desk.can_spare(self, standby: Story, slot: Slot) -> Bool {
+// than if it took the longest. Those in `along_with` are late too, and any of the rest may be.
+fn Desk.can_spare(self, standby: Story, slot: Slot, along_with: Set<Name>) -> Bool {
   lengths = @standbys.map(each => each.lines.size)
   limit = room(slot.spaces)
   if not lengths.any(length => standby.lines.size < length <= limit) { return true }
 
-  rooms = @places.filter(place => place.is_awaited()).map(place => room(place.slot.spaces))
-  levels = Set.of(rooms).map(lines => Level {
-    lines,
-    shortage: rooms.count(each => each <= lines) - lengths.count(each => each <= lines),
+  rooms = @rooms_awaited(_ => true)
+  late_rooms = @rooms_awaited(story => story == slot.story or along_with.has(story))
+  levels = Set.of(rooms).map(lines => {
+    fitting = lengths.count(each => each <= lines)
+    Level {
+      lines,
+      shortage: rooms.count(each => each <= lines) - fitting,
+      left_over: fitting - late_rooms.count(each => each <= lines),
+    }
   })
 
-  not levels.any(level => {
-    standby.lines.size <= level.lines
-      and lengths.any(length => level.lines < length <= limit)
-      and could_use_all(level, levels)
+  not levels.any(level => standby.lines.size <= level.lines < limit and may_need_all(level, levels))
+}
+
+fn Desk.rooms_awaited(self, is_wanted: fn(Name) -> Bool) -> List<Int> {
+  @places.filter_map(place => {
+    if place.is_awaited() and is_wanted(place.slot.story) { room(place.slot.spaces) } else { none }
   })
 }
 
-// The awaited stories with this much room or less could use up every standby that fits it.
-fn could_use_all(level: Level, levels: [Level]) -> Bool {
-  level.shortage >= 0
-    and levels.all(other => other.lines > level.lines or other.shortage <= level.shortage)
+// The awaited stories with this much room or less could use up every standby that fits it, and the
+// stories with more room that are being replaced now can do without those.
+fn may_need_all(level: Level, levels: [Level]) -> Bool {
+  level.shortage >= 0 and levels.all(other => {
+    if other.lines <= level.lines {
+      other.shortage <= level.shortage
+    } else {
+      other.left_over >= level.left_over
+    }
+  })
 }
 
 // Returns the standby that a story names, if that's unused, fits and can be spared.
-fn Desk.own_standby(self, slot: Slot) -> Size? {
+fn Desk.own_standby(self, slot: Slot, along_with: Set<Name>) -> Size? {
   name = try slot.named_standby()
   own = try @standbys.find_where(standby => standby.name == name)
   fits = @standbys[own].lines.size <= room(slot.spaces)
-  if fits and @can_spare(@standbys[own], slot) { own } else { none }
+  if fits and @can_spare(@standbys[own], slot, along_with) { own } else { none }
 }
 
 // Returns the longest standby that fits and that no awaited story names, if that can be spared. If
 // it can't, nor can a shorter one.
-fn Desk.unnamed_standby(self, slot: Slot) -> Size? {
+fn Desk.unnamed_standby(self, slot: Slot, along_with: Set<Name>) -> Size? {
   var named = Set<Text>()
   for place in @places {
     if place.is_awaited() and place.slot.named_standby() is some(name) { named.add(name) }
@@ -194,15 +210,16 @@ fn Desk.unnamed_standby(self, slot: Slot) -> Size? {
   lengths = @standbys.map(each => if named.has(each.name) { 0 } else { each.lines.size })
   longest = try lengths.filter(length => 0 < length <= limit).max()
   found = try lengths.find(longest)
-  if @can_spare(@standbys[found], slot) { found } else { none }
+  if @can_spare(@standbys[found], slot, along_with) { found } else { none }
 }
 
-fn Desk.choose_standby(self, slot: Slot) -> Size? {
-  @own_standby(slot) else @unnamed_standby(slot) else @longest_standby(slot)
+fn Desk.choose_standby(self, slot: Slot, along_with: Set<Name>) -> Size? {
+  @own_standby(slot, along_with) else @unnamed_standby(slot, along_with) else @longest_standby(slot)
 }
 
-// Gives an awaited story's place to a standby. Returns false if none of them fits.
-pub fn Desk.replace(edit self, at: Size) -> Bool {
+// Gives an awaited story's place to a standby. Returns false if none of them fits. `along_with`
+// has any other stories that are being replaced now.
+pub fn Desk.replace(edit self, at: Size, along_with: Set<Name> = Set()) -> Bool {
   require at < @places.size and @places[at].is_awaited()
   claim result == old @standbys.any(standby => standby.lines.size <= room(@places[at].slot.spaces))
   claim if result {
@@ -220,9 +237,28 @@ pub fn Desk.replace(edit self, at: Size) -> Bool {
   claim @places.size == old @places.size
   claim every other, place in @places { other == at or place == (old @places)[other] }
 
-  chosen = @choose_standby(@places[at].slot) else return false
+  chosen = @choose_standby(@places[at].slot, along_with) else return false
   standby = @standbys.remove(chosen)
   @places[at].fill(standby)
+}
+
+// Replaces these awaited stories, first those that can have the standbys that they name. Returns
+// false, perhaps partway, if they can't have one each.
+pub fn Desk.replace_all(edit self, late: [Size]) -> Bool {
+  claim only_fills_gaps(old self, self)
+
+  names = Set.of(late.map(at => @places[at].slot.story))
+  for at in late {
+    if @own_standby(@places[at].slot, names) is not none and not @replace(at, names) {
+      return false
+    }
+  }
+
+  for at in late {
+    if @places[at].is_awaited() and not @replace(at, names) { return false }
+  }
+
+  true
 }
 
 // How many more awaited stories there are with this much room or less than unused standbys that
@@ -346,6 +382,23 @@ pub fn Desk.awaited_by(self, numbers: [Int]) -> List<Size> {
   }
 
   awaited
+}
+
+// Returns the stories to replace so that these pages are settled, or none if the standbys can't do
+// that. A story that they only point to is left out if those before it leave no standby that fits.
+pub fn Desk.to_replace_for(self, numbers: [Int]) -> List<Size>? {
+  var lengths = @standbys.map(standby => standby.lines.size).sorted(), late = List<Size>()
+  for at in @awaited_by(numbers) {
+    limit = room(@places[at].slot.spaces)
+    if lengths.find_last_where(length => length <= limit) is some(longest) {
+      _ = lengths.remove(longest)
+      late.push(at)
+    } else if @places[at].is_on(numbers) {
+      return none
+    }
+  }
+
+  late
 }
 
 // The front page has each of the plan's pointers once, in order, and no other page has any.

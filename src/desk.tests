@@ -1,3 +1,4 @@
+import random
 import ./plan { PageNumber, Space }
 import ./reader { read_edition, read_pointers }
 import ./samples { lines_of, most_served, plan_json, story_of }
@@ -227,4 +228,80 @@ test "a standby that's named isn't passed over for one that another story may ne
   var desk =
     desk_awaiting([awaiting("derby", 5), awaiting("final", 5, "legends"), awaiting("council", 3)])
   expect desk.replace(0) and desk.replace(2) and desk.running() == ["legends", "", "clock"]
+}
+
+test "of stories that are replaced together, those that name a standby go first" {
+  var desk = desk_awaiting([
+    awaiting("council", 5),
+    awaiting("final", 5, "legends"),
+    awaiting("derby", 5, "clock"),
+  ])
+
+  expect desk.replace_all([0, 1]) and desk.running() == ["clock", "legends", ""]
+}
+
+test "a standby isn't kept for another story if it has to be used now anyway" {
+  var desk =
+    desk_awaiting([awaiting("final", 5, "clock"), awaiting("derby", 5), awaiting("council", 3)])
+  expect desk.replace_all([0, 1]) and desk.running() == ["clock", "legends", ""]
+}
+
+test "the front page's stories are replaced in order, as far as the standbys go" {
+  desk = desk_with([story_of("clock", 3), story_of("otters", 3)])
+  expect desk.to_replace_for([1, 4]) == [0, 1] and desk.to_replace_for([5, 6]) == [1, 2]
+  expect desk.to_replace_for([1, 6]) is none
+}
+
+// A plain model of the choice. Whichever of the `maybe` stories are late, if they and the `late`
+// ones could have a standby each, they still can once this story has this one.
+fn can_have(slot: Slot, standby: Story, late: [Slot], maybe: [Slot], unused: [Story]) -> Bool {
+  if maybe.first() is some(next) {
+    return can_have(slot, standby, late, maybe[1..], unused)
+      and can_have(slot, standby, late + [next], maybe[1..], unused)
+  }
+
+  flow(standby, slot.spaces) is not none
+    and (most_served(late, unused.filter(each => each != standby)) == late.size
+      or most_served(late + [slot], unused) <= late.size)
+}
+
+// Returns the standby that each of the late stories should get.
+fn dealt(late: [Slot], maybe: [Slot], standbys: [Story]) -> Map<Name, Name> {
+  var given = Map<Name, Name>()
+  for is_first_turn in [true, false] {
+    for slot in late {
+      if given.has(slot.story) { continue }
+      others = late.filter(each => each != slot and not given.has(each.story))
+      unused = standbys.filter(each => not given.values().has(each.name))
+      choices = unused
+        .filter(each => can_have(slot, each, others, maybe, unused))
+        .sorted_by(each => -each.lines.size)
+      own = choices.filter(each => slot.named_standby() == each.name)
+      unnamed =
+        choices.filter(each => (others + maybe).all(other => other.named_standby() != each.name))
+      best = if is_first_turn { own } else { own + unnamed + choices }
+      if best.first() is some(standby) { given[slot.story] = standby.name }
+    }
+  }
+
+  given
+}
+
+test "standbys are dealt as a plain model deals them" (seed: u64) {
+  var rng = random.new(seed)
+  standbys = List.filled_by(1 + rng.below(5), at => story_of("spare{at}", 2 + rng.below(5)))
+  slots = List.filled_by(1 + rng.below(5), at => {
+    name = if rng.below(3) == 0 { "" } else { "spare{rng.below(standbys.size)}" }
+    awaiting("late{at}", 3 + rng.below(4), name)
+  })
+
+  for count in 1..=slots.size {
+    late = slots[..count]
+    var desk = Desk.new(Plan { ..plan.parse(plan_json), stories: slots }, standbys)
+    is_covered = most_served(late, standbys) == count
+    expect desk.replace_all(List.filled_by(count, at => Size(at))) == is_covered
+    if not is_covered { break }
+    given = dealt(late, slots[count..], standbys)
+    expect desk.running() == slots.map(slot => "{given.get(slot.story) else ""}")
+  }
 }

@@ -123,9 +123,6 @@ fn Schedule.settle_one(self, edit desk: Desk) -> Bool {
 fn with_standbys(take desk: Desk, plate: Plate) -> Desk? {
   claim if result is some(settled) { only_fills_gaps(old desk, settled) }
 
-  while desk.awaited_by(plate).first() is some(at) {
-    if not desk.replace(at) { return none }
-  }
-
-  desk
+  late = try desk.to_replace_for(plate)
+  if desk.replace_all(late) { desk } else { none }
 }
