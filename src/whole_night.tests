@@ -60,6 +60,17 @@ fn version_of(page_plan: Plan, delivery: Delivery) -> Story {
   Story { ..story_of(slot.story, room), cuts }
 }
 
+// Has about half of the stories name a standby, which may not fit.
+fn with_names(edit rng: random.Rng, take script: Script) -> Script {
+  for edit slot in script.plan.stories {
+    if rng.below(2) == 0 and rng.choice(script.plan.standbys) is some(name) {
+      slot.standby = some(some("{name}"))
+    }
+  }
+
+  script
+}
+
 // There's always time to make every plate once. With `is_stocked`, each story can have a standby.
 fn random_script(edit rng: random.Rng, is_stocked: Bool) -> Script {
   page_count = 2 + rng.below(11)
@@ -289,14 +300,22 @@ fn play(script: Script, edit rng: random.Rng, may_fail: Bool) -> Played {
   }
 }
 
+// Returns how the report's line should begin, if this standby has this slot.
+fn standby_line(standby: Str, slot: Slot) -> Text {
+  in_place = match slot.standby {
+    some(some(named)) if named != standby => ", in place of {named}"
+    else => ""
+  }
+
+  "  {standby} (standby for {slot.story}{in_place}): page"
+}
+
 // Each of the plan's pointers is printed, for its story or for the standby that the report names.
 fn check_pointers(page_plan: Plan, plates: Str, report_text: Str) {
   var expected = List<(Text, Int)>()
   for slot in page_plan.stories {
     wording = slot.pointer else continue
-    standby = page_plan.standbys.first_where(
-      name => report_text.contains("  {name} (standby for {slot.story})")
-    )
+    standby = page_plan.standbys.first_where(name => report_text.contains(standby_line(name, slot)))
     expected.push((standby.map(name => "{name} news") else "{wording}", Int(slot.spaces[0].page)))
   }
 
@@ -376,7 +395,10 @@ fn check_edition(script: Script, played: Played) {
   }
 
   for at, slot in script.plan.stories {
-    expect text.contains("(standby for {slot.story})") == not printed.has(slot.story)
+    running = played.night.desk.places[at].story?.name else panic("the edition has no holes")
+    expect printed.has(running)
+    expect text.contains(standby_line(running, slot)) == not printed.has(slot.story)
+    expect text.contains("(standby for {slot.story}") == not printed.has(slot.story)
     expect section(text, "Stories held over").contains("  {slot.story}:")
       == not printed.has(slot.story)
 
@@ -438,5 +460,34 @@ fn script_short_of_standbys(edit rng: random.Rng) -> Script {
 test "when standbys run short, they go where they're needed, and the edition is right" (seed: u64) {
   var rng = random.new(seed)
   script = script_short_of_standbys(edit rng)
+  check_edition(script, play(script, edit rng, rng.below(4) == 0))
+}
+
+test "whatever standbys are named, a stocked night is right, and keeps the same times" (seed: u64) {
+  var rng = random.new(seed)
+  plain = random_script(edit rng, true)
+  script = with_names(edit rng, plain)
+  var same_rng = copy rng
+  played = play(script, edit rng, false)
+  expect played.ending is :released(_) and played.time <= script.deadline
+  check_edition(script, played)
+
+  unnamed = play(plain, edit same_rng, false)
+  expect played.time == unnamed.time
+  expect played.jobs.map(job => (job.attempt.name(), job.began))
+    == unnamed.jobs.map(job => (job.attempt.name(), job.began))
+  expect played.night.desk.places.map(place => place.is_replaced())
+    == unnamed.night.desk.places.map(place => place.is_replaced())
+}
+
+test "when named standbys run short, an edition that's released is right" (seed: u64) {
+  var rng = random.new(seed)
+  plain = if rng.below(2) == 0 {
+    script_short_of_standbys(edit rng)
+  } else {
+    random_script(edit rng, false)
+  }
+
+  script = with_names(edit rng, plain)
   check_edition(script, play(script, edit rng, rng.below(4) == 0))
 }
