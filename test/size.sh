@@ -97,3 +97,27 @@ awk 'BEGIN {
 grep -q 'saga is cut by 510,000 lines' log
 seq 519999 > parts
 { sed -n 's/^  Part //p' cut/edition.txt; sed -n 's/^  saga, paragraph \(.*\): Part \1$/\1/p' report; } | cmp - parts
+
+# A thousand late stories on one plate, each with its own amount of room. Story n names the standby
+# that's n / 2 long, so every choice has to be weighed against all of the others.
+mkdir -p named/standby
+awk 'BEGIN {
+  printf "{\"title\": \"Sunday\", \"width\": 40, \"plate_seconds\": 60, \"spare_seconds\": 0,"
+  printf "\"plates\": [[1]], \"stories\": ["
+  for (n = 1; n <= 1000; n++) {
+    printf "%s{\"story\": \"s%d\", \"standby\": \"b%d\", ", (n > 1 ? "," : ""), n, n
+    printf "\"spaces\": [{\"page\": 1, \"lines\": %d}]}", n + 2
+    file = "named/standby/b" n ".txt"
+    print "News of b" n > file
+    for (line = 0; line < n / 2; line++) print "\nMore." > file
+    print "ENDS" > file
+    close(file)
+  }
+  printf "], \"standbys\": ["
+  for (n = 1; n <= 1000; n++) printf "%s\"b%d\"", (n > 1 ? "," : ""), n
+  print "]}"
+}' > named/plan.json
+start=$(date +%s)
+"$PROGRAM" named --press 59s --machine true --out dealt > report 2> log
+echo "a thousand named standbys took $(( $(date +%s) - start )) s"
+[ "$(grep -c '^  b\([0-9]*\) (standby for s\1): page 1$' report)" = 1000 ]
