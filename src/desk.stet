@@ -151,9 +151,19 @@ data Level {
   left_over: Int,  // how many more standbys there are than stories that are being replaced now
 }
 
+// The standby fits no awaited story that has less room than this slot.
+spec fn is_uncontested(standby: Story, slot: Slot, desk: Desk) -> Bool {
+  every place in desk.places {
+    place.story is not none
+      or not (standby.lines.size <= room(place.slot.spaces) < room(slot.spaces))
+  }
+}
+
 // Returns true if a story can take this standby, which fits it, and leave the others no worse off
 // than if it took the longest. Those in `along_with` are late too, and any of the rest may be.
 fn Desk.can_spare(self, standby: Story, slot: Slot, along_with: Set<Name>) -> Bool {
+  claim if is_uncontested(standby, slot, self) { result }
+
   lengths = @standbys.map(each => each.lines.size)
   limit = room(slot.spaces)
   if not lengths.any(length => standby.lines.size < length <= limit) { return true }
@@ -198,22 +208,62 @@ fn Desk.own_standby(self, slot: Slot, along_with: Set<Name>) -> Size? {
   if fits and @can_spare(@standbys[own], slot, along_with) { own } else { none }
 }
 
+spec fn is_longest_unnamed(standby: Story, slot: Slot, desk: Desk) -> Bool {
+  standby.lines.size <= room(slot.spaces)
+    and not is_named(standby, desk)
+    and every other in desk.standbys {
+      is_named(other, desk) or not (standby.lines.size < other.lines.size <= room(slot.spaces))
+    }
+}
+
 // Returns the longest standby that fits and that no awaited story names, if that can be spared. If
 // it can't, nor can a shorter one.
 fn Desk.unnamed_standby(self, slot: Slot, along_with: Set<Name>) -> Size? {
+  claim if result is some(found) {
+    found < @standbys.size
+      and is_longest_unnamed(@standbys[found], slot, self)
+      and @can_spare(@standbys[found], slot, along_with)
+  }
+
+  claim if result is none {
+    every standby in @standbys {
+      not (is_longest_unnamed(standby, slot, self) and is_uncontested(standby, slot, self))
+    }
+  }
+
   var named = Set<Text>()
-  for place in @places {
+  for at, place in @places {
+    invariant every standby in @standbys {
+      named.has(standby.name)
+        == any i in 0..at { @places[i].story is none and names(@places[i].slot, standby) }
+    }
+
     if place.is_awaited() and place.slot.named_standby() is some(name) { named.add(name) }
   }
 
+  prove every standby in @standbys { named.has(standby.name) == is_named(standby, self) }
   limit = room(slot.spaces)
   lengths = @standbys.map(each => if named.has(each.name) { 0 } else { each.lines.size })
   longest = try lengths.filter(length => 0 < length <= limit).max()
   found = try lengths.find(longest)
+  prove is_longest_unnamed(@standbys[found], slot, self)
   if @can_spare(@standbys[found], slot, along_with) { found } else { none }
 }
 
+spec fn names(slot: Slot, standby: Story) -> Bool {
+  slot.standby is some(some(name)) and name == standby.name
+}
+
+spec fn is_named(standby: Story, desk: Desk) -> Bool {
+  any place in desk.places { place.story is none and names(place.slot, standby) }
+}
+
 fn Desk.choose_standby(self, slot: Slot, along_with: Set<Name>) -> Size? {
+  claim (result is not none) == @standbys.any(standby => standby.lines.size <= room(slot.spaces))
+  claim if result is some(chosen) {
+    chosen < @standbys.size and @standbys[chosen].lines.size <= room(slot.spaces)
+  }
+
   @own_standby(slot, along_with) else @unnamed_standby(slot, along_with) else @longest_standby(slot)
 }
 
@@ -237,6 +287,33 @@ pub fn Desk.replace(edit self, at: Size, along_with: Set<Name> = Set()) -> Bool 
   claim @places.size == old @places.size
   claim every other, place in @places { other == at or place == (old @places)[other] }
 
+  // It gets the standby that it names, if that fits it and no awaited story with less room.
+  spec slot = (old @places)[at].slot
+  claim every own in old @standbys {
+    if names(slot, own)
+        and own.lines.size <= room(slot.spaces)
+        and is_uncontested(own, slot, old self) {
+      @places[at].story == own
+    }
+  }
+
+  // Failing that, it gets the longest that no awaited story names, on the same terms.
+  claim if @places[at].story is some(given) and not names(slot, given) {
+    every other in old @standbys {
+      if is_longest_unnamed(other, slot, old self) and is_uncontested(other, slot, old self) {
+        is_longest_unnamed(given, slot, old self)
+      }
+    }
+  }
+
+  // If no awaited story names a standby, it gets the longest that fits.
+  claim if @places[at].story is some(given)
+      and every each in old @standbys { not is_named(each, old self) } {
+    every other in old @standbys {
+      not (given.lines.size < other.lines.size <= room(slot.spaces))
+    }
+  }
+
   chosen = @choose_standby(@places[at].slot, along_with) else return false
   standby = @standbys.remove(chosen)
   @places[at].fill(standby)
@@ -247,15 +324,15 @@ pub fn Desk.replace(edit self, at: Size, along_with: Set<Name> = Set()) -> Bool 
 pub fn Desk.replace_all(edit self, late: [Size]) -> Bool {
   claim only_fills_gaps(old self, self)
 
-  names = Set.of(late.map(at => @places[at].slot.story))
+  together = Set.of(late.map(at => @places[at].slot.story))
   for at in late {
-    if @own_standby(@places[at].slot, names) is not none and not @replace(at, names) {
+    if @own_standby(@places[at].slot, together) is not none and not @replace(at, together) {
       return false
     }
   }
 
   for at in late {
-    if @places[at].is_awaited() and not @replace(at, names) { return false }
+    if @places[at].is_awaited() and not @replace(at, together) { return false }
   }
 
   true

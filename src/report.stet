@@ -56,6 +56,15 @@ fn page_list(numbers: [Int]) -> Text {
 }
 
 fn printed(place: Place) -> Text? {
+  // A replaced story has the standby that it names, or else its line says that it hasn't.
+  claim if place.story is some(story)
+      and story.name != place.slot.story
+      and place.slot.standby is some(some(named))
+      and story.name != named {
+    result is some(line)
+      and line.starts_with("{story.name} (standby for {place.slot.story}, in place of {named})")
+  }
+
   story = try place.story
   pages = place.legs.filter(leg => not leg.lines.is_empty()).map(leg => Int(leg.page))
   pointer = if place.slot.pointer is none { "" } else { ", with a front-page pointer" }
