@@ -174,15 +174,45 @@ pub fn Desk.replace(edit self, at: Size, along_with: Set<Name> = Set()) -> Bool 
     }
   }
 
+  // Whichever other stories turn out to be late, if there were standbys enough, there still are.
+  claim every late: Set<Name> {
+    if late.has(slot.story) and late.has_all(along_with) and has_enough(old self, late) {
+      result and has_enough(self, late)
+    }
+  }
+
+  prove every late: Set<Name> {
+    if late.has(slot.story) and has_enough(self, late) {
+      0 < demand(self, late, room(slot.spaces)) <= supply(self, room(slot.spaces))
+    }
+  }
+
   chosen = @choose_standby(@places[at].slot, along_with) else return false
   standby = @standbys.remove(chosen)
-  @places[at].fill(standby)
+  is_filled = @places[at].fill(standby)
+  prove every late: Set<Name> {
+    if late.has(slot.story) and late.has_all(along_with) and has_enough(old self, late) {
+      has_enough(self, late)
+    }
+  } by {
+    enough_are_left(old self, self, at, chosen, along_with, late)
+  }
+
+  is_filled
 }
 
 // Replaces these awaited stories, first those that can have the standbys that they name. Returns
 // false, perhaps partway, if they can't have one each.
 pub fn Desk.replace_all(edit self, late: [Size]) -> Bool {
   claim only_fills_gaps(old self, self)
+
+  // Whichever other stories turn out to be late, if there were standbys enough, there still are.
+  claim every all_late: Set<Name> {
+    if late.all(at => all_late.has((old @places)[at].slot.story))
+        and has_enough(old self, all_late) {
+      result and has_enough(self, all_late)
+    }
+  }
 
   together = Set.of(late.map(at => @places[at].slot.story))
   for at in late {

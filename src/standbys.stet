@@ -39,29 +39,60 @@ spec fn is_uncontested(standby: Story, slot: Slot, desk: Desk) -> Bool {
 // than if it took the longest. Those in `along_with` are late too, and any of the rest may be.
 fn Desk.can_spare(self, standby: Story, slot: Slot, along_with: Set<Name>) -> Bool {
   claim if is_uncontested(standby, slot, self) { result }
+  claim if result { is_spare(standby, slot, self, along_with) }
 
   lengths = @standbys.map(each => each.lines.size)
   limit = room(slot.spaces)
   if not lengths.any(length => standby.lines.size < length <= limit) { return true }
 
-  rooms = @rooms_awaited(_ => true)
-  late_rooms = @rooms_awaited(story => story == slot.story or along_with.has(story))
-  levels = Set.of(rooms).map(lines => {
-    fitting = lengths.count(each => each <= lines)
-    Level {
-      lines,
-      shortage: rooms.count(each => each <= lines) - fitting,
-      left_over: fitting - late_rooms.count(each => each <= lines),
-    }
-  })
+  levels = @levels(slot, along_with)
+  prove every level in levels {
+    if is_tight(level.lines, self, slot, along_with) { may_need_all(level, levels) }
+  }
 
   not levels.any(level => standby.lines.size <= level.lines < limit and may_need_all(level, levels))
 }
 
+// Returns a level for each amount of room that an awaited story has.
+fn Desk.levels(self, slot: Slot, along_with: Set<Name>) -> List<Level> {
+  claim every level in result {
+    level.shortage == shortage(self, level.lines)
+      and level.left_over == left_over(self, slot, along_with, level.lines)
+      and any place in @places {
+        place.story is none and room(place.slot.spaces) == level.lines
+      }
+  }
+
+  claim every place in @places {
+    if place.story is none {
+      any level in result { level.lines == room(place.slot.spaces) }
+    }
+  }
+
+  lengths = @standbys.map(each => each.lines.size)
+  rooms = @rooms_awaited(_ => true)
+  late_rooms = @rooms_awaited(story => story == slot.story or along_with.has(story))
+  var levels = List<Level>()
+  for lines in Set.of(rooms).keys() {
+    fitting = lengths.count(each => each <= lines)
+    level = Level {
+      lines,
+      shortage: rooms.count(each => each <= lines) - fitting,
+      left_over: fitting - late_rooms.count(each => each <= lines),
+    }
+
+    prove level.shortage == shortage(self, lines)
+    prove level.left_over == left_over(self, slot, along_with, lines)
+    levels.push(level)
+  }
+
+  levels
+}
+
 fn Desk.rooms_awaited(self, is_wanted: fn(Name) -> Bool) -> List<Int> {
-  @places.filter_map(place => {
-    if place.is_awaited() and is_wanted(place.slot.story) { room(place.slot.spaces) } else { none }
-  })
+  @places
+    .filter(place => place.is_awaited() and is_wanted(place.slot.story))
+    .map(place => room(place.slot.spaces))
 }
 
 // The awaited stories with this much room or less could use up every standby that fits it, and the
@@ -137,8 +168,145 @@ spec fn is_named(standby: Story, desk: Desk) -> Bool {
 fn Desk.choose_standby(self, slot: Slot, along_with: Set<Name>) -> Size? {
   claim (result is not none) == @standbys.any(standby => standby.lines.size <= room(slot.spaces))
   claim if result is some(chosen) {
-    chosen < @standbys.size and @standbys[chosen].lines.size <= room(slot.spaces)
+    chosen < @standbys.size
+      and @standbys[chosen].lines.size <= room(slot.spaces)
+      and is_spare(@standbys[chosen], slot, self, along_with)
   }
 
   @own_standby(slot, along_with) else @unnamed_standby(slot, along_with) else @longest_standby(slot)
+}
+
+// The rest of this file shows that no choice leaves late stories short of standbys.
+spec fn supply(desk: Desk, lines: Int) -> Int {
+  desk.standbys.count(unused => unused.lines.size <= lines)
+}
+
+spec fn demand(desk: Desk, late: Set<Name>, lines: Int) -> Int {
+  desk.places.count(
+    place => place.story is none and late.has(place.slot.story) and room(place.slot.spaces) <= lines
+  )
+}
+
+// However little room they have, there are as many unused standbys that short as there are of these
+// awaited stories, so they can have a fitting standby each.
+spec fn has_enough(desk: Desk, late: Set<Name>) -> Bool {
+  every lines: Int { demand(desk, late, lines) <= supply(desk, lines) }
+}
+
+spec fn left_over(desk: Desk, slot: Slot, along_with: Set<Name>, lines: Int) -> Int {
+  supply(desk, lines) - desk.places.count(place => {
+    place.story is none
+      and (place.slot.story == slot.story or along_with.has(place.slot.story))
+      and room(place.slot.spaces) <= lines
+  })
+}
+
+spec fn is_tight(lines: Int, desk: Desk, slot: Slot, along_with: Set<Name>) -> Bool {
+  shortage(desk, lines) >= 0 and every other: Int {
+    if other <= lines {
+      shortage(desk, other) <= shortage(desk, lines)
+    } else {
+      left_over(desk, slot, along_with, other) >= left_over(desk, slot, along_with, lines)
+    }
+  }
+}
+
+spec fn is_spare(standby: Story, slot: Slot, desk: Desk, along_with: Set<Name>) -> Bool {
+  (every other in desk.standbys {
+    not (standby.lines.size < other.lines.size <= room(slot.spaces))
+  })
+    or every place in desk.places {
+      if place.story is none and standby.lines.size <= room(place.slot.spaces) < room(slot.spaces) {
+        not is_tight(room(place.slot.spaces), desk, slot, along_with)
+      }
+    }
+}
+
+// If the late stories have enough standbys and none over for this much room, then it's tight.
+proof fn none_over_is_tight(
+  desk: Desk,
+  slot: Slot,
+  along_with: Set<Name>,
+  late: Set<Name>,
+  lines: Int,
+) {
+  require late.has(slot.story) and late.has_all(along_with) and has_enough(desk, late)
+  require demand(desk, late, lines) == supply(desk, lines)
+  claim is_tight(lines, desk, slot, along_with)
+
+  prove every other: Int {
+    if other <= lines {
+      shortage(desk, other) <= shortage(desk, lines)
+    } else {
+      left_over(desk, slot, along_with, other) >= left_over(desk, slot, along_with, lines)
+    }
+  } by {
+    prove demand(desk, late, other) <= supply(desk, other)
+  }
+}
+
+// For each smaller room that a spare standby fits, the late stories have a standby over.
+proof fn one_is_over(
+  desk: Desk,
+  at: Size,
+  standby: Story,
+  along_with: Set<Name>,
+  late: Set<Name>,
+  lines: Int,
+) {
+  require at < desk.places.size and desk.places[at].story is none and desk.standbys.has(standby)
+  require late.has(desk.places[at].slot.story) and late.has_all(along_with)
+  require has_enough(desk, late) and is_spare(standby, desk.places[at].slot, desk, along_with)
+  require standby.lines.size <= lines < room(desk.places[at].slot.spaces)
+  claim demand(desk, late, lines) < supply(desk, lines)
+  decreases lines
+
+  slot = desk.places[at].slot
+  limit = room(slot.spaces)
+  if every other in desk.standbys { not (standby.lines.size < other.lines.size <= limit) } {
+    prove demand(desk, late, lines) < demand(desk, late, limit)
+    prove supply(desk, limit) == supply(desk, lines)
+  } else if any place in desk.places { place.story is none and room(place.slot.spaces) == lines } {
+    if demand(desk, late, lines) == supply(desk, lines) {
+      none_over_is_tight(desk, slot, along_with, late, lines)
+    }
+  } else {
+    prove demand(desk, late, lines) == demand(desk, late, lines - 1)
+    if lines > standby.lines.size {
+      one_is_over(desk, at, standby, along_with, late, lines - 1)
+      prove supply(desk, lines - 1) <= supply(desk, lines)
+    } else {
+      prove supply(desk, lines - 1) < supply(desk, lines)
+    }
+  }
+}
+
+proof fn enough_are_left(
+  before: Desk,
+  after: Desk,
+  at: Size,
+  used: Size,
+  along_with: Set<Name>,
+  late: Set<Name>,
+) {
+  require at < before.places.size and after.places.size == before.places.size
+  require used < before.standbys.size and after.standbys == before.standbys.without(used)
+  require before.places[at].story is none and after.places[at].story is not none
+  require every other, place in after.places { other == at or place == before.places[other] }
+  require is_spare(before.standbys[used], before.places[at].slot, before, along_with)
+  require late.has(before.places[at].slot.story) and late.has_all(along_with)
+  require has_enough(before, late)
+  claim has_enough(after, late)
+
+  standby = before.standbys[used]
+  limit = room(before.places[at].slot.spaces)
+  prove after.places == before.places.with_item_at(at, after.places[at])
+  prove every lines: Int { demand(after, late, lines) <= supply(after, lines) } by {
+    prove demand(after, late, lines) == demand(before, late, lines) - Int(limit <= lines)
+    prove supply(after, lines) == supply(before, lines) - Int(standby.lines.size <= lines)
+    prove demand(before, late, lines) <= supply(before, lines)
+    if standby.lines.size <= lines < limit {
+      one_is_over(before, at, standby, along_with, late, lines)
+    }
+  }
 }
