@@ -7,6 +7,13 @@ import ./release { Release }
 pub type Ending = released(Release) | out_of_time | interrupted
 
 pub fn report(night: Night, ending: Ending) -> Text {
+  // A released edition's report has the line for each of its stories.
+  claim if ending is :released(_) {
+    every place in night.desk.places {
+      if printed(place) returns some(line) { result.contains(line) }
+    }
+  }
+
   good = match ending {
     :released(released) => released.mounted
     :out_of_time | :interrupted => night.room.attempts.filter(attempt => is_current(attempt, night))
@@ -47,6 +54,8 @@ fn not_released(night: Night, why: Str, good: [Attempt], plates: [Text]) -> Text
 }
 
 fn section(title: Str, items: [Text]) -> Text {
+  claim every item in items { result.contains(item) }
+
   if items.is_empty() { return "\n{title}: none\n" }
   "\n{title}:\n" + items.map(item => "  {item}\n").join("")
 }
