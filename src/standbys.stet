@@ -46,10 +46,6 @@ fn Desk.can_spare(self, standby: Story, slot: Slot, along_with: Set<Name>) -> Bo
   if not lengths.any(length => standby.lines.size < length <= limit) { return true }
 
   levels = @levels(slot, along_with)
-  prove every level in levels {
-    if is_tight(level.lines, self, slot, along_with) { may_need_all(level, levels) }
-  }
-
   not levels.any(level => standby.lines.size <= level.lines < limit and may_need_all(level, levels))
 }
 
@@ -201,6 +197,7 @@ spec fn left_over(desk: Desk, slot: Slot, along_with: Set<Name>, lines: Int) -> 
   })
 }
 
+// This is `may_need_all`, for the proofs.
 spec fn is_tight(lines: Int, desk: Desk, slot: Slot, along_with: Set<Name>) -> Bool {
   shortage(desk, lines) >= 0 and every other: Int {
     if other <= lines {
@@ -233,16 +230,6 @@ proof fn none_over_is_tight(
   require late.has(slot.story) and late.has_all(along_with) and has_enough(desk, late)
   require demand(desk, late, lines) == supply(desk, lines)
   claim is_tight(lines, desk, slot, along_with)
-
-  prove every other: Int {
-    if other <= lines {
-      shortage(desk, other) <= shortage(desk, lines)
-    } else {
-      left_over(desk, slot, along_with, other) >= left_over(desk, slot, along_with, lines)
-    }
-  } by {
-    prove demand(desk, late, other) <= supply(desk, other)
-  }
 }
 
 // For each smaller room that a spare standby fits, the late stories have a standby over.
@@ -265,19 +252,13 @@ proof fn one_is_over(
   limit = room(slot.spaces)
   if every other in desk.standbys { not (standby.lines.size < other.lines.size <= limit) } {
     prove demand(desk, late, lines) < demand(desk, late, limit)
-    prove supply(desk, limit) == supply(desk, lines)
   } else if any place in desk.places { place.story is none and room(place.slot.spaces) == lines } {
     if demand(desk, late, lines) == supply(desk, lines) {
       none_over_is_tight(desk, slot, along_with, late, lines)
     }
   } else {
     prove demand(desk, late, lines) == demand(desk, late, lines - 1)
-    if lines > standby.lines.size {
-      one_is_over(desk, at, standby, along_with, late, lines - 1)
-      prove supply(desk, lines - 1) <= supply(desk, lines)
-    } else {
-      prove supply(desk, lines - 1) < supply(desk, lines)
-    }
+    if lines > standby.lines.size { one_is_over(desk, at, standby, along_with, late, lines - 1) }
   }
 }
 
@@ -301,10 +282,9 @@ proof fn enough_are_left(
   standby = before.standbys[used]
   limit = room(before.places[at].slot.spaces)
   prove after.places == before.places.with_item_at(at, after.places[at])
+
+  // Rooms that the standby doesn't fit lose nothing, and rooms as large as the story's lose both.
   prove every lines: Int { demand(after, late, lines) <= supply(after, lines) } by {
-    prove demand(after, late, lines) == demand(before, late, lines) - Int(limit <= lines)
-    prove supply(after, lines) == supply(before, lines) - Int(standby.lines.size <= lines)
-    prove demand(before, late, lines) <= supply(before, lines)
     if standby.lines.size <= lines < limit {
       one_is_over(before, at, standby, along_with, late, lines)
     }
