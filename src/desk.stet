@@ -205,6 +205,7 @@ pub fn Desk.replace(edit self, at: Size, along_with: Set<Name> = Set()) -> Bool 
 // false, perhaps partway, if they can't have one each.
 pub fn Desk.replace_all(edit self, late: [Size]) -> Bool {
   claim only_fills_gaps(old self, self)
+  claim if result { late.all(at => @places[at].story is not none) }
 
   // Whichever other stories turn out to be late, if there were standbys enough, there still are.
   claim every all_late: Set<Name> {
