@@ -260,11 +260,15 @@ fn take_back(script: Script, edit night: Night, jobs: [Job], time: Duration) {
   expect not night.take_back(Moment.epoch() + time)
 }
 
-fn play(script: Script, edit rng: random.Rng, may_fail: Bool) -> Played {
-  standbys = List.filled_by(
+fn standbys_of(script: Script) -> List<Story> {
+  List.filled_by(
     script.standby_lines.size,
     at => story_of(script.plan.standbys[at], script.standby_lines[at]),
   )
+}
+
+fn play(script: Script, edit rng: random.Rng, may_fail: Bool) -> Played {
+  standbys = standbys_of(script)
   var night =
     Night.new(script.plan, standbys, Moment.epoch() + script.deadline + script.plan.spare_time())
   var jobs = List<Job>(), time = 0s
@@ -490,4 +494,30 @@ test "when named standbys run short, an edition that's released is right" (seed:
 
   script = with_names(edit rng, plain)
   check_edition(script, play(script, edit rng, rng.below(4) == 0))
+}
+
+// Replaces a plate's late stories one at a time, each with the first of the longest that fit.
+fn settled_in_turn(take desk: Desk, plate: plan.Plate) -> Desk? {
+  while desk.awaited_by(plate).first() is some(at) {
+    spaces = desk.places[at].slot.spaces
+    fitting = desk.standbys.filter(each => legs.flow(each, spaces) is not none)
+    longest = try fitting.sorted_by(each => -each.lines.size).first()
+    expect desk.replace(at) and desk.places[at].story == longest
+  }
+
+  desk
+}
+
+test "if none is named, a plate's stories get the longest standbys in turn" (seed: u64) {
+  var rng = random.new(seed)
+  script = random_script(edit rng, false)
+  for plate in script.plan.plates {
+    var desk = Desk.new(script.plan, standbys_of(script))
+    expected = settled_in_turn(desk, plate)
+    if desk.to_replace_for(plate) is some(late) {
+      expect desk.replace_all(late) and expected == desk
+    } else {
+      expect expected is none
+    }
+  }
 }
