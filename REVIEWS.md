@@ -72,3 +72,86 @@ These follow README.md or NOTES.md, but each was seen, and could hurt.
 10. **Two delays come out of `spare_seconds`,** which matters if that's only a few seconds. A file
     that hung lost an edition with no spare time. A stuck machine that ignored SIGTERM lost one with
     three times `plate_seconds` (3 s), which is more than README.md advises.
+
+## 2027-01-08, a second look at the same program
+
+This looked where the review above didn't, again through the built program:
+
+- Corrections that are taken back, or saved over while they wait for time. A plate that neither
+  machine can make, a machine that's dead from the start, and one that recovers.
+- A night with a real plate time: 200 stories on 25 plates, 30 s to a plate, and 14 minutes to
+  press. It was released on time, memory stayed at 6 MB, and no files or threads piled up.
+- Four runs at once on one `--out` (just one began, in each of 40 tries), `--out` inside the
+  newsroom or through a link, and plans that are cut short, doubled or have a key twice.
+- Output that's closed, full or sent to one file, a refused link while progress is unread,
+  `timeout`, closing the terminal, SIGKILL (the machines stop too), and SIGCHLD ignored or blocked.
+- Copy that looks like a continuation, the same copy twice, Persian, soft hyphens, UTF-16, and other
+  kinds of line break.
+
+I saw no breach of SPEC.md's three rules.
+
+### Bugs
+In each, `width` is 40, `spare_seconds` is 1, and each story has one space of 5 lines.
+
+**1. One plate that the machines refuse keeps the good plates from being made, and that can lose the
+edition.**
+
+- Input: six plates of one page, with a story on each, all finished at the start. `plate_seconds` is
+  1, with `--press 10s`. The machine is `grep -q BAD "$2" && exit 1; sleep 0.8`, like one that
+  refuses a character that it can't set. Page 1's story says BAD, and is corrected after 7.5 s.
+- Right answer: the five good plates are made in the meantime, and the edition is released. Both
+  machines work, and one plate fits in the 2.5 s that are left. It is released if the bad story is
+  on page 6.
+- What it did: it made plate 2, and gave plate 1 to the machines 15 times. Plates 3 to 6 weren't
+  tried until after the correction. The edition wasn't released, and it exited with 1.
+
+**2. If two corrections on one plate are both taken back, both are printed, and the right plate is
+thrown away.**
+
+- Input: the plates are `[[1], [2]]`, with fire and vote on page 1, final on page 2, and a 3-line
+  standby. `plate_seconds` is 2, with `--press 10s` and a machine that sleeps 1.8 s. The final never
+  comes. At first, fire says "Two hurt." and vote says "Won by 9." After 2.5 s they're corrected to
+  "Two dead." and "Won by 90." After 7 s, both files are put back exactly as they were.
+- Right answer: "Two hurt." and "Won by 9." run, on plate-1-try-1, which is already made. NOTES.md
+  only leaves a correction out "if the plates that it needs can't be made in time", and these need
+  none. It also says that an old plate is "used after all if the correction is taken back". That
+  does happen if only fire is corrected and put back.
+- What it did: it said "the copy came too late" of both, released "Two dead." and "Won by 90." on
+  plate-1-try-2, and listed plate-1-try-1 as wasted. Likewise if the two are on different pages of
+  the plate, and are put back 0.6 s apart.
+
+**3. A correction that's waiting for time is lost if its file is then removed or unfinished.**
+
+- Input: four plates of one page, with a story on each, all finished at the start. `plate_seconds`
+  is 3, with `--press 8s` and a machine that sleeps 1 s. Fire, on page 1, says "Two hurt." After
+  0.2 s it's corrected to "Two dead.", and the progress says that this came too late. After 0.65 s
+  its `ENDS` is removed, as by a reporter who goes on writing, or else its file is.
+- Right answer: "Two dead." runs. NOTES.md says that when a file or its last line is removed, "the
+  last finished version runs", and that a correction "goes in after all if time comes free". It does
+  go in, after 2 s, if the file is left alone.
+- What it did: it released "Two hurt.", with 6 s left and both machines idle. The report has "fire:
+  the copy doesn't end with ENDS" or "fire: there is no copy", and nothing about the finished
+  correction.
+
+### For the owner to decide
+These are beside the ten above. Each was seen, and could hurt.
+
+1. **A machine that's been dead all night can lose the edition.** Machine 2 failed its first plate,
+   and wasn't tried again until the last safe moment, which was reckoned for two machines. Eight
+   plates were waiting for late stories, and machine 1 had stood idle for nearly 5 s. The edition
+   wasn't released, with three times `plate_seconds` (3 s) to spare.
+2. **A machine that's out isn't tried again while the other works,** and the editor can't put it
+   back. One failed twice at the start, and was then good. Three stories were replaced that came in
+   time for two machines.
+3. **A second Ctrl-C loses the report,** if it comes while a machine is still cleaning up. With two
+   0.3 s apart, there was no report.txt, and so no list of the plates made or wasted.
+4. **A headline on two lines can cost a story its first paragraph.** The second line counts as that
+   paragraph. With `max_cut` 5, all that ran was "MINISTER DENIES THAT HE" and "took the money". The
+   report does list the cut.
+5. **Capitals can change a headline's meaning, with no warning.** "50 µg" was printed as "50 ΜG",
+   with a Greek capital that reads as milligrams.
+6. **Marks are printed if a file mixes its line breaks.** Among ordinary ones, a lone CR or U+2029
+   counts as a space, so "One. TRIM Two. ENDS" went on the page. A file with only CRs is reported as
+   not ending with ENDS, though it does.
+7. **A slip in the filing or the plan goes to press with no warning.** One story saved under two
+   names ran twice, once under the other's pointer. A page with no story was released blank.
