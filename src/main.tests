@@ -1140,3 +1140,121 @@ test "a night doesn't begin with a standby that isn't listed, even if it has a f
     expect run_command(tonight) == refusal("plan.json: the standby of final {reason}")
   })
 }
+
+data Pace { plate_seconds: Int, spare_seconds: Int }
+
+// Each story has four lines of its page, and each page is a plate. Every standby fits every story.
+fn with_pages(pace: Pace, pages: [List<Text>], standbys: [Text], scene: fn()) {
+  var slots = List<Text>()
+  for at, names in pages {
+    for name in names {
+      slots.push("\{\"story\": \"{name}\", \"spaces\": [\{\"page\": {at + 1}, \"lines\": 4}]}")
+    }
+  }
+
+  plan_text = """
+    \{
+      "title": "The Courier", "width": 40, "plate_seconds": {pace.plate_seconds},
+      "spare_seconds": {pace.spare_seconds}, "standbys": {json.encode(copy standbys)},
+      "plates": {List.filled_by(pages.size, at => [at + 1])}, "stories": [{slots.join(", ")}]
+    }
+    """
+
+  in_small_newsroom(plan_text, () => {
+    for name in standbys { write_file("news/standby/{name}.txt", copy_of(name, 2)) }
+    scene()
+  })
+}
+
+fn start_night(press: Str) -> HostProcess { start_command(tonight.replace("65s", press)) }
+
+// Has either machine take this long over a try at a plate, and then exit with this code.
+fn on_try(plate: Int, number: Int, time: Duration, code: Int = 0) {
+  Exec.register("platesetter", Script { steps: [:sleep(time)], code }, [
+    "./out/plates/plate-{plate}-try-{number}.txt",
+  ])
+}
+
+fn wait_until_told(process: HostProcess, news: Str) {
+  expect becomes_true(10s, () => process.stderr().contains(news))
+}
+
+// The machines refuse plate 1 until its story is corrected.
+fn write_fire(is_corrected: Bool) {
+  write_copy("fire", ["Mill fire", if is_corrected { "Two are hurt." } else { "Two are ###." }])
+  for number in 1..=9 {
+    on_try(1, number, 0s, code: if is_corrected { 0 } else { 1 })
+  }
+}
+
+test "a plate that's been refused waits for those that haven't been tried" {
+  with_pages(
+    Pace { plate_seconds: 2, spare_seconds: 1 },
+    [["fire"], ["budget"], ["vote"]],
+    [],
+    () => {
+      write_fire(is_corrected: false)
+      file(["budget", "vote"])
+      on_try(2, 1, 0.4s)
+      on_try(3, 1, 0.7s)
+      process = start_night("9s")
+      wait_until_told(process, "starts plate-3-try-1")
+      write_fire(is_corrected: true)
+      expect process.wait_for_exit(9s) == 0 and process.stdout() == """
+        The Courier is released.
+
+        Plates for the press:
+          plate-1-try-2: page 1
+          plate-2-try-1: page 2
+          plate-3-try-1: page 3
+
+        The edition as printed:
+          fire: page 1
+          budget: page 2
+          vote: page 3
+
+        Stories held over: none
+
+        Changes left out: none
+
+        Plates wasted:
+          plate-1-try-1: machine 1 spoiled it: it exited with 1
+
+        """
+    },
+  )
+}
+
+test "at the last safe moment, a plate that's been refused twice waits for a standby's" {
+  with_pages(Pace { plate_seconds: 2, spare_seconds: 2 }, [["fire"], ["final"]], ["clock"], () => {
+    write_fire(is_corrected: false)
+    on_try(1, 1, 0.4s, code: 1)
+    on_try(2, 1, 1.7s)
+    process = start_night("6s")
+    wait_until_told(process, "starts plate-2-try-1")
+    wait(1.1s)
+    write_fire(is_corrected: true)
+    expect process.wait_for_exit(6s) == 0 and process.stdout() == """
+      The Courier is released.
+
+      Plates for the press:
+        plate-1-try-4: page 1
+        plate-2-try-1: page 2
+
+      The edition as printed:
+        fire: page 1
+        clock (standby for final): page 2
+
+      Stories held over:
+        final: there is no copy
+
+      Changes left out: none
+
+      Plates wasted:
+        plate-1-try-1: machine 1 spoiled it: it exited with 1
+        plate-1-try-2: machine 2 spoiled it: it exited with 1
+        plate-1-try-3: machine 2 spoiled it: it exited with 1
+
+      """
+  })
+}
