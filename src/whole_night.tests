@@ -25,6 +25,7 @@ data Script {
   is_stocked: Bool,
   deliveries: List<Delivery>,
   deadline: Duration,
+  refused: Size? = none,  // a plate that neither machine can make
 }
 
 data Played { night: Night, ending: Ending, time: Duration, jobs: List<Job> }
@@ -188,19 +189,52 @@ fn is_in_hand(plate: plan.Plate, desk: Desk, jobs: [Job], time: Duration) -> Boo
   jobs.any(job => current == job.attempt.pages and (job.ends > time or job.outcome is :made))
 }
 
+fn failures(plate: plan.Plate, desk: Desk, jobs: [Job], time: Duration) -> Int {
+  current = desk.pages(plate)
+  jobs.count(job => current == job.attempt.pages and job.ends <= time and job.outcome is not :made)
+}
+
+// Returns the plates that could be started, in the order that they should be. One that may still
+// change is only ready if there's time to make it again.
+fn ready_plates(script: Script, night: Night, jobs: [Job], time: Duration) -> List<plan.Plate> {
+  desk = night.desk
+  unmade = script.plan.plates.filter(
+    plate => desk.pages(plate) is not none and not is_in_hand(plate, desk, jobs, time)
+  )
+
+  has_time = can_wait(script, night, plates_owed(script, desk, jobs, time) + 1, jobs, time)
+  ready = unmade.filter(plate => not may_change(plate, desk))
+    + unmade.filter(plate => may_change(plate, desk) and has_time)
+  ready.sorted_by(plate => failures(plate, desk, jobs, time))
+}
+
 // Asks for the next plate, and checks the answer against the model.
 fn next_plate(script: Script, edit night: Night, jobs: [Job], time: Duration) -> Attempt? {
   had_time = can_wait(script, night, plates_owed(script, night.desk, jobs, time), jobs, time)
   unused = night.desk.standbys.size
+  ready = ready_plates(script, night, jobs, time)
+  all_keep_failing = ready.all(plate => failures(plate, night.desk, jobs, time) >= 2)
+  is_waiting = script.plan.plates.any(plate => may_change(plate, night.desk))
   attempt = night.next_plate(Moment.epoch() + time)
 
-  // A story is only given up when it can't be waited for, and a plate can be started at once.
-  if night.desk.standbys.size < unused { expect not had_time and attempt is not none }
+  // A story is only given up when it can't be waited for, and a plate can be started at once. Only
+  // a plate that keeps failing waits for that one.
+  has_given_up = night.desk.standbys.size < unused
+  if has_given_up {
+    expect not had_time and attempt is not none and all_keep_failing
+  }
 
   if attempt is some(started) {
+    plate = script.plan.plates[started.plate]
     expect is_free(started.machine, night, jobs, time)
-    expect not is_in_hand(script.plan.plates[started.plate], night.desk, jobs, time)
-  } else if script.is_stocked and not had_time {
+    expect not is_in_hand(plate, night.desk, jobs, time)
+    if has_given_up {
+      expect failures(plate, night.desk, jobs, time) == 0
+    } else {
+      expect ready.first() == plate
+      expect not (script.is_stocked and is_waiting and all_keep_failing and not had_time)
+    }
+  } else if not ready.is_empty() or (script.is_stocked and not had_time) {
     expect not is_free(0, night, jobs, time) and not is_free(1, night, jobs, time)
   }
 
@@ -297,7 +331,9 @@ fn play(script: Script, edit rng: random.Rng, may_fail: Bool) -> Played {
     take_back(script, edit night, jobs, time)
     while next_plate(script, edit night, jobs, time) is some(attempt) {
       night.start(attempt, now)
-      jobs.push(random_job(edit rng, attempt, time, may_fail))
+      job = random_job(edit rng, attempt, time, may_fail)
+      is_refused = script.refused == attempt.plate
+      jobs.push(if is_refused { Job { ..job, outcome: :spoiled("refused") } } else { job })
     }
 
     time += step
@@ -440,6 +476,35 @@ test "with bad machines and few standbys, an edition that's released is right" (
   var rng = random.new(seed)
   script = random_script(edit rng, rng.below(2) == 0)
   check_edition(script, play(script, edit rng, true))
+}
+
+// The machines refuse one plate all night. Its stories aren't corrected, since a new version is a
+// new plate. There's the spare time that the README advises.
+fn script_with_refused_plate(edit rng: random.Rng) -> Script {
+  var script = random_script(edit rng, true)
+  refused = rng.below(script.plan.plates.size)
+  script.refused = refused
+  script.plan.spare_seconds = 2 * plate_time.seconds() + 1
+  numbers = script.plan.plates[refused]
+  var seen = Set<Size>()
+  script.deliveries.retain(each => {
+    is_on_it = script.plan.stories[each.story].spaces.any(space => numbers.has(space.page))
+    seen.add(each.story) or not is_on_it
+  })
+
+  script
+}
+
+test "a plate that keeps failing never keeps the others from being made" (seed: u64) {
+  var rng = random.new(seed)
+  script = script_with_refused_plate(edit rng)
+  played = play(script, edit rng, false)
+  check_edition(script, played)
+
+  finished = played.jobs.filter(job => job.ends <= played.time)
+  for at, plate in script.plan.plates {
+    expect is_in_hand(plate, played.night.desk, finished, played.time) == (script.refused != at)
+  }
 }
 
 // There are too few standbys, and most stories only come in the spare time, which is longer.
