@@ -24,6 +24,7 @@
 12. Each story is taken in from its own file, as that look at the copy found it.
 13. In a released edition, a replaced story has the standby that it names, if it names one, or else
     the report says that it hasn't.
+14. A plate that keeps failing never keeps the others from being made.
 
 ## Other rules
 - The edition is released as soon as it's ready. It doesn't wait for press time in case of
@@ -38,6 +39,11 @@
 - The last safe moment is when a free machine can no longer stay idle, less up to half a second.
   Then just one plate's late stories are replaced: those of the plate that has fewest, and in a tie,
   of the last in the plan. If the standbys can't cover all of a plate's, it's passed over.
+- Of the plates that are ready, the one whose present version has failed least often goes first. In
+  a tie it's the first in the plan, except that a front page that's being made early goes last. A
+  try whose program couldn't be started counts against the machine, and not the plate.
+- At the last safe moment, a plate that has failed twice also waits behind plates that standbys can
+  complete. It's still tried whenever a machine would otherwise be idle.
 - A late story gets the standby that it names, if that's unused, fits and can be spared.
 - Otherwise it gets the longest unused standby that fits, or the first listed of equal ones. It
   passes over those that awaited stories name, if another fits and can be spared. The rest of its

@@ -4,6 +4,9 @@ import ./pages { Page }
 const machine_count = 2
 const failures_to_retire = 2
 
+// Once a version of a plate has failed this often, the fault may well be its own.
+pub const failures_to_suspect = 2
+
 pub type MachineId = Int where 0 <= it < machine_count
 pub type PlateTime = Duration where it >= 1s
 
@@ -95,6 +98,14 @@ pub fn PlateRoom.capacity(self, from: Moment, deadline: Moment) -> Int {
 pub fn PlateRoom.has(self, plate: Size, pages: [Page]) -> Bool {
   @attempts.any(attempt => {
     attempt.plate == plate and attempt.outcome is :making | :made and attempt.pages == pages
+  })
+}
+
+// Returns how often this version of a plate has been spoiled. A machine that didn't start says
+// nothing about its plate.
+pub fn PlateRoom.failures(self, plate: Size, pages: [Page]) -> Int {
+  @attempts.count(attempt => {
+    attempt.plate == plate and attempt.outcome is :spoiled(_) and attempt.pages == pages
   })
 }
 

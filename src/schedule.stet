@@ -2,12 +2,13 @@
 //
 // A plate is owed until its last version is made or being made. While the machines have time for
 // all that are owed, late stories are waited for. Once a free machine can't be left idle, just
-// enough of them are replaced to give it one plate, and the others get a little longer.
+// enough of them are replaced to give it one plate, and the others get a little longer. A
+// plate that has failed goes behind the others, so that one bad plate can't hold them up.
 import ./desk { Desk, only_fills_gaps }
 import ./legs { Leg }
 import ./pages { Page }
 import ./plan { Plate, front_page }
-import ./plate_room { Attempt, PlateRoom }
+import ./plate_room { Attempt, PlateRoom, failures_to_suspect }
 
 // The schedule has to be asked again within this time, or its last safe moment may slip by.
 pub const look_ahead = 500ms
@@ -82,28 +83,40 @@ pub fn Schedule.next(self, edit desk: Desk, room: PlateRoom, now: Moment) -> Att
   claim only_fills_gaps(old desk, desk)
 
   machine = try room.free_machine(now)
-  if @first_unmade(desk, room, settled: true) is some((plate, pages)) {
-    return room.prepare(machine, plate, pages)
-  }
+  var best = @least_failed(desk, room, settled: true)
+  if best?.failures != 0 {
+    slack = @slack(desk, room, now)
+    can_be_put_off = best is none or best is some(ready) and ready.failures >= failures_to_suspect
+    if slack < 0 and can_be_put_off and @settle_one(edit desk) {
+      best = @least_failed(desk, room, settled: true)
+    }
 
-  slack = @slack(desk, room, now)
-  if slack == 0 { return none }
-  if slack < 0 and not @settle_one(edit desk) { return none }
-
-  // With time in hand, the front page is made before the stories that it points to are in. That
-  // plate is wasted if one is replaced, and otherwise it buys the other late stories more time.
-  (plate, pages) = try @first_unmade(desk, room, settled: slack < 0)
-  room.prepare(machine, plate, pages)
-}
-
-fn Schedule.first_unmade(self, desk: Desk, room: PlateRoom, settled: Bool) -> (Size, List<Page>)? {
-  for plate in 0..@plates.size {
-    if @is_settled(plate, desk) == settled and @unmade(plate, desk, room) is some(pages) {
-      return (plate, pages)
+    // With time in hand, the front page is made before the stories that it points to are in. That
+    // plate is wasted if one is replaced, and otherwise it buys the other late stories more time.
+    if slack > 0 and @least_failed(desk, room, settled: false) is some(early) {
+      if best is none or best is some(ready) and early.failures < ready.failures { best = early }
     }
   }
 
-  none
+  Ready { plate, pages, .. } = try best
+  room.prepare(machine, plate, pages)
+}
+
+// A plate that could be started, and how often this version of it has failed.
+data Ready { plate: Size, pages: List<Page>, failures: Int }
+
+// Returns the unmade plate that has failed least often, and of those the first in the plan.
+fn Schedule.least_failed(self, desk: Desk, room: PlateRoom, settled: Bool) -> Ready? {
+  var failed = List<Ready>()
+  for plate in 0..@plates.size {
+    if @is_settled(plate, desk) == settled and @unmade(plate, desk, room) is some(pages) {
+      ready = Ready { plate, failures: room.failures(plate, pages), pages }
+      if ready.failures == 0 { return ready }
+      failed.push(ready)
+    }
+  }
+
+  copy failed.min_by(ready => ready.failures)
 }
 
 // Replaces the late stories of the plate that has fewest, and of those the last in the plan.

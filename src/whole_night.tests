@@ -191,7 +191,9 @@ fn is_in_hand(plate: plan.Plate, desk: Desk, jobs: [Job], time: Duration) -> Boo
 
 fn failures(plate: plan.Plate, desk: Desk, jobs: [Job], time: Duration) -> Int {
   current = desk.pages(plate)
-  jobs.count(job => current == job.attempt.pages and job.ends <= time and job.outcome is not :made)
+  jobs.count(
+    job => current == job.attempt.pages and job.ends <= time and job.outcome is :spoiled(_)
+  )
 }
 
 // Returns the plates that could be started, in the order that they should be. One that may still
