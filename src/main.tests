@@ -1258,3 +1258,18 @@ test "at the last safe moment, a plate that's been refused twice waits for a sta
       """
   })
 }
+
+test "a machine that a refused plate has put out comes back, if the others can't be made without it" {
+  pages = List.filled_by(11, at => List.filled(1, if at == 0 { "fire" } else { "late{at}" }))
+  standbys = List.filled_by(10, at => "standby{at}")
+  with_pages(Pace { plate_seconds: 2, spare_seconds: 5 }, pages, standbys, () => {
+    Exec.register("platesetter", Script { steps: [:sleep(2s)] })
+    write_fire(is_corrected: false)
+    process = start_night("20s")
+    wait_until_told(process, "machine 1 is out for the night")
+    wait(13s)
+    write_fire(is_corrected: true)
+    expect process.wait_for_exit(6s) == 0
+    expect process.stderr().contains("machine 1 is back, since machine 2 can't make every plate")
+  })
+}

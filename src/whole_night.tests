@@ -480,10 +480,39 @@ test "with bad machines and few standbys, an edition that's released is right" (
   check_edition(script, play(script, edit rng, true))
 }
 
+// There are many plates, each with one story, and most of those never come.
+fn script_of_many_plates(edit rng: random.Rng) -> Script {
+  var script = random_script(edit rng, true)
+  count = 8 + rng.below(9)
+  script.plan.plates = List.filled_by(count, at => plan.Plate([plan.PageNumber(at + 1)]))
+  script.plan.stories = List.filled_by(count, at => Slot {
+    story: "story{at}",
+    spaces: [Space { page: at + 1, lines: 4 }],
+  })
+
+  script.plan.standbys = List.filled_by(count, at => plan.Name("standby{at}"))
+  script.standby_lines = List.filled(count, 3)
+  script.deadline = plate_time * count.ceil_div(2) + step * rng.below(40)
+  script.deliveries = List
+    .filled_by(count / 2, _ => Delivery {
+      time: step * rng.below(40),
+      story: rng.below(count),
+      lines: 2 + rng.below(3),
+    })
+    .sorted_by(each => each.time)
+
+  script
+}
+
 // The machines refuse one plate all night. Its stories aren't corrected, since a new version is a
 // new plate. There's the spare time that the README advises.
 fn script_with_refused_plate(edit rng: random.Rng) -> Script {
-  var script = random_script(edit rng, true)
+  var script = if rng.below(2) == 0 {
+    random_script(edit rng, true)
+  } else {
+    script_of_many_plates(edit rng)
+  }
+
   refused = rng.below(script.plan.plates.size)
   script.refused = refused
   script.plan.spare_seconds = 2 * plate_time.seconds() + 1
