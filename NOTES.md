@@ -103,6 +103,8 @@
 - Two failures in a row put a machine out, unless the other has failed twice in a row too. Then the
   one that's out comes back as its equal, and neither counts as more than one failure behind.
   Neither is put out again until one has made a plate. The other's next failure then puts it out.
+- A machine that's out also comes back if its last plate has failed twice and hasn't been made since,
+  more than one plate is owed, and the other can't make them all by press time. That's for rule 14.
 - No plate is wasted by a machine whose program couldn't be started. That can still happen, as when
   it's removed during the night, or is a script whose `#!` line is wrong.
 - Progress that isn't being read is kept, and is shown in order once it is. At the end, what's left

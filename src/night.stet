@@ -220,6 +220,19 @@ pub fn Night.take_back(edit self, now: Moment) -> Bool {
   false
 }
 
+// A plate that keeps failing mustn't cost the others a machine that they need.
+pub fn Night.recall_machine(edit self, now: Moment) {
+  machine = @room.out_for_bad_plate() else return
+
+  // If just one plate is owed, it's keeping no other from being made.
+  owed = @schedule.owed(@desk, @room)
+  if now >= @press_time or owed <= 1 or owed <= @room.capacity(now, @press_time) { return }
+
+  @known_owed = none
+  @room.bring_back(machine)
+  @news.push("machine {machine + 1} is back, since machine {2 - machine} can't make every plate")
+}
+
 // Returns a plate that a free machine should start now. Pass it to `start` once it's been sent.
 pub fn Night.next_plate(edit self, now: Moment) -> Attempt? {
   // A story that's in is never given up, and nor is any while the machines have time to spare.

@@ -69,6 +69,17 @@ pub fn PlateRoom.new(plate_time: PlateTime) -> PlateRoom {
 
 pub fn PlateRoom.is_retired(self, id: MachineId) -> Bool { @machines[id].is_retired }
 
+// Returns the machine that's out, if the fault may have been its last plate's and not its own.
+pub fn PlateRoom.out_for_bad_plate(self) -> MachineId? {
+  id = try @machines.find_where(machine => machine.is_retired)
+  last = @attempts.last_where(each => each.machine == id) else panic("it has failed a plate")
+  is_suspect = @failures(last.plate, last.pages) >= failures_to_suspect
+  if is_suspect and not @has(last.plate, last.pages) { id } else { none }
+}
+
+// Its failures still count, so another may put it out again.
+pub fn PlateRoom.bring_back(edit self, id: MachineId) { @machines[id].is_retired = false }
+
 // Returns a machine that can take a plate now, and prefers one that hasn't just failed.
 pub fn PlateRoom.free_machine(self, now: Moment) -> MachineId? {
   var best: MachineId? = none

@@ -119,3 +119,16 @@ test "a machine that has failed many more times than the other isn't kept waitin
   for turn, machine in [1, 1, 0, 0, 0, 0, 0, 0] { room.spoil(machine, 10s * turn) }
   expect room.tries_until(0, 80s, 20s) == 1
 }
+
+test "a machine is only excused by a plate that has failed twice, and hasn't been made" {
+  var room = PlateRoom.new(10s)
+  room.start(room.prepare(0, 1, version(2)), at(0s))
+  _ = room.finish(0, :spoiled("jammed"))
+  room.spoil(0, 10s)
+  expect room.is_retired(0) and room.out_for_bad_plate() is none
+  room.spoil(1, 10s)
+  expect room.out_for_bad_plate() == 0
+  room.give(1, 20s)
+  _ = room.finish(1, :made)
+  expect room.is_retired(0) and room.out_for_bad_plate() is none
+}

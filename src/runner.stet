@@ -92,6 +92,7 @@ fn Runner.work(edit self, edit night: Night, edit progress: Progress) -> Ending 
     if night.release() is some(released) { return :released(released) }
     if is_past_press { return :out_of_time }
     while night.take_back(Clock.now()) {}
+    night.recall_machine(Clock.now())
 
     // Sending a plate takes time, so the copy is read again before the other machine gets one.
     has_more_to_do =

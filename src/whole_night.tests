@@ -331,6 +331,7 @@ fn play(script: Script, edit rng: random.Rng, may_fail: Bool) -> Played {
 
     if now >= night.press_time { return Played { night, ending: :out_of_time, time, jobs } }
     take_back(script, edit night, jobs, time)
+    night.recall_machine(now)
     while next_plate(script, edit night, jobs, time) is some(attempt) {
       night.start(attempt, now)
       job = random_job(edit rng, attempt, time, may_fail)
