@@ -1273,3 +1273,92 @@ test "a machine that a refused plate has put out comes back, if the others can't
     expect process.stderr().contains("machine 1 is back, since machine 2 can't make every plate")
   })
 }
+
+fn with_late_pages(pace: Pace, late: [Text], scene: fn()) {
+  pages = (["fire", "budget"] + copy late).map(name => List.filled(1, name))
+  with_pages(pace, pages, ["clock", "otters", "legends", "recipe"], () => {
+    file(["fire", "budget"])
+    scene()
+  })
+}
+
+// Machine 1 may finish a late plate before the next one's last safe moment, or only just after it.
+test "once a machine has failed, late stories are replaced in time for the other alone" {
+  with_late_pages(
+    Pace { plate_seconds: 1, spare_seconds: 0 },
+    ["vote", "play", "derby", "final"],
+    () => {
+      Exec.register("platesetter", Script { steps: [:sleep(each(0.75s, 0.99s))] })
+      Exec.register("platesetter", Script { code: 1 }, ["2"])
+      on_try(1, 1, 0.3s)
+      on_try(2, 2, 0.3s)
+      process = start_night("7s")
+      expect process.wait_for_exit(8s) == 0 and process.stdout() == """
+        The Courier is released.
+
+        Plates for the press:
+          plate-1-try-1: page 1
+          plate-2-try-2: page 2
+          plate-3-try-1: page 3
+          plate-4-try-1: page 4
+          plate-5-try-1: page 5
+          plate-6-try-1: page 6
+
+        The edition as printed:
+          fire: page 1
+          budget: page 2
+          recipe (standby for vote): page 3
+          legends (standby for play): page 4
+          otters (standby for derby): page 5
+          clock (standby for final): page 6
+
+        Stories held over:
+          vote: there is no copy
+          play: there is no copy
+          derby: there is no copy
+          final: there is no copy
+
+        Changes left out: none
+
+        Plates wasted:
+          plate-2-try-1: machine 2 spoiled it: it exited with 1
+
+        """
+    },
+  )
+}
+
+test "a machine that has failed counts again once it has made a plate" {
+  with_late_pages(Pace { plate_seconds: 2, spare_seconds: 0 }, ["vote", "play", "derby"], () => {
+    on_try(1, 1, 3.3s)
+    on_try(2, 1, 0s, code: 1)
+    process = start_night("9s")
+    wait(3.29s)
+    file(["vote", "play", "derby"])
+    expect process.wait_for_exit(6s) == 0 and process.stdout() == """
+      The Courier is released.
+
+      Plates for the press:
+        plate-1-try-1: page 1
+        plate-2-try-2: page 2
+        plate-3-try-1: page 3
+        plate-4-try-1: page 4
+        plate-5-try-1: page 5
+
+      The edition as printed:
+        fire: page 1
+        budget: page 2
+        vote: page 3
+        play: page 4
+        derby: page 5
+
+      Stories held over: none
+
+      Changes left out: none
+
+      Plates wasted:
+        plate-2-try-1: machine 2 spoiled it: it exited with 1
+
+      """
+  })
+}
