@@ -25,7 +25,8 @@ data Script {
   is_stocked: Bool,
   deliveries: List<Delivery>,
   deadline: Duration,
-  refused: Size? = none,  // a plate that neither machine can make
+  refused: Size? = none,    // a plate that neither machine can make
+  dead: MachineId? = none,  // a machine that can't make any plate
 }
 
 data Played { night: Night, ending: Ending, time: Duration, jobs: List<Job> }
@@ -132,23 +133,50 @@ fn random_job(edit rng: random.Rng, attempt: Attempt, now: Duration, may_fail: B
 // A plain model of the last safe moment, which shares no code with the schedule. It leaves the free
 // machines idle for one more step, and then queues up every plate that may still have to be made.
 fn can_wait(script: Script, night: Night, owed: Int, jobs: [Job], time: Duration) -> Bool {
-  is_done_by(script.deadline, time + step, night, owed, jobs, time)
+  is_done_by(script.deadline, time + step, counted_on(night, jobs, time), owed, jobs, time)
+}
+
+fn not_out(night: Night) -> List<MachineId> {
+  [MachineId(0), MachineId(1)].filter(machine => not night.room.is_retired(machine))
+}
+
+fn has_just_failed(machine: MachineId, jobs: [Job], time: Duration) -> Bool {
+  last =
+    jobs.last_where(job => job.attempt.machine == machine and job.ends <= time) else return false
+  last.outcome is not :made
+}
+
+fn counted_on(night: Night, jobs: [Job], time: Duration) -> List<MachineId> {
+  not_out(night).filter(
+    machine => not has_just_failed(machine, jobs, time) or has_just_failed(1 - machine, jobs, time)
+  )
+}
+
+// It's time to give a story up. That's not done for a machine that isn't counted on, unless the
+// other couldn't make the plates even if it lost no time at all.
+fn is_last_moment(script: Script, night: Night, jobs: [Job], time: Duration) -> Bool {
+  owed = plates_owed(script, night.desk, jobs, time)
+  counted = counted_on(night, jobs, time)
+  is_one_free = counted.any(machine => is_free(machine, night, jobs, time))
+  not is_done_by(
+    script.deadline,
+    if is_one_free { time + step } else { time },
+    counted,
+    owed,
+    jobs,
+    time,
+  )
 }
 
 fn is_done_by(
   end: Duration,
   start: Duration,
-  night: Night,
+  machines: [MachineId],
   owed: Int,
   jobs: [Job],
   time: Duration,
 ) -> Bool {
-  var queues = List<Duration>()
-  for machine in 0..2 {
-    if night.room.is_retired(machine) { continue }
-    queues.push(max(start, due_back(machine, jobs, time)))
-  }
-
+  var queues = machines.map(machine => max(start, due_back(machine, jobs, time)))
   for _ in 0..owed {
     queues.sort()
     queues[0] += plate_time
@@ -212,7 +240,7 @@ fn ready_plates(script: Script, night: Night, jobs: [Job], time: Duration) -> Li
 
 // Asks for the next plate, and checks the answer against the model.
 fn next_plate(script: Script, edit night: Night, jobs: [Job], time: Duration) -> Attempt? {
-  had_time = can_wait(script, night, plates_owed(script, night.desk, jobs, time), jobs, time)
+  had_time = not is_last_moment(script, night, jobs, time)
   unused = night.desk.standbys.size
   ready = ready_plates(script, night, jobs, time)
   all_keep_failing = ready.all(plate => failures(plate, night.desk, jobs, time) >= 2)
@@ -279,7 +307,7 @@ fn with_one_taken_back(script: Script, night: Night, jobs: [Job], time: Duration
     story = copy_to_take_back(script, night.desk, at, time) else continue
     var desk = copy night.desk
     _ = desk.take_back(at, story)
-    if is_done_by(press, time, night, plates_owed(script, desk, jobs, time), jobs, time) {
+    if is_done_by(press, time, not_out(night), plates_owed(script, desk, jobs, time), jobs, time) {
       return desk
     }
   }
@@ -335,7 +363,7 @@ fn play(script: Script, edit rng: random.Rng, may_fail: Bool) -> Played {
     while next_plate(script, edit night, jobs, time) is some(attempt) {
       night.start(attempt, now)
       job = random_job(edit rng, attempt, time, may_fail)
-      is_refused = script.refused == attempt.plate
+      is_refused = script.refused == attempt.plate or script.dead == attempt.machine
       jobs.push(if is_refused { Job { ..job, outcome: :spoiled("refused") } } else { job })
     }
 
@@ -487,7 +515,7 @@ fn script_of_many_plates(edit rng: random.Rng) -> Script {
   count = 8 + rng.below(9)
   script.plan.plates = List.filled_by(count, at => plan.Plate([plan.PageNumber(at + 1)]))
   script.plan.stories = List.filled_by(count, at => Slot {
-    story: "story{at}",
+    story: "story{at.zero_pad(2)}",
     spaces: [Space { page: at + 1, lines: 4 }],
   })
 
@@ -537,6 +565,24 @@ test "a plate that keeps failing never keeps the others from being made" (seed: 
   for at, plate in script.plan.plates {
     expect is_in_hand(plate, played.night.desk, finished, played.time) == (script.refused != at)
   }
+}
+
+// The first two stories are in at the start, so that both machines are tried.
+test "a machine that's seen to be dead doesn't lose an edition that the other has time for" (
+  seed: u64,
+) {
+  var rng = random.new(seed)
+  var script = script_of_many_plates(edit rng)
+  script.dead = rng.below(2)
+  script.deliveries.truncate(rng.below(3))
+  script.deadline = plate_time * (script.plan.plates.size + 1) + step * rng.below(40)
+  script.plan.spare_seconds = 2 * plate_time.seconds() + 1
+  script.deliveries =
+    List.filled_by(2, story => Delivery { time: 0s, story, lines: 3 }) + script.deliveries
+
+  played = play(script, edit rng, false)
+  expect played.ending is :released(_)
+  check_edition(script, played)
 }
 
 // There are too few standbys, and most stories only come in the spare time, which is longer.
