@@ -39,6 +39,11 @@
 - The last safe moment is when a free machine can no longer stay idle, less up to half a second.
   Then just one plate's late stories are replaced: those of the plate that has fewest, and in a tie,
   of the last in the plan. If the standbys can't cover all of a plate's, it's passed over.
+- While one machine's last plate has failed and the other's hasn't, the last safe moment and the time
+  for corrections are reckoned by the other alone. Taking a story back still counts on both.
+- That failed machine still gets plates, and one that it's making isn't owed. It counts again once
+  it has made one. A story is only given up for it if the other can no longer make every plate by
+  the start of the spare time.
 - Of the plates that are ready, the one whose present version has failed least often goes first. In
   a tie it's the first in the plan, except that a front page that's being made early goes last. A
   try whose program couldn't be started counts against the machine, and not the plate.

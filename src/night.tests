@@ -184,3 +184,22 @@ test "a story is taken back if it can be cut to fit" {
       "flood is cut by 1 line",
     ]
 }
+
+// Has a machine spoil the next plate.
+fn Night.spoil(edit self, time: Duration) {
+  attempt = @next_plate(at(time)) else panic("a plate is due")
+  @start(attempt, at(time))
+  @finish(attempt.machine, :spoiled("jammed"))
+}
+
+test "a correction can't count on a machine whose last plate has failed" {
+  var night = finished_night()
+  night.write(2, copy_of("match", 3), 10s)
+  has_failed = each(true, false)
+  if has_failed { night.spoil(10s) }
+  _ = night.work(10s)
+
+  // This needs two plates, and each machine has time for one.
+  night.write(1, copy_of("flood", 5), 45s)
+  expect night.latest[1].setback == if has_failed { Setback.too_late } else { none }
+}

@@ -95,13 +95,28 @@ pub fn PlateRoom.free_machine(self, now: Moment) -> MachineId? {
   best
 }
 
+// Returns true if this machine's last plate has failed and the other's hasn't. It still gets
+// plates, but nobody can know whether it will make one.
+pub fn PlateRoom.is_in_doubt(self, id: MachineId) -> Bool {
+  @machines[id].failures_in_a_row > 0 and @machines[1 - id].failures_in_a_row == 0
+}
+
 // Returns how many more plates can be made by the deadline, if none is started before `from`.
 pub fn PlateRoom.capacity(self, from: Moment, deadline: Moment) -> Int {
-  @machines.sum(machine => {
-    start = max(from, machine.free_at)
-    if machine.is_retired or start > deadline { return 0 }
-    (deadline - start).micros() / @plate_time.micros()
-  })
+  @turns(0, from, deadline) + @turns(1, from, deadline)
+}
+
+// Returns how many of those can be counted on.
+pub fn PlateRoom.safe_capacity(self, from: Moment, deadline: Moment) -> Int {
+  if @is_in_doubt(0) { return @turns(1, from, deadline) }
+  if @is_in_doubt(1) { return @turns(0, from, deadline) }
+  @capacity(from, deadline)
+}
+
+fn PlateRoom.turns(self, id: MachineId, from: Moment, deadline: Moment) -> Int {
+  start = max(from, @machines[id].free_at)
+  if @machines[id].is_retired or start > deadline { return 0 }
+  (deadline - start).micros() / @plate_time.micros()
 }
 
 // Returns true if this version of a plate has been made, or is being made. Old versions are kept,

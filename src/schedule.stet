@@ -8,7 +8,7 @@ import ./desk { Desk, only_fills_gaps }
 import ./legs { Leg }
 import ./pages { Page }
 import ./plan { Plate, front_page }
-import ./plate_room { Attempt, PlateRoom, failures_to_suspect }
+import ./plate_room { Attempt, MachineId, PlateRoom, failures_to_suspect }
 
 // The schedule has to be asked again within this time, or its last safe moment may slip by.
 pub const look_ahead = 500ms
@@ -68,7 +68,7 @@ pub fn Schedule.extra_owed_if_taken_back(self, at: Size, desk: Desk, room: Plate
 
 // Returns how many plates there would be time for, if the free machines were left idle for now.
 pub fn Schedule.capacity(self, room: PlateRoom, now: Moment) -> Int {
-  room.capacity(now + look_ahead, @deadline)
+  room.safe_capacity(now + look_ahead, @deadline)
 }
 
 // Returns how many of those aren't owed. It's negative once the free machines can't be left idle.
@@ -87,7 +87,10 @@ pub fn Schedule.next(self, edit desk: Desk, room: PlateRoom, now: Moment) -> Att
   if best?.failures != 0 {
     slack = @slack(desk, room, now)
     can_be_put_off = best is none or best is some(ready) and ready.failures >= failures_to_suspect
-    if slack < 0 and can_be_put_off and @settle_one(edit desk) {
+    if slack < 0
+        and can_be_put_off
+        and @is_needed(machine, desk, room, now)
+        and @settle_one(edit desk) {
       best = @least_failed(desk, room, settled: true)
     }
 
@@ -100,6 +103,12 @@ pub fn Schedule.next(self, edit desk: Desk, room: PlateRoom, now: Moment) -> Att
 
   Ready { plate, pages, .. } = try best
   room.prepare(machine, plate, pages)
+}
+
+// No story is given up just to try a machine that's in doubt, while the other can still make every
+// plate.
+fn Schedule.is_needed(self, machine: MachineId, desk: Desk, room: PlateRoom, now: Moment) -> Bool {
+  not room.is_in_doubt(machine) or room.safe_capacity(now, @deadline) < @owed(desk, room)
 }
 
 // A plate that could be started, and how often this version of it has failed.
