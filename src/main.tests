@@ -1362,3 +1362,48 @@ test "a machine that has failed counts again once it has made a plate" {
       """
   })
 }
+
+fn write_fire_and_vote(fire: Str, vote: Str, gap: Duration = 0s) {
+  write_copy("fire", ["Mill fire", "Two are {fire}."])
+  wait(gap)
+  write_copy("vote", ["Lane elected", "She won by {vote}."])
+}
+
+test "two corrections on one plate can both be withdrawn when there's no time for a plate" {
+  pages: List<List<Text>> = [["fire", "vote"], ["budget"], ["final"]]
+  with_pages(Pace { plate_seconds: 2, spare_seconds: 1 }, pages, ["clock"], () => {
+    write_fire_and_vote("hurt", "9")
+    file(["budget"])
+    for plate in 1..=2 { on_try(plate, 1, 0.8s) }
+    on_try(3, 1, 1.1s)
+    process = start_night("8s")
+    wait_until_told(process, "starts plate-1-try-1")
+    write_fire_and_vote("dead", "90")
+    wait_until_told(process, "starts plate-3-try-1")
+    wait(0.3s)
+    write_fire_and_vote("hurt", "9", gap: each(0s, 0.6s))
+    expect process.wait_for_exit(4s) == 0 and process.stdout() == """
+      The Courier is released.
+
+      Plates for the press:
+        plate-1-try-1: page 1
+        plate-2-try-1: page 2
+        plate-3-try-1: page 3
+
+      The edition as printed:
+        fire: page 1
+        vote: page 1
+        budget: page 2
+        clock (standby for final): page 3
+
+      Stories held over:
+        final: there is no copy
+
+      Changes left out: none
+
+      Plates wasted:
+        plate-1-try-2: page 1 changed
+
+      """
+  })
+}

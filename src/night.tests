@@ -203,3 +203,15 @@ test "a correction can't count on a machine whose last plate has failed" {
   night.write(1, copy_of("flood", 5), 45s)
   expect night.latest[1].setback == if has_failed { Setback.too_late } else { none }
 }
+
+test "corrections on different pages of a plate can be withdrawn together" {
+  var night = finished_night()
+  night.write(1, copy_of("flood", 5), 10s)
+  night.write(2, copy_of("match", 3), 10s)
+  _ = night.work(10s)
+  night.write(1, copy_of("flood", 4), 55s)
+  expect night.work(55s) == ["flood: the copy came too late, so the earlier version stands"]
+  night.write(2, copy_of("match", 4), 56s)
+  expect night.work(56s) == ["flood is corrected", "match is corrected"]
+  expect night.release() is some(released) and released.mounted.all(each => each.number == 1)
+}
