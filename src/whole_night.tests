@@ -271,20 +271,91 @@ fn next_plate(script: Script, edit night: Night, jobs: [Job], time: Duration) ->
   attempt
 }
 
-// Shows the night a story's file. If that's a correction that fits, it has to be on its page just
-// when the model has time for it now, or it needs no more plates.
-fn receive(script: Script, edit night: Night, delivery: Delivery, jobs: [Job], time: Duration) {
-  at = delivery.story
-  name = script.plan.stories[at].story
-  var desk = copy night.desk
-  night.receive(at, :found(copy copy_of(name, delivery.lines).bytes), Moment.epoch() + time)
-  if desk.places[at].story?.name != name { return }
+// Returns the version that a story should have if there's time: its latest copy, if that fits.
+fn version_wanted(script: Script, at: Size, saved: [Delivery]) -> Story? {
+  story = version_of(script.plan, try saved.last_where(each => each.story == at))
+  if legs.flow(story, script.plan.stories[at].spaces) is none { none } else { story }
+}
 
-  owed_before = plates_owed(script, desk, jobs, time)
-  desk.file(at, version_of(script.plan, delivery)) catch _ { return }
-  owed = plates_owed(script, desk, jobs, time)
-  has_time = owed <= owed_before or can_wait(script, night, owed, jobs, time)
-  expect (night.desk == desk) == has_time
+// Returns the desks that result from putting in one or more of these versions.
+fn with_any_of(desk: Desk, versions: [(Size, Story)]) -> List<Desk> {
+  var desks = List<Desk>()
+  for (at, story) in versions {
+    for changed in desks + [desk] {
+      var next = copy changed
+      next.file(at, story) catch _ { panic("it fits") }
+      desks.push(next)
+    }
+  }
+
+  desks
+}
+
+// There's time for a change if it needs no more plates, or the machines can make them all.
+fn has_time_for(
+  script: Script,
+  night: Night,
+  from: Desk,
+  to: Desk,
+  jobs: [Job],
+  time: Duration,
+) -> Bool {
+  owed = plates_owed(script, to, jobs, time)
+  owed <= plates_owed(script, from, jobs, time) or can_wait(script, night, owed, jobs, time)
+}
+
+// The corrections that went in at this look had time. Those that didn't have none, alone or with
+// any of the others.
+fn check_corrections(
+  script: Script,
+  before: Desk,
+  night: Night,
+  saved: [Delivery],
+  jobs: [Job],
+  time: Duration,
+) {
+  var uncorrected = copy night.desk, left_out = List<(Size, Story)>()
+  for at, place in night.desk.places {
+    if place.story?.name != place.slot.story { continue }
+    wanted = version_wanted(script, at, saved)
+    if wanted is some(story) and place.story != story { left_out.push((at, story)) }
+    if before.places[at].story is some(earlier) and place.story != earlier {
+      expect place.story == wanted
+      uncorrected.file(at, earlier)
+    }
+  }
+
+  if uncorrected != night.desk {
+    expect has_time_for(script, night, uncorrected, night.desk, jobs, time)
+  }
+
+  for desk in with_any_of(night.desk, left_out) {
+    expect not has_time_for(script, night, night.desk, desk, jobs, time)
+  }
+}
+
+// Reads each file, whether or not it has changed. These deliveries have been saved so far.
+fn look(script: Script, edit night: Night, saved: [Delivery], jobs: [Job], time: Duration) {
+  before = copy night.desk
+  now = Moment.epoch() + time
+  for at, slot in script.plan.stories {
+    latest = saved.last_where(each => each.story == at) else continue
+    night.receive(at, :found(copy copy_of(slot.story, latest.lines).bytes), now)
+  }
+
+  check_corrections(script, before, night, saved, jobs, time)
+}
+
+// There's a look at every step, and another before a file is saved over within one.
+fn take_in_copy(script: Script, edit night: Night, jobs: [Job], time: Duration) {
+  saved = script.deliveries.filter(each => each.time <= time)
+  for at, next in saved {
+    if saved[..at].any(each => each.time == time and each.story == next.story) {
+      look(script, edit night, saved[..at], jobs, time)
+    }
+  }
+
+  look(script, edit night, saved, jobs, time)
 }
 
 // Returns a replaced story's latest copy, if that fits, and freeing its standby would let more of
@@ -342,17 +413,7 @@ fn play(script: Script, edit rng: random.Rng, may_fail: Bool) -> Played {
       night.finish(job.attempt.machine, job.outcome)
     }
 
-    // Each file is read at every step, whether or not it has changed.
-    for story in 0..script.plan.stories.size {
-      earlier = script.deliveries.last_where(each => each.story == story and each.time < time)
-      fresh = script.deliveries.filter(each => each.story == story and each.time == time)
-      if earlier is some(delivery) and fresh.is_empty() {
-        receive(script, edit night, delivery, jobs, time)
-      }
-
-      for delivery in fresh { receive(script, edit night, delivery, jobs, time) }
-    }
-
+    take_in_copy(script, edit night, jobs, time)
     if night.release() is some(released) {
       return Played { night, ending: :released(released), time, jobs }
     }
@@ -583,6 +644,36 @@ test "a machine that's seen to be dead doesn't lose an edition that the other ha
   played = play(script, edit rng, false)
   expect played.ending is :released(_)
   check_edition(script, played)
+}
+
+// One story never comes, which keeps the night open. The others are corrected early on, perhaps
+// twice, and most are put back as they first were when time is short.
+fn script_with_withdrawals(edit rng: random.Rng) -> Script {
+  var script = random_script(edit rng, true), deliveries = List<Delivery>()
+  script.deadline += plate_time * 2 * script.plan.plates.size
+  script.plan.max_cut = 0
+  for story in 1..script.plan.stories.size {
+    room = legs.room(script.plan.stories[story].spaces)
+    first = Delivery { time: 0s, story, lines: 2 + rng.below(room - 1) }
+    deliveries.push(first)
+    for _ in 0..=rng.below(2) {
+      time = step * (1 + rng.below(script.deadline.ms() / step.ms() / 2))
+      deliveries.push(Delivery { time, story, lines: 2 + rng.below(room - 1) })
+    }
+
+    time = script.deadline - plate_time + step * rng.below(3)
+    lines = if rng.below(4) == 0 { 2 + rng.below(room) } else { first.lines }
+    deliveries.push(Delivery { time, story, lines })
+  }
+
+  script.deliveries = deliveries.sorted_by(each => each.time)
+  script
+}
+
+test "a correction is only left out if there's no time for it, even along with others" (seed: u64) {
+  var rng = random.new(seed)
+  script = script_with_withdrawals(edit rng)
+  check_edition(script, play(script, edit rng, rng.below(4) == 0))
 }
 
 // There are too few standbys, and most stories only come in the spare time, which is longer.
