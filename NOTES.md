@@ -100,6 +100,9 @@
 - A correction is left out if the plates that it needs can't be made in time. The earlier version
   stands, and is the current one. The correction goes in after all if time comes free before the
   edition is released.
+- Waiting corrections are judged together, after each look at the copy and after a story is taken
+  back. So several go in if between them they bring a plate back to a version that's made or being
+  made. Where there isn't time for all, the first in the plan goes first.
 - A plate that goes out of date while it's being made is finished, unless the night ends first. It's
   used after all if the correction is taken back.
 - A machine is stopped after twice `plate_seconds`. After any failure, it gets no other plate until

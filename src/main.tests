@@ -1407,3 +1407,18 @@ test "two corrections on one plate can both be withdrawn when there's no time fo
       """
   })
 }
+
+test "a plate that's made again for a story that's taken back carries a waiting correction too" {
+  play = `{"story": "play", "spaces": [{"page": 4, "lines": 4}]},`
+  in_small_newsroom(late_stories_plan.replace(`"stories": [`, "\"stories\": [{play}"), () => {
+    file(["play"])
+    process = start_night("7s")
+    wait_until_told(process, "starts plate-2-try-1")
+    wait(1s)
+    write_copy("play", ["Hamlet opens", "It ran for four hours."])
+    wait_until_told(process, "play: the copy came too late")
+    file(["final"])
+    expect process.wait_for_exit(7s) == 0 and process.stdout().contains("Changes left out: none")
+    expect contents("out/plates/plate-2-try-2.txt").contains("four hours")
+  })
+}

@@ -1,9 +1,8 @@
 // The state of the night, and what each event does to it. Nothing here reads a file or a clock.
+import ./corrections
 import ./cutting { set_to_fit }
-import ./desk {
-  Desk, Place, TooLong, gains_just, has_slots, is_made_up, is_needed, only_fills_gaps,
-}
-import ./legs
+import ./desk { Desk, Place, gains_just, has_slots, is_made_up, is_needed, only_fills_gaps }
+import ./legs { Leg }
 import ./plan { Plan, covers, is_sound, page_total }
 import ./plate_room { Attempt, MachineId, Outcome, PlateRoom, records }
 import ./release { Release }
@@ -26,7 +25,12 @@ pub fn Setback.description(self) -> Text {
   }
 }
 
-pub data Latest { filing: Filing = :missing, setback: Setback? = Setback.missing }
+pub data Latest {
+  filing: Filing = :missing,
+  setback: Setback? = Setback.missing,
+  told: Setback? = Setback.missing,  // the setback that the editor knows of
+  waiting: Story? = none,  // a correction that's finished and fits, and hasn't yet had time
+}
 
 pub type Night {
   pub readonly plan: Plan,
@@ -35,11 +39,8 @@ pub type Night {
   pub readonly room: PlateRoom,
   pub readonly latest: List<Latest>,  // one for each of the plan's stories
   schedule: Schedule,
-  known_owed: Int? = none,  // kept while corrections wait, since it's slow to count
   news: List<Text> = [],
 }
-  // The count that's kept is never out of date.
-  claim if @known_owed is some(owed) { owed == @schedule.owed(@desk, @room) }
   // The plates that are scheduled and released have every page of the paper.
   claim @desk.page_count == page_total(@plan.plates) and covers(@plan.plates, @desk.page_count)
   claim @schedule.plates == @plan.plates
@@ -51,7 +52,9 @@ pub type Night {
   }
   // Nothing else adds to the record of plates or alters it, and nothing else changes a page.
   claim every method except [start, finish] { @room.attempts == (old @room).attempts }
-  claim every method except [receive, take_back, next_plate] { @desk == old @desk }
+  claim every method except [receive, take_corrections, take_back, next_plate] {
+    @desk == old @desk
+  }
 
 spec fn is_set_from(place: Place, filing: Filing, plan: Plan) -> Bool {
   filing is :found(source)
@@ -75,8 +78,9 @@ pub fn Night.new(plan: Plan, take standbys: List<Story>, press_time: Moment) -> 
 // Returns what the editor should be told since the last call.
 pub fn Night.take_news(edit self) -> List<Text> { replace(edit @news, []) }
 
-// Takes in what a story's file holds now. If it can't be used, any earlier version stands.
-pub fn Night.receive(edit self, at: Size, take filing: Filing, now: Moment) {
+// Takes in what a story's file holds now. If it can't be used, any earlier version stands. A
+// correction waits for `take_corrections`.
+pub fn Night.receive(edit self, at: Size, take filing: Filing) {
   require at < @latest.size
   claim @latest[at].filing == filing
 
@@ -97,46 +101,69 @@ pub fn Night.receive(edit self, at: Size, take filing: Filing, now: Moment) {
     @desk.places[at].story == story
   }
 
-  // A correction is only too late if there's no time for it now, whatever there was before.
-  claim if @latest[at].setback is some(:too_late) and not @desk.places[at].is_replaced() {
-    filing is :found(source)
-      and set_to_fit(source, @plan.stories[at], @plan) returns story
-      and (old self).has_time_for(at, story, now) returns false
+  if filing == @latest[at].filing { return }
+
+  @latest[at].waiting = none
+  story = @story_to_file(at, filing) catch why {
+    @latest[at].filing = filing
+    @latest[at].setback = why
+    return @tell_setback(at)
   }
 
-  // Time can come free, as when a machine is quick, so a correction that had none is judged again.
-  needs_time = @latest[at].setback is some(:too_late) and not @desk.places[at].is_replaced()
-  if filing == @latest[at].filing and not needs_time { return }
+  @latest[at].filing = filing
+  if @desk.places[at].is_awaited() {
+    @desk.file(at, story) catch _ { panic("the story fits") }
+    @latest[at].setback = none
+    @tell_filed(at, "is in")
+  } else {
+    @latest[at].waiting = story
+    @latest[at].setback = :too_late
+  }
+}
 
-  name = @plan.stories[at].story
-  was_awaited = @desk.places[at].is_awaited()
-  var setback: Setback? = none
-  @desk.file(at, @story_to_file(at, filing, now)) catch e {
-    setback = match e {
-      Setback(why) => why
-      TooLong(excess) => :too_long(excess.extra_lines)
-    }
+// Puts in the waiting corrections that there's time for, since none may cost the edition its press
+// time. Call it after each look at the copy: time can come free, as when a machine is quick.
+pub fn Night.take_corrections(edit self, now: Moment) {
+  var waiting = Map<Size, List<Leg>>()
+  for at, latest in @latest {
+    story = latest.waiting else continue
+    waiting[at] = legs.flow(story, @plan.stories[at].spaces) else panic("a correction fits")
   }
 
-  if setback is none {
-    @known_owed = none
-    @news.push(if was_awaited { "{name} is in" } else { "{name} is corrected" })
-    @news.append(news_of_cuts(@desk.places[at]))
-  } else if setback is some(why) and setback != @latest[at].setback {
-    stands = if was_awaited or @desk.places[at].is_replaced() {
-      ""
-    } else {
-      ", so the earlier version stands"
-    }
+  if waiting.is_empty() { return }
+  plates = @schedule.prospects(waiting, @desk, @room)
+  chosen = corrections.choose(waiting.keys(), plates, @schedule.capacity(@room, now))
+  for at in waiting.keys() {
+    if chosen.has(at) { @put_in(at) } else { @tell_setback(at) }
+  }
+}
 
-    @news.push("{name}: {why.description()}{stands}")
+fn Night.put_in(edit self, at: Size) {
+  story = @latest[at].waiting.take() else panic("a correction is waiting")
+  @desk.file(at, story) catch _ { panic("a correction fits") }
+  @latest[at].setback = none
+  @tell_filed(at, "is corrected")
+}
+
+fn Night.tell_filed(edit self, at: Size, what: Str) {
+  @latest[at].told = @latest[at].setback
+  @news.push("{@plan.stories[at].story} {what}")
+  @news.append(news_of_cuts(@desk.places[at]))
+}
+
+fn Night.tell_setback(edit self, at: Size) {
+  why = @latest[at].setback else return
+  if @latest[at].told == why { return }
+
+  place = @desk.places[at]
+  stands = if place.is_awaited() or place.is_replaced() {
+    ""
+  } else {
+    ", so the earlier version stands"
   }
 
-  if setback is some(:too_late) and @known_owed is none {
-    @known_owed = @schedule.owed(@desk, @room)
-  }
-
-  @latest[at] = Latest { filing, setback }
+  @news.push("{place.slot.story}: {why.description()}{stands}")
+  @latest[at].told = why
 }
 
 fn news_of_cuts(place: Place) -> List<Text> {
@@ -149,7 +176,7 @@ fn news_of_cuts(place: Place) -> List<Text> {
 }
 
 // Sets the copy, or fails with the reason that it can't be used.
-fn Night.story_to_file(self, at: Size, filing: Filing, now: Moment) -> Story {
+fn Night.story_to_file(self, at: Size, filing: Filing) -> Story {
   story = match filing {
     :missing => fail Setback.missing
     :unreadable(reason) => fail Setback.unreadable(reason)
@@ -158,21 +185,10 @@ fn Night.story_to_file(self, at: Size, filing: Filing, now: Moment) -> Story {
     }
   }
 
-  place = @desk.places[at]
-  if place.is_replaced() { fail Setback.too_late }
-  if not place.is_awaited() and not @has_time_for(at, story, now) { fail Setback.too_late }
+  if @desk.places[at].is_replaced() { fail Setback.too_late }
+  extra_lines = story.lines.size - legs.room(@plan.stories[at].spaces)
+  if extra_lines > 0 { fail Setback.too_long(extra_lines) }
   story
-}
-
-// A correction mustn't cost the edition its press time. One that needs no more plates never does.
-fn Night.has_time_for(self, at: Size, correction: Story, now: Moment) -> Bool {
-  spaces = @plan.stories[at].spaces
-  version = legs.flow(correction, spaces)
-    else fail TooLong { extra_lines: correction.lines.size - legs.room(spaces) }
-
-  extra = @schedule.extra_owed(version, @desk, @room)
-  extra <= 0
-    or extra + (@known_owed else @schedule.owed(@desk, @room)) <= @schedule.capacity(@room, now)
 }
 
 // Takes back the first replaced story that has come, and whose standby another story needs. Call it
@@ -211,9 +227,7 @@ pub fn Night.take_back(edit self, now: Moment) -> Bool {
 
     standby = @desk.take_back(at, story)
     @latest[at].setback = none
-    @known_owed = none
-    @news.push("{story.name} is taken back, so {standby.name} is free for another late story")
-    @news.append(news_of_cuts(@desk.places[at]))
+    @tell_filed(at, "is taken back, so {standby.name} is free for another late story")
     return true
   }
 
@@ -228,7 +242,6 @@ pub fn Night.recall_machine(edit self, now: Moment) {
   owed = @schedule.owed(@desk, @room)
   if now >= @press_time or owed <= 1 or owed <= @room.capacity(now, @press_time) { return }
 
-  @known_owed = none
   @room.bring_back(machine)
   @news.push("machine {machine + 1} is back, since machine {2 - machine} can't make every plate")
 }
@@ -244,7 +257,6 @@ pub fn Night.next_plate(edit self, now: Moment) -> Attempt? {
 
   if now >= @press_time { return none }
   awaited = @desk.places.map(place => place.is_awaited())
-  @known_owed = none
   attempt = @schedule.next(edit @desk, @room, now)
   for at, place in @desk.places {
     if awaited[at] and place.story is some(standby) {
@@ -258,7 +270,6 @@ pub fn Night.next_plate(edit self, now: Moment) -> Attempt? {
 pub fn Night.start(edit self, attempt: Attempt, now: Moment) {
   claim attempt.outcome is :making and @room.attempts == (old @room).attempts + [attempt]
 
-  @known_owed = none
   @room.start(attempt, now)
   @news.push("machine {attempt.machine + 1} starts {attempt.name()}")
 }
@@ -266,7 +277,6 @@ pub fn Night.start(edit self, attempt: Attempt, now: Moment) {
 pub fn Night.finish(edit self, machine: MachineId, outcome: Outcome) {
   claim records((old @room).attempts, @room.attempts, machine, outcome)
 
-  @known_owed = none
   other: MachineId = 1 - machine
   was_other_out = @room.is_retired(other)
   name = @room.finish(machine, outcome).name()

@@ -8,7 +8,8 @@ fn new_night() -> Night {
 }
 
 fn Night.write(edit self, story: Size, text: Str, time: Duration = 0s) {
-  @receive(story, :found(copy text.bytes), at(time))
+  @receive(story, :found(copy text.bytes))
+  @take_corrections(at(time))
 }
 
 // Makes all the plates that can be started, in no time, and returns the news.
@@ -32,7 +33,7 @@ fn finished_night() -> Night {
 test "copy is waited for until it's finished and fits, and each setback is told once" {
   var night = new_night()
   for text in ["Cup", "Cup", "Cup final", copy_of("match", 5)] { night.write(2, text) }
-  night.receive(2, :unreadable("denied"), at(0s))
+  night.receive(2, :unreadable("denied"))
   expect night.desk.places[2].is_awaited()
   night.write(2, copy_of("match", 4))
   expect night.take_news() == [
@@ -80,7 +81,7 @@ test "a correction to a plate that hasn't been started is always in time" {
 
 test "a finished story stands when its file is removed or reopened" {
   var night = finished_night()
-  night.receive(2, each(:missing, :found([])), at(10s))
+  night.receive(2, each(:missing, :found([])))
   expect night.release() is not none and night.latest[2].setback is not none
 }
 
@@ -128,7 +129,7 @@ test "a story isn't taken back unless its latest copy is finished and fits" {
     :found(copy copy_of("flood", 8).bytes),
   )
 
-  night.receive(1, filing, at(42s))
+  night.receive(1, filing)
   expect not night.take_back(at(42s))
 }
 

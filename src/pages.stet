@@ -48,10 +48,18 @@ pub spec fn nothing_runs_twice(edition: [Page]) -> Bool {
   }
 }
 
-// Returns the page as it would be with another version of a story, which has these legs.
-pub fn Page.with_legs(self, version: [Leg]) -> Page {
-  new_leg = version.first_where(leg => leg.page == @number) else return self
-  Page { ..self, legs: @legs.map(leg => if leg.story == new_leg.story { new_leg } else { leg }) }
+// Returns the page as it would be with other versions of some stories, which have these legs.
+pub fn Page.with_legs(self, versions: [Leg]) -> Page {
+  legs = @legs.map(leg => {
+    copy (versions.first_where(each => each.page == leg.page and each.story == leg.story) else leg)
+  })
+
+  Page { number: @number, pointers: @pointers, legs }
+}
+
+// Returns true if these pages have each of the legs that belong on them.
+pub fn carry(pages: [Page], legs: [Leg]) -> Bool {
+  legs.all(leg => pages.all(page => page.number != leg.page or page.legs.has(leg)))
 }
 
 // Returns the page as it would be if the front page had these pointers.

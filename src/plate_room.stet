@@ -24,6 +24,10 @@ pub data Attempt {
 
 pub fn Attempt.name(self) -> Text { "plate-{@plate + 1}-try-{@number}" }
 
+pub fn Attempt.is_in_hand(self, plate: Size) -> Bool {
+  @plate == plate and @outcome is :making | :made
+}
+
 type Machine {
   attempt: Size? = none,
   free_at: Moment = Moment.epoch(),
@@ -122,9 +126,7 @@ fn PlateRoom.turns(self, id: MachineId, from: Moment, deadline: Moment) -> Int {
 // Returns true if this version of a plate has been made, or is being made. Old versions are kept,
 // so a correction that's taken back doesn't cost a third plate.
 pub fn PlateRoom.has(self, plate: Size, pages: [Page]) -> Bool {
-  @attempts.any(attempt => {
-    attempt.plate == plate and attempt.outcome is :making | :made and attempt.pages == pages
-  })
+  @attempts.any(attempt => attempt.is_in_hand(plate) and attempt.pages == pages)
 }
 
 // Returns how often this version of a plate has been spoiled. A machine that didn't start says

@@ -8,7 +8,7 @@ fn at(time: Duration) -> Moment { Moment.epoch() + time }
 fn new_night(plan_text: Str = plan_json) -> Night {
   var night = Night.new(plan.parse(plan_text), [story_of("clock", 3)], at(65s))
   for story, text in [copy_of("budget", 6), copy_of("flood", 4), "Cup final"] {
-    night.receive(story, :found(copy text.bytes), at(0s))
+    night.receive(story, :found(copy text.bytes))
   }
 
   night
@@ -24,7 +24,7 @@ test "a released edition" {
   var night = new_night()
   make_next(edit night, 0s, :spoiled("it exited with 3"))
   for time in [0s, 0s, 50s, 50s] { make_next(edit night, time, :made) }
-  night.receive(1, :found(copy copy_of("flood", 9).bytes), at(51s))
+  night.receive(1, :found(copy copy_of("flood", 9).bytes))
   expect report(night, :released(night.release() else panic("it's ready"))) == """
     The Courier is released.
 

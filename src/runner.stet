@@ -91,7 +91,11 @@ fn Runner.work(edit self, edit night: Night, edit progress: Progress) -> Ending 
     tell_news(edit night, edit progress)
     if night.release() is some(released) { return :released(released) }
     if is_past_press { return :out_of_time }
-    while night.take_back(Clock.now()) {}
+    var is_any_back = false
+    while night.take_back(Clock.now()) { is_any_back = true }
+
+    // A plate that now has to be made again can carry its waiting corrections too.
+    if is_any_back { night.take_corrections(Clock.now()) }
     night.recall_machine(Clock.now())
 
     // Sending a plate takes time, so the copy is read again before the other machine gets one.
@@ -127,7 +131,7 @@ spec fn has_just_read_copy() -> Bool {
 fn read_copy(edit night: Night) -> Bool {
   // Each story is taken in, in turn, just as this look found its own file.
   claim if result { Night.receive.calls.size == (old night).plan.stories.size }
-  claim before Night.receive(_, at, filing, _) {
+  claim before Night.receive(_, at, filing) {
     at == Night.receive.calls.size
       and last copy_tray.look(_) returned answers
       and if answers.get((old night).plan.stories[at].story) is some(found) {
@@ -143,14 +147,15 @@ fn read_copy(edit night: Night) -> Bool {
   answers = copy_tray.look(names)
   for at, name in names {
     if answers.get(name) is some(filing) {
-      night.receive(at, filing, Clock.now())
+      night.receive(at, filing)
     } else if tasks.is_canceled() {
-      return false  // A canceled read says nothing about the copy.
+      break  // A canceled read says nothing about the copy.
     } else {
-      night.receive(at, :unreadable("its file isn't answering"), Clock.now())
+      night.receive(at, :unreadable("its file isn't answering"))
     }
   }
 
+  night.take_corrections(Clock.now())
   not tasks.is_canceled()
 }
 

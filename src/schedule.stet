@@ -4,9 +4,10 @@
 // all that are owed, late stories are waited for. Once a free machine can't be left idle, just
 // enough of them are replaced to give it one plate, and the others get a little longer. A
 // plate that has failed goes behind the others, so that one bad plate can't hold them up.
+import ./corrections { Prospect }
 import ./desk { Desk, only_fills_gaps }
 import ./legs { Leg }
-import ./pages { Page }
+import ./pages { Page, carry }
 import ./plan { Plate, front_page }
 import ./plate_room { Attempt, MachineId, PlateRoom, failures_to_suspect }
 
@@ -36,17 +37,26 @@ pub fn Schedule.owed(self, desk: Desk, room: PlateRoom) -> Int {
   owed
 }
 
-// Returns how many more would be owed, if a story that's in had these legs in place of its own.
-pub fn Schedule.extra_owed(self, legs: [Leg], desk: Desk, room: PlateRoom) -> Int {
-  var extra = 0
-  for plate, numbers in @plates {
-    if not legs.any(leg => numbers.has(leg.page)) or not @is_settled(plate, desk) { continue }
-    pages = desk.pages(numbers) else panic("a settled plate has all of its stories")
-    if room.has(plate, pages) { extra += 1 }
-    if room.has(plate, pages.map(page => page.with_legs(legs))) { extra -= 1 }
-  }
+// Returns what each plate could become, given the legs of the corrections that are waiting.
+pub fn Schedule.prospects(
+  self,
+  waiting: Map<Size, List<Leg>>,
+  desk: Desk,
+  room: PlateRoom,
+) -> List<Prospect> {
+  List.filled_by(@plates.size, plate => {
+    if not @is_settled(plate, desk) { return Prospect {} }
+    pages = desk.pages(@plates[plate]) else panic("a settled plate has all of its stories")
+    changed_by = Set.of(waiting.keys()).filter(at => not carry(pages, waiting[at]))
+    in_hand = room.attempts.filter_map(attempt => {
+      if not attempt.is_in_hand(plate) { return none }
+      group = changed_by.filter(at => carry(attempt.pages, waiting[at]))
+      legs = group.keys().flat_map(at => waiting[at])
+      if pages.map(page => page.with_legs(legs)) == attempt.pages { group } else { none }
+    })
 
-  extra
+    Prospect { changed_by, in_hand }
+  })
 }
 
 // Returns how many more would be owed, if a replaced story were taken back. No plate has had that

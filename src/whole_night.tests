@@ -340,9 +340,10 @@ fn look(script: Script, edit night: Night, saved: [Delivery], jobs: [Job], time:
   now = Moment.epoch() + time
   for at, slot in script.plan.stories {
     latest = saved.last_where(each => each.story == at) else continue
-    night.receive(at, :found(copy copy_of(slot.story, latest.lines).bytes), now)
+    night.receive(at, :found(copy copy_of(slot.story, latest.lines).bytes))
   }
 
+  night.take_corrections(now)
   check_corrections(script, before, night, saved, jobs, time)
 }
 
@@ -420,6 +421,7 @@ fn play(script: Script, edit rng: random.Rng, may_fail: Bool) -> Played {
 
     if now >= night.press_time { return Played { night, ending: :out_of_time, time, jobs } }
     take_back(script, edit night, jobs, time)
+    night.take_corrections(now)
     night.recall_machine(now)
     while next_plate(script, edit night, jobs, time) is some(attempt) {
       night.start(attempt, now)
