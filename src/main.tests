@@ -1422,3 +1422,48 @@ test "a plate that's made again for a story that's taken back carries a waiting 
     expect contents("out/plates/plate-2-try-2.txt").contains("four hours")
   })
 }
+
+test "a waiting correction goes in when time comes free, though its file is reopened or removed" {
+  pages: List<List<Text>> = [["fire"], ["budget"], ["vote"], ["clock"]]
+  with_pages(Pace { plate_seconds: 3, spare_seconds: 1 }, pages, [], () => {
+    file(["fire", "budget", "vote", "clock"])
+    for plate in 1..=2 { on_try(plate, 1, 1.5s) }
+    process = start_night("8s")
+    wait_until_told(process, "starts plate-1-try-1")
+    write_copy("fire", ["Mill fire", "Two are dead."])
+    wait(0.9s)
+    is_removed = each(false, true)
+    if is_removed {
+      io.remove("news/copy/fire.txt")
+    } else {
+      write_file("news/copy/fire.txt", "Mill fire\n\nTwo are dead.\n\nThe cause is")
+    }
+
+    expect process.wait_for_exit(8s) == 0 and process.stdout() == """
+      The Courier is released.
+
+      Plates for the press:
+        plate-1-try-2: page 1
+        plate-2-try-1: page 2
+        plate-3-try-1: page 3
+        plate-4-try-1: page 4
+
+      The edition as printed:
+        fire: page 1
+        budget: page 2
+        vote: page 3
+        clock: page 4
+
+      Stories held over: none
+
+      Changes left out:
+        fire: {if is_removed { "there is no copy" } else { "the copy doesn't end with ENDS" }}
+
+      Plates wasted:
+        plate-1-try-1: page 1 changed
+
+      """
+
+    expect contents("out/plates/plate-1-try-2.txt").contains("\n  Two are dead.\n\n")
+  })
+}

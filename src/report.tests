@@ -1,3 +1,4 @@
+import ./night { Filing }
 import ./plate_room { Outcome }
 import ./samples { copy_of, plan_json, story_of }
 import ./plan
@@ -94,4 +95,23 @@ test "the report only changes for a replaced story that hasn't the standby that 
 
   expect report_naming("otters")
     == report_naming("clock").replace("for match)", "for match, in place of otters)")
+}
+
+test "a correction that never has time came too late, whatever has happened to its file since" {
+  var night = new_night()
+  for _ in 0..3 { make_next(edit night, 50s, :made) }
+  later: Filing = each(
+    :missing,
+    :unreadable("busy"),
+    :found(copy "Flood".bytes),
+    :found(copy copy_of("flood", 9).bytes),
+  )
+
+  for filing in [Filing.found(copy copy_of("flood", 3).bytes), later] {
+    night.receive(1, filing)
+    night.take_corrections(at(55s))
+  }
+
+  expect report(night, :released(night.release() else panic("it's ready")))
+    .contains("Changes left out:\n  flood: the copy came too late\n\n")
 }
