@@ -101,6 +101,16 @@ pub fn Night.receive(edit self, at: Size, take filing: Filing) {
     @desk.places[at].story == story
   }
 
+  // A waiting correction only gives way to newer copy of its own story that's finished and fits.
+  claim every other, latest in @latest {
+    latest.waiting == (old @latest)[other].waiting
+      or (other == at
+        and filing is :found(source)
+        and set_to_fit(source, @plan.stories[at], @plan) returns story
+        and story.lines.size <= legs.room(@plan.stories[at].spaces)
+        and latest.waiting == story)
+  }
+
   if filing == @latest[at].filing { return }
 
   @latest[at].waiting = none

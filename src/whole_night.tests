@@ -271,10 +271,10 @@ fn next_plate(script: Script, edit night: Night, jobs: [Job], time: Duration) ->
   attempt
 }
 
-// Returns the version that a story should have if there's time: its latest copy, if that fits.
+// Returns the version that a story should have if there's time: the last that was saved and fits.
 fn version_wanted(script: Script, at: Size, saved: [Delivery]) -> Story? {
-  story = version_of(script.plan, try saved.last_where(each => each.story == at))
-  if legs.flow(story, script.plan.stories[at].spaces) is none { none } else { story }
+  versions = saved.filter(each => each.story == at).map(each => version_of(script.plan, each))
+  copy versions.last_where(story => legs.flow(story, script.plan.stories[at].spaces) is not none)
 }
 
 // Returns the desks that result from putting in one or more of these versions.
@@ -545,6 +545,8 @@ fn check_edition(script: Script, played: Played) {
     // The last version runs, or else the report says why not.
     is_latest = versions.last()?.lines == lines.size
     expect is_latest != text.contains("  {slot.story}: the copy")
+    expect text.contains("  {slot.story}: the copy came too late")
+      == (played.night.desk.places[at].story != version_wanted(script, at, versions))
   }
 }
 
@@ -649,7 +651,7 @@ test "a machine that's seen to be dead doesn't lose an edition that the other ha
 }
 
 // One story never comes, which keeps the night open. The others are corrected early on, perhaps
-// twice, and most are put back as they first were when time is short.
+// twice, and most are put back as they first were when time is short. Some are then spoiled.
 fn script_with_withdrawals(edit rng: random.Rng) -> Script {
   var script = random_script(edit rng, true), deliveries = List<Delivery>()
   script.deadline += plate_time * 2 * script.plan.plates.size
@@ -666,6 +668,9 @@ fn script_with_withdrawals(edit rng: random.Rng) -> Script {
     time = script.deadline - plate_time + step * rng.below(3)
     lines = if rng.below(4) == 0 { 2 + rng.below(room) } else { first.lines }
     deliveries.push(Delivery { time, story, lines })
+    if rng.below(3) == 0 {
+      deliveries.push(Delivery { time: time + step, story, lines: room + 9 })
+    }
   }
 
   script.deliveries = deliveries.sorted_by(each => each.time)
