@@ -25,6 +25,8 @@
 13. In a released edition, a replaced story has the standby that it names, if it names one, or else
     the report says that it hasn't.
 14. A plate that keeps failing never keeps the others from being made.
+15. A finished correction that fits is only left out if it needs a plate for which there's no time,
+    or newer copy replaces it.
 
 ## Other rules
 - The edition is released as soon as it's ready. It doesn't wait for press time in case of
@@ -100,6 +102,9 @@
 - A correction is left out if the plates that it needs can't be made in time. The earlier version
   stands, and is the current one. The correction goes in after all if time comes free before the
   edition is released.
+- A correction goes on waiting, whatever happens to its file, until newer copy is filed that's
+  finished and fits. If it goes in, "Changes left out" says what's wrong with the file. If it never
+  does, that says "the copy came too late".
 - Waiting corrections are judged together, after each look at the copy and after a story is taken
   back. So several go in if between them they bring a plate back to a version that's made or being
   made. Where there isn't time for all, the first in the plan goes first.

@@ -32,6 +32,12 @@ pub data Latest {
   waiting: Story? = none,  // a correction that's finished and fits, and hasn't yet had time
 }
 
+// Returns why the story's latest copy isn't on its page. A correction that never had time matters
+// more than what has happened to its file since.
+pub fn Latest.reason(self) -> Setback? {
+  if @waiting is none { @setback } else { Setback.too_late }
+}
+
 pub type Night {
   pub readonly plan: Plan,
   pub readonly press_time: Moment,
@@ -113,7 +119,6 @@ pub fn Night.receive(edit self, at: Size, take filing: Filing) {
 
   if filing == @latest[at].filing { return }
 
-  @latest[at].waiting = none
   story = @story_to_file(at, filing) catch why {
     @latest[at].filing = filing
     @latest[at].setback = why
@@ -151,7 +156,9 @@ pub fn Night.take_corrections(edit self, now: Moment) {
 fn Night.put_in(edit self, at: Size) {
   story = @latest[at].waiting.take() else panic("a correction is waiting")
   @desk.file(at, story) catch _ { panic("a correction fits") }
-  @latest[at].setback = none
+
+  // Any other setback is about what the file has become since, and still stands.
+  if @latest[at].setback is some(:too_late) { @latest[at].setback = none }
   @tell_filed(at, "is corrected")
 }
 
