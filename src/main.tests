@@ -1467,3 +1467,50 @@ test "a waiting correction goes in when time comes free, though its file is reop
     expect contents("out/plates/plate-1-try-2.txt").contains("\n  Two are dead.\n\n")
   })
 }
+
+test "marks are found beside invisible characters, and between any line breaks" {
+  fields = """
+    "spare_seconds": 1, "max_cut": 1, "plates": [[1]], "standbys": ["otters"],
+    "stories": [\{"story": "court", "spaces": [\{"page": 1, "lines": 4}]}]
+    """
+
+  source = each(
+    "Mayor on trial\n\nHe is accused of fraud.\n\nTRIM\u{200b}\nIt rained.\n\nThe jury was sworn in.\n"
+      + "\u{200b}\nThe gallery was full.\n\n\u{feff}MUST\nHe denies the charges.\n\nENDS \u{2060}\n",
+    "Mayor on trial\r\n\r\nHe is accused\r\r\nof fraud.\rTRIM\rIt rained.\r\rThe jury was\u{2028}sworn in."
+      + "\n\nThe gallery was full.\u{2029}MUST\u{b}He denies the charges.\rENDS\r",
+  )
+
+  in_small_newsroom(plan_with(fields), () => {
+    write_file("news/copy/court.txt", source)
+    process = start_night("4s")
+    expect process.wait_for_exit(4s) == 0 and process.stdout() == """
+      The Courier is released.
+
+      Plates for the press:
+        plate-1-try-1: page 1
+
+      The edition as printed:
+        court: page 1
+
+      Paragraphs cut:
+        court, paragraph 2: It rained.
+        court, paragraph 4: The gallery was full.
+
+      Stories held over: none
+
+      Changes left out: none
+
+      Plates wasted: none
+
+      """
+
+    expect contents("out/plates/plate-1-try-1.txt").contains("""
+      MAYOR ON TRIAL
+        He is accused of fraud.
+        The jury was sworn in.
+        He denies the charges.
+      ---
+      """)
+  })
+}
