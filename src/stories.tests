@@ -98,3 +98,83 @@ test "a paragraph keeps its number, and its text as it was before it was wrapped
   last = draft("flood", "Rain\nOne.\n\n\nA  {word}\n\tfell.\nENDS", 40).paragraphs[1]
   expect last.number == 2 and last.text == "A {word} fell." and last.lines.size == 3
 }
+
+table Unseen       | text: Str {
+  nothing          | ""
+  soft_hyphen      | "\u{ad}"
+  zero_width_space | "\u{200b}"
+  non_joiner       | "\u{200c}"
+  joiner           | "\u{200d}"
+  word_joiner      | "\u{2060}"
+  byte_order_mark  | "\u{feff}"
+}
+
+table LineEnd         | text: Str {
+  lf                  | "\n"
+  cr_lf               | "\r\n"
+  cr_cr_lf            | "\r\r\n"
+  cr                  | "\r"
+  vertical_tab        | "\u{b}"
+  form_feed           | "\u{c}"
+  next_line           | "\u{85}"
+  line_separator      | "\u{2028}"
+  paragraph_separator | "\u{2029}"
+}
+
+table Said | text: Str {
+  words    | "It poured."
+  blank    | ""
+  ends     | "ENDS"
+  trim     | "TRIM"
+  must     | "MUST"
+}
+
+data Typed { said: Said, unseen: Unseen, is_spaced: Bool, end: LineEnd }
+
+// Unless it has words, there's an invisible character on each side of each letter.
+fn Typed.line(self) -> Text {
+  if @said is :words { return "{@said.text}" }
+  padding = if @is_spaced { "{@unseen.text} {@unseen.text}" } else { "{@unseen.text}" }
+  padding + @said.text.char_list().map(char => "{char}").join(@unseen.text) + padding
+}
+
+fn draft_or_none(source: Str) -> Draft? {
+  draft("flood", source, 40) catch _ { none }
+}
+
+test "however its marks and line breaks are typed, copy is read as it was meant" (
+  body: List<Typed>,
+  last: Typed,
+) {
+  var typed = "", meant = ""
+  for each in body + [Typed { ..last, said: :ends }] {
+    // A CR just before an LF is part of that line break, so a blank line there needs a space.
+    if typed.ends_with("\r") and each.line().is_empty() and each.end.text.ends_with("\n") {
+      typed.add(" ")
+    }
+
+    typed.add(each.line() + each.end.text)
+    meant.add("{each.said.text}\n")
+  }
+
+  found = draft_or_none(typed)
+  expect found == draft_or_none(meant)
+  expect (found is not none) == (body.count(each => each.said is :words) >= 2)
+  if found is none { return }
+
+  // A standby is set in this way. Only the words are printed.
+  printed = set(typed).join("").replace(" ", "").lower_ascii()
+  expect printed == "itpoured.".repeat(body.count(each => each.said is :words))
+}
+
+test "other lines keep their invisible characters" {
+  unseen = each(Unseen.all[1..]).text
+  expect set("Ra{unseen}in\n{unseen}It {unseen} poured.{unseen}\nMUST{unseen} go\nENDS")
+    == ["RA{unseen}IN", "  {unseen}It {unseen} poured.{unseen} MUST{unseen} go"]
+}
+
+test "CRs only join a line break if that's an LF" {
+  expect set("Rain\nOne\r\r\r\ntwo.\nENDS") == ["RAIN", "  One two."]
+  expect set("Rain\nOne{each("\r\r", "\n\r", "\r\u{2028}", "\u{85}\n", "\r \n")}two.\nENDS")
+    == ["RAIN", "  One", "  two."]
+}
