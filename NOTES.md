@@ -16,7 +16,7 @@
 6. If the machines keep to their time, there's time for every plate at the start, and there are
    standbys for the late stories, then the edition makes press time.
 7. Every plate that's started is reported, as one for the press or as wasted.
-8. A reporter's ENDS, TRIM or MUST line is never printed.
+8. A reporter's ENDS, TRIM or MUST line, as defined below, is never printed.
 9. The night never stalls on hung copy, unread progress, or a working machine that's left out.
 10. A replacement is only undone by taking the story back, as below. Rules 1 to 3 still hold then.
 11. No story loses its headline, its first paragraph, a MUST paragraph or more than its limit, and
@@ -85,6 +85,10 @@
   Its standby becomes unused, has its old place in the list, and is given out as usual.
 - A line that says only `TRIM` or `MUST`, in capitals, is blank wherever it stands, even after the
   last `ENDS`. It marks the next paragraph, if there is one. A paragraph with both marks is MUST.
+- In telling whether a line of copy or of a standby is blank, or says only `ENDS`, `TRIM` or `MUST`,
+  U+00AD, U+200B to U+200D, U+2060 and U+FEFF are ignored. Other lines keep them.
+- A line ends at LF, with any CRs just before it, or at any other CR, U+000B, U+000C, U+0085, U+2028
+  or U+2029.
 - Copy that's too long loses its TRIM paragraphs, last first, and then its unmarked ones, last
   first, until it fits. Then each TRIM paragraph that there's room for is put back, first to last.
   No paragraph is passed over for a shorter one further up, even to save the story, since that could

@@ -70,7 +70,7 @@ pub fn draft(name: Name, source: [u8], width: Width) -> Draft {
 
   // A file that's still being written may stop in the middle of a character.
   text = source.trim_partial_char().utf8() else fail Flaw.not_utf8
-  all_lines = unicode.trim(text.trim_prefix("\u{feff}")).lines().map(line => single_spaced(line))
+  all_lines = split_lines(text.trim_prefix("\u{feff}"))
   if all_lines.last_where(line => not is_blank(line)) != end_mark { fail Flaw.unfinished }
   if all_lines.any(line => line.chars.any(char => char.is_unsafe_to_print())) {
     fail Flaw.unprintable
@@ -81,6 +81,49 @@ pub fn draft(name: Name, source: [u8], width: Width) -> Draft {
   paragraphs = set_paragraphs(all_lines[first + 1..], width)
   if paragraphs.is_empty() { fail Flaw.no_body }
   Draft { name, headline, heading: wrap(unicode.upper(headline), "", width), paragraphs }
+}
+
+// A line ends at an LF, with any CRs just before it, or at any other kind of line break.
+fn split_lines(text: Str) -> List<Text> {
+  var lines = List<Text>()
+  for part in text.split('\n') {
+    var line = ""
+    for char in part.trim_end_chars("\r").chars {
+      if is_line_break(char) {
+        lines.push(tidied(replace(edit line, "")))
+      } else {
+        line.push_char(char)
+      }
+    }
+
+    lines.push(tidied(line))
+  }
+
+  lines
+}
+
+fn is_line_break(char: Char) -> Bool {
+  char is '\r' | '\u{b}' | '\u{c}' | '\u{85}' | '\u{2028}' | '\u{2029}'
+}
+
+fn is_invisible(char: Char) -> Bool {
+  char is '\u{ad}' | '\u{200b}'..='\u{200d}' | '\u{2060}' | '\u{feff}'
+}
+
+// A line that looks blank, or looks like a mark, becomes just that. Others keep their invisible
+// characters, which can shape a word or an emoji.
+fn tidied(line: Str) -> Text {
+  if line.chars.any(char => is_invisible(char)) {
+    var visible = ""
+    for char in line.chars {
+      if not is_invisible(char) { visible.push_char(char) }
+    }
+
+    seen = single_spaced(visible)
+    if is_break(seen) { return seen }
+  }
+
+  single_spaced(line)
 }
 
 fn single_spaced(line: Str) -> Text { unicode.words(line).join(" ") }
