@@ -17,16 +17,32 @@ fn Prospect.is_owed(self, group: Group) -> Bool {
 // Returns how many plates would be owed if this group went in.
 pub fn owed(plates: [Prospect], group: Group) -> Int { plates.count(plate => plate.is_owed(group)) }
 
+pub fn adding(at: Size, group: Group) -> Group { Set.of([at]).union(group) }
+
 // Returns the corrections that go in, if there's time for this many plates. Those that need no more
 // plates always do. Where there isn't time for all, the first that are listed go first.
 pub fn choose(waiting: [Size], plates: [Prospect], capacity: Int) -> Group {
+  // They cost no plate that there isn't time for, and each that's left out would.
+  claim owed(plates, result) <= max(capacity, owed(plates, Group()))
+  claim every at in waiting {
+    result.has(at) or owed(plates, adding(at, result)) > max(capacity, owed(plates, result))
+  }
+
   var chosen = Group()
   loop {
     count = chosen.size
-    for at in waiting {
+    for done, at in waiting {
+      invariant chosen.size >= count
+      invariant if chosen.size == count {
+        every i in 0..done {
+          chosen.has(waiting[i])
+            or owed(plates, adding(waiting[i], chosen)) > max(capacity, owed(plates, chosen))
+        }
+      }
+
       if chosen.has(at) { continue }
       limit = max(capacity, owed(plates, chosen))
-      if completed(Set.of([at]).union(chosen), plates, limit) is some(more) { chosen = more }
+      if completed(adding(at, chosen), plates, limit) is some(more) { chosen = more }
     }
 
     // One that went in may have freed a plate's time for an earlier one.
@@ -37,6 +53,9 @@ pub fn choose(waiting: [Size], plates: [Prospect], capacity: Int) -> Group {
 // Adds to a group until it leaves no more than `limit` plates owed. Returns none if nothing would.
 // The plates in `given_up` are left to be made again.
 fn completed(take group: Group, plates: [Prospect], limit: Int, given_up: [Size] = []) -> Group? {
+  claim if result is some(found) { found.has_all(old group) and owed(plates, found) <= limit }
+  claim if result is none { owed(plates, old group) > limit }
+
   if owed(plates, group) <= limit { return group }
 
   hopeful = List

@@ -1,9 +1,9 @@
 // The state of the night, and what each event does to it. Nothing here reads a file or a clock.
-import ./corrections
+import ./corrections { Group, adding, owed }
 import ./cutting { set_to_fit }
 import ./desk { Desk, Place, gains_just, has_slots, is_made_up, is_needed, only_fills_gaps }
 import ./legs { Leg }
-import ./plan { Plan, covers, is_sound, page_total }
+import ./plan { Plan, Slot, covers, is_sound, page_total }
 import ./plate_room { Attempt, MachineId, Outcome, PlateRoom, records }
 import ./release { Release }
 import ./schedule { Schedule }
@@ -56,16 +56,35 @@ pub type Night {
   claim every at, latest in @latest {
     if latest.setback is none { is_set_from(@desk.places[at], latest.filing, @plan) }
   }
+  // A correction that waits is for a story that's in, and fits. It's that story's latest copy,
+  // unless there's something wrong with that.
+  claim every at, latest in @latest {
+    if latest.waiting is some(story) {
+      @desk.places[at].story?.name == @plan.stories[at].story
+        and story.name == @plan.stories[at].story
+        and story.lines.size <= legs.room(@plan.stories[at].spaces)
+        and latest.setback is not none
+        and if latest.setback is some(:too_late) {
+          sets_as(latest.filing, @plan.stories[at], @plan, story)
+        }
+    }
+  }
   // Nothing else adds to the record of plates or alters it, and nothing else changes a page.
   claim every method except [start, finish] { @room.attempts == (old @room).attempts }
-  claim every method except [receive, take_corrections, take_back, next_plate] {
+  claim every method except [receive, take_corrections, put_in, take_back, next_plate] {
     @desk == old @desk
+  }
+  // Nothing else makes a correction wait, or ends its wait.
+  claim every method except [receive, take_corrections, put_in] {
+    every at, latest in @latest { latest.waiting == (old @latest)[at].waiting }
   }
 
 spec fn is_set_from(place: Place, filing: Filing, plan: Plan) -> Bool {
-  filing is :found(source)
-    and set_to_fit(source, place.slot, plan) returns story
-    and place.story == story
+  place.story is some(story) and sets_as(filing, place.slot, plan, story)
+}
+
+spec fn sets_as(filing: Filing, slot: Slot, plan: Plan, story: Story) -> Bool {
+  filing is :found(source) and set_to_fit(source, slot, plan) returns set and set == story
 }
 
 pub fn Night.new(plan: Plan, take standbys: List<Story>, press_time: Moment) -> Night {
@@ -107,6 +126,15 @@ pub fn Night.receive(edit self, at: Size, take filing: Filing) {
     @desk.places[at].story == story
   }
 
+  // Nor is a correction. It waits, whatever was waiting before.
+  claim if filing != (old @latest)[at].filing
+      and (old @desk).places[at].story?.name == @plan.stories[at].story
+      and filing is :found(source)
+      and set_to_fit(source, @plan.stories[at], @plan) returns story
+      and story.lines.size <= legs.room(@plan.stories[at].spaces) {
+    @latest[at].waiting == story
+  }
+
   // A waiting correction only gives way to newer copy of its own story that's finished and fits.
   claim every other, latest in @latest {
     latest.waiting == (old @latest)[other].waiting
@@ -139,21 +167,65 @@ pub fn Night.receive(edit self, at: Size, take filing: Filing) {
 // Puts in the waiting corrections that there's time for, since none may cost the edition its press
 // time. Call it after each look at the copy: time can come free, as when a machine is quick.
 pub fn Night.take_corrections(edit self, now: Moment) {
+  // Just those that have time go on their pages. The rest go on waiting, and nothing else changes.
+  claim every at, was in old @latest {
+    if (old self).corrections_in_time(now).has(at) and was.waiting is some(story) {
+      @latest[at].waiting is none and @desk.places[at].story == story
+    } else {
+      @latest[at].waiting == was.waiting and @desk.places[at] == (old @desk).places[at]
+    }
+  }
+
+  in_time = @corrections_in_time(now)
+  for at in 0..@latest.size {
+    invariant @latest.size == (old @latest).size and every other, was in old @latest {
+      if other < at and in_time.has(other) and was.waiting is some(story) {
+        @latest[other].waiting is none and @desk.places[other].story == story
+      } else {
+        @latest[other].waiting == was.waiting and @desk.places[other] == (old @desk).places[other]
+      }
+    }
+
+    if @latest[at].waiting is none { continue }
+    if in_time.has(at) { @put_in(at) } else { @tell_setback(at) }
+  }
+}
+
+fn Night.corrections_in_time(self, now: Moment) -> Group {
+  // A correction is only left out if there's no time for it now, whatever there was before.
+  spec prospects = @schedule.prospects(@waiting_legs(), @desk, @room)
+  claim every at, latest in @latest {
+    if latest.waiting is not none and not result.has(at) {
+      owed(prospects, adding(at, result))
+        > max(@schedule.capacity(@room, now), owed(prospects, result))
+    }
+  }
+
+  waiting = @waiting_legs()
+  if waiting.is_empty() { return Group() }
+  plates = @schedule.prospects(waiting, @desk, @room)
+  corrections.choose(waiting.keys(), plates, @schedule.capacity(@room, now))
+}
+
+fn Night.waiting_legs(self) -> Map<Size, List<Leg>> {
+  claim every at, latest in @latest { result.has(at) == (latest.waiting is not none) }
+
   var waiting = Map<Size, List<Leg>>()
   for at, latest in @latest {
     story = latest.waiting else continue
     waiting[at] = legs.flow(story, @plan.stories[at].spaces) else panic("a correction fits")
   }
 
-  if waiting.is_empty() { return }
-  plates = @schedule.prospects(waiting, @desk, @room)
-  chosen = corrections.choose(waiting.keys(), plates, @schedule.capacity(@room, now))
-  for at in waiting.keys() {
-    if chosen.has(at) { @put_in(at) } else { @tell_setback(at) }
-  }
+  waiting
 }
 
 fn Night.put_in(edit self, at: Size) {
+  claim @latest[at].waiting is none and @desk.places[at].story == (old @latest)[at].waiting
+  claim every other, latest in @latest {
+    other == at
+      or (latest == (old @latest)[other] and @desk.places[other] == (old @desk).places[other])
+  }
+
   story = @latest[at].waiting.take() else panic("a correction is waiting")
   @desk.file(at, story) catch _ { panic("a correction fits") }
 
@@ -256,8 +328,8 @@ pub fn Night.recall_machine(edit self, now: Moment) {
   machine = @room.out_for_bad_plate() else return
 
   // If just one plate is owed, it's keeping no other from being made.
-  owed = @schedule.owed(@desk, @room)
-  if now >= @press_time or owed <= 1 or owed <= @room.capacity(now, @press_time) { return }
+  plates = @schedule.owed(@desk, @room)
+  if now >= @press_time or plates <= 1 or plates <= @room.capacity(now, @press_time) { return }
 
   @room.bring_back(machine)
   @news.push("machine {machine + 1} is back, since machine {2 - machine} can't make every plate")

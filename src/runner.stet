@@ -141,22 +141,27 @@ fn read_copy(edit night: Night) -> Bool {
       }
   }
 
+  // The corrections are then judged, even if the look was cut short.
+  claim after Night.receive(_, _, _) returned _ { Night.take_corrections called }
+
   claim before copy_tray.look(asked) { asked == (old night).plan.stories.map(slot => slot.story) }
 
   names = night.plan.stories.map(slot => slot.story)
   answers = copy_tray.look(names)
+  var is_whole = true
   for at, name in names {
     if answers.get(name) is some(filing) {
       night.receive(at, filing)
     } else if tasks.is_canceled() {
-      break  // A canceled read says nothing about the copy.
+      is_whole = false  // A canceled read says nothing about the copy.
+      break
     } else {
       night.receive(at, :unreadable("its file isn't answering"))
     }
   }
 
   night.take_corrections(Clock.now())
-  not tasks.is_canceled()
+  is_whole and not tasks.is_canceled()
 }
 
 // Returns true if a plate was started.
