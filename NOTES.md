@@ -1,10 +1,7 @@
 # Notes
 
 ## Open questions
-- **Should a story get the standby that it names even if that could lose the edition?** Here it
-  doesn't, because of rule 6. Say that the final names the clock, and the otters fit it too, but
-  only the clock fits the council story, which is still awaited. The final gets the otters. If the
-  council story then comes, the clock was kept for nothing, but that can't be known in time.
+None.
 
 ## Rules that must always hold
 1. Every continuation and pointer in a released edition leads to the right story on the right page.
@@ -58,6 +55,9 @@
 - A standby can be spared unless taking it could break rule 6: some of the awaited stories could
   have a fitting standby each, along with all that are being replaced now, and then they couldn't.
   The longest that fits can always be spared.
+- So a story doesn't get the standby that it names if that could lose the edition, even if the story
+  that it's kept for then comes. This is judged one plate at a time: only that plate's stories count
+  as being replaced now, even if another plate's are replaced a moment later.
 - Of the stories that are replaced for one plate, those that can have the standbys that they name go
   first, and then the rest, each in the plan's order.
 - A story's `standby` has to be one of the plan's `standbys`, so `null` is refused. One that's too
