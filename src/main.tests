@@ -1259,7 +1259,7 @@ test "at the last safe moment, a plate that's been refused twice waits for a sta
   })
 }
 
-test "a machine that a refused plate has put out comes back, if the others can't be made without it" {
+test "a machine that a refused plate has put out comes back, if the other plates need it" {
   pages = List.filled_by(11, at => List.filled(1, if at == 0 { "fire" } else { "late{at}" }))
   standbys = List.filled_by(10, at => "standby{at}")
   with_pages(Pace { plate_seconds: 2, spare_seconds: 5 }, pages, standbys, () => {
@@ -1475,10 +1475,12 @@ test "marks are found beside invisible characters, and between any line breaks" 
     """
 
   source = each(
-    "Mayor on trial\n\nHe is accused of fraud.\n\nTRIM\u{200b}\nIt rained.\n\nThe jury was sworn in.\n"
-      + "\u{200b}\nThe gallery was full.\n\n\u{feff}MUST\nHe denies the charges.\n\nENDS \u{2060}\n",
-    "Mayor on trial\r\n\r\nHe is accused\r\r\nof fraud.\rTRIM\rIt rained.\r\rThe jury was\u{2028}sworn in."
-      + "\n\nThe gallery was full.\u{2029}MUST\u{b}He denies the charges.\rENDS\r",
+    "Mayor on trial\n\nHe is accused of fraud.\n\nTRIM\u{200b}\nIt rained.\n\n"
+      + "The jury was sworn in.\n\u{200b}\nThe gallery was full.\n\n"
+      + "\u{feff}MUST\nHe denies the charges.\n\nENDS \u{2060}\n",
+    "Mayor on trial\r\n\r\nHe is accused\r\r\nof fraud.\rTRIM\rIt rained.\r\r"
+      + "The jury was\u{2028}sworn in.\n\nThe gallery was full.\u{2029}"
+      + "MUST\u{b}He denies the charges.\rENDS\r",
   )
 
   in_small_newsroom(plan_with(fields), () => {

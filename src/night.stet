@@ -29,7 +29,7 @@ pub data Latest {
   filing: Filing = :missing,
   setback: Setback? = Setback.missing,
   told: Setback? = Setback.missing,  // the setback that the editor knows of
-  waiting: Story? = none,  // a correction that's finished and fits, and hasn't yet had time
+  waiting: Story? = none,            // a correction that fits, and hasn't yet had time
 }
 
 // Returns why the story's latest copy isn't on its page. A correction that never had time matters
