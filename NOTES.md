@@ -38,8 +38,8 @@ None.
 - The last safe moment is when a free machine can no longer stay idle, less up to half a second.
   Then just one plate's late stories are replaced: those of the plate that has fewest, and in a tie,
   of the last in the plan. If the standbys can't cover all of a plate's, it's passed over.
-- While one machine's last plate has failed and the other's hasn't, the last safe moment and the time
-  for corrections are reckoned by the other alone. Taking a story back still counts on both.
+- While one machine's last plate has failed and the other's hasn't, the last safe moment and the
+  time for corrections are reckoned by the other alone. Taking a story back still counts on both.
 - That failed machine still gets plates, and one that it's making isn't owed. It counts again once
   it has made one. A story is only given up for it if the other can no longer make every plate by
   the start of the spare time.
@@ -120,8 +120,9 @@ None.
 - Two failures in a row put a machine out, unless the other has failed twice in a row too. Then the
   one that's out comes back as its equal, and neither counts as more than one failure behind.
   Neither is put out again until one has made a plate. The other's next failure then puts it out.
-- A machine that's out also comes back if its last plate has failed twice and hasn't been made since,
-  more than one plate is owed, and the other can't make them all by press time. That's for rule 14.
+- A machine that's out also comes back if its last plate has failed twice and hasn't been made
+  since, more than one plate is owed, and the other can't make them all by press time. That's for
+  rule 14.
 - No plate is wasted by a machine whose program couldn't be started. That can still happen, as when
   it's removed during the night, or is a script whose `#!` line is wrong.
 - Progress that isn't being read is kept, and is shown in order once it is. At the end, what's left
