@@ -9,7 +9,8 @@ import ./pages {
 import ./plan { Name, Plan, Slot, front_page, is_on_pages, is_sound, page_total }
 import ./stories { Paragraph, Story, have_names }
 
-// While its story is awaited, a place has no story and no legs.
+// A place's own story is awaited, in, or replaced by a standby. While it's awaited, the place has
+// no story and no legs.
 pub type Place {
   pub readonly slot: Slot,
   pub readonly story: Story? = none,
@@ -21,18 +22,25 @@ pub type Place {
   }
 
 pub fn Place.is_awaited(self) -> Bool { @story is none }
+pub fn Place.is_in(self) -> Bool { @story?.name == @slot.story }
 pub fn Place.is_replaced(self) -> Bool { @story is some(story) and story.name != @slot.story }
 pub fn Place.is_on(self, pages: [Int]) -> Bool { @slot.spaces.any(space => pages.has(space.page)) }
+
+pub fn Place.has_room_for(self, story: Story) -> Bool { story.lines.size <= room(@slot.spaces) }
+
+// Claims use these two in place of `is_in` and `has_room_for`, so that one slip can't change both.
+pub spec fn has_own_story(place: Place) -> Bool { place.story?.name == place.slot.story }
+pub spec fn fits(story: Story, slot: Slot) -> Bool { story.lines.size <= room(slot.spaces) }
 
 pub fn Place.cuts(self) -> [Paragraph] {
   if @story is some(story) { story.cuts } else { [] }
 }
 
-// Returns false, and changes nothing, if the story doesn't fit.
-fn Place.fill(edit self, story: Story) -> Bool {
-  @legs = flow(story, @slot.spaces) else return false
+fn Place.fill(edit self, story: Story) {
+  proved require fits(story, @slot)
+
+  @legs = flow(story, @slot.spaces) else panic("a story that fits can be flowed")
   @story = story
-  true
 }
 
 // The words that were meant for a story never advertise its standby.
@@ -103,8 +111,6 @@ pub spec fn only_fills_gaps(before: Desk, after: Desk) -> Bool {
     }
 }
 
-pub data TooLong { extra_lines: Int }
-
 pub fn Desk.new(plan: Plan, take standbys: List<Story>) -> Desk {
   proved require is_sound(plan) and have_names(standbys, plan.standbys)
   claim result.page_count == page_total(plan.plates) and has_slots(result, plan.stories)
@@ -119,19 +125,17 @@ pub fn Desk.new(plan: Plan, take standbys: List<Story>) -> Desk {
 pub fn Desk.file(edit self, at: Size, story: Story) {
   require at < @places.size and story.name == @places[at].slot.story
   require not @places[at].is_replaced()
-  claim if fails { identical(self, old self) } else { @places[at].story == story }
-  claim succeeds == (story.lines.size <= room(@places[at].slot.spaces))
+  proved require fits(story, @places[at].slot)
+  claim @places[at].story == story
 
-  if not @places[at].fill(story) {
-    fail TooLong { extra_lines: story.lines.size - room(@places[at].slot.spaces) }
-  }
+  @places[at].fill(story)
 }
 
 // Gives an awaited story's place to a standby. Returns false if none of them fits. `along_with`
 // has any other stories that are being replaced now.
 pub fn Desk.replace(edit self, at: Size, along_with: Set<Name> = Set()) -> Bool {
   require at < @places.size and @places[at].is_awaited()
-  claim result == old @standbys.any(standby => standby.lines.size <= room(@places[at].slot.spaces))
+  claim result == old @standbys.any(standby => fits(standby, @places[at].slot))
   claim if result {
     @places[at].slot == (old @places)[at].slot
       and @places[at].story is some(standby)
@@ -150,9 +154,7 @@ pub fn Desk.replace(edit self, at: Size, along_with: Set<Name> = Set()) -> Bool 
   // It gets the standby that it names, if that fits it and no awaited story with less room.
   spec slot = (old @places)[at].slot
   claim every own in old @standbys {
-    if names(slot, own)
-        and own.lines.size <= room(slot.spaces)
-        and is_uncontested(own, slot, old self) {
+    if names(slot, own) and fits(own, slot) and is_uncontested(own, slot, old self) {
       @places[at].story == own
     }
   }
@@ -187,9 +189,9 @@ pub fn Desk.replace(edit self, at: Size, along_with: Set<Name> = Set()) -> Bool 
     }
   }
 
-  chosen = @choose_standby(@places[at].slot, along_with) else return false
+  chosen = @choose_standby(@places[at], along_with) else return false
   standby = @standbys.remove(chosen)
-  is_filled = @places[at].fill(standby)
+  @places[at].fill(standby)
   prove every late: Set<Name> {
     if late.has(slot.story) and late.has_all(along_with) and has_enough(old self, late) {
       has_enough(self, late)
@@ -198,7 +200,7 @@ pub fn Desk.replace(edit self, at: Size, along_with: Set<Name> = Set()) -> Bool 
     enough_are_left(old self, self, at, chosen, along_with, late)
   }
 
-  is_filled
+  true
 }
 
 // Replaces these awaited stories, first those that can have the standbys that they name. Returns
@@ -217,7 +219,7 @@ pub fn Desk.replace_all(edit self, late: [Size]) -> Bool {
 
   together = Set.of(late.map(at => @places[at].slot.story))
   for at in late {
-    if @own_standby(@places[at].slot, together) is not none and not @replace(at, together) {
+    if @own_standby(@places[at], together) is not none and not @replace(at, together) {
       return false
     }
   }
@@ -311,12 +313,12 @@ pub spec fn gains_just(standby: Story, before: [Story], after: [Story]) -> Bool 
 // back where the plan lists it, since the first listed of equal ones is given out first.
 pub fn Desk.take_back(edit self, at: Size, story: Story) -> Story {
   require at < @places.size and story.name == @places[at].slot.story
-  proved require @places[at].is_replaced() and story.lines.size <= room(@places[at].slot.spaces)
+  proved require @places[at].is_replaced() and fits(story, @places[at].slot)
   claim @places[at].story == story and (old @places)[at].story == result
   claim gains_just(result, old @standbys, @standbys)
 
   standby = copy @places[at].story else panic("a replaced story has a standby")
-  if not @places[at].fill(story) { panic("the story fits") }
+  @places[at].fill(story)
   @standbys.insert(@standbys.count(each => @ranks[each.name] < @ranks[standby.name]), standby)
   standby
 }
@@ -330,7 +332,7 @@ pub fn Desk.pointers_if_taken_back(self, at: Size) -> List<Pointer>? {
     pointer = (if other == at { Place { slot: place.slot }.pointer() } else { place.pointer() })
       else continue
 
-    if place.is_awaited() and standby.lines.size <= room(place.slot.spaces) { return none }
+    if place.is_awaited() and place.has_room_for(standby) { return none }
     pointers.push(pointer)
   }
 

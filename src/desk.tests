@@ -52,13 +52,6 @@ test "a shorter version takes its continuation away" {
   expect printed(desk, [4]) is some(text) and not text.lower_ascii().contains("budget")
 }
 
-test "a version that's too long changes nothing" {
-  var desk = empty_desk()
-  desk.file(0, story_of("budget", 6))
-  expect desk.file(0, story_of("budget", 8)) fails TooLong { extra_lines: 2 }
-  expect desk.places[0].story == story_of("budget", 6)
-}
-
 test "a standby takes over its story's pointer and continuation" {
   var desk = desk_with([story_of("otters", 5)])
   desk.file(0, story_of("budget", 4))

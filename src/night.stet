@@ -1,7 +1,9 @@
 // The state of the night, and what each event does to it. Nothing here reads a file or a clock.
 import ./corrections { Group, adding, owed }
 import ./cutting { set_to_fit }
-import ./desk { Desk, Place, gains_just, has_slots, is_made_up, is_needed, only_fills_gaps }
+import ./desk {
+  Desk, Place, fits, gains_just, has_own_story, has_slots, is_made_up, is_needed, only_fills_gaps,
+}
 import ./legs { Leg }
 import ./plan { Plan, Slot, covers, is_sound, page_total }
 import ./plate_room { Attempt, MachineId, Outcome, PlateRoom, records }
@@ -60,9 +62,9 @@ pub type Night {
   // unless there's something wrong with that.
   claim every at, latest in @latest {
     if latest.waiting is some(story) {
-      @desk.places[at].story?.name == @plan.stories[at].story
+      has_own_story(@desk.places[at])
         and story.name == @plan.stories[at].story
-        and story.lines.size <= legs.room(@plan.stories[at].spaces)
+        and fits(story, @plan.stories[at])
         and latest.setback is not none
         and if latest.setback is some(:too_late) {
           sets_as(latest.filing, @plan.stories[at], @plan, story)
@@ -122,16 +124,16 @@ pub fn Night.receive(edit self, at: Size, take filing: Filing) {
       and (old @desk).places[at].is_awaited()
       and filing is :found(source)
       and set_to_fit(source, @plan.stories[at], @plan) returns story
-      and story.lines.size <= legs.room(@plan.stories[at].spaces) {
+      and fits(story, @plan.stories[at]) {
     @desk.places[at].story == story
   }
 
   // Nor is a correction. It waits, whatever was waiting before.
   claim if filing != (old @latest)[at].filing
-      and (old @desk).places[at].story?.name == @plan.stories[at].story
+      and has_own_story((old @desk).places[at])
       and filing is :found(source)
       and set_to_fit(source, @plan.stories[at], @plan) returns story
-      and story.lines.size <= legs.room(@plan.stories[at].spaces) {
+      and fits(story, @plan.stories[at]) {
     @latest[at].waiting == story
   }
 
@@ -141,27 +143,35 @@ pub fn Night.receive(edit self, at: Size, take filing: Filing) {
       or (other == at
         and filing is :found(source)
         and set_to_fit(source, @plan.stories[at], @plan) returns story
-        and story.lines.size <= legs.room(@plan.stories[at].spaces)
+        and fits(story, @plan.stories[at])
         and latest.waiting == story)
   }
 
   if filing == @latest[at].filing { return }
 
-  story = @story_to_file(at, filing) catch why {
-    @latest[at].filing = filing
-    @latest[at].setback = why
-    return @tell_setback(at)
+  story = usable_story(filing, @desk.places[at], @plan) catch why {
+    // Once a story has been replaced, its length is beside the point.
+    is_replaced = why is :too_long(_) and @desk.places[at].is_replaced()
+    return @turn_away(at, filing, if is_replaced { :too_late } else { why })
   }
 
+  if @desk.places[at].is_replaced() { return @turn_away(at, filing, :too_late) }
+
   @latest[at].filing = filing
-  if @desk.places[at].is_awaited() {
-    @desk.file(at, story) catch _ { panic("the story fits") }
-    @latest[at].setback = none
-    @tell_filed(at, "is in")
-  } else {
+  if @desk.places[at].is_in() {
     @latest[at].waiting = story
     @latest[at].setback = :too_late
+  } else {
+    @desk.file(at, story)
+    @latest[at].setback = none
+    @tell_filed(at, "is in")
   }
+}
+
+fn Night.turn_away(edit self, at: Size, take filing: Filing, why: Setback) {
+  @latest[at].filing = filing
+  @latest[at].setback = why
+  @tell_setback(at)
 }
 
 // Puts in the waiting corrections that there's time for, since none may cost the edition its press
@@ -227,7 +237,7 @@ fn Night.put_in(edit self, at: Size) {
   }
 
   story = @latest[at].waiting.take() else panic("a correction is waiting")
-  @desk.file(at, story) catch _ { panic("a correction fits") }
+  @desk.file(at, story)
 
   // Any other setback is about what the file has become since, and still stands.
   if @latest[at].setback is some(:too_late) { @latest[at].setback = none }
@@ -245,12 +255,7 @@ fn Night.tell_setback(edit self, at: Size) {
   if @latest[at].told == why { return }
 
   place = @desk.places[at]
-  stands = if place.is_awaited() or place.is_replaced() {
-    ""
-  } else {
-    ", so the earlier version stands"
-  }
-
+  stands = if place.is_in() { ", so the earlier version stands" } else { "" }
   @news.push("{place.slot.story}: {why.description()}{stands}")
   @latest[at].told = why
 }
@@ -264,20 +269,16 @@ fn news_of_cuts(place: Place) -> List<Text> {
   }
 }
 
-// Sets the copy, or fails with the reason that it can't be used.
-fn Night.story_to_file(self, at: Size, filing: Filing) -> Story {
+// Sets the copy for its place, and cuts it if need be. Fails unless it's finished and fits.
+fn usable_story(filing: Filing, place: Place, plan: Plan) -> Story {
   story = match filing {
     :missing => fail Setback.missing
     :unreadable(reason) => fail Setback.unreadable(reason)
-    :found(source) => set_to_fit(source, @plan.stories[at], @plan) catch flaw {
-      fail Setback.flawed(flaw)
-    }
+    :found(source) => set_to_fit(source, place.slot, plan) catch flaw { fail Setback.flawed(flaw) }
   }
 
-  if @desk.places[at].is_replaced() { fail Setback.too_late }
-  extra_lines = story.lines.size - legs.room(@plan.stories[at].spaces)
-  if extra_lines > 0 { fail Setback.too_long(extra_lines) }
-  story
+  if place.has_room_for(story) { return story }
+  fail Setback.too_long(story.lines.size - legs.room(place.slot.spaces))
 }
 
 // Takes back the first replaced story that has come, and whose standby another story needs. Call it
@@ -308,11 +309,9 @@ pub fn Night.take_back(edit self, now: Moment) -> Bool {
   // This may save the edition, so the spare time is used too.
   plates_to_spare = @room.capacity(now, @press_time) - @schedule.owed(@desk, @room)
   for at in candidates {
-    slot = @plan.stories[at]
-    :found(source) = @latest[at].filing else continue
+    if @latest[at].setback is not some(:too_late) { continue }
     if @schedule.extra_owed_if_taken_back(at, @desk, @room) > plates_to_spare { continue }
-    story = set_to_fit(source, slot, @plan) catch _ { continue }
-    if story.lines.size > legs.room(slot.spaces) { continue }
+    story = usable_story(@latest[at].filing, @desk.places[at], @plan) catch _ { continue }
 
     standby = @desk.take_back(at, story)
     @latest[at].setback = none

@@ -79,6 +79,13 @@ test "a correction to a plate that hasn't been started is always in time" {
   expect night.take_news() == ["match is in", "match is corrected"]
 }
 
+test "a version that's too long changes nothing" {
+  var night = new_night()
+  for lines in [6, 8] { night.write(0, copy_of("budget", lines)) }
+  expect night.latest[0].setback == :too_long(2)
+  expect night.desk.places[0].story == story_of("budget", 6)
+}
+
 test "a finished story stands when its file is removed or reopened" {
   var night = finished_night()
   night.receive(2, each(:missing, :found([])))

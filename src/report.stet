@@ -35,7 +35,7 @@ pub fn report(night: Night, ending: Ending) -> Text {
   opening
     + (if cuts.is_empty() { "" } else { section("Paragraphs cut", cuts) })
     + section("Stories held over", setbacks(night, place => place.is_replaced()))
-    + section("Changes left out", setbacks(night, place => place.story?.name == place.slot.story))
+    + section("Changes left out", setbacks(night, place => place.is_in()))
     + section("Plates wasted", night.room.attempts.filter_map(each => waste(each, good, night)))
 }
 

@@ -4,10 +4,8 @@ part of desk
 // Taking the longest standby that fits leaves the least blank paper. It also leaves the shorter
 // ones, which fit wherever it would have, so no choice could serve the other late stories better.
 fn Desk.longest_standby(self, slot: Slot) -> Size? {
-  claim (result is not none) == @standbys.any(standby => standby.lines.size <= room(slot.spaces))
-  claim if result is some(best) {
-    best < @standbys.size and @standbys[best].lines.size <= room(slot.spaces)
-  }
+  claim (result is not none) == @standbys.any(standby => fits(standby, slot))
+  claim if result is some(best) { best < @standbys.size and fits(@standbys[best], slot) }
 
   claim if result is some(best) {
     every other in @standbys {
@@ -104,19 +102,17 @@ fn may_need_all(level: Level, levels: [Level]) -> Bool {
 }
 
 // Returns the standby that a story names, if that's unused, fits and can be spared.
-fn Desk.own_standby(self, slot: Slot, along_with: Set<Name>) -> Size? {
-  name = try slot.named_standby()
+fn Desk.own_standby(self, place: Place, along_with: Set<Name>) -> Size? {
+  name = try place.slot.named_standby()
   own = try @standbys.find_where(standby => standby.name == name)
-  fits = @standbys[own].lines.size <= room(slot.spaces)
-  if fits and @can_spare(@standbys[own], slot, along_with) { own } else { none }
+  if not place.has_room_for(@standbys[own]) { return none }
+  if @can_spare(@standbys[own], place.slot, along_with) { own } else { none }
 }
 
 spec fn is_longest_unnamed(standby: Story, slot: Slot, desk: Desk) -> Bool {
-  standby.lines.size <= room(slot.spaces)
-    and not is_named(standby, desk)
-    and every other in desk.standbys {
-      is_named(other, desk) or not (standby.lines.size < other.lines.size <= room(slot.spaces))
-    }
+  fits(standby, slot) and not is_named(standby, desk) and every other in desk.standbys {
+    is_named(other, desk) or not (standby.lines.size < other.lines.size <= room(slot.spaces))
+  }
 }
 
 // Returns the longest standby that fits and that no awaited story names, if that can be spared. If
@@ -161,15 +157,17 @@ spec fn is_named(standby: Story, desk: Desk) -> Bool {
   any place in desk.places { place.story is none and names(place.slot, standby) }
 }
 
-fn Desk.choose_standby(self, slot: Slot, along_with: Set<Name>) -> Size? {
-  claim (result is not none) == @standbys.any(standby => standby.lines.size <= room(slot.spaces))
+fn Desk.choose_standby(self, place: Place, along_with: Set<Name>) -> Size? {
+  claim (result is not none) == @standbys.any(standby => fits(standby, place.slot))
   claim if result is some(chosen) {
     chosen < @standbys.size
-      and @standbys[chosen].lines.size <= room(slot.spaces)
-      and is_spare(@standbys[chosen], slot, self, along_with)
+      and fits(@standbys[chosen], place.slot)
+      and is_spare(@standbys[chosen], place.slot, self, along_with)
   }
 
-  @own_standby(slot, along_with) else @unnamed_standby(slot, along_with) else @longest_standby(slot)
+  @own_standby(place, along_with)
+    else @unnamed_standby(place.slot, along_with)
+    else @longest_standby(place.slot)
 }
 
 // The rest of this file shows that no choice leaves late stories short of standbys.

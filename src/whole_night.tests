@@ -283,7 +283,7 @@ fn with_any_of(desk: Desk, versions: [(Size, Story)]) -> List<Desk> {
   for (at, story) in versions {
     for changed in desks + [desk] {
       var next = copy changed
-      next.file(at, story) catch _ { panic("it fits") }
+      next.file(at, story)
       desks.push(next)
     }
   }
