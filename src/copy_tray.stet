@@ -1,7 +1,7 @@
 // Looks at all of the copy without waiting long for any of it. Each file is read by a task of its
 // own, since one can hang, as when a file server holds it for a reporter.
 import tasks
-import ./night { Filing }
+import ./filings { Filing }
 import ./plan { Name }
 
 // How long a look waits for the files that it has asked for.

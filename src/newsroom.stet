@@ -1,7 +1,7 @@
 // The folder that the editor and the reporters fill: plan.json, standby/ and copy/.
 import cores
 import io
-import ./night { Filing }
+import ./filings { Filing }
 import ./plan { BadPlan, Name, Plan, is_sound }
 import ./stories { Flaw, Story, have_names }
 

@@ -4,41 +4,13 @@ import ./cutting { set_to_fit }
 import ./desk {
   Desk, Place, fits, gains_just, has_own_story, has_slots, is_made_up, is_needed, only_fills_gaps,
 }
+import ./filings { Filing, Latest, Refusal, Setback, usable_story }
 import ./legs { Leg }
 import ./plan { Plan, Slot, covers, is_sound, page_total }
 import ./plate_room { Attempt, MachineId, Outcome, PlateRoom, records }
 import ./release { Release }
 import ./schedule { Schedule }
-import ./stories { Flaw, Story, have_names }
-
-// What was found where a story's copy should be.
-pub type Filing = missing | unreadable(Text) | found(List<u8>)
-
-// Why the latest filing of a story isn't on its page.
-pub type Setback = missing | unreadable(Text) | flawed(Flaw) | too_long(Int) | too_late
-
-pub fn Setback.description(self) -> Text {
-  match self {
-    :missing => "there is no copy"
-    :unreadable(reason) => "the copy can't be read: {reason}"
-    :flawed(flaw) => flaw.description
-    :too_long(extra) => "the copy is {extra.with_noun("line", "lines")} too long"
-    :too_late => "the copy came too late"
-  }
-}
-
-pub data Latest {
-  filing: Filing = :missing,
-  setback: Setback? = Setback.missing,
-  told: Setback? = Setback.missing,  // the setback that the editor knows of
-  waiting: Story? = none,            // a correction that fits, and hasn't yet had time
-}
-
-// Returns why the story's latest copy isn't on its page. A correction that never had time matters
-// more than what has happened to its file since.
-pub fn Latest.reason(self) -> Setback? {
-  if @waiting is none { @setback } else { Setback.too_late }
-}
+import ./stories { Story, have_names }
 
 pub type Night {
   pub readonly plan: Plan,
@@ -56,19 +28,16 @@ pub type Night {
   claim has_slots(@desk, @plan.stories) and @latest.size == @plan.stories.size
   // A place has the latest copy of its own story, or else there's a setback to report.
   claim every at, latest in @latest {
-    if latest.setback is none { is_set_from(@desk.places[at], latest.filing, @plan) }
+    if latest.setback() is none { is_set_from(@desk.places[at], latest.filing, @plan) }
   }
   // A correction that waits is for a story that's in, and fits. It's that story's latest copy,
-  // unless there's something wrong with that.
+  // unless that has been refused.
   claim every at, latest in @latest {
     if latest.waiting is some(story) {
       has_own_story(@desk.places[at])
         and story.name == @plan.stories[at].story
         and fits(story, @plan.stories[at])
-        and latest.setback is not none
-        and if latest.setback is some(:too_late) {
-          sets_as(latest.filing, @plan.stories[at], @plan, story)
-        }
+        and if latest.refusal is none { sets_as(latest.filing, @plan.stories[at], @plan, story) }
     }
   }
   // Nothing else adds to the record of plates or alters it, and nothing else changes a page.
@@ -113,7 +82,7 @@ pub fn Night.receive(edit self, at: Size, take filing: Filing) {
 
   // No other story changes, and nor does this one if there's a setback.
   claim every other, place in @desk.places {
-    place == (old @desk).places[other] or (other == at and @latest[at].setback is none)
+    place == (old @desk).places[other] or (other == at and @latest[at].setback() is none)
   }
 
   // New copy alone never undoes a replacement.
@@ -152,26 +121,25 @@ pub fn Night.receive(edit self, at: Size, take filing: Filing) {
   story = usable_story(filing, @desk.places[at], @plan) catch why {
     // Once a story has been replaced, its length is beside the point.
     is_replaced = why is :too_long(_) and @desk.places[at].is_replaced()
-    return @turn_away(at, filing, if is_replaced { :too_late } else { why })
+    return @refuse(at, filing, if is_replaced { :replaced } else { why })
   }
 
-  if @desk.places[at].is_replaced() { return @turn_away(at, filing, :too_late) }
+  if @desk.places[at].is_replaced() { return @refuse(at, filing, :replaced) }
 
   @latest[at].filing = filing
+  @latest[at].refusal = none
   if @desk.places[at].is_in() {
     @latest[at].waiting = story
-    @latest[at].setback = :too_late
   } else {
     @desk.file(at, story)
-    @latest[at].setback = none
     @tell_filed(at, "is in")
   }
 }
 
-fn Night.turn_away(edit self, at: Size, take filing: Filing, why: Setback) {
+fn Night.refuse(edit self, at: Size, take filing: Filing, why: Refusal) {
   @latest[at].filing = filing
-  @latest[at].setback = why
-  @tell_setback(at)
+  @latest[at].refusal = why
+  @tell_setback(at, :refused(why))
 }
 
 // Puts in the waiting corrections that there's time for, since none may cost the edition its press
@@ -197,7 +165,11 @@ pub fn Night.take_corrections(edit self, now: Moment) {
     }
 
     if @latest[at].waiting is none { continue }
-    if in_time.has(at) { @put_in(at) } else { @tell_setback(at) }
+    if in_time.has(at) {
+      @put_in(at)
+    } else if @latest[at].refusal is none {
+      @tell_setback(at, :no_time_for_correction)
+    }
   }
 }
 
@@ -238,20 +210,16 @@ fn Night.put_in(edit self, at: Size) {
 
   story = @latest[at].waiting.take() else panic("a correction is waiting")
   @desk.file(at, story)
-
-  // Any other setback is about what the file has become since, and still stands.
-  if @latest[at].setback is some(:too_late) { @latest[at].setback = none }
   @tell_filed(at, "is corrected")
 }
 
 fn Night.tell_filed(edit self, at: Size, what: Str) {
-  @latest[at].told = @latest[at].setback
+  @latest[at].told = @latest[at].setback()
   @news.push("{@plan.stories[at].story} {what}")
   @news.append(news_of_cuts(@desk.places[at]))
 }
 
-fn Night.tell_setback(edit self, at: Size) {
-  why = @latest[at].setback else return
+fn Night.tell_setback(edit self, at: Size, why: Setback) {
   if @latest[at].told == why { return }
 
   place = @desk.places[at]
@@ -267,18 +235,6 @@ fn news_of_cuts(place: Place) -> List<Text> {
   } else {
     ["{place.slot.story} is cut by {lines.with_noun("line", "lines")}"]
   }
-}
-
-// Sets the copy for its place, and cuts it if need be. Fails unless it's finished and fits.
-fn usable_story(filing: Filing, place: Place, plan: Plan) -> Story {
-  story = match filing {
-    :missing => fail Setback.missing
-    :unreadable(reason) => fail Setback.unreadable(reason)
-    :found(source) => set_to_fit(source, place.slot, plan) catch flaw { fail Setback.flawed(flaw) }
-  }
-
-  if place.has_room_for(story) { return story }
-  fail Setback.too_long(story.lines.size - legs.room(place.slot.spaces))
 }
 
 // Takes back the first replaced story that has come, and whose standby another story needs. Call it
@@ -309,12 +265,12 @@ pub fn Night.take_back(edit self, now: Moment) -> Bool {
   // This may save the edition, so the spare time is used too.
   plates_to_spare = @room.capacity(now, @press_time) - @schedule.owed(@desk, @room)
   for at in candidates {
-    if @latest[at].setback is not some(:too_late) { continue }
+    if @latest[at].refusal is not some(:replaced) { continue }
     if @schedule.extra_owed_if_taken_back(at, @desk, @room) > plates_to_spare { continue }
     story = usable_story(@latest[at].filing, @desk.places[at], @plan) catch _ { continue }
 
     standby = @desk.take_back(at, story)
-    @latest[at].setback = none
+    @latest[at].refusal = none
     @tell_filed(at, "is taken back, so {standby.name} is free for another late story")
     return true
   }

@@ -82,14 +82,14 @@ test "a correction to a plate that hasn't been started is always in time" {
 test "a version that's too long changes nothing" {
   var night = new_night()
   for lines in [6, 8] { night.write(0, copy_of("budget", lines)) }
-  expect night.latest[0].setback == :too_long(2)
+  expect night.latest[0].refusal == :too_long(2)
   expect night.desk.places[0].story == story_of("budget", 6)
 }
 
 test "a finished story stands when its file is removed or reopened" {
   var night = finished_night()
   night.receive(2, each(:missing, :found([])))
-  expect night.release() is not none and night.latest[2].setback is not none
+  expect night.release() is not none and night.latest[2].setback() is not none
 }
 
 test "a story that comes after its standby is held over" {
@@ -178,7 +178,7 @@ test "a correction that changes only what's cut is never too late, and needs no 
   time = each(59s, 66s)
   night.write(2, match_with("One."), time)
   night.write(2, match_with("Two."), time)
-  expect night.latest[2].setback is none and night.release() is not none
+  expect night.latest[2].setback() is none and night.release() is not none
   expect night.desk.places[2].cuts().map(cut => cut.text) == ["Two."]
 }
 
@@ -209,7 +209,7 @@ test "a correction can't count on a machine whose last plate has failed" {
 
   // This needs two plates, and each machine has time for one.
   night.write(1, copy_of("flood", 5), 45s)
-  expect night.latest[1].setback == if has_failed { Setback.too_late } else { none }
+  expect night.latest[1].setback() == if has_failed { Setback.no_time_for_correction } else { none }
 }
 
 test "corrections on different pages of a plate can be withdrawn together" {

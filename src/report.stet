@@ -97,7 +97,7 @@ fn paragraphs_cut(place: Place) -> List<Text> {
 fn setbacks(night: Night, is_wanted: fn(Place) -> Bool) -> List<Text> {
   var lines = List<Text>()
   for at, place in night.desk.places {
-    if is_wanted(place) and night.latest[at].reason() is some(setback) {
+    if is_wanted(place) and night.latest[at].setback() is some(setback) {
       lines.push("{place.slot.story}: {setback.description()}")
     }
   }

@@ -1,4 +1,4 @@
-import ./night { Filing }
+import ./filings { Filing }
 import ./plate_room { Outcome }
 import ./samples { copy_of, plan_json, story_of }
 import ./plan
