@@ -34,8 +34,7 @@ pub fn Setback.description(self) -> Text {
 pub data Latest {
   filing: Filing = :missing,
   refusal: Refusal? = Refusal.missing,
-  waiting: Story? = none,                      // a correction that fits, and hasn't yet had time
-  told: Setback? = Setback.refused(:missing),  // the setback that the editor knows of
+  waiting: Story? = none,  // a correction that fits, and hasn't yet had time
 }
 
 // A correction that never had time matters more than what has happened to its file since.

@@ -4,8 +4,9 @@ import ./cutting { set_to_fit }
 import ./desk {
   Desk, Place, fits, gains_just, has_own_story, has_slots, is_made_up, is_needed, only_fills_gaps,
 }
-import ./filings { Filing, Latest, Refusal, Setback, usable_story }
+import ./filings { Filing, Latest, Refusal, usable_story }
 import ./legs { Leg }
+import ./news { News }
 import ./plan { Plan, Slot, covers, is_sound, page_total }
 import ./plate_room { Attempt, MachineId, Outcome, PlateRoom, records }
 import ./release { Release }
@@ -19,7 +20,7 @@ pub type Night {
   pub readonly room: PlateRoom,
   pub readonly latest: List<Latest>,  // one for each of the plan's stories
   schedule: Schedule,
-  news: List<Text> = [],
+  news: News,
 }
   // The plates that are scheduled and released have every page of the paper.
   claim @desk.page_count == page_total(@plan.plates) and covers(@plan.plates, @desk.page_count)
@@ -68,11 +69,12 @@ pub fn Night.new(plan: Plan, take standbys: List<Story>, press_time: Moment) -> 
     room: PlateRoom.new(plan.plate_time()),
     latest: plan.stories.map(_ => Latest {}),
     schedule: Schedule { plates: plan.plates, deadline: press_time - plan.spare_time() },
+    news: News.new(plan),
   }
 }
 
 // Returns what the editor should be told since the last call.
-pub fn Night.take_news(edit self) -> List<Text> { replace(edit @news, []) }
+pub fn Night.take_news(edit self) -> List<Text> { @news.take_lines() }
 
 // Takes in what a story's file holds now. If it can't be used, any earlier version stands. A
 // correction waits for `take_corrections`.
@@ -132,14 +134,14 @@ pub fn Night.receive(edit self, at: Size, take filing: Filing) {
     @latest[at].waiting = story
   } else {
     @desk.file(at, story)
-    @tell_filed(at, "is in")
+    @news.story_in(@desk.places[at])
   }
 }
 
 fn Night.refuse(edit self, at: Size, take filing: Filing, why: Refusal) {
   @latest[at].filing = filing
   @latest[at].refusal = why
-  @tell_setback(at, :refused(why))
+  @news.story_set_back(@desk.places[at], :refused(why))
 }
 
 // Puts in the waiting corrections that there's time for, since none may cost the edition its press
@@ -168,7 +170,7 @@ pub fn Night.take_corrections(edit self, now: Moment) {
     if in_time.has(at) {
       @put_in(at)
     } else if @latest[at].refusal is none {
-      @tell_setback(at, :no_time_for_correction)
+      @news.story_set_back(@desk.places[at], :no_time_for_correction)
     }
   }
 }
@@ -210,31 +212,7 @@ fn Night.put_in(edit self, at: Size) {
 
   story = @latest[at].waiting.take() else panic("a correction is waiting")
   @desk.file(at, story)
-  @tell_filed(at, "is corrected")
-}
-
-fn Night.tell_filed(edit self, at: Size, what: Str) {
-  @latest[at].told = @latest[at].setback()
-  @news.push("{@plan.stories[at].story} {what}")
-  @news.append(news_of_cuts(@desk.places[at]))
-}
-
-fn Night.tell_setback(edit self, at: Size, why: Setback) {
-  if @latest[at].told == why { return }
-
-  place = @desk.places[at]
-  stands = if place.is_in() { ", so the earlier version stands" } else { "" }
-  @news.push("{place.slot.story}: {why.description()}{stands}")
-  @latest[at].told = why
-}
-
-fn news_of_cuts(place: Place) -> List<Text> {
-  lines = place.cuts().sum(paragraph => paragraph.lines.size)
-  if lines == 0 {
-    []
-  } else {
-    ["{place.slot.story} is cut by {lines.with_noun("line", "lines")}"]
-  }
+  @news.story_corrected(@desk.places[at], @latest[at].setback())
 }
 
 // Takes back the first replaced story that has come, and whose standby another story needs. Call it
@@ -271,7 +249,7 @@ pub fn Night.take_back(edit self, now: Moment) -> Bool {
 
     standby = @desk.take_back(at, story)
     @latest[at].refusal = none
-    @tell_filed(at, "is taken back, so {standby.name} is free for another late story")
+    @news.story_taken_back(@desk.places[at], standby)
     return true
   }
 
@@ -287,7 +265,7 @@ pub fn Night.recall_machine(edit self, now: Moment) {
   if now >= @press_time or plates <= 1 or plates <= @room.capacity(now, @press_time) { return }
 
   @room.bring_back(machine)
-  @news.push("machine {machine + 1} is back, since machine {2 - machine} can't make every plate")
+  @news.machine_recalled(machine)
 }
 
 // Returns a plate that a free machine should start now. Pass it to `start` once it's been sent.
@@ -303,9 +281,7 @@ pub fn Night.next_plate(edit self, now: Moment) -> Attempt? {
   awaited = @desk.places.map(place => place.is_awaited())
   attempt = @schedule.next(edit @desk, @room, now)
   for at, place in @desk.places {
-    if awaited[at] and place.story is some(standby) {
-      @news.push("{place.slot.story} is late, so {standby.name} takes its place")
-    }
+    if awaited[at] and place.story is some(standby) { @news.story_replaced(place, standby) }
   }
 
   attempt
@@ -315,7 +291,7 @@ pub fn Night.start(edit self, attempt: Attempt, now: Moment) {
   claim attempt.outcome is :making and @room.attempts == (old @room).attempts + [attempt]
 
   @room.start(attempt, now)
-  @news.push("machine {attempt.machine + 1} starts {attempt.name()}")
+  @news.plate_started(attempt)
 }
 
 pub fn Night.finish(edit self, machine: MachineId, outcome: Outcome) {
@@ -323,19 +299,9 @@ pub fn Night.finish(edit self, machine: MachineId, outcome: Outcome) {
 
   other: MachineId = 1 - machine
   was_other_out = @room.is_retired(other)
-  name = @room.finish(machine, outcome).name()
-  @news.push(
-    if outcome is :spoiled(reason) | :not_started(reason) {
-      "machine {machine + 1} didn't make {name}: {reason}"
-    } else {
-      "machine {machine + 1} has made {name}"
-    }
-  )
-
-  if @room.is_retired(machine) { @news.push("machine {machine + 1} is out for the night") }
-  if was_other_out and not @room.is_retired(other) {
-    @news.push("machine {other + 1} is back, since machine {machine + 1} is failing too")
-  }
+  @news.plate_finished(@room.finish(machine, outcome))
+  if @room.is_retired(machine) { @news.machine_out(machine) }
+  if was_other_out and not @room.is_retired(other) { @news.machine_back_as_equal(other) }
 }
 
 pub fn Night.release(self) -> Release? {

@@ -1,3 +1,4 @@
+import ./filings { Setback }
 import ./samples { copy_of, plan_json, story_of }
 
 fn at(time: Duration) -> Moment { Moment.epoch() + time }
