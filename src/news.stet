@@ -2,7 +2,7 @@
 import ./desk { Place }
 import ./filings { Setback }
 import ./plan { Name, Plan }
-import ./plate_room { Attempt, MachineId }
+import ./plate_room { Attempt, MachineId, machine_number, other_machine }
 import ./stories { Story }
 
 pub type News {
@@ -51,25 +51,31 @@ pub fn News.story_replaced(edit self, place: Place, standby: Story) {
 }
 
 pub fn News.plate_started(edit self, attempt: Attempt) {
-  @lines.push("machine {attempt.machine + 1} starts {attempt.name()}")
+  @lines.push("{name_of(attempt.machine)} starts {attempt.name()}")
 }
 
 pub fn News.plate_finished(edit self, attempt: Attempt) {
   if attempt.outcome is :spoiled(reason) | :not_started(reason) {
-    @lines.push("machine {attempt.machine + 1} didn't make {attempt.name()}: {reason}")
+    @lines.push("{name_of(attempt.machine)} didn't make {attempt.name()}: {reason}")
   } else {
-    @lines.push("machine {attempt.machine + 1} has made {attempt.name()}")
+    @lines.push("{name_of(attempt.machine)} has made {attempt.name()}")
   }
 }
 
 pub fn News.machine_out(edit self, machine: MachineId) {
-  @lines.push("machine {machine + 1} is out for the night")
+  @lines.push("{name_of(machine)} is out for the night")
 }
 
 pub fn News.machine_back_as_equal(edit self, machine: MachineId) {
-  @lines.push("machine {machine + 1} is back, since machine {2 - machine} is failing too")
+  @machine_back(machine, "is failing too")
 }
 
 pub fn News.machine_recalled(edit self, machine: MachineId) {
-  @lines.push("machine {machine + 1} is back, since machine {2 - machine} can't make every plate")
+  @machine_back(machine, "can't make every plate")
 }
+
+fn News.machine_back(edit self, machine: MachineId, trouble: Str) {
+  @lines.push("{name_of(machine)} is back, since {name_of(other_machine(machine))} {trouble}")
+}
+
+fn name_of(machine: MachineId) -> Text { "machine {machine_number(machine)}" }

@@ -8,7 +8,7 @@ import ./filings { Filing, Latest, Refusal, usable_story }
 import ./legs { Leg }
 import ./news { News }
 import ./plan { Plan, Slot, covers, is_sound, page_total }
-import ./plate_room { Attempt, MachineId, Outcome, PlateRoom, records }
+import ./plate_room { Attempt, MachineId, Outcome, PlateRoom, other_machine, records }
 import ./release { Release }
 import ./schedule { Schedule }
 import ./stories { Story, have_names }
@@ -258,13 +258,7 @@ pub fn Night.take_back(edit self, now: Moment) -> Bool {
 
 // A plate that keeps failing mustn't cost the others a machine that they need.
 pub fn Night.recall_machine(edit self, now: Moment) {
-  machine = @room.out_for_bad_plate() else return
-
-  // If just one plate is owed, it's keeping no other from being made.
-  plates = @schedule.owed(@desk, @room)
-  if now >= @press_time or plates <= 1 or plates <= @room.capacity(now, @press_time) { return }
-
-  @room.bring_back(machine)
+  machine = @room.recall(now, @press_time, room => @schedule.owed(@desk, room)) else return
   @news.machine_recalled(machine)
 }
 
@@ -297,11 +291,11 @@ pub fn Night.start(edit self, attempt: Attempt, now: Moment) {
 pub fn Night.finish(edit self, machine: MachineId, outcome: Outcome) {
   claim records((old @room).attempts, @room.attempts, machine, outcome)
 
-  other: MachineId = 1 - machine
-  was_other_out = @room.is_retired(other)
+  other = other_machine(machine)
+  was_other_out = @room.is_out(other)
   @news.plate_finished(@room.finish(machine, outcome))
-  if @room.is_retired(machine) { @news.machine_out(machine) }
-  if was_other_out and not @room.is_retired(other) { @news.machine_back_as_equal(other) }
+  if @room.is_out(machine) { @news.machine_out(machine) }
+  if was_other_out and not @room.is_out(other) { @news.machine_back_as_equal(other) }
 }
 
 pub fn Night.release(self) -> Release? {

@@ -1,14 +1,17 @@
 // The two machines, and every plate that they've been given.
+part breakdowns
+
 import ./pages { Page }
 
 const machine_count = 2
-const failures_to_retire = 2
-
-// Once a version of a plate has failed this often, the fault may well be its own.
-pub const failures_to_suspect = 2
 
 pub type MachineId = Int where 0 <= it < machine_count
 pub type PlateTime = Duration where it >= 1s
+
+pub fn other_machine(id: MachineId) -> MachineId { 1 - id }
+
+// The editor and the machines' program know them as 1 and 2.
+pub fn machine_number(id: MachineId) -> Int { id + 1 }
 
 // Each failure holds what went wrong. A machine that didn't start hasn't used up a plate.
 pub type Outcome = making | made | spoiled(Text) | not_started(Text)
@@ -32,7 +35,7 @@ type Machine {
   attempt: Size? = none,
   free_at: Moment = Moment.epoch(),
   failures_in_a_row: Int = 0,
-  is_retired: Bool = false,
+  is_out: Bool = false,
 }
 
 pub type PlateRoom {
@@ -48,10 +51,10 @@ pub type PlateRoom {
     if attempt.outcome is :making { @machines[attempt.machine].attempt == at }
   }
   // However they fail, one machine is left to try.
-  claim any machine in @machines { not machine.is_retired }
+  claim any machine in @machines { not machine.is_out }
   // A machine is only out while it has failed twice in a row and the other hasn't.
   claim every id, machine in @machines {
-    if machine.is_retired {
+    if machine.is_out {
       machine.failures_in_a_row >= 2 and @machines[1 - id].failures_in_a_row < 2
     }
   }
@@ -71,24 +74,11 @@ pub fn PlateRoom.new(plate_time: PlateTime) -> PlateRoom {
   PlateRoom { plate_time, machines: [Machine {}; machine_count] }
 }
 
-pub fn PlateRoom.is_retired(self, id: MachineId) -> Bool { @machines[id].is_retired }
-
-// Returns the machine that's out, if the fault may have been its last plate's and not its own.
-pub fn PlateRoom.out_for_bad_plate(self) -> MachineId? {
-  id = try @machines.find_where(machine => machine.is_retired)
-  last = @attempts.last_where(each => each.machine == id) else panic("it has failed a plate")
-  is_suspect = @failures(last.plate, last.pages) >= failures_to_suspect
-  if is_suspect and not @has(last.plate, last.pages) { id } else { none }
-}
-
-// Its failures still count, so another may put it out again.
-pub fn PlateRoom.bring_back(edit self, id: MachineId) { @machines[id].is_retired = false }
-
 // Returns a machine that can take a plate now, and prefers one that hasn't just failed.
 pub fn PlateRoom.free_machine(self, now: Moment) -> MachineId? {
   var best: MachineId? = none
   for id, machine in @machines {
-    if machine.is_retired or machine.attempt is not none or now < machine.free_at { continue }
+    if machine.is_out or machine.attempt is not none or now < machine.free_at { continue }
     if best is some(other) and @machines[other].failures_in_a_row <= machine.failures_in_a_row {
       continue
     }
@@ -97,12 +87,6 @@ pub fn PlateRoom.free_machine(self, now: Moment) -> MachineId? {
   }
 
   best
-}
-
-// Returns true if this machine's last plate has failed and the other's hasn't. It still gets
-// plates, but nobody can know whether it will make one.
-pub fn PlateRoom.is_in_doubt(self, id: MachineId) -> Bool {
-  @machines[id].failures_in_a_row > 0 and @machines[1 - id].failures_in_a_row == 0
 }
 
 // Returns how many more plates can be made by the deadline, if none is started before `from`.
@@ -119,7 +103,7 @@ pub fn PlateRoom.safe_capacity(self, from: Moment, deadline: Moment) -> Int {
 
 fn PlateRoom.turns(self, id: MachineId, from: Moment, deadline: Moment) -> Int {
   start = max(from, @machines[id].free_at)
-  if @machines[id].is_retired or start > deadline { return 0 }
+  if @machines[id].is_out or start > deadline { return 0 }
   (deadline - start).micros() / @plate_time.micros()
 }
 
@@ -152,9 +136,7 @@ pub fn PlateRoom.start(edit self, attempt: Attempt, now: Moment) {
   @attempts.push(attempt)
 }
 
-// Records how a machine's plate came out, and returns that attempt. A machine that fails sits out
-// the rest of that plate's time, so that it can't spoil plates as fast as it's given them. One that
-// keeps failing is retired, but only while the other is doing better.
+// Records how a machine's plate came out, and returns that attempt.
 pub fn PlateRoom.finish(edit self, id: MachineId, outcome: Outcome) -> Attempt {
   require outcome is not :making
   claim records(old @attempts, @attempts, id, outcome)
@@ -163,20 +145,4 @@ pub fn PlateRoom.finish(edit self, id: MachineId, outcome: Outcome) -> Attempt {
   if outcome is :made { @machines[id] = Machine {} } else { count_failure(edit @machines, id) }
   @attempts[at].outcome = outcome
   @attempts[at]
-}
-
-fn count_failure(edit machines: [Machine; machine_count], id: MachineId) {
-  other = 1 - id
-  machines[id].failures_in_a_row += 1
-  failures = machines[id].failures_in_a_row
-  other_failures = machines[other].failures_in_a_row
-  if failures < failures_to_retire { return }
-  machines[id].is_retired = other_failures < failures_to_retire
-  if machines[id].is_retired { return }
-
-  // Both are failing. Neither may fall more than one behind, or its old failures would keep it
-  // waiting after it has recovered.
-  machines[other].is_retired = false
-  machines[other].failures_in_a_row = min(other_failures, failures)
-  machines[id].failures_in_a_row = min(failures, other_failures + 1)
 }

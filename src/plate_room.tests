@@ -44,20 +44,20 @@ test "a machine that fails sits out its turn, and is then the second choice" {
   expect room.free_machine(at(9s)) is none and room.free_machine(at(10s)) == 0
 }
 
-test "two failures in a row retire a machine, until the other has failed twice too" {
+test "two failures in a row put a machine out, until the other has failed twice too" {
   var room = PlateRoom.new(10s)
   room.spoil(0, 0s)
   room.give(0, 10s)
   _ = room.finish(0, :made)
   room.spoil(0, 20s)
-  expect not room.is_retired(0)
+  expect not room.is_out(0)
   room.spoil(0, 30s)
-  expect room.is_retired(0) and room.capacity(at(40s), at(70s)) == 3
+  expect room.is_out(0) and room.capacity(at(40s), at(70s)) == 3
 
   room.spoil(1, 10s)
-  expect room.is_retired(0)
+  expect room.is_out(0)
   room.spoil(1, 20s)
-  expect not room.is_retired(0) and room.capacity(at(40s), at(70s)) == 6
+  expect not room.is_out(0) and room.capacity(at(40s), at(70s)) == 6
 
   // It still sits out its last plate's time, and then goes first, as an equal.
   expect room.free_machine(at(39s)) == 1 and room.free_machine(at(40s)) == 0
@@ -67,14 +67,14 @@ test "when both are failing, neither is put out until one has made a plate" {
   var room = PlateRoom.new(10s)
   for turn in 0..10 {
     room.spoil(turn % 2, 10s * turn)
-    expect room.is_retired(0) == (turn == 2) and not room.is_retired(1)
+    expect room.is_out(0) == (turn == 2) and not room.is_out(1)
   }
 
   room.give(0, 100s)
   _ = room.finish(0, :made)
-  expect not room.is_retired(1)
+  expect not room.is_out(1)
   room.spoil(1, 100s)
-  expect room.is_retired(1)
+  expect room.is_out(1)
 }
 
 // Hands out one plate until it's made, and returns how many tries failed. A failure takes this
@@ -103,7 +103,7 @@ test "whatever went before, a machine that works soon gets the plate" (history: 
   var room = PlateRoom.new(10s), time = 0s
   for run in history {
     for _ in 0..run.plates {
-      if room.is_retired(run.machine) { break }
+      if room.is_out(run.machine) { break }
       room.give(run.machine, time)
       _ = room.finish(run.machine, if run.is_made { :made } else { :spoiled("jammed") })
       time += 10s
@@ -125,10 +125,10 @@ test "a machine is only excused by a plate that has failed twice, and hasn't bee
   room.start(room.prepare(0, 1, version(2)), at(0s))
   _ = room.finish(0, :spoiled("jammed"))
   room.spoil(0, 10s)
-  expect room.is_retired(0) and room.out_for_bad_plate() is none
+  expect room.is_out(0) and room.out_for_bad_plate() is none
   room.spoil(1, 10s)
   expect room.out_for_bad_plate() == 0
   room.give(1, 20s)
   _ = room.finish(1, :made)
-  expect room.is_retired(0) and room.out_for_bad_plate() is none
+  expect room.is_out(0) and room.out_for_bad_plate() is none
 }

@@ -1,7 +1,7 @@
 // The editor's report, at the end of the night.
 import ./desk { Place }
 import ./night { Night }
-import ./plate_room { Attempt }
+import ./plate_room { Attempt, machine_number }
 import ./release { Release }
 
 pub type Ending = released(Release) | out_of_time | interrupted
@@ -116,7 +116,7 @@ fn waste(attempt: Attempt, good: [Attempt], night: Night) -> Text? {
   reason = match attempt.outcome {
     :not_started(_) => return none
     :making => "it was stopped at the end of the night"
-    :spoiled(why) => "machine {attempt.machine + 1} spoiled it: {why}"
+    :spoiled(why) => "machine {machine_number(attempt.machine)} spoiled it: {why}"
     :made => {
       changed = attempt.pages.filter(page => night.desk.pages([page.number]) != [page])
       "{page_list(changed.map(page => page.number))} changed"

@@ -9,7 +9,7 @@ import ./copy_tray { CopyTray, Request, Tray }
 import ./newsroom { Newsroom, NotReady }
 import ./night { Night }
 import ./pages
-import ./plate_room { Attempt, MachineId, Outcome }
+import ./plate_room { Attempt, MachineId, Outcome, machine_number }
 import ./progress { Progress }
 import ./report { Ending }
 import ./schedule
@@ -207,7 +207,8 @@ fn Runner.send(edit self, attempt: Attempt, night: Night) {
   }
 
   program = @setup.machine.setting()
-  started = exec.start("{program} {attempt.machine + 1} {exec.any_argument(file)}", options)
+  number = machine_number(attempt.machine)
+  started = exec.start("{program} {number} {exec.any_argument(file)}", options)
 
   // A plate that's a little slow is still worth having.
   time_limit = night.plan.plate_time() * 2

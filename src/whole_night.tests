@@ -137,7 +137,7 @@ fn can_wait(script: Script, night: Night, owed: Int, jobs: [Job], time: Duration
 }
 
 fn not_out(night: Night) -> List<MachineId> {
-  [MachineId(0), MachineId(1)].filter(machine => not night.room.is_retired(machine))
+  [MachineId(0), MachineId(1)].filter(machine => not night.room.is_out(machine))
 }
 
 fn has_just_failed(machine: MachineId, jobs: [Job], time: Duration) -> Bool {
@@ -198,7 +198,7 @@ fn due_back(machine: MachineId, jobs: [Job], time: Duration) -> Duration {
 }
 
 fn is_free(machine: MachineId, night: Night, jobs: [Job], time: Duration) -> Bool {
-  not night.room.is_retired(machine)
+  not night.room.is_out(machine)
     and due_back(machine, jobs, time) <= time
     and jobs.all(job => job.attempt.machine != machine or job.ends <= time)
 }
