@@ -49,7 +49,7 @@ pub fn PlateRoom.recall(
 
   // If just one plate is owed, it's keeping no other from being made.
   owed = count_owed(self)
-  if owed <= 1 or owed <= @capacity(now, press_time) { return none }
+  if owed <= 1 or owed <= @full_capacity(now, press_time) { return none }
   @machines[id].is_out = false
   id
 }

@@ -181,14 +181,14 @@ fn Night.corrections_in_time(self, now: Moment) -> Group {
   claim every at, latest in @latest {
     if latest.waiting is not none and not result.has(at) {
       owed(prospects, adding(at, result))
-        > max(@schedule.capacity(@room, now), owed(prospects, result))
+        > max(@schedule.safe_capacity_if_idle(@room, now), owed(prospects, result))
     }
   }
 
   waiting = @waiting_legs()
   if waiting.is_empty() { return Group() }
   plates = @schedule.prospects(waiting, @desk, @room)
-  corrections.choose(waiting.keys(), plates, @schedule.capacity(@room, now))
+  corrections.choose(waiting.keys(), plates, @schedule.safe_capacity_if_idle(@room, now))
 }
 
 fn Night.waiting_legs(self) -> Map<Size, List<Leg>> {
@@ -231,7 +231,7 @@ pub fn Night.take_back(edit self, now: Moment) -> Bool {
         and is_set_from(@desk.places[at], (old @latest)[at].filing, @plan)
         and @schedule.owed(old @desk, @room)
             + @schedule.extra_owed_if_taken_back(at, old @desk, @room)
-          <= @room.capacity(now, @press_time)
+          <= @room.full_capacity(now, @press_time)
         and gains_just(standby, (old @desk).standbys, @desk.standbys)
         and every other, place in @desk.places { other == at or place == (old @desk).places[other] }
     }
@@ -241,7 +241,7 @@ pub fn Night.take_back(edit self, now: Moment) -> Bool {
   if candidates.is_empty() or now >= @press_time { return false }
 
   // This may save the edition, so the spare time is used too.
-  plates_to_spare = @room.capacity(now, @press_time) - @schedule.owed(@desk, @room)
+  plates_to_spare = @room.full_capacity(now, @press_time) - @schedule.owed(@desk, @room)
   for at in candidates {
     if @latest[at].refusal is not some(:replaced) { continue }
     if @schedule.extra_owed_if_taken_back(at, @desk, @room) > plates_to_spare { continue }

@@ -89,16 +89,17 @@ pub fn PlateRoom.free_machine(self, now: Moment) -> MachineId? {
   best
 }
 
-// Returns how many more plates can be made by the deadline, if none is started before `from`.
-pub fn PlateRoom.capacity(self, from: Moment, deadline: Moment) -> Int {
+// Returns how many more plates can be made by the deadline, if none is started before `from`. That
+// includes those of a machine that's in doubt.
+pub fn PlateRoom.full_capacity(self, from: Moment, deadline: Moment) -> Int {
   @turns(0, from, deadline) + @turns(1, from, deadline)
 }
 
-// Returns how many of those can be counted on.
+// Returns how many of those can be counted on, which leaves out a machine that's in doubt.
 pub fn PlateRoom.safe_capacity(self, from: Moment, deadline: Moment) -> Int {
   if @is_in_doubt(0) { return @turns(1, from, deadline) }
   if @is_in_doubt(1) { return @turns(0, from, deadline) }
-  @capacity(from, deadline)
+  @full_capacity(from, deadline)
 }
 
 fn PlateRoom.turns(self, id: MachineId, from: Moment, deadline: Moment) -> Int {

@@ -22,10 +22,10 @@ test "a machine is busy until it finishes, however long that takes" {
 
 test "only whole plates count toward what there's time for" {
   var room = PlateRoom.new(10s)
-  expect room.capacity(at(0s), at(30s)) == 6 and room.capacity(at(1ms), at(30s)) == 4
-  expect room.capacity(at(1m), at(30s)) == 0 and room.capacity(at(0s), at(24h)) == 17_280
+  expect room.full_capacity(at(0s), at(30s)) == 6 and room.full_capacity(at(1ms), at(30s)) == 4
+  expect room.full_capacity(at(1m), at(30s)) == 0 and room.full_capacity(at(0s), at(24h)) == 17_280
   room.give(0, 0s)
-  expect room.capacity(at(0s), at(30s)) == 5 and room.capacity(at(10s), at(30s)) == 4
+  expect room.full_capacity(at(0s), at(30s)) == 5 and room.full_capacity(at(10s), at(30s)) == 4
 }
 
 test "a plate is in hand from when it's started, unless it's spoiled" {
@@ -52,12 +52,12 @@ test "two failures in a row put a machine out, until the other has failed twice 
   room.spoil(0, 20s)
   expect not room.is_out(0)
   room.spoil(0, 30s)
-  expect room.is_out(0) and room.capacity(at(40s), at(70s)) == 3
+  expect room.is_out(0) and room.full_capacity(at(40s), at(70s)) == 3
 
   room.spoil(1, 10s)
   expect room.is_out(0)
   room.spoil(1, 20s)
-  expect not room.is_out(0) and room.capacity(at(40s), at(70s)) == 6
+  expect not room.is_out(0) and room.full_capacity(at(40s), at(70s)) == 6
 
   // It still sits out its last plate's time, and then goes first, as an equal.
   expect room.free_machine(at(39s)) == 1 and room.free_machine(at(40s)) == 0

@@ -23,6 +23,7 @@ fn Schedule.unmade(self, plate: Size, desk: Desk, room: PlateRoom) -> List<Page>
   if room.has(plate, pages) { none } else { pages }
 }
 
+// A plate is settled once no awaited story can change it.
 fn Schedule.is_settled(self, plate: Size, desk: Desk) -> Bool {
   desk.awaited_by(@plates[plate]).is_empty()
 }
@@ -76,14 +77,14 @@ pub fn Schedule.extra_owed_if_taken_back(self, at: Size, desk: Desk, room: Plate
   extra
 }
 
-// Returns how many plates there would be time for, if the free machines were left idle for now.
-pub fn Schedule.capacity(self, room: PlateRoom, now: Moment) -> Int {
+// Returns how many plates could be counted on, if the free machines were left idle for now.
+pub fn Schedule.safe_capacity_if_idle(self, room: PlateRoom, now: Moment) -> Int {
   room.safe_capacity(now + look_ahead, @deadline)
 }
 
 // Returns how many of those aren't owed. It's negative once the free machines can't be left idle.
 pub fn Schedule.slack(self, desk: Desk, room: PlateRoom, now: Moment) -> Int {
-  @capacity(room, now) - @owed(desk, room)
+  @safe_capacity_if_idle(room, now) - @owed(desk, room)
 }
 
 // Returns a plate for a free machine to start now, and replaces late stories if that's what it
@@ -93,36 +94,59 @@ pub fn Schedule.next(self, edit desk: Desk, room: PlateRoom, now: Moment) -> Att
   claim only_fills_gaps(old desk, desk)
 
   machine = try room.free_machine(now)
-  var best = @least_failed(desk, room, settled: true)
-  if best?.failures != 0 {
-    slack = @slack(desk, room, now)
-    can_be_put_off = best is none or best is some(ready) and ready.failures >= failures_to_suspect
-    if slack < 0
-        and can_be_put_off
-        and @is_needed(machine, desk, room, now)
-        and @settle_one(edit desk) {
-      best = @least_failed(desk, room, settled: true)
-    }
+  Ready { plate, pages, .. } = try @choose_plate(edit desk, room, machine, now)
+  room.prepare(machine, plate, pages)
+}
 
-    // With time in hand, the front page is made before the stories that it points to are in. That
-    // plate is wasted if one is replaced, and otherwise it buys the other late stories more time.
-    if slack > 0 and @least_failed(desk, room, settled: false) is some(early) {
-      if best is none or best is some(ready) and early.failures < ready.failures { best = early }
-    }
+// The choices are in order of preference.
+fn Schedule.choose_plate(
+  self,
+  edit desk: Desk,
+  room: PlateRoom,
+  machine: MachineId,
+  now: Moment,
+) -> Ready? {
+  // 1. A settled plate that has never failed.
+  settled = @least_failed(desk, room, settled: true)
+  if settled?.failures == 0 { return settled }
+
+  // 2. With time in hand, the front page before the stories that it points to are in, if it has
+  // failed less often. It's wasted if one is replaced, and otherwise buys the others more time.
+  slack = @slack(desk, room, now)
+  if slack > 0 and @least_failed(desk, room, settled: false) is some(early) {
+    if early.has_failed_less_than(settled) { return early }
   }
 
-  Ready { plate, pages, .. } = try best
-  room.prepare(machine, plate, pages)
+  // 3. A settled plate whose failure may well have been its machine's fault.
+  if settled is some(ready) and ready.failures < failures_to_suspect { return settled }
+
+  // 4. At the last safe moment, a plate that standbys can settle.
+  if slack < 0 and not @can_do_without(machine, desk, room, now) and @settle_one(edit desk) {
+    return @least_failed(desk, room, settled: true)
+  }
+
+  // 5. A plate that keeps failing, if there is one.
+  settled
 }
 
 // No story is given up just to try a machine that's in doubt, while the other can still make every
 // plate.
-fn Schedule.is_needed(self, machine: MachineId, desk: Desk, room: PlateRoom, now: Moment) -> Bool {
-  not room.is_in_doubt(machine) or room.safe_capacity(now, @deadline) < @owed(desk, room)
+fn Schedule.can_do_without(
+  self,
+  machine: MachineId,
+  desk: Desk,
+  room: PlateRoom,
+  now: Moment,
+) -> Bool {
+  room.is_in_doubt(machine) and room.safe_capacity(now, @deadline) >= @owed(desk, room)
 }
 
 // A plate that could be started, and how often this version of it has failed.
 data Ready { plate: Size, pages: List<Page>, failures: Int }
+
+fn Ready.has_failed_less_than(self, rival: Ready?) -> Bool {
+  if rival is some(other) { @failures < other.failures } else { true }
+}
 
 // Returns the unmade plate that has failed least often, and of those the first in the plan.
 fn Schedule.least_failed(self, desk: Desk, room: PlateRoom, settled: Bool) -> Ready? {
