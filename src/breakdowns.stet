@@ -35,29 +35,19 @@ fn count_failure(edit machines: [Machine; machine_count], id: MachineId) {
   machines[id].failures_in_a_row = min(failures, other_failures + 1)
 }
 
-// Brings back a machine that a bad plate put out, if the other can't make the plates that are owed,
-// and returns it. Its failures still count, so another may put it out again. Counting those plates
-// is slow, so `count_owed` is only called if there's such a machine.
-pub fn PlateRoom.recall(
-  edit self,
-  now: Moment,
-  press_time: Moment,
-  count_owed: fn(PlateRoom) -> Int,
-) -> MachineId? {
-  if now >= press_time { return none }
-  id = try @out_for_bad_plate()
-
-  // If just one plate is owed, it's keeping no other from being made.
-  owed = count_owed(self)
-  if owed <= 1 or owed <= @full_capacity(now, press_time) { return none }
-  @machines[id].is_out = false
-  id
-}
-
 // Returns the machine that's out, if the fault may have been its last plate's and not its own.
-fn PlateRoom.out_for_bad_plate(self) -> MachineId? {
+pub fn PlateRoom.out_for_bad_plate(self) -> MachineId? {
   id = try @machines.find_where(machine => machine.is_out)
   last = @attempts.last_where(each => each.machine == id) else panic("it has failed a plate")
   is_suspect = @failures(last.plate, last.pages) >= failures_to_suspect
   if is_suspect and not @has(last.plate, last.pages) { id } else { none }
+}
+
+// Brings that machine back if the other can't make the plates that are owed, and returns true if it
+// does. Its failures still count, so another may put it out again.
+pub fn PlateRoom.recall(edit self, id: MachineId, owed: Int, now: Moment, press: Moment) -> Bool {
+  // If just one plate is owed, it's keeping no other from being made.
+  if now >= press or owed <= 1 or owed <= @full_capacity(now, press) { return false }
+  @machines[id].is_out = false
+  true
 }

@@ -258,8 +258,9 @@ pub fn Night.take_back(edit self, now: Moment) -> Bool {
 
 // A plate that keeps failing mustn't cost the others a machine that they need.
 pub fn Night.recall_machine(edit self, now: Moment) {
-  machine = @room.recall(now, @press_time, room => @schedule.owed(@desk, room)) else return
-  @news.machine_recalled(machine)
+  machine = @room.out_for_bad_plate() else return
+  plates = @schedule.owed(@desk, @room)
+  if @room.recall(machine, plates, now, @press_time) { @news.machine_recalled(machine) }
 }
 
 // Returns a plate that a free machine should start now. Pass it to `start` once it's been sent.
