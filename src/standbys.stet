@@ -1,104 +1,134 @@
-// Chooses the standby for a late story.
+// Gives standbys to late stories, and frees those that other stories need.
 part of desk
 
-// Taking the longest standby that fits leaves the least blank paper. It also leaves the shorter
-// ones, which fit wherever it would have, so no choice could serve the other late stories better.
-fn Desk.longest_standby(self, slot: Slot) -> Size? {
-  claim (result is not none) == @standbys.any(standby => fits(standby, slot))
-  claim if result is some(best) { best < @standbys.size and fits(@standbys[best], slot) }
-
-  claim if result is some(best) {
-    every other in @standbys {
-      other.lines.size <= @standbys[best].lines.size or other.lines.size > room(slot.spaces)
+// Returns the stories to replace so that these pages are settled, or none if the standbys can't do
+// that. A story that they only point to is left out if those before it leave no standby that fits.
+pub fn Desk.to_replace_for(self, numbers: [Int]) -> List<Size>? {
+  var lengths = @standbys.map(standby => standby.lines.size).sorted(), late = List<Size>()
+  for at in @awaited_by(numbers) {
+    limit = room(@places[at].slot.spaces)
+    if lengths.find_last_where(length => length <= limit) is some(longest) {
+      _ = lengths.remove(longest)
+      late.push(at)
+    } else if @places[at].is_on(numbers) {
+      return none
     }
   }
 
-  limit = room(slot.spaces)
-  longest = try @standbys.map(standby => standby.lines.size).filter(size => size <= limit).max()
-  @standbys.find_where(standby => standby.lines.size == longest)
+  late
 }
 
-// The unused standbys that fit some amount of room, beside the stories with no more room than that.
-data Level {
-  lines: Int,
-  shortage: Int,   // how many more awaited stories there are than standbys
-  left_over: Int,  // how many more standbys there are than stories that are being replaced now
-}
-
-// The standby fits no awaited story that has less room than this slot.
-spec fn is_uncontested(standby: Story, slot: Slot, desk: Desk) -> Bool {
-  every place in desk.places {
-    place.story is not none
-      or not (standby.lines.size <= room(place.slot.spaces) < room(slot.spaces))
+// Gives an awaited story's place to a standby. Returns false if none of them fits. `along_with`
+// has any other stories that are being replaced now.
+pub fn Desk.replace(edit self, at: Size, along_with: Set<Name> = Set()) -> Bool {
+  require at < @places.size and @places[at].is_awaited()
+  claim result == old @standbys.any(standby => fits(standby, @places[at].slot))
+  claim if result {
+    @places[at].slot == (old @places)[at].slot
+      and @places[at].story is some(standby)
+      and standby.name != @places[at].slot.story
+      and (any used, each in old @standbys {
+        each == standby and @standbys == (old @standbys).without(used)
+      })
+      and holds_story(@places[at].legs, standby, @places[at].slot.spaces)
+  } else {
+    identical(self, old self)
   }
-}
 
-// Returns true if a story can take this standby, which fits it, and leave the others no worse off
-// than if it took the longest. Those in `along_with` are late too, and any of the rest may be.
-fn Desk.can_spare(self, standby: Story, slot: Slot, along_with: Set<Name>) -> Bool {
-  claim if is_uncontested(standby, slot, self) { result }
-  claim if result { is_spare(standby, slot, self, along_with) }
+  claim @places.size == old @places.size
+  claim every other, place in @places { other == at or place == (old @places)[other] }
 
-  lengths = @standbys.map(each => each.lines.size)
-  limit = room(slot.spaces)
-  if not lengths.any(length => standby.lines.size < length <= limit) { return true }
+  // It gets the standby that it names, if that fits it and no awaited story with less room.
+  spec slot = (old @places)[at].slot
+  claim every own in old @standbys {
+    if names(slot, own) and fits(own, slot) and is_uncontested(own, slot, old self) {
+      @places[at].story == own
+    }
+  }
 
-  levels = @levels(slot, along_with)
-  not levels.any(level => standby.lines.size <= level.lines < limit and may_need_all(level, levels))
-}
-
-// Returns a level for each amount of room that an awaited story has.
-fn Desk.levels(self, slot: Slot, along_with: Set<Name>) -> List<Level> {
-  claim every level in result {
-    level.shortage == shortage(self, level.lines)
-      and level.left_over == left_over(self, slot, along_with, level.lines)
-      and any place in @places {
-        place.story is none and room(place.slot.spaces) == level.lines
+  // Failing that, it gets the longest that no awaited story names, on the same terms.
+  claim if @places[at].story is some(given) and not names(slot, given) {
+    every other in old @standbys {
+      if is_longest_unnamed(other, slot, old self) and is_uncontested(other, slot, old self) {
+        is_longest_unnamed(given, slot, old self)
       }
-  }
-
-  claim every place in @places {
-    if place.story is none {
-      any level in result { level.lines == room(place.slot.spaces) }
     }
   }
 
-  lengths = @standbys.map(each => each.lines.size)
-  rooms = @rooms_awaited(_ => true)
-  late_rooms = @rooms_awaited(story => story == slot.story or along_with.has(story))
-  var levels = List<Level>()
-  for lines in Set.of(rooms).keys() {
-    fitting = lengths.count(each => each <= lines)
-    level = Level {
-      lines,
-      shortage: rooms.count(each => each <= lines) - fitting,
-      left_over: fitting - late_rooms.count(each => each <= lines),
+  // If no awaited story names a standby, it gets the longest that fits.
+  claim if @places[at].story is some(given)
+      and every each in old @standbys { not is_named(each, old self) } {
+    every other in old @standbys {
+      not (given.lines.size < other.lines.size <= room(slot.spaces))
     }
-
-    prove level.shortage == shortage(self, lines)
-    prove level.left_over == left_over(self, slot, along_with, lines)
-    levels.push(level)
   }
 
-  levels
+  // Whichever other stories turn out to be late, if there were standbys enough, there still are.
+  claim every late: Set<Name> {
+    if late.has(slot.story) and late.has_all(along_with) and has_enough(old self, late) {
+      result and has_enough(self, late)
+    }
+  }
+
+  prove every late: Set<Name> {
+    if late.has(slot.story) and has_enough(self, late) {
+      0 < demand(self, late, room(slot.spaces)) <= supply(self, room(slot.spaces))
+    }
+  }
+
+  chosen = @choose_standby(@places[at], along_with) else return false
+  standby = @standbys.remove(chosen)
+  @places[at].fill(standby)
+  prove every late: Set<Name> {
+    if late.has(slot.story) and late.has_all(along_with) and has_enough(old self, late) {
+      has_enough(self, late)
+    }
+  } by {
+    enough_are_left(old self, self, at, chosen, along_with, late)
+  }
+
+  true
 }
 
-fn Desk.rooms_awaited(self, is_wanted: fn(Name) -> Bool) -> List<Int> {
-  @places
-    .filter(place => place.is_awaited() and is_wanted(place.slot.story))
-    .map(place => room(place.slot.spaces))
+// Replaces these awaited stories, first those that can have the standbys that they name. Returns
+// false, perhaps partway, if they can't have one each.
+pub fn Desk.replace_all(edit self, late: [Size]) -> Bool {
+  claim only_fills_gaps(old self, self)
+  claim if result { late.all(at => @places[at].story is not none) }
+
+  // Whichever other stories turn out to be late, if there were standbys enough, there still are.
+  claim every all_late: Set<Name> {
+    if late.all(at => all_late.has((old @places)[at].slot.story))
+        and has_enough(old self, all_late) {
+      result and has_enough(self, all_late)
+    }
+  }
+
+  together = Set.of(late.map(at => @places[at].slot.story))
+  for at in late {
+    if @own_standby(@places[at], together) is not none and not @replace(at, together) {
+      return false
+    }
+  }
+
+  for at in late {
+    if @places[at].is_awaited() and not @replace(at, together) { return false }
+  }
+
+  true
 }
 
-// The awaited stories with this much room or less could use up every standby that fits it, and the
-// stories with more room that are being replaced now can do without those.
-fn may_need_all(level: Level, levels: [Level]) -> Bool {
-  level.shortage >= 0 and levels.all(other => {
-    if other.lines <= level.lines {
-      other.shortage <= level.shortage
-    } else {
-      other.left_over >= level.left_over
-    }
-  })
+fn Desk.choose_standby(self, place: Place, along_with: Set<Name>) -> Size? {
+  claim (result is not none) == @standbys.any(standby => fits(standby, place.slot))
+  claim if result is some(chosen) {
+    chosen < @standbys.size
+      and fits(@standbys[chosen], place.slot)
+      and is_spare(@standbys[chosen], place.slot, self, along_with)
+  }
+
+  @own_standby(place, along_with)
+    else @unnamed_standby(place.slot, along_with)
+    else @longest_standby(place.slot)
 }
 
 // Returns the standby that a story names, if that's unused, fits and can be spared.
@@ -157,134 +187,58 @@ spec fn is_named(standby: Story, desk: Desk) -> Bool {
   any place in desk.places { place.story is none and names(place.slot, standby) }
 }
 
-fn Desk.choose_standby(self, place: Place, along_with: Set<Name>) -> Size? {
-  claim (result is not none) == @standbys.any(standby => fits(standby, place.slot))
-  claim if result is some(chosen) {
-    chosen < @standbys.size
-      and fits(@standbys[chosen], place.slot)
-      and is_spare(@standbys[chosen], place.slot, self, along_with)
-  }
+// Taking the longest standby that fits leaves the least blank paper. It also leaves the shorter
+// ones, which fit wherever it would have, so no choice could serve the other late stories better.
+fn Desk.longest_standby(self, slot: Slot) -> Size? {
+  claim (result is not none) == @standbys.any(standby => fits(standby, slot))
+  claim if result is some(best) { best < @standbys.size and fits(@standbys[best], slot) }
 
-  @own_standby(place, along_with)
-    else @unnamed_standby(place.slot, along_with)
-    else @longest_standby(place.slot)
-}
-
-// The rest of this file shows that no choice leaves late stories short of standbys.
-spec fn supply(desk: Desk, lines: Int) -> Int {
-  desk.standbys.count(unused => unused.lines.size <= lines)
-}
-
-spec fn demand(desk: Desk, late: Set<Name>, lines: Int) -> Int {
-  desk.places.count(
-    place => place.story is none and late.has(place.slot.story) and room(place.slot.spaces) <= lines
-  )
-}
-
-// However little room they have, there are as many unused standbys that short as there are of these
-// awaited stories, so they can have a fitting standby each.
-spec fn has_enough(desk: Desk, late: Set<Name>) -> Bool {
-  every lines: Int { demand(desk, late, lines) <= supply(desk, lines) }
-}
-
-spec fn left_over(desk: Desk, slot: Slot, along_with: Set<Name>, lines: Int) -> Int {
-  supply(desk, lines) - desk.places.count(place => {
-    place.story is none
-      and (place.slot.story == slot.story or along_with.has(place.slot.story))
-      and room(place.slot.spaces) <= lines
-  })
-}
-
-// This is `may_need_all`, for the proofs.
-spec fn is_tight(lines: Int, desk: Desk, slot: Slot, along_with: Set<Name>) -> Bool {
-  shortage(desk, lines) >= 0 and every other: Int {
-    if other <= lines {
-      shortage(desk, other) <= shortage(desk, lines)
-    } else {
-      left_over(desk, slot, along_with, other) >= left_over(desk, slot, along_with, lines)
+  claim if result is some(best) {
+    every other in @standbys {
+      other.lines.size <= @standbys[best].lines.size or other.lines.size > room(slot.spaces)
     }
   }
-}
 
-spec fn is_spare(standby: Story, slot: Slot, desk: Desk, along_with: Set<Name>) -> Bool {
-  (every other in desk.standbys {
-    not (standby.lines.size < other.lines.size <= room(slot.spaces))
-  })
-    or every place in desk.places {
-      if place.story is none and standby.lines.size <= room(place.slot.spaces) < room(slot.spaces) {
-        not is_tight(room(place.slot.spaces), desk, slot, along_with)
-      }
-    }
-}
-
-// If the late stories have enough standbys and none over for this much room, then it's tight.
-proof fn none_over_is_tight(
-  desk: Desk,
-  slot: Slot,
-  along_with: Set<Name>,
-  late: Set<Name>,
-  lines: Int,
-) {
-  require late.has(slot.story) and late.has_all(along_with) and has_enough(desk, late)
-  require demand(desk, late, lines) == supply(desk, lines)
-  claim is_tight(lines, desk, slot, along_with)
-}
-
-// For each smaller room that a spare standby fits, the late stories have a standby over.
-proof fn one_is_over(
-  desk: Desk,
-  at: Size,
-  standby: Story,
-  along_with: Set<Name>,
-  late: Set<Name>,
-  lines: Int,
-) {
-  require at < desk.places.size and desk.places[at].story is none and desk.standbys.has(standby)
-  require late.has(desk.places[at].slot.story) and late.has_all(along_with)
-  require has_enough(desk, late) and is_spare(standby, desk.places[at].slot, desk, along_with)
-  require standby.lines.size <= lines < room(desk.places[at].slot.spaces)
-  claim demand(desk, late, lines) < supply(desk, lines)
-  decreases lines
-
-  slot = desk.places[at].slot
   limit = room(slot.spaces)
-  if every other in desk.standbys { not (standby.lines.size < other.lines.size <= limit) } {
-    prove demand(desk, late, lines) < demand(desk, late, limit)
-  } else if any place in desk.places { place.story is none and room(place.slot.spaces) == lines } {
-    if demand(desk, late, lines) == supply(desk, lines) {
-      none_over_is_tight(desk, slot, along_with, late, lines)
-    }
-  } else {
-    prove demand(desk, late, lines) == demand(desk, late, lines - 1)
-    if lines > standby.lines.size { one_is_over(desk, at, standby, along_with, late, lines - 1) }
-  }
+  longest = try @standbys.map(standby => standby.lines.size).filter(size => size <= limit).max()
+  @standbys.find_where(standby => standby.lines.size == longest)
 }
 
-proof fn enough_are_left(
-  before: Desk,
-  after: Desk,
-  at: Size,
-  used: Size,
-  along_with: Set<Name>,
-  late: Set<Name>,
-) {
-  require at < before.places.size and after.places.size == before.places.size
-  require used < before.standbys.size and after.standbys == before.standbys.without(used)
-  require before.places[at].story is none and after.places[at].story is not none
-  require every other, place in after.places { other == at or place == before.places[other] }
-  require is_spare(before.standbys[used], before.places[at].slot, before, along_with)
-  require late.has(before.places[at].slot.story) and late.has_all(along_with)
-  require has_enough(before, late)
-  claim has_enough(after, late)
+// Returns the replaced stories whose standbys another story needs, in the plan's order.
+pub fn Desk.holding_up_others(self) -> List<Size> {
+  claim every at in result {
+    at < @places.size
+      and @places[at].is_replaced()
+      and @places[at].story is some(standby)
+      and is_needed(standby, self)
+  }
 
-  standby = before.standbys[used]
-  limit = room(before.places[at].slot.spaces)
-  prove after.places == before.places.with_item_at(at, after.places[at])
-
-  // Rooms that the standby doesn't fit lose nothing, and rooms as large as the story's lose both.
-  prove every lines: Int { demand(after, late, lines) <= supply(after, lines) } by {
-    if standby.lines.size <= lines < limit {
-      one_is_over(before, at, standby, along_with, late, lines)
+  if not @places.any(place => place.is_replaced()) { return [] }
+  limit = @longest_needed()
+  var found = List<Size>()
+  for at, place in @places {
+    if place.is_replaced() and place.story is some(standby) and standby.lines.size <= limit {
+      found.push(at)
     }
   }
+
+  found
+}
+
+pub spec fn gains_just(standby: Story, before: [Story], after: [Story]) -> Bool {
+  any at, each in after { each == standby and after.without(at) == before }
+}
+
+// Gives a replaced story its place again, and returns the standby, which is now unused. That goes
+// back where the plan lists it, since the first listed of equal ones is given out first.
+pub fn Desk.take_back(edit self, at: Size, story: Story) -> Story {
+  require at < @places.size and story.name == @places[at].slot.story
+  proved require @places[at].is_replaced() and fits(story, @places[at].slot)
+  claim @places[at].story == story and (old @places)[at].story == result
+  claim gains_just(result, old @standbys, @standbys)
+
+  standby = copy @places[at].story else panic("a replaced story has a standby")
+  @places[at].fill(story)
+  @standbys.insert(@standbys.count(each => @ranks[each.name] < @ranks[standby.name]), standby)
+  standby
 }
