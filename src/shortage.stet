@@ -10,11 +10,13 @@ data Level {
   left_over: Int,  // how many more standbys there are than stories that are being replaced now
 }
 
-// Returns a level for each amount of room that an awaited story has.
-fn Desk.levels(self, slot: Slot, along_with: Set<Name>) -> List<Level> {
+// Returns a level for each amount of room that an awaited story has. `late_rooms` has the room of
+// each story that's being replaced now.
+fn Desk.levels(self, late_rooms: [Int] = []) -> List<Level> {
   claim every level in result {
     level.shortage == shortage(self, level.lines)
-      and level.left_over == left_over(self, slot, along_with, level.lines)
+      and level.left_over
+        == supply(self, level.lines) - late_rooms.count(each => each <= level.lines)
       and any place in @places {
         place.story is none and room(place.slot.spaces) == level.lines
       }
@@ -28,7 +30,6 @@ fn Desk.levels(self, slot: Slot, along_with: Set<Name>) -> List<Level> {
 
   lengths = @standbys.map(each => each.lines.size)
   rooms = @rooms_awaited(_ => true)
-  late_rooms = @rooms_awaited(story => story == slot.story or along_with.has(story))
   var levels = List<Level>()
   for lines in Set.of(rooms).keys() {
     fitting = lengths.count(each => each <= lines)
@@ -39,7 +40,6 @@ fn Desk.levels(self, slot: Slot, along_with: Set<Name>) -> List<Level> {
     }
 
     prove level.shortage == shortage(self, lines)
-    prove level.left_over == left_over(self, slot, along_with, lines)
     levels.push(level)
   }
 
@@ -57,27 +57,11 @@ fn Desk.rooms_awaited(self, is_wanted: fn(Name) -> Bool) -> List<Int> {
 fn Desk.longest_needed(self) -> Int {
   claim result == 0 or is_bottleneck(result, self)
 
-  rooms = @places.filter(place => place.is_awaited()).map(place => room(place.slot.spaces))
-  lengths = @standbys.map(standby => standby.lines.size)
-  var longest = 0, worst = 0
-  for at, lines in rooms {
-    invariant if worst == 0 {
-      longest == 0
-    } else {
-      worst > 0 and rooms.has(longest) and worst == shortage(self, longest)
-    }
-
-    invariant every i in 0..at {
-      shortage(self, rooms[i]) < worst
-        or (shortage(self, rooms[i]) == worst and longest <= rooms[i])
-    }
-
-    short = rooms.count(each => each <= lines) - lengths.count(each => each <= lines)
-    prove short == shortage(self, lines)
-    if short > worst or (short == worst and lines < longest) { (longest, worst) = (lines, short) }
-  }
-
-  longest
+  levels = @levels()
+  worst = levels.map(level => level.shortage).max() else return 0
+  if worst <= 0 { return 0 }
+  levels.filter(level => level.shortage == worst).map(level => level.lines).min()
+    else panic("some level has the worst shortage")
 }
 
 // Returns true if a story can take this standby, which fits it, and leave the others no worse off
@@ -90,7 +74,11 @@ fn Desk.can_spare(self, standby: Story, slot: Slot, along_with: Set<Name>) -> Bo
   limit = room(slot.spaces)
   if not lengths.any(length => standby.lines.size < length <= limit) { return true }
 
-  levels = @levels(slot, along_with)
+  levels = @levels(@rooms_awaited(story => story == slot.story or along_with.has(story)))
+  prove every level in levels {
+    level.left_over == left_over(self, slot, along_with, level.lines)
+  }
+
   not levels.any(level => standby.lines.size <= level.lines < limit and may_need_all(level, levels))
 }
 
