@@ -114,10 +114,12 @@ pub fn Desk.awaited_by(self, numbers: [Int]) -> List<Size> {
   for at, place in @places {
     if not place.is_awaited() { continue }
     is_pointed_to = place.slot.pointer is not none and numbers.has(front_page)
-    if place.is_on(numbers) or (is_pointed_to and @longest_standby(place.slot) is not none) {
-      awaited.push(at)
-    }
+    if place.is_on(numbers) or (is_pointed_to and @has_standby_for(place)) { awaited.push(at) }
   }
 
   awaited
+}
+
+fn Desk.has_standby_for(self, place: Place) -> Bool {
+  @standbys.any(standby => place.has_room_for(standby))
 }

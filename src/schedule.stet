@@ -167,7 +167,8 @@ fn Schedule.least_failed(self, desk: Desk, room: PlateRoom, settled: Bool) -> Re
 fn Schedule.settle_one(self, edit desk: Desk) -> Bool {
   waiting = @plates.reversed().filter(plate => not desk.awaited_by(plate).is_empty())
   for plate in waiting.sorted_by(plate => desk.awaited_by(plate).size) {
-    if with_standbys(copy desk, plate) is some(settled) {
+    late = desk.to_replace_for(plate) else continue
+    if with_standbys(copy desk, late) is some(settled) {
       desk = settled
       return true
     }
@@ -176,9 +177,8 @@ fn Schedule.settle_one(self, edit desk: Desk) -> Bool {
   false
 }
 
-fn with_standbys(take desk: Desk, plate: Plate) -> Desk? {
+fn with_standbys(take desk: Desk, late: [Size]) -> Desk? {
   claim if result is some(settled) { only_fills_gaps(old desk, settled) }
 
-  late = try desk.to_replace_for(plate)
   if desk.replace_all(late) { desk } else { none }
 }

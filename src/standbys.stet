@@ -4,11 +4,10 @@ part of desk
 // Returns the stories to replace so that these pages are settled, or none if the standbys can't do
 // that. A story that they only point to is left out if those before it leave no standby that fits.
 pub fn Desk.to_replace_for(self, numbers: [Int]) -> List<Size>? {
-  var lengths = @standbys.map(standby => standby.lines.size).sorted(), late = List<Size>()
+  var lengths = @lengths_on_offer(), late = List<Size>()
   for at in @awaited_by(numbers) {
-    limit = room(@places[at].slot.spaces)
-    if lengths.find_last_where(length => length <= limit) is some(longest) {
-      _ = lengths.remove(longest)
+    if longest_fitting(lengths, @places[at].slot) is some(longest) {
+      lengths[longest] = none
       late.push(at)
     } else if @places[at].is_on(numbers) {
       return none
@@ -118,6 +117,9 @@ pub fn Desk.replace_all(edit self, late: [Size]) -> Bool {
   true
 }
 
+// The last choice is the longest that fits, which leaves the least blank paper. It also leaves the
+// shorter ones, which fit wherever it would have, so no choice could serve the other stories
+// better.
 fn Desk.choose_standby(self, place: Place, along_with: Set<Name>) -> Size? {
   claim (result is not none) == @standbys.any(standby => fits(standby, place.slot))
   claim if result is some(chosen) {
@@ -128,7 +130,7 @@ fn Desk.choose_standby(self, place: Place, along_with: Set<Name>) -> Size? {
 
   @own_standby(place, along_with)
     else @unnamed_standby(place.slot, along_with)
-    else @longest_standby(place.slot)
+    else longest_fitting(@lengths_on_offer(), place.slot)
 }
 
 // Returns the standby that a story names, if that's unused, fits and can be spared.
@@ -171,10 +173,7 @@ fn Desk.unnamed_standby(self, slot: Slot, along_with: Set<Name>) -> Size? {
   }
 
   prove every standby in @standbys { named.has(standby.name) == is_named(standby, self) }
-  limit = room(slot.spaces)
-  lengths = @standbys.map(each => if named.has(each.name) { 0 } else { each.lines.size })
-  longest = try lengths.filter(length => 0 < length <= limit).max()
-  found = try lengths.find(longest)
+  found = try longest_fitting(@lengths_on_offer(named), slot)
   prove is_longest_unnamed(@standbys[found], slot, self)
   if @can_spare(@standbys[found], slot, along_with) { found } else { none }
 }
@@ -187,21 +186,41 @@ spec fn is_named(standby: Story, desk: Desk) -> Bool {
   any place in desk.places { place.story is none and names(place.slot, standby) }
 }
 
-// Taking the longest standby that fits leaves the least blank paper. It also leaves the shorter
-// ones, which fit wherever it would have, so no choice could serve the other late stories better.
-fn Desk.longest_standby(self, slot: Slot) -> Size? {
-  claim (result is not none) == @standbys.any(standby => fits(standby, slot))
-  claim if result is some(best) { best < @standbys.size and fits(@standbys[best], slot) }
+type LineCount = Int where it > 0
 
+// Returns the length of each unused standby, or none for one that's passed over.
+fn Desk.lengths_on_offer(self, passed_over: Set<Text> = Set()) -> List<LineCount?> {
+  @standbys.map(each => if passed_over.has(each.name) { none } else { each.lines.size })
+}
+
+// Returns the position of the longest that fits this slot, or the first of equal ones.
+fn longest_fitting(lengths: [LineCount?], slot: Slot) -> Size? {
+  spec space = room(slot.spaces)
+  claim (result is not none) == any each in lengths { each is some(length) and length <= space }
   claim if result is some(best) {
-    every other in @standbys {
-      other.lines.size <= @standbys[best].lines.size or other.lines.size > room(slot.spaces)
-    }
+    best < lengths.size
+      and lengths[best] is some(found)
+      and found <= space
+      and every each in lengths { not (each is some(length) and found < length <= space) }
   }
 
   limit = room(slot.spaces)
-  longest = try @standbys.map(standby => standby.lines.size).filter(size => size <= limit).max()
-  @standbys.find_where(standby => standby.lines.size == longest)
+  var best: Size? = none, longest = 0
+  for at, each in lengths {
+    invariant if best is some(found) {
+      found < at and lengths[found] == longest and longest <= limit
+    } else {
+      longest == 0
+    }
+
+    invariant every i in 0..at {
+      not (lengths[i] is some(length) and longest < length <= limit)
+    }
+
+    if each is some(length) and longest < length <= limit { (best, longest) = (at, length) }
+  }
+
+  best
 }
 
 // Returns the replaced stories whose standbys another story needs, in the plan's order.
