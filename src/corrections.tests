@@ -3,12 +3,12 @@ import random
 fn group(stories: [Size]) -> Group { Set.of(stories) }
 
 // The plate is in hand as it is now, and as it was before each of these corrections.
-fn withdrawn(stories: [Size]) -> Prospect {
-  Prospect { changed_by: group(stories), in_hand: [group([]), group(stories)] }
+fn withdrawn(stories: [Size]) -> PlateVersions {
+  PlateVersions { changed_by: group(stories), in_hand: [group([]), group(stories)] }
 }
 
-fn new_on(stories: [Size]) -> Prospect {
-  Prospect { changed_by: group(stories), in_hand: [group([])] }
+fn new_on(stories: [Size]) -> PlateVersions {
+  PlateVersions { changed_by: group(stories), in_hand: [group([])] }
 }
 
 test "with time for one plate, the first correction in the plan gets it" {
@@ -16,7 +16,7 @@ test "with time for one plate, the first correction in the plan gets it" {
 }
 
 test "withdrawals go in together, without a new correction on the same plate" {
-  plate = Prospect { ..withdrawn([1, 2]), changed_by: group([0, 1, 2]) }
+  plate = PlateVersions { ..withdrawn([1, 2]), changed_by: group([0, 1, 2]) }
   expect choose([0, 1, 2], [plate], 0) == group([1, 2])
 }
 
@@ -28,7 +28,7 @@ test "withdrawals are followed from plate to plate, however many there are" {
 }
 
 test "a withdrawal that frees a plate's time lets an earlier correction have it" {
-  not_yet_remade = Prospect { changed_by: group([1]), in_hand: [group([1])] }
+  not_yet_remade = PlateVersions { changed_by: group([1]), in_hand: [group([1])] }
   expect choose([0, 1], [new_on([0]), not_yet_remade], 1) == group([0, 1])
 }
 
@@ -38,12 +38,12 @@ fn group_of_bits(bits: Int) -> Group {
   group(List.filled_by(story_count, at => Size(at)).filter(at => (bits >> at) % 2 == 1))
 }
 
-fn random_plate(edit rng: random.Rng) -> Prospect {
+fn random_plate(edit rng: random.Rng) -> PlateVersions {
   changed_by = group_of_bits(rng.below(64))
   var in_hand =
     List.filled_by(rng.below(4), _ => changed_by.intersection(group_of_bits(rng.below(64))))
   if rng.below(4) > 0 { in_hand.push(group([])) }
-  Prospect { changed_by, in_hand }
+  PlateVersions { changed_by, in_hand }
 }
 
 test "what's chosen has time, and no more would" (seed: u64) {

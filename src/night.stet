@@ -177,17 +177,17 @@ pub fn Night.take_corrections(edit self, now: Moment) {
 
 fn Night.corrections_in_time(self, now: Moment) -> Group {
   // A correction is only left out if there's no time for it now, whatever there was before.
-  spec prospects = @schedule.prospects(@waiting_legs(), @desk, @room)
+  spec versions = @schedule.plate_versions(@waiting_legs(), @desk, @room)
   claim every at, latest in @latest {
     if latest.waiting is not none and not result.has(at) {
-      owed(prospects, adding(at, result))
-        > max(@schedule.safe_capacity_if_idle(@room, now), owed(prospects, result))
+      owed(versions, adding(at, result))
+        > max(@schedule.safe_capacity_if_idle(@room, now), owed(versions, result))
     }
   }
 
   waiting = @waiting_legs()
   if waiting.is_empty() { return Group() }
-  plates = @schedule.prospects(waiting, @desk, @room)
+  plates = @schedule.plate_versions(waiting, @desk, @room)
   corrections.choose(waiting.keys(), plates, @schedule.safe_capacity_if_idle(@room, now))
 }
 

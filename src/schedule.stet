@@ -4,7 +4,7 @@
 // all that are owed, late stories are waited for. Once a free machine can't be left idle, just
 // enough of them are replaced to give it one plate, and the others get a little longer. A
 // plate that has failed goes behind the others, so that one bad plate can't hold them up.
-import ./corrections { Prospect }
+import ./corrections { Group, PlateVersions }
 import ./desk { Desk, only_fills_gaps }
 import ./legs { Leg }
 import ./pages { Page, carry }
@@ -38,26 +38,38 @@ pub fn Schedule.owed(self, desk: Desk, room: PlateRoom) -> Int {
   owed
 }
 
-// Returns what each plate could become, given the legs of the corrections that are waiting.
-pub fn Schedule.prospects(
+// Returns what the search in corrections.stet has to know of each plate. `waiting` has the legs of
+// each waiting correction, by its story's position in the plan.
+pub fn Schedule.plate_versions(
   self,
   waiting: Map<Size, List<Leg>>,
   desk: Desk,
   room: PlateRoom,
-) -> List<Prospect> {
+) -> List<PlateVersions> {
   List.filled_by(@plates.size, plate => {
-    if not @is_settled(plate, desk) { return Prospect {} }
+    if not @is_settled(plate, desk) { return PlateVersions {} }
     pages = desk.pages(@plates[plate]) else panic("a settled plate has all of its stories")
     changed_by = Set.of(waiting.keys()).filter(at => not carry(pages, waiting[at]))
     in_hand = room.attempts.filter_map(attempt => {
       if not attempt.is_in_hand(plate) { return none }
-      group = changed_by.filter(at => carry(attempt.pages, waiting[at]))
-      legs = group.keys().flat_map(at => waiting[at])
-      if pages.map(page => page.with_legs(legs)) == attempt.pages { group } else { none }
+      group_that_gives(attempt.pages, pages, changed_by, waiting)
     })
 
-    Prospect { changed_by, in_hand }
+    PlateVersions { changed_by, in_hand }
   })
+}
+
+// Returns those of the candidates that would turn the current pages into this version of them, or
+// none if no group would.
+fn group_that_gives(
+  version: [Page],
+  current: [Page],
+  candidates: Group,
+  waiting: Map<Size, List<Leg>>,
+) -> Group? {
+  group = candidates.filter(at => carry(version, waiting[at]))
+  legs = group.keys().flat_map(at => waiting[at])
+  if current.map(page => page.with_legs(legs)) == version { group } else { none }
 }
 
 // Returns how many more would be owed, if a replaced story were taken back. No plate has had that
