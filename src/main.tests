@@ -8,9 +8,6 @@ import server/scenarios {
 }
 import ./samples { copy_of, plan_json }
 
-// The plates are due at 60 s.
-const tonight = "news --press 65s --machine platesetter --out out"
-
 with scenarios
 
 fn in_newsroom(scene: fn()) {
@@ -22,8 +19,28 @@ fn in_newsroom(scene: fn()) {
     ("news/standby/clock.txt", clock),
   ]
 
-  Exec.register("platesetter", Script { steps: [:sleep(9s)] })
+  machines_take(9s)
   scenarios.run(main, autostart: false, files: files, scene)
+}
+
+fn command_line(press: Str, machine: Str) -> Text {
+  "news --press {press} --machine {machine} --out out"
+}
+
+fn start_night(press: Str = "65s") -> HostProcess {
+  start_command(command_line(press, "platesetter"))
+}
+
+fn run_night(press: Str = "65s", machine: Str = "platesetter") -> CommandResult {
+  run_command(command_line(press, machine))
+}
+
+fn wait_until_told(process: HostProcess, news: Str, limit: Duration = 10s) {
+  expect becomes_true(limit, () => process.stderr().contains(news))
+}
+
+fn machines_take(time: Duration) {
+  Exec.register("platesetter", Script { steps: [:sleep(time)] })
 }
 
 fn file(names: [Str]) {
@@ -40,7 +57,7 @@ fn refusal(reason: Str) -> CommandResult {
 test "with all the copy in, both machines work at once and nothing is wasted" {
   in_newsroom(() => {
     file(["budget", "flood", "match"])
-    process = start_command(tonight)
+    process = start_night()
     expect process.wait_for_exit(20s) == 0
     expect process.stdout() == contents("out/report.txt")
     expect process.stdout()
@@ -58,7 +75,7 @@ test "a story runs if it comes just before the last safe moment, and not after" 
   in_newsroom(() => {
     file(["budget", "flood"])
     is_in_time = each(true, false)
-    process = start_command(tonight)
+    process = start_night()
     wait(if is_in_time { 49s } else { 51s })
     file(["match"])
     expect process.wait_for_exit(11s) == 0
@@ -71,9 +88,9 @@ test "a story runs if it comes just before the last safe moment, and not after" 
 
 // The last plate is then made at 18.2 s, between two regular looks at the copy.
 fn start_with_slower_machines() -> HostProcess {
-  Exec.register("slower", Script { steps: [:sleep(9.1s)] })
+  machines_take(9.1s)
   file(["budget", "flood", "match"])
-  start_command(tonight.replace("platesetter", "slower"))
+  start_night()
 }
 
 test "a correction that's saved while the last plate is finishing is printed" {
@@ -105,7 +122,7 @@ test "a signal that cuts short the last look at the copy stops the release" {
 
 test "a story that comes while another plate's file is being saved isn't replaced" {
   in_newsroom(() => {
-    process = start_command(tonight)
+    process = start_night()
     wait(39s)
     file(["budget", "flood"])
     set_disk_fault(:slow(1s))
@@ -122,7 +139,7 @@ test "a story whose file hangs is late, and doesn't hold up the night" {
   in_newsroom(() => {
     file(["budget", "flood", "match"])
     set_disk_fault(:stalled("news/copy/match.txt"))
-    process = start_command(tonight)
+    process = start_night()
     expect process.wait_for_exit(65s) == 0
     expect process.stdout().contains("clock (standby for match)")
     expect process.stdout().contains("held over:\n  match: the copy can't be read")
@@ -134,7 +151,7 @@ fn start_and_hang(after: Duration) -> HostProcess {
   write_file("news/plan.json", plan_json.replace(`"spare_seconds": 5`, `"spare_seconds": 15`))
   file(["budget", "flood"])
   write_file("news/copy/match.txt", "Cup final")
-  process = start_command(tonight.replace("65s", "75s"))
+  process = start_night("75s")
   wait(after)
   set_disk_fault(:stalled(each("news/copy/budget.txt", "news/copy/match.txt", "news/copy")))
   process
@@ -163,7 +180,7 @@ test "whatever copy hangs, a signal ends the night with a report" {
 test "a last plate that's made in time counts, though the copy was being read at press time" {
   in_newsroom(() => {
     file(["budget", "flood", "match"])
-    process = start_command(tonight.replace("65s", "18.3s"))
+    process = start_night("18.3s")
     wait(17.6s)
     set_disk_fault(:stalled("news/copy/budget.txt"))
     wait(0.9s)
@@ -176,7 +193,7 @@ test "a last plate that's made in time counts, though the copy was being read at
 // The last plate is made at 18 s. The first look at the copy after `from` takes a second.
 fn start_with_slow_look(from: Duration, press: Duration) -> HostProcess {
   file(["budget", "flood", "match"])
-  process = start_command(tonight.replace("65s", "{press.ms()}ms"))
+  process = start_night("{press.ms()}ms")
   wait(from)
   set_disk_fault(:stalled("news/copy/budget.txt"))
   process
@@ -212,19 +229,19 @@ test "press time waits for one more look at the copy at most, and no plate is st
 test "a plate that's made just after press time is too late" {
   in_newsroom(() => {
     file(["budget", "flood", "match"])
-    expect run_command(tonight.replace("65s", "17.9s")).exit_code == 1
+    expect run_night("17.9s").exit_code == 1
   })
 }
 
 test "with no spare time and machines that take all of theirs, the edition makes press time" {
   in_newsroom(() => {
     write_file("news/plan.json", plan_json.replace(`"spare_seconds": 5`, `"spare_seconds": 0`))
-    Exec.register("slowest", Script { steps: [:sleep(10s)] })
+    machines_take(10s)
     file(["budget", "flood"])
 
     // The last safe moment may fall anywhere between two looks at the clock.
     press = 30s + 25ms * each(0..21)
-    result = run_command("news --press {press.ms()}ms --machine slowest --out out")
+    result = run_night("{press.ms()}ms")
     expect result.exit_code == 0 and result.stdout.contains("clock (standby for match)")
   })
 }
@@ -233,7 +250,7 @@ test "a correction runs if there's time to remake its plate, and is reported if 
   in_newsroom(() => {
     file(["budget", "flood"])
     is_in_time = each(true, false)
-    process = start_command(tonight)
+    process = start_night()
     wait(if is_in_time { 39s } else { 51s })
     write_file("news/copy/flood.txt", copy_of("flood", 4).replace("flood 2", "flood two"))
     expect process.wait_for_exit(21s) == 0
@@ -245,7 +262,7 @@ test "a correction runs if there's time to remake its plate, and is reported if 
 test "a correction is too late even for an idle machine, if it couldn't finish in time" {
   in_newsroom(() => {
     file(["budget", "flood"])
-    process = start_command(tonight)
+    process = start_night()
     wait(45s)
     file(["match"])
     wait(6s)
@@ -257,9 +274,9 @@ test "a correction is too late even for an idle machine, if it couldn't finish i
 
 test "a correction that had no time at first runs once quick machines have made some" {
   in_newsroom(() => {
-    Exec.register("quick", Script { steps: [:sleep(2s)] })
+    machines_take(2s)
     file(["budget", "flood", "match"])
-    process = start_command("news --press 30s --machine quick --out out")
+    process = start_night("30s")
     wait(1s)
     write_file("news/copy/budget.txt", copy_of("budget", 3))
     write_file("news/copy/flood.txt", copy_of("flood", 4).replace("flood 2", "flood two"))
@@ -273,14 +290,14 @@ test "a correction that had no time at first runs once quick machines have made 
 test "press time can be given in any zone" {
   in_newsroom(() => {
     press = time.format(Clock.now() + 2h + 65s).replace("Z", "+02:00")
-    process = start_command(tonight.replace("65s", press))
+    process = start_night(press)
     expect process.wait_for_exit(64s) is none and process.wait_for_exit(2s) == 1
   })
 }
 
 test "without a standby for a late story, nothing is released" {
   in_newsroom(() => {
-    process = start_command(tonight)
+    process = start_night()
     expect process.wait_for_exit(64s) is none and process.wait_for_exit(2s) == 1
     expect process.stdout().starts_with("The Courier is NOT released: press time has come.")
     expect read_file("out/edition.txt") is none
@@ -289,16 +306,14 @@ test "without a standby for a late story, nothing is released" {
 
 test "a night doesn't begin with a bad time, plan, standby or folder" {
   in_newsroom(() => {
-    expect run_command(tonight.replace("65s", "soon"))
-      == refusal("--press must be like 2027-01-08T23:30:00+01:00 or 90m")
-    expect run_command(tonight.replace("65s", "2001-01-01T00:00:00Z"))
-      == refusal("press time has passed")
+    expect run_night("soon") == refusal("--press must be like 2027-01-08T23:30:00+01:00 or 90m")
+    expect run_night("2001-01-01T00:00:00Z") == refusal("press time has passed")
     write_file("out/report.txt", "last night's")
-    expect run_command(tonight) == refusal("--out must be a new or empty folder")
+    expect run_night() == refusal("--out must be a new or empty folder")
     write_file("news/standby/clock.txt", "Town clock")
-    expect run_command(tonight) == refusal("standby/clock.txt: the copy doesn't end with ENDS")
+    expect run_night() == refusal("standby/clock.txt: the copy doesn't end with ENDS")
     write_file("news/plan.json", plan_json.replace("[2, 3]", "[2]"))
-    expect run_command(tonight) == refusal("plan.json: page 3 is on no plate")
+    expect run_night() == refusal("plan.json: page 3 is on no plate")
     expect Exec.calls.all(call => call[0] != "platesetter")
   })
 }
@@ -306,7 +321,7 @@ test "a night doesn't begin with a bad time, plan, standby or folder" {
 test "a signal stops the machines, and the report says what was left" {
   in_newsroom(() => {
     file(["budget", "flood", "match"])
-    process = start_command(tonight)
+    process = start_night()
     wait(12s)
     process.signal(:term)
     expect process.wait_for_exit(3s) == 143
@@ -326,7 +341,7 @@ test "a plate that's spoiled or stuck is made again" {
     )
 
     Exec.register("platesetter", script, ["./out/plates/plate-2-try-1.txt"])
-    result = run_command(tonight)
+    result = run_night()
     expect result.exit_code == 0 and result.stdout.contains("plate-2-try-2: pages 2, 3")
     expect result.stdout.ends_with("wasted:\n  plate-2-try-1: machine 2 spoiled it: {reason}\n")
   })
@@ -336,10 +351,8 @@ test "a slow plate is kept if it takes less than twice its time, and is then tol
   in_newsroom(() => {
     file(["budget", "flood", "match"])
     time_taken = each(19.5s, 20.5s)
-    Exec.register("platesetter", Script { steps: [:sleep(time_taken)] }, [
-      "./out/plates/plate-2-try-1.txt",
-    ])
-    result = run_command(tonight)
+    on_try(2, 1, time_taken)
+    result = run_night()
     expect result.exit_code == 0
     expect result.stdout.contains("plate-2-try-1: pages 2, 3") == (time_taken < 20s)
   })
@@ -348,8 +361,8 @@ test "a slow plate is kept if it takes less than twice its time, and is then tol
 test "a machine that fails at once gets no other plate until that one's time is up" {
   in_newsroom(() => {
     file(["budget", "flood", "match"])
-    Exec.register("jammed", Script { code: 1 })
-    process = start_command(tonight.replace("platesetter", "jammed"))
+    Exec.register("platesetter", Script { code: 1 })
+    process = start_night()
     wait(0.2s)
     expect process.stderr().count(" starts ") == 2  // Neither machine waits for the next look.
     wait(9.5s)
@@ -362,7 +375,7 @@ test "a machine that fails at once gets no other plate until that one's time is 
 test "machines that can't be started waste no plates, and nothing is released" {
   in_newsroom(() => {
     Exec.only_scripts = true
-    process = start_command(tonight)
+    process = start_night()
     wait(1s)
     Exec.scripts = []  // The program is removed or broken after the night has begun.
     if each(true, false) { Exec.register("platesetter", Script { runnable: false }) }
@@ -377,7 +390,7 @@ test "with a machine out, late stories are replaced sooner, and the edition is s
   in_newsroom(() => {
     file(["budget", "flood"])
     Exec.register("platesetter", Script { code: 1 }, ["2"])
-    process = start_command(tonight.replace("65s", "105s"))
+    process = start_night("105s")
     wait(30s)
     write_file("news/copy/flood.txt", copy_of("flood", 3))
     write_file("news/copy/budget.txt", copy_of("budget", 3))
@@ -389,7 +402,7 @@ test "with a machine out, late stories are replaced sooner, and the edition is s
 
 test "a plate file that can't be written is tried again" {
   in_newsroom(() => {
-    process = start_command(tonight)
+    process = start_night()
     wait(1s)
     file(["budget", "flood", "match"])
     set_disk_fault(:full)
@@ -403,7 +416,7 @@ test "a plate file that can't be written is tried again" {
 test "of two runs with one output folder, one makes the plates" {
   in_newsroom(() => {
     file(["budget", "flood", "match"])
-    results = simulate(only: [], () => tasks.map_index(2, _ => run_command(tonight)))
+    results = simulate(only: [], () => tasks.map_index(2, _ => run_night()))
     expect results.map(result => result.exit_code).sorted() == [0, 2]
   })
 }
@@ -412,7 +425,7 @@ test "whatever fails, a released edition is the one on the plates that the repor
   set_time_limit(120s)
   in_newsroom(() => {
     file(["budget", "flood"])
-    result = simulate(() => run_command(tonight.replace("65s", "30s")))
+    result = simulate(() => run_night("30s"))
     if result.exit_code == 0 { expect result.stdout.starts_with("The Courier is released.") }
     if not result.stdout.starts_with("The Courier is released.") { return }
 
@@ -470,7 +483,7 @@ test "an earlier ENDS isn't printed, and takes up no room" {
   in_small_newsroom(one_story_plan, () => {
     rest = each("ENDS\nThe bridge is shut.\n\nENDS\n", "\nThe bridge is shut.\n\nENDS\n\nENDS\n")
     write_file("news/copy/flood.txt", "Flood warning\n\nThe river peaks tonight.\n{rest}")
-    result = run_command(tonight.replace("65s", "4s"))
+    result = run_night("4s")
     expect result.exit_code == 0 and result.stdout == one_story_report
     expect contents("out/edition.txt")
       .contains("\nFLOOD WARNING\n  The river peaks tonight.\n  The bridge is shut.\n---")
@@ -480,9 +493,9 @@ test "an earlier ENDS isn't printed, and takes up no room" {
 test "a misspelled machine is refused at the start, and leaves --out free for the next try" {
   in_small_newsroom(one_story_plan, () => {
     Exec.only_scripts = true
-    result = run_command("news --press 4s --machine ./platesettr --out out")
+    result = run_night("4s", machine: "./platesettr")
     expect result.exit_code == 2 and result.stdout == "" and result.stderr.contains("--machine")
-    expect run_command("news --press 4s --machine platesetter --out out").stdout == one_story_report
+    expect run_night("4s").stdout == one_story_report
   })
 }
 
@@ -490,7 +503,7 @@ test "a machine that was put out comes back when the other fails too, and can sa
   in_small_newsroom(one_story_plan, () => {
     Exec.register("platesetter", Script { code: 1 }, ["2"])
     for _ in 0..2 { Exec.register_once("platesetter", Script { code: 1 }, ["1"]) }
-    result = run_command(tonight.replace("65s", "7s"))
+    result = run_night("7s")
     expect result.exit_code == 0 and result.stderr.count("machine 1 is back") == 1
     expect result.stdout == one_story_report
       .replace("try-1", "try-5")
@@ -522,8 +535,8 @@ const late_stories_plan = """
 
 // The council story never comes, and the final comes just after the otters have taken its place.
 fn run_with_late_final() -> HostProcess {
-  process = start_command(tonight.replace("65s", "7s"))
-  expect becomes_true(3s, () => process.stderr().contains("final is late, so otters takes"))
+  process = start_night("7s")
+  wait_until_told(process, "final is late, so otters takes", limit: 3s)
   write_file("news/copy/final.txt", "Rovers win\n\nIt went to penalties.\n\nENDS\n")
   expect process.wait_for_exit(7s) is not none
   process
@@ -643,8 +656,8 @@ test "however many files hang, the night loses about a second, and the others ar
     one_in = each(1, 2, 99)
     is_held = List.filled_by(count, at => at % one_in == 0)
     hold_copy(is_held)
-    process = start_command(tonight.replace("65s", "3s"))
-    expect becomes_true(1.3s, () => process.stderr().contains("starts plate-1-try-1"))
+    process = start_night("3s")
+    wait_until_told(process, "starts plate-1-try-1", limit: 1.3s)
     for at in 0..count {
       expect process.stderr().contains(" s{at} is in") != is_held[at]
     }
@@ -654,7 +667,7 @@ test "however many files hang, the night loses about a second, and the others ar
 test "however long files hang, they're read once they answer" {
   in_newsroom(() => {
     hold_copy([true, true, true])
-    process = start_command(tonight.replace("65s", "1h"))
+    process = start_night("1h")
     wait(each(1.5s, 5s, 5m))
     set_disk_fault(:ok)
     expect becomes_true(0.5s, () => process.stderr().count(" is in") == 3)
@@ -694,7 +707,7 @@ test "copy is cut up to its limit, and a story's own limit overrides the plan's"
       "The team will show the cup from an open bus on Sunday.",
     ])
 
-    result = run_command(tonight.replace("65s", "4s"))
+    result = run_night("4s")
     expect result.exit_code == 0 and result.stderr.count(" is cut ") == 1
     expect result.stderr.contains("] flood is cut by 2 lines\n")
     expect contents("out/plates/plate-1-try-1.txt")
@@ -742,7 +755,7 @@ test "TRIM paragraphs go with no limit, and are put back or left in where there'
     ])
 
     write_copy("final", ["Rovers win", "It went to penalties.", "TRIM\nThe crowd was a record."])
-    result = run_command(tonight.replace("65s", "4s"))
+    result = run_night("4s")
     plate = contents("out/plates/plate-1-try-1.txt")
     expect plate.contains("tonight.\n  The bridge is shut.\n  Sandbags are at the depot.\n---")
     expect plate.contains("penalties.\n  The crowd was a record.\n---")
@@ -780,7 +793,7 @@ test "a cut can take a continuation away, and passes over a MUST paragraph" {
       "MUST\nTRIM\nHe denies the charges.",
     ])
 
-    result = run_command(tonight.replace("65s", "4s"))
+    result = run_night("4s")
     plate = contents("out/plates/plate-1-try-1.txt")
     expect plate.contains("River rising .................... page 2\n")
     expect plate.contains("See COURT, page 4\n")
@@ -820,7 +833,7 @@ test "a standby isn't cut, nor is a story that still wouldn't fit, and cuts are 
     ])
 
     write_file("news/standby/otters.txt", copy_of("otters", 3).replace("ENDS", "TRIM\nMore.\nENDS"))
-    result = run_command(tonight.replace("65s", "4s"))
+    result = run_night("4s")
     expect result.exit_code == 1 and result.stdout == """
       The Courier is NOT released: press time has come.
 
@@ -848,9 +861,9 @@ test "a standby isn't cut, nor is a story that still wouldn't fit, and cuts are 
 
 // Returns while the first plate is being made.
 fn start_first_plate(press: Str) -> HostProcess {
-  Exec.register("unhurried", Script { steps: [:sleep(0.5s)] })
-  process = start_command("news --press {press} --machine unhurried --out out")
-  expect becomes_true(1s, () => process.stderr().contains("starts plate-1-try-1"))
+  machines_take(0.5s)
+  process = start_night(press)
+  wait_until_told(process, "starts plate-1-try-1", limit: 1s)
   process
 }
 
@@ -916,7 +929,7 @@ test "with no time for a plate, the report has the cuts of the versions that are
 
 test "a night doesn't begin with a bad max_cut" {
   in_small_newsroom(one_story_plan.replace(`"flood",`, `"flood", "max_cut": -1,`), () => {
-    result = run_command(tonight)
+    result = run_night()
     expect result.exit_code == 2 and result.stdout == "" and result.stderr.contains("max_cut")
   })
 }
@@ -933,8 +946,8 @@ test "two stories are taken back when two on one plate need their standbys" {
 
   in_small_newsroom(plan_with(fields), () => {
     write_file("news/standby/clock.txt", "Clock mended\n\nIt strikes the hours again.\n\nENDS\n")
-    process = start_command(tonight.replace("65s", "7s"))
-    expect becomes_true(3s, () => process.stderr().contains("starts plate-2-try-1"))
+    process = start_night("7s")
+    wait_until_told(process, "starts plate-2-try-1", limit: 3s)
     wait(0.1s)
     write_copy("derby", ["Derby drawn", "Neither side scored."])
 
@@ -998,8 +1011,6 @@ fn as_printed(process: HostProcess) -> List<Text> {
   rest.cut_text("\n\n").0.lines().map(line => "{line.trim()}")
 }
 
-fn start_short_night() -> HostProcess { start_command(tonight.replace("65s", "4s")) }
-
 test "a story gets the standby that it names, though there's a longer one" {
   fields = """
     "plates": [[1, 2]], "standbys": ["otters", "legends"], "stories": [
@@ -1012,7 +1023,7 @@ test "a story gets the standby that it names, though there's a longer one" {
   with_three_standbys(fields, () => {
     write_copy("budget", ["Budget passed", "The vote was close."])
     write_file("news/copy/final.txt", "Rovers lead\n\nIt is 1-0 at half time.\n")
-    expect as_printed(start_short_night())
+    expect as_printed(start_night("4s"))
       == ["budget: page 1", "legends (standby for final): page 2, with a front-page pointer"]
 
     plate = contents("out/plates/plate-1-try-1.txt")
@@ -1031,7 +1042,7 @@ test "a story that's replaced first leaves the standby that another names" {
     """
 
   with_three_standbys(fields, () => {
-    expect as_printed(start_short_night())
+    expect as_printed(start_night("4s"))
       == ["legends (standby for final): page 2", "clock (standby for council): page 3"]
   })
 }
@@ -1047,8 +1058,8 @@ test "once a story is in, its standby is no longer kept for it" {
 
   with_three_standbys(fields, () => {
     write_copy("budget", ["Budget passed", "The vote was close."])
-    process = start_command(tonight.replace("65s", "6s"))
-    expect becomes_true(1s, () => process.stderr().contains("starts plate-1-try-1"))
+    process = start_night("6s")
+    wait_until_told(process, "starts plate-1-try-1", limit: 1s)
     write_copy("final", ["Rovers win", "It went to penalties."])
     expect as_printed(process)
       == ["budget: page 1", "final: page 3", "legends (standby for council): page 5"]
@@ -1064,7 +1075,7 @@ test "of two stories that name one standby, the report says which hasn't got it"
     """
 
   with_three_standbys(fields, () => {
-    process = start_short_night()
+    process = start_night("4s")
     expect process.wait_for_exit(4s) == 0 and process.stdout() == """
       The Courier is released.
 
@@ -1099,7 +1110,7 @@ test "a named standby is continued under its own name" {
   with_three_standbys(fields, () => {
     write_file("news/standby/legends.txt", "{legends}\n\nThe cup is in the museum.\n\nENDS\n")
     write_file("news/copy/final.txt", copy_of("final", 5))
-    expect as_printed(start_short_night()) == ["legends (standby for final): pages 2, 4"]
+    expect as_printed(start_night("4s")) == ["legends (standby for final): pages 2, 4"]
     expect contents("out/report.txt").contains("  final: the copy is 1 line too long\n")
 
     plate = contents("out/plates/plate-1-try-1.txt")
@@ -1117,7 +1128,7 @@ test "a named standby doesn't cost the edition, whether the plates are one or tw
     """
 
   with_three_standbys(fields, () => {
-    expect as_printed(start_short_night()) == [
+    expect as_printed(start_night("4s")) == [
       "otters (standby for final, in place of legends): page 3",
       "legends (standby for council): page 2",
     ]
@@ -1137,7 +1148,7 @@ test "a night doesn't begin with a standby that isn't listed, even if it has a f
 
   with_three_standbys(fields, () => {
     write_copy("final", ["Rovers win", "It went to penalties."])
-    expect run_command(tonight) == refusal("plan.json: the standby of final {reason}")
+    expect run_night() == refusal("plan.json: the standby of final {reason}")
   })
 }
 
@@ -1166,17 +1177,11 @@ fn with_pages(pace: Pace, pages: [List<Text>], standbys: [Text], scene: fn()) {
   })
 }
 
-fn start_night(press: Str) -> HostProcess { start_command(tonight.replace("65s", press)) }
-
 // Has either machine take this long over a try at a plate, and then exit with this code.
 fn on_try(plate: Int, number: Int, time: Duration, code: Int = 0) {
   Exec.register("platesetter", Script { steps: [:sleep(time)], code }, [
     "./out/plates/plate-{plate}-try-{number}.txt",
   ])
-}
-
-fn wait_until_told(process: HostProcess, news: Str) {
-  expect becomes_true(10s, () => process.stderr().contains(news))
 }
 
 // The machines refuse plate 1 until its story is corrected.
@@ -1263,7 +1268,7 @@ test "a machine that a refused plate has put out comes back, if the other plates
   pages = List.filled_by(11, at => List.filled(1, if at == 0 { "fire" } else { "late{at}" }))
   standbys = List.filled_by(10, at => "standby{at}")
   with_pages(Pace { plate_seconds: 2, spare_seconds: 5 }, pages, standbys, () => {
-    Exec.register("platesetter", Script { steps: [:sleep(2s)] })
+    machines_take(2s)
     write_fire(is_corrected: false)
     process = start_night("20s")
     wait_until_told(process, "machine 1 is out for the night")
@@ -1288,7 +1293,7 @@ test "once a machine has failed, late stories are replaced in time for the other
     Pace { plate_seconds: 1, spare_seconds: 0 },
     ["vote", "play", "derby", "final"],
     () => {
-      Exec.register("platesetter", Script { steps: [:sleep(each(0.75s, 0.99s))] })
+      machines_take(each(0.75s, 0.99s))
       Exec.register("platesetter", Script { code: 1 }, ["2"])
       on_try(1, 1, 0.3s)
       on_try(2, 2, 0.3s)
