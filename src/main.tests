@@ -1,4 +1,4 @@
-// These tests run the real main on a simulated machine, where a plate takes 9 s.
+// These tests run the real main on a simulated computer. Each begins with `in_newsroom`.
 import exec { Script }
 import file_details
 import json
@@ -10,17 +10,79 @@ import ./samples { copy_of, plan_json }
 
 with scenarios
 
-fn in_newsroom(scene: fn()) {
-  otters = copy_of("otters", 6)
-  clock = copy_of("clock", 3)
-  files: [(Str, [u8])] = [
-    ("news/plan.json", plan_json),
-    ("news/standby/otters.txt", otters),
-    ("news/standby/clock.txt", clock),
-  ]
+// A story's or a standby's file.
+data Article { name: Text, text: Text }
 
-  machines_take(9s)
+// What's in the newsroom when a test begins.
+data Paper {
+  plan: Text,
+  standbys: List<Article> = [],
+  filed: List<Article> = [],
+  machine_time: Duration = 0s,  // how long the machines really take over a plate
+}
+
+fn in_newsroom(paper: Paper, scene: fn()) {
+  articles = paper.standbys.map(each => ("news/standby/{each.name}.txt", each.text))
+    + paper.filed.map(each => ("news/copy/{each.name}.txt", each.text))
+  var files: List<(Str, [u8])> = [("news/plan.json", paper.plan)]
+  for (path, text) in articles { files.push((path, text)) }
+  machines_take(paper.machine_time)
   scenarios.run(main, autostart: false, files: files, scene)
+}
+
+fn article_of(name: Str, lines: Int) -> Article { Article { name, text: copy_of(name, lines) } }
+
+// Each of these sets to two lines.
+const otters = Article {
+  name: "otters",
+  text: "Otters return\n\nA pair was seen at the mill.\n\nENDS\n",
+}
+
+const clock = Article {
+  name: "clock",
+  text: "Clock mended\n\nIt strikes the hours again.\n\nENDS\n",
+}
+
+const flood = Article { name: "flood", text: "Flood warning\n\nThe river peaks tonight.\n\nENDS\n" }
+
+// The plan allows 10 s for each of its three plates. With the usual press time of 65 s, they're due
+// at 60 s.
+const sample = Paper {
+  plan: plan_json,
+  standbys: [article_of("otters", 6), article_of("clock", 3)],
+  machine_time: 9s,
+}
+
+// Returns a plan that allows a second for each plate. `fields` are the rest of it.
+fn plan_with(fields: Str) -> Text {
+  "\{\"title\": \"The Courier\", \"width\": 40, \"plate_seconds\": 1, {fields}}"
+}
+
+data Pace { plate_seconds: Int, spare_seconds: Int }
+
+// Each page is a plate, and is given as its stories' names, as in "fire vote". Each story has four
+// lines, and every standby fits.
+fn paper_of_pages(pace: Pace, pages: [Text], standbys: [Text]) -> Paper {
+  var slots = List<Text>()
+  for at, names in pages {
+    for name in names.words() {
+      slots.push("\{\"story\": \"{name}\", \"spaces\": [\{\"page\": {at + 1}, \"lines\": 4}]}")
+    }
+  }
+
+  plan = """
+    \{
+      "title": "The Courier", "width": 40, "plate_seconds": {pace.plate_seconds},
+      "spare_seconds": {pace.spare_seconds}, "standbys": {json.encode(copy standbys)},
+      "plates": {List.filled_by(pages.size, at => [at + 1])}, "stories": [{slots.join(", ")}]
+    }
+    """
+
+  Paper { plan, standbys: standbys.map(name => article_of(name, 2)) }
+}
+
+fn Paper.with_plan_changed(self, from: Str, to: Str) -> Paper {
+  Paper { ..self, plan: @plan.replace(from, to) }
 }
 
 fn command_line(press: Str, machine: Str) -> Text {
@@ -55,7 +117,7 @@ fn refusal(reason: Str) -> CommandResult {
 }
 
 test "with all the copy in, both machines work at once and nothing is wasted" {
-  in_newsroom(() => {
+  in_newsroom(sample, () => {
     file(["budget", "flood", "match"])
     process = start_night()
     expect process.wait_for_exit(20s) == 0
@@ -72,7 +134,7 @@ test "with all the copy in, both machines work at once and nothing is wasted" {
 }
 
 test "a story runs if it comes just before the last safe moment, and not after" {
-  in_newsroom(() => {
+  in_newsroom(sample, () => {
     file(["budget", "flood"])
     is_in_time = each(true, false)
     process = start_night()
@@ -94,7 +156,7 @@ fn start_with_slower_machines() -> HostProcess {
 }
 
 test "a correction that's saved while the last plate is finishing is printed" {
-  in_newsroom(() => {
+  in_newsroom(sample, () => {
     process = start_with_slower_machines()
     wait(18.19s)
     write_file("news/copy/match.txt", copy_of("match", 4).replace("match 4", "extra time"))
@@ -105,7 +167,7 @@ test "a correction that's saved while the last plate is finishing is printed" {
 }
 
 test "a signal that cuts short the last look at the copy stops the release" {
-  in_newsroom(() => {
+  in_newsroom(sample, () => {
     process = start_with_slower_machines()
     wait(18.19s)
     write_file("news/copy/match.txt", copy_of("match", 3))
@@ -121,7 +183,7 @@ test "a signal that cuts short the last look at the copy stops the release" {
 }
 
 test "a story that comes while another plate's file is being saved isn't replaced" {
-  in_newsroom(() => {
+  in_newsroom(sample, () => {
     process = start_night()
     wait(39s)
     file(["budget", "flood"])
@@ -136,7 +198,7 @@ test "a story that comes while another plate's file is being saved isn't replace
 }
 
 test "a story whose file hangs is late, and doesn't hold up the night" {
-  in_newsroom(() => {
+  in_newsroom(sample, () => {
     file(["budget", "flood", "match"])
     set_disk_fault(:stalled("news/copy/match.txt"))
     process = start_night()
@@ -158,7 +220,7 @@ fn start_and_hang(after: Duration) -> HostProcess {
 }
 
 test "whatever copy hangs, and whenever, the edition makes press time" {
-  in_newsroom(() => {
+  in_newsroom(sample, () => {
     after = each(1s, 20s, 49s, 55s)
     process = start_and_hang(after)
     expect process.wait_for_exit(75s - after) == 0
@@ -168,7 +230,7 @@ test "whatever copy hangs, and whenever, the edition makes press time" {
 }
 
 test "whatever copy hangs, a signal ends the night with a report" {
-  in_newsroom(() => {
+  in_newsroom(sample, () => {
     process = start_and_hang(1s)
     wait(each(0.5s, 30s))
     process.signal(:term)
@@ -178,7 +240,7 @@ test "whatever copy hangs, a signal ends the night with a report" {
 }
 
 test "a last plate that's made in time counts, though the copy was being read at press time" {
-  in_newsroom(() => {
+  in_newsroom(sample, () => {
     file(["budget", "flood", "match"])
     process = start_night("18.3s")
     wait(17.6s)
@@ -200,14 +262,14 @@ fn start_with_slow_look(from: Duration, press: Duration) -> HostProcess {
 }
 
 test "wherever the looks at the copy fall, plates that are made by press time are released" {
-  in_newsroom(() => {
+  in_newsroom(sample, () => {
     process = start_with_slow_look(15.1s + 250ms * each(0..12), each(18.1s, 18.5s, 19s))
     expect process.wait_for_exit(6s) == 0
   })
 }
 
 test "wherever the looks at the copy fall, a plate that's made before a signal isn't wasted" {
-  in_newsroom(() => {
+  in_newsroom(sample, () => {
     from = 17.1s + 150ms * each(0..5)
     process = start_with_slow_look(from, 65s)
     wait(18.1s - from)
@@ -219,7 +281,7 @@ test "wherever the looks at the copy fall, a plate that's made before a signal i
 }
 
 test "press time waits for one more look at the copy at most, and no plate is started after it" {
-  in_newsroom(() => {
+  in_newsroom(sample, () => {
     process = start_with_slow_look(6.1s + 250ms * each(0..10), each(8.5s, 9s))
     expect process.wait_for_exit(5s) == 1
     expect process.stderr().count(" starts ") == 2
@@ -227,14 +289,14 @@ test "press time waits for one more look at the copy at most, and no plate is st
 }
 
 test "a plate that's made just after press time is too late" {
-  in_newsroom(() => {
+  in_newsroom(sample, () => {
     file(["budget", "flood", "match"])
     expect run_night("17.9s").exit_code == 1
   })
 }
 
 test "with no spare time and machines that take all of theirs, the edition makes press time" {
-  in_newsroom(() => {
+  in_newsroom(sample, () => {
     write_file("news/plan.json", plan_json.replace(`"spare_seconds": 5`, `"spare_seconds": 0`))
     machines_take(10s)
     file(["budget", "flood"])
@@ -247,7 +309,7 @@ test "with no spare time and machines that take all of theirs, the edition makes
 }
 
 test "a correction runs if there's time to remake its plate, and is reported if there isn't" {
-  in_newsroom(() => {
+  in_newsroom(sample, () => {
     file(["budget", "flood"])
     is_in_time = each(true, false)
     process = start_night()
@@ -260,7 +322,7 @@ test "a correction runs if there's time to remake its plate, and is reported if 
 }
 
 test "a correction is too late even for an idle machine, if it couldn't finish in time" {
-  in_newsroom(() => {
+  in_newsroom(sample, () => {
     file(["budget", "flood"])
     process = start_night()
     wait(45s)
@@ -273,7 +335,7 @@ test "a correction is too late even for an idle machine, if it couldn't finish i
 }
 
 test "a correction that had no time at first runs once quick machines have made some" {
-  in_newsroom(() => {
+  in_newsroom(sample, () => {
     machines_take(2s)
     file(["budget", "flood", "match"])
     process = start_night("30s")
@@ -288,7 +350,7 @@ test "a correction that had no time at first runs once quick machines have made 
 }
 
 test "press time can be given in any zone" {
-  in_newsroom(() => {
+  in_newsroom(sample, () => {
     press = time.format(Clock.now() + 2h + 65s).replace("Z", "+02:00")
     process = start_night(press)
     expect process.wait_for_exit(64s) is none and process.wait_for_exit(2s) == 1
@@ -296,7 +358,7 @@ test "press time can be given in any zone" {
 }
 
 test "without a standby for a late story, nothing is released" {
-  in_newsroom(() => {
+  in_newsroom(sample, () => {
     process = start_night()
     expect process.wait_for_exit(64s) is none and process.wait_for_exit(2s) == 1
     expect process.stdout().starts_with("The Courier is NOT released: press time has come.")
@@ -305,7 +367,7 @@ test "without a standby for a late story, nothing is released" {
 }
 
 test "a night doesn't begin with a bad time, plan, standby or folder" {
-  in_newsroom(() => {
+  in_newsroom(sample, () => {
     expect run_night("soon") == refusal("--press must be like 2027-01-08T23:30:00+01:00 or 90m")
     expect run_night("2001-01-01T00:00:00Z") == refusal("press time has passed")
     write_file("out/report.txt", "last night's")
@@ -319,7 +381,7 @@ test "a night doesn't begin with a bad time, plan, standby or folder" {
 }
 
 test "a signal stops the machines, and the report says what was left" {
-  in_newsroom(() => {
+  in_newsroom(sample, () => {
     file(["budget", "flood", "match"])
     process = start_night()
     wait(12s)
@@ -333,7 +395,7 @@ test "a signal stops the machines, and the report says what was left" {
 }
 
 test "a plate that's spoiled or stuck is made again" {
-  in_newsroom(() => {
+  in_newsroom(sample, () => {
     file(["budget", "flood", "match"])
     (script, reason) = each(
       (Script { code: 3 }, "it exited with 3"),
@@ -348,7 +410,7 @@ test "a plate that's spoiled or stuck is made again" {
 }
 
 test "a slow plate is kept if it takes less than twice its time, and is then told to stop" {
-  in_newsroom(() => {
+  in_newsroom(sample, () => {
     file(["budget", "flood", "match"])
     time_taken = each(19.5s, 20.5s)
     on_try(2, 1, time_taken)
@@ -359,7 +421,7 @@ test "a slow plate is kept if it takes less than twice its time, and is then tol
 }
 
 test "a machine that fails at once gets no other plate until that one's time is up" {
-  in_newsroom(() => {
+  in_newsroom(sample, () => {
     file(["budget", "flood", "match"])
     Exec.register("platesetter", Script { code: 1 })
     process = start_night()
@@ -373,7 +435,7 @@ test "a machine that fails at once gets no other plate until that one's time is 
 }
 
 test "machines that can't be started waste no plates, and nothing is released" {
-  in_newsroom(() => {
+  in_newsroom(sample, () => {
     Exec.only_scripts = true
     process = start_night()
     wait(1s)
@@ -387,7 +449,7 @@ test "machines that can't be started waste no plates, and nothing is released" {
 }
 
 test "with a machine out, late stories are replaced sooner, and the edition is still on time" {
-  in_newsroom(() => {
+  in_newsroom(sample, () => {
     file(["budget", "flood"])
     Exec.register("platesetter", Script { code: 1 }, ["2"])
     process = start_night("105s")
@@ -401,7 +463,7 @@ test "with a machine out, late stories are replaced sooner, and the edition is s
 }
 
 test "a plate file that can't be written is tried again" {
-  in_newsroom(() => {
+  in_newsroom(sample, () => {
     process = start_night()
     wait(1s)
     file(["budget", "flood", "match"])
@@ -414,7 +476,7 @@ test "a plate file that can't be written is tried again" {
 }
 
 test "of two runs with one output folder, one makes the plates" {
-  in_newsroom(() => {
+  in_newsroom(sample, () => {
     file(["budget", "flood", "match"])
     results = simulate(only: [], () => tasks.map_index(2, _ => run_night()))
     expect results.map(result => result.exit_code).sorted() == [0, 2]
@@ -423,7 +485,7 @@ test "of two runs with one output folder, one makes the plates" {
 
 test "whatever fails, a released edition is the one on the plates that the report names" {
   set_time_limit(120s)
-  in_newsroom(() => {
+  in_newsroom(sample, () => {
     file(["budget", "flood"])
     result = simulate(() => run_night("30s"))
     if result.exit_code == 0 { expect result.stdout.starts_with("The Courier is released.") }
@@ -443,24 +505,14 @@ test "whatever fails, a released edition is the one on the plates that the repor
   })
 }
 
-// The ticket's cases have plates of a second, which these machines make at once.
-fn in_small_newsroom(plan_text: Str, scene: fn()) {
-  files: [(Str, [u8])] = [
-    ("news/plan.json", plan_text),
-    ("news/standby/otters.txt", "Otters return\n\nA pair was seen at the mill.\n\nENDS\n"),
-    ("news/copy/flood.txt", "Flood warning\n\nThe river peaks tonight.\n\nENDS\n"),
-  ]
-
-  Exec.register("platesetter", Script {})
-  scenarios.run(main, autostart: false, files: files, scene)
-}
-
 const one_story_plan = """
   \{
     "title": "The Courier", "width": 40, "plate_seconds": 1, "spare_seconds": 1, "plates": [[1, 2]],
     "stories": [\{"story": "flood", "spaces": [\{"page": 1, "lines": 3}]}], "standbys": ["otters"]
   }
   """
+
+const one_story = Paper { plan: one_story_plan, standbys: [otters], filed: [flood] }
 
 const one_story_report = """
   The Courier is released.
@@ -480,7 +532,7 @@ const one_story_report = """
   """
 
 test "an earlier ENDS isn't printed, and takes up no room" {
-  in_small_newsroom(one_story_plan, () => {
+  in_newsroom(one_story, () => {
     rest = each("ENDS\nThe bridge is shut.\n\nENDS\n", "\nThe bridge is shut.\n\nENDS\n\nENDS\n")
     write_file("news/copy/flood.txt", "Flood warning\n\nThe river peaks tonight.\n{rest}")
     result = run_night("4s")
@@ -491,7 +543,7 @@ test "an earlier ENDS isn't printed, and takes up no room" {
 }
 
 test "a misspelled machine is refused at the start, and leaves --out free for the next try" {
-  in_small_newsroom(one_story_plan, () => {
+  in_newsroom(one_story, () => {
     Exec.only_scripts = true
     result = run_night("4s", machine: "./platesettr")
     expect result.exit_code == 2 and result.stdout == "" and result.stderr.contains("--machine")
@@ -500,7 +552,7 @@ test "a misspelled machine is refused at the start, and leaves --out free for th
 }
 
 test "a machine that was put out comes back when the other fails too, and can save the edition" {
-  in_small_newsroom(one_story_plan, () => {
+  in_newsroom(one_story, () => {
     Exec.register("platesetter", Script { code: 1 }, ["2"])
     for _ in 0..2 { Exec.register_once("platesetter", Script { code: 1 }, ["1"]) }
     result = run_night("7s")
@@ -533,6 +585,8 @@ const late_stories_plan = """
   }
   """
 
+const late_stories = Paper { plan: late_stories_plan, standbys: [otters], filed: [flood] }
+
 // The council story never comes, and the final comes just after the otters have taken its place.
 fn run_with_late_final() -> HostProcess {
   process = start_night("7s")
@@ -543,7 +597,7 @@ fn run_with_late_final() -> HostProcess {
 }
 
 test "a replaced story is taken back when another needs its standby" {
-  in_small_newsroom(late_stories_plan, () => {
+  in_newsroom(late_stories, () => {
     process = run_with_late_final()
     expect process.exit_code() == 0
     expect process.stderr().count("final is taken back, so otters is free") == 1
@@ -576,8 +630,8 @@ test "a replaced story is taken back when another needs its standby" {
 }
 
 test "a replacement stands if the other story has a standby of its own" {
-  in_small_newsroom(late_stories_plan.replace(`["otters"]`, `["otters", "clock"]`), () => {
-    write_file("news/standby/clock.txt", "Clock mended\n\nIt strikes the hours again.\n\nENDS\n")
+  in_newsroom(late_stories.with_plan_changed(`["otters"]`, `["otters", "clock"]`), () => {
+    write_file("news/standby/clock.txt", clock.text)
     process = run_with_late_final()
     expect process.exit_code() == 0 and process.stdout().ends_with("""
         clock (standby for council): page 2, with a front-page pointer
@@ -596,7 +650,7 @@ test "a replacement stands if the other story has a standby of its own" {
 }
 
 test "a replacement stands if its standby is too long for the other story" {
-  in_small_newsroom(late_stories_plan.replace(`2, "lines": 4`, `2, "lines": 3`), () => {
+  in_newsroom(late_stories.with_plan_changed(`2, "lines": 4`, `2, "lines": 3`), () => {
     write_file("news/standby/otters.txt", copy_of("otters", 4))
     process = run_with_late_final()
     expect process.exit_code() == 1 and process.stdout() == """
@@ -651,7 +705,7 @@ fn hold_copy(is_held: [Bool]) {
 }
 
 test "however many files hang, the night loses about a second, and the others are read" {
-  in_newsroom(() => {
+  in_newsroom(sample, () => {
     count = each(2, 100)
     one_in = each(1, 2, 99)
     is_held = List.filled_by(count, at => at % one_in == 0)
@@ -665,18 +719,13 @@ test "however many files hang, the night loses about a second, and the others ar
 }
 
 test "however long files hang, they're read once they answer" {
-  in_newsroom(() => {
+  in_newsroom(sample, () => {
     hold_copy([true, true, true])
     process = start_night("1h")
     wait(each(1.5s, 5s, 5m))
     set_disk_fault(:ok)
     expect becomes_true(0.5s, () => process.stderr().count(" is in") == 3)
   })
-}
-
-// Returns a plan with plates of a second. `fields` are the ones that differ from case to case.
-fn plan_with(fields: Str) -> Text {
-  "\{\"title\": \"The Courier\", \"width\": 40, \"plate_seconds\": 1, {fields}}"
 }
 
 fn write_copy(name: Str, paragraphs: [Str]) {
@@ -695,7 +744,7 @@ test "copy is cut up to its limit, and a story's own limit overrides the plan's"
     ]
     """
 
-  in_small_newsroom(plan_with(fields), () => {
+  in_newsroom(Paper { plan: plan_with(fields), standbys: [otters] }, () => {
     write_flood([
       "The bridge is shut.",
       "The hall is open all night.",
@@ -745,7 +794,7 @@ test "TRIM paragraphs go with no limit, and are put back or left in where there'
     ]
     """
 
-  in_small_newsroom(plan_with(fields), () => {
+  in_newsroom(Paper { plan: plan_with(fields) }, () => {
     write_copy("flood", [
       "Flood warning",
       "The river peaks tonight.\nTRIM\nThe last flood as high as  this one\nwas in the spring of 1947.",
@@ -779,7 +828,7 @@ test "a cut can take a continuation away, and passes over a MUST paragraph" {
     ]
     """
 
-  in_small_newsroom(plan_with(fields), () => {
+  in_newsroom(Paper { plan: plan_with(fields) }, () => {
     write_flood([
       "The bridge is shut.",
       "The last flood as high as this one was in the spring of 1947.",
@@ -823,7 +872,7 @@ test "a standby isn't cut, nor is a story that still wouldn't fit, and cuts are 
     ]
     """
 
-  in_small_newsroom(plan_with(fields), () => {
+  in_newsroom(Paper { plan: plan_with(fields), standbys: [otters] }, () => {
     write_flood(["The bridge is shut.", "The hall is open all night."])
     write_copy("court", [
       "Mayor on trial",
@@ -873,7 +922,7 @@ test "a correction that adds a MUST paragraph pushes another out, and its plate 
     "stories": [\{"story": "court", "max_cut": 1, "spaces": [\{"page": 1, "lines": 4}]}]
     """
 
-  in_small_newsroom(plan_with(fields), () => {
+  in_newsroom(Paper { plan: plan_with(fields) }, () => {
     first = "Mayor on trial\n\nHe is accused of fraud.\n\nThe jury was sworn in."
     write_copy("court", [first, "The gallery was full."])
     process = start_first_plate("8s")
@@ -904,7 +953,7 @@ test "with no time for a plate, the report has the cuts of the versions that are
     ]
     """
 
-  in_small_newsroom(plan_with(fields), () => {
+  in_newsroom(Paper { plan: plan_with(fields) }, () => {
     opening = "Rovers win\n\nIt went to penalties."
     write_flood(["The bridge is shut.", "The hall is open all night."])
     write_copy("final", [opening, "The score was 4-3.", "The crowd was a record."])
@@ -928,7 +977,7 @@ test "with no time for a plate, the report has the cuts of the versions that are
 }
 
 test "a night doesn't begin with a bad max_cut" {
-  in_small_newsroom(one_story_plan.replace(`"flood",`, `"flood", "max_cut": -1,`), () => {
+  in_newsroom(one_story.with_plan_changed(`"flood",`, `"flood", "max_cut": -1,`), () => {
     result = run_night()
     expect result.exit_code == 2 and result.stdout == "" and result.stderr.contains("max_cut")
   })
@@ -944,8 +993,7 @@ test "two stories are taken back when two on one plate need their standbys" {
     ]
     """
 
-  in_small_newsroom(plan_with(fields), () => {
-    write_file("news/standby/clock.txt", "Clock mended\n\nIt strikes the hours again.\n\nENDS\n")
+  in_newsroom(Paper { plan: plan_with(fields), standbys: [otters, clock] }, () => {
     process = start_night("7s")
     wait_until_told(process, "starts plate-2-try-1", limit: 3s)
     wait(0.1s)
@@ -990,17 +1038,14 @@ test "two stories are taken back when two on one plate need their standbys" {
   })
 }
 
-// The otters have 4 lines, the legends 3 and the clock 2.
-fn with_three_standbys(fields: Str, scene: fn()) {
-  in_small_newsroom(plan_with("\"spare_seconds\": 1, {fields}"), () => {
-    write_file("news/standby/otters.txt", copy_of("otters", 4))
-    write_file("news/standby/legends.txt", "{legends}\n\nENDS\n")
-    write_file("news/standby/clock.txt", "Clock mended\n\nIt strikes the hours again.\n\nENDS\n")
-    scene()
-  })
-}
-
 const legends = "Cup heroes of 1974\n\nNine of the team still meet.\n\nThey drink at the Crown."
+
+// The otters have 4 lines, the legends 3 and the clock 2.
+const three_standbys: List<Article> = [
+  article_of("otters", 4),
+  Article { name: "legends", text: "{legends}\n\nENDS\n" },
+  clock,
+]
 
 // Runs a night that ends in a release, and returns the report's lines on the edition as printed.
 fn as_printed(process: HostProcess) -> List<Text> {
@@ -1013,14 +1058,14 @@ fn as_printed(process: HostProcess) -> List<Text> {
 
 test "a story gets the standby that it names, though there's a longer one" {
   fields = """
-    "plates": [[1, 2]], "standbys": ["otters", "legends"], "stories": [
+    "spare_seconds": 1, "plates": [[1, 2]], "standbys": ["otters", "legends"], "stories": [
       \{"story": "budget", "spaces": [\{"page": 1, "lines": 4}]},
       \{"story": "final", "pointer": "Cup final: full report", "standby": "legends",
         "spaces": [\{"page": 2, "lines": 4}]}
     ]
     """
 
-  with_three_standbys(fields, () => {
+  in_newsroom(Paper { plan: plan_with(fields), standbys: three_standbys }, () => {
     write_copy("budget", ["Budget passed", "The vote was close."])
     write_file("news/copy/final.txt", "Rovers lead\n\nIt is 1-0 at half time.\n")
     expect as_printed(start_night("4s"))
@@ -1035,13 +1080,13 @@ test "a story gets the standby that it names, though there's a longer one" {
 
 test "a story that's replaced first leaves the standby that another names" {
   fields = """
-    "plates": [[1, 2], [3, 4]], "standbys": ["legends", "clock"], "stories": [
+    "spare_seconds": 1, "plates": [[1, 2], [3, 4]], "standbys": ["legends", "clock"], "stories": [
       \{"story": "final", "standby": "legends", "spaces": [\{"page": 2, "lines": 4}]},
       \{"story": "council", "spaces": [\{"page": 3, "lines": 4}]}
     ]
     """
 
-  with_three_standbys(fields, () => {
+  in_newsroom(Paper { plan: plan_with(fields), standbys: three_standbys }, () => {
     expect as_printed(start_night("4s"))
       == ["legends (standby for final): page 2", "clock (standby for council): page 3"]
   })
@@ -1049,14 +1094,15 @@ test "a story that's replaced first leaves the standby that another names" {
 
 test "once a story is in, its standby is no longer kept for it" {
   fields = """
-    "plates": [[1, 2], [3, 4], [5, 6]], "standbys": ["clock", "legends"], "stories": [
+    "spare_seconds": 1, "plates": [[1, 2], [3, 4], [5, 6]], "standbys": ["clock", "legends"],
+    "stories": [
       \{"story": "budget", "spaces": [\{"page": 1, "lines": 4}]},
       \{"story": "final", "standby": "legends", "spaces": [\{"page": 3, "lines": 4}]},
       \{"story": "council", "spaces": [\{"page": 5, "lines": 4}]}
     ]
     """
 
-  with_three_standbys(fields, () => {
+  in_newsroom(Paper { plan: plan_with(fields), standbys: three_standbys }, () => {
     write_copy("budget", ["Budget passed", "The vote was close."])
     process = start_night("6s")
     wait_until_told(process, "starts plate-1-try-1", limit: 1s)
@@ -1068,13 +1114,14 @@ test "once a story is in, its standby is no longer kept for it" {
 
 test "of two stories that name one standby, the report says which hasn't got it" {
   fields = """
-    "plates": [[1, 2], [3, 4]], "standbys": ["clock", "otters", "legends"], "stories": [
+    "spare_seconds": 1, "plates": [[1, 2], [3, 4]], "standbys": ["clock", "otters", "legends"],
+    "stories": [
       \{"story": "derby", "standby": "legends", "spaces": [\{"page": 2, "lines": 4}]},
       \{"story": "final", "standby": "legends", "spaces": [\{"page": 3, "lines": 4}]}
     ]
     """
 
-  with_three_standbys(fields, () => {
+  in_newsroom(Paper { plan: plan_with(fields), standbys: three_standbys }, () => {
     process = start_night("4s")
     expect process.wait_for_exit(4s) == 0 and process.stdout() == """
       The Courier is released.
@@ -1101,13 +1148,13 @@ test "of two stories that name one standby, the report says which hasn't got it"
 
 test "a named standby is continued under its own name" {
   fields = """
-    "plates": [[1, 2, 3, 4]], "standbys": ["otters", "legends"], "stories": [
+    "spare_seconds": 1, "plates": [[1, 2, 3, 4]], "standbys": ["otters", "legends"], "stories": [
       \{"story": "final", "standby": "legends",
         "spaces": [\{"page": 2, "lines": 3}, \{"page": 4, "lines": 3}]}
     ]
     """
 
-  with_three_standbys(fields, () => {
+  in_newsroom(Paper { plan: plan_with(fields), standbys: three_standbys }, () => {
     write_file("news/standby/legends.txt", "{legends}\n\nThe cup is in the museum.\n\nENDS\n")
     write_file("news/copy/final.txt", copy_of("final", 5))
     expect as_printed(start_night("4s")) == ["legends (standby for final): pages 2, 4"]
@@ -1121,13 +1168,14 @@ test "a named standby is continued under its own name" {
 
 test "a named standby doesn't cost the edition, whether the plates are one or two" {
   fields = """
-    "plates": {each("[[1, 2, 3]]", "[[1, 2], [3]]")}, "standbys": ["otters", "legends"], "stories": [
+    "spare_seconds": 1, "plates": {each("[[1, 2, 3]]", "[[1, 2], [3]]")},
+    "standbys": ["otters", "legends"], "stories": [
       \{"story": "final", "standby": "legends", "spaces": [\{"page": 3, "lines": 4}]},
       \{"story": "council", "spaces": [\{"page": 2, "lines": 3}]}
     ]
     """
 
-  with_three_standbys(fields, () => {
+  in_newsroom(Paper { plan: plan_with(fields), standbys: three_standbys }, () => {
     expect as_printed(start_night("4s")) == [
       "otters (standby for final, in place of legends): page 3",
       "legends (standby for council): page 2",
@@ -1142,38 +1190,13 @@ test "a night doesn't begin with a standby that isn't listed, even if it has a f
   )
 
   fields = """
-    "plates": [[1, 2]], "standbys": ["otters"],
+    "spare_seconds": 1, "plates": [[1, 2]], "standbys": ["otters"],
     "stories": [\{"story": "final", "standby": {value}, "spaces": [\{"page": 2, "lines": 4}]}]
     """
 
-  with_three_standbys(fields, () => {
+  in_newsroom(Paper { plan: plan_with(fields), standbys: three_standbys }, () => {
     write_copy("final", ["Rovers win", "It went to penalties."])
     expect run_night() == refusal("plan.json: the standby of final {reason}")
-  })
-}
-
-data Pace { plate_seconds: Int, spare_seconds: Int }
-
-// Each story has four lines of its page, and each page is a plate. Every standby fits every story.
-fn with_pages(pace: Pace, pages: [List<Text>], standbys: [Text], scene: fn()) {
-  var slots = List<Text>()
-  for at, names in pages {
-    for name in names {
-      slots.push("\{\"story\": \"{name}\", \"spaces\": [\{\"page\": {at + 1}, \"lines\": 4}]}")
-    }
-  }
-
-  plan_text = """
-    \{
-      "title": "The Courier", "width": 40, "plate_seconds": {pace.plate_seconds},
-      "spare_seconds": {pace.spare_seconds}, "standbys": {json.encode(copy standbys)},
-      "plates": {List.filled_by(pages.size, at => [at + 1])}, "stories": [{slots.join(", ")}]
-    }
-    """
-
-  in_small_newsroom(plan_text, () => {
-    for name in standbys { write_file("news/standby/{name}.txt", copy_of(name, 2)) }
-    scene()
   })
 }
 
@@ -1193,45 +1216,42 @@ fn write_fire(is_corrected: Bool) {
 }
 
 test "a plate that's been refused waits for those that haven't been tried" {
-  with_pages(
-    Pace { plate_seconds: 2, spare_seconds: 1 },
-    [["fire"], ["budget"], ["vote"]],
-    [],
-    () => {
-      write_fire(is_corrected: false)
-      file(["budget", "vote"])
-      on_try(2, 1, 0.4s)
-      on_try(3, 1, 0.7s)
-      process = start_night("9s")
-      wait_until_told(process, "starts plate-3-try-1")
-      write_fire(is_corrected: true)
-      expect process.wait_for_exit(9s) == 0 and process.stdout() == """
-        The Courier is released.
+  pace = Pace { plate_seconds: 2, spare_seconds: 1 }
+  in_newsroom(paper_of_pages(pace, ["fire", "budget", "vote"], []), () => {
+    write_fire(is_corrected: false)
+    file(["budget", "vote"])
+    on_try(2, 1, 0.4s)
+    on_try(3, 1, 0.7s)
+    process = start_night("9s")
+    wait_until_told(process, "starts plate-3-try-1")
+    write_fire(is_corrected: true)
+    expect process.wait_for_exit(9s) == 0 and process.stdout() == """
+      The Courier is released.
 
-        Plates for the press:
-          plate-1-try-2: page 1
-          plate-2-try-1: page 2
-          plate-3-try-1: page 3
+      Plates for the press:
+        plate-1-try-2: page 1
+        plate-2-try-1: page 2
+        plate-3-try-1: page 3
 
-        The edition as printed:
-          fire: page 1
-          budget: page 2
-          vote: page 3
+      The edition as printed:
+        fire: page 1
+        budget: page 2
+        vote: page 3
 
-        Stories held over: none
+      Stories held over: none
 
-        Changes left out: none
+      Changes left out: none
 
-        Plates wasted:
-          plate-1-try-1: machine 1 spoiled it: it exited with 1
+      Plates wasted:
+        plate-1-try-1: machine 1 spoiled it: it exited with 1
 
-        """
-    },
-  )
+      """
+  })
 }
 
 test "at the last safe moment, a plate that's been refused twice waits for a standby's" {
-  with_pages(Pace { plate_seconds: 2, spare_seconds: 2 }, [["fire"], ["final"]], ["clock"], () => {
+  pace = Pace { plate_seconds: 2, spare_seconds: 2 }
+  in_newsroom(paper_of_pages(pace, ["fire", "final"], ["clock"]), () => {
     write_fire(is_corrected: false)
     on_try(1, 1, 0.4s, code: 1)
     on_try(2, 1, 1.7s)
@@ -1265,9 +1285,10 @@ test "at the last safe moment, a plate that's been refused twice waits for a sta
 }
 
 test "a machine that a refused plate has put out comes back, if the other plates need it" {
-  pages = List.filled_by(11, at => List.filled(1, if at == 0 { "fire" } else { "late{at}" }))
+  pages = List.filled_by(11, at => if at == 0 { "fire" } else { "late{at}" })
   standbys = List.filled_by(10, at => "standby{at}")
-  with_pages(Pace { plate_seconds: 2, spare_seconds: 5 }, pages, standbys, () => {
+  pace = Pace { plate_seconds: 2, spare_seconds: 5 }
+  in_newsroom(paper_of_pages(pace, pages, standbys), () => {
     machines_take(2s)
     write_fire(is_corrected: false)
     process = start_night("20s")
@@ -1279,62 +1300,58 @@ test "a machine that a refused plate has put out comes back, if the other plates
   })
 }
 
-fn with_late_pages(pace: Pace, late: [Text], scene: fn()) {
-  pages = (["fire", "budget"] + copy late).map(name => List.filled(1, name))
-  with_pages(pace, pages, ["clock", "otters", "legends", "recipe"], () => {
-    file(["fire", "budget"])
-    scene()
-  })
-}
+const four_standbys: List<Text> = ["clock", "otters", "legends", "recipe"]
 
 // Machine 1 may finish a late plate before the next one's last safe moment, or only just after it.
 test "once a machine has failed, late stories are replaced in time for the other alone" {
-  with_late_pages(
-    Pace { plate_seconds: 1, spare_seconds: 0 },
-    ["vote", "play", "derby", "final"],
-    () => {
-      machines_take(each(0.75s, 0.99s))
-      Exec.register("platesetter", Script { code: 1 }, ["2"])
-      on_try(1, 1, 0.3s)
-      on_try(2, 2, 0.3s)
-      process = start_night("7s")
-      expect process.wait_for_exit(8s) == 0 and process.stdout() == """
-        The Courier is released.
+  pages: List<Text> = ["fire", "budget", "vote", "play", "derby", "final"]
+  pace = Pace { plate_seconds: 1, spare_seconds: 0 }
+  in_newsroom(paper_of_pages(pace, pages, four_standbys), () => {
+    file(["fire", "budget"])
+    machines_take(each(0.75s, 0.99s))
+    Exec.register("platesetter", Script { code: 1 }, ["2"])
+    on_try(1, 1, 0.3s)
+    on_try(2, 2, 0.3s)
+    process = start_night("7s")
+    expect process.wait_for_exit(8s) == 0 and process.stdout() == """
+      The Courier is released.
 
-        Plates for the press:
-          plate-1-try-1: page 1
-          plate-2-try-2: page 2
-          plate-3-try-1: page 3
-          plate-4-try-1: page 4
-          plate-5-try-1: page 5
-          plate-6-try-1: page 6
+      Plates for the press:
+        plate-1-try-1: page 1
+        plate-2-try-2: page 2
+        plate-3-try-1: page 3
+        plate-4-try-1: page 4
+        plate-5-try-1: page 5
+        plate-6-try-1: page 6
 
-        The edition as printed:
-          fire: page 1
-          budget: page 2
-          recipe (standby for vote): page 3
-          legends (standby for play): page 4
-          otters (standby for derby): page 5
-          clock (standby for final): page 6
+      The edition as printed:
+        fire: page 1
+        budget: page 2
+        recipe (standby for vote): page 3
+        legends (standby for play): page 4
+        otters (standby for derby): page 5
+        clock (standby for final): page 6
 
-        Stories held over:
-          vote: there is no copy
-          play: there is no copy
-          derby: there is no copy
-          final: there is no copy
+      Stories held over:
+        vote: there is no copy
+        play: there is no copy
+        derby: there is no copy
+        final: there is no copy
 
-        Changes left out: none
+      Changes left out: none
 
-        Plates wasted:
-          plate-2-try-1: machine 2 spoiled it: it exited with 1
+      Plates wasted:
+        plate-2-try-1: machine 2 spoiled it: it exited with 1
 
-        """
-    },
-  )
+      """
+  })
 }
 
 test "a machine that has failed counts again once it has made a plate" {
-  with_late_pages(Pace { plate_seconds: 2, spare_seconds: 0 }, ["vote", "play", "derby"], () => {
+  pages: List<Text> = ["fire", "budget", "vote", "play", "derby"]
+  pace = Pace { plate_seconds: 2, spare_seconds: 0 }
+  in_newsroom(paper_of_pages(pace, pages, four_standbys), () => {
+    file(["fire", "budget"])
     on_try(1, 1, 3.3s)
     on_try(2, 1, 0s, code: 1)
     process = start_night("9s")
@@ -1375,8 +1392,9 @@ fn write_fire_and_vote(fire: Str, vote: Str, gap: Duration = 0s) {
 }
 
 test "two corrections on one plate can both be withdrawn when there's no time for a plate" {
-  pages: List<List<Text>> = [["fire", "vote"], ["budget"], ["final"]]
-  with_pages(Pace { plate_seconds: 2, spare_seconds: 1 }, pages, ["clock"], () => {
+  pages: List<Text> = ["fire vote", "budget", "final"]
+  pace = Pace { plate_seconds: 2, spare_seconds: 1 }
+  in_newsroom(paper_of_pages(pace, pages, ["clock"]), () => {
     write_fire_and_vote("hurt", "9")
     file(["budget"])
     for plate in 1..=2 { on_try(plate, 1, 0.8s) }
@@ -1415,7 +1433,7 @@ test "two corrections on one plate can both be withdrawn when there's no time fo
 
 test "a plate that's made again for a story that's taken back carries a waiting correction too" {
   play = `{"story": "play", "spaces": [{"page": 4, "lines": 4}]},`
-  in_small_newsroom(late_stories_plan.replace(`"stories": [`, "\"stories\": [{play}"), () => {
+  in_newsroom(late_stories.with_plan_changed(`"stories": [`, "\"stories\": [{play}"), () => {
     file(["play"])
     process = start_night("7s")
     wait_until_told(process, "starts plate-2-try-1")
@@ -1429,8 +1447,9 @@ test "a plate that's made again for a story that's taken back carries a waiting 
 }
 
 test "a waiting correction goes in when time comes free, though its file is reopened or removed" {
-  pages: List<List<Text>> = [["fire"], ["budget"], ["vote"], ["clock"]]
-  with_pages(Pace { plate_seconds: 3, spare_seconds: 1 }, pages, [], () => {
+  pages: List<Text> = ["fire", "budget", "vote", "clock"]
+  pace = Pace { plate_seconds: 3, spare_seconds: 1 }
+  in_newsroom(paper_of_pages(pace, pages, []), () => {
     file(["fire", "budget", "vote", "clock"])
     for plate in 1..=2 { on_try(plate, 1, 1.5s) }
     process = start_night("8s")
@@ -1488,7 +1507,7 @@ test "marks are found beside invisible characters, and between any line breaks" 
       + "MUST\u{b}He denies the charges.\rENDS\r",
   )
 
-  in_small_newsroom(plan_with(fields), () => {
+  in_newsroom(Paper { plan: plan_with(fields), standbys: [otters] }, () => {
     write_file("news/copy/court.txt", source)
     process = start_night("4s")
     expect process.wait_for_exit(4s) == 0 and process.stdout() == """
