@@ -1,4 +1,4 @@
-// These tests run the real main on a simulated computer. Each begins with `in_newsroom`.
+// These tests, and those in scenes/, run the real main on a simulated computer.
 import exec { Script }
 import file_details
 import json
@@ -11,17 +11,17 @@ import ./samples { copy_of, plan_json }
 with scenarios
 
 // A story's or a standby's file.
-data Article { name: Text, text: Text }
+pub data Article { name: Text, text: Text }
 
 // What's in the newsroom when a test begins.
-data Paper {
+pub data Paper {
   plan: Text,
   standbys: List<Article> = [],
   filed: List<Article> = [],
   machine_time: Duration = 0s,  // how long the machines really take over a plate
 }
 
-fn in_newsroom(paper: Paper, scene: fn()) {
+pub fn in_newsroom(paper: Paper, scene: fn()) {
   articles = paper.standbys.map(each => ("news/standby/{each.name}.txt", each.text))
     + paper.filed.map(each => ("news/copy/{each.name}.txt", each.text))
   var files: List<(Str, [u8])> = [("news/plan.json", paper.plan)]
@@ -47,7 +47,7 @@ const flood = Article { name: "flood", text: "Flood warning\n\nThe river peaks t
 
 // The plan allows 10 s for each of its three plates. With the usual press time of 65 s, they're due
 // at 60 s.
-const sample = Paper {
+pub const sample = Paper {
   plan: plan_json,
   standbys: [article_of("otters", 6), article_of("clock", 3)],
   machine_time: 9s,
@@ -58,11 +58,11 @@ fn plan_with(fields: Str) -> Text {
   "\{\"title\": \"The Courier\", \"width\": 40, \"plate_seconds\": 1, {fields}}"
 }
 
-data Pace { plate_seconds: Int, spare_seconds: Int }
+pub data Pace { plate_seconds: Int, spare_seconds: Int }
 
 // Each page is a plate, and is given as its stories' names, as in "fire vote". Each story has four
 // lines, and every standby fits.
-fn paper_of_pages(pace: Pace, pages: [Text], standbys: [Text]) -> Paper {
+pub fn paper_of_pages(pace: Pace, pages: [Text], standbys: [Text]) -> Paper {
   var slots = List<Text>()
   for at, names in pages {
     for name in names.words() {
@@ -89,7 +89,7 @@ fn command_line(press: Str, machine: Str) -> Text {
   "news --press {press} --machine {machine} --out out"
 }
 
-fn start_night(press: Str = "65s") -> HostProcess {
+pub fn start_night(press: Str = "65s") -> HostProcess {
   start_command(command_line(press, "platesetter"))
 }
 
@@ -97,19 +97,19 @@ fn run_night(press: Str = "65s", machine: Str = "platesetter") -> CommandResult 
   run_command(command_line(press, machine))
 }
 
-fn wait_until_told(process: HostProcess, news: Str, limit: Duration = 10s) {
+pub fn wait_until_told(process: HostProcess, news: Str, limit: Duration = 10s) {
   expect becomes_true(limit, () => process.stderr().contains(news))
 }
 
-fn machines_take(time: Duration) {
+pub fn machines_take(time: Duration) {
   Exec.register("platesetter", Script { steps: [:sleep(time)] })
 }
 
-fn file(names: [Str]) {
+pub fn file(names: [Str]) {
   for name in names { write_file("news/copy/{name}.txt", copy_of(name, 4)) }
 }
 
-fn contents(path: Str) -> Text { read_file(path) else panic("the file is missing") }
+pub fn contents(path: Str) -> Text { read_file(path) else panic("the file is missing") }
 fn pages_in(path: Str) -> List<Text> { contents(path).split('\u{c}').map(page => "{page}") }
 
 fn refusal(reason: Str) -> CommandResult {
@@ -149,21 +149,10 @@ test "a story runs if it comes just before the last safe moment, and not after" 
 }
 
 // The last plate is then made at 18.2 s, between two regular looks at the copy.
-fn start_with_slower_machines() -> HostProcess {
+pub fn start_with_slower_machines() -> HostProcess {
   machines_take(9.1s)
   file(["budget", "flood", "match"])
   start_night()
-}
-
-test "a correction that's saved while the last plate is finishing is printed" {
-  in_newsroom(sample, () => {
-    process = start_with_slower_machines()
-    wait(18.19s)
-    write_file("news/copy/match.txt", copy_of("match", 4).replace("match 4", "extra time"))
-    expect process.wait_for_exit(10s) == 0
-    expect contents("out/edition.txt").contains("extra time")
-    expect process.stdout().ends_with("Plates wasted:\n  plate-3-try-1: page 6 changed\n")
-  })
 }
 
 test "a signal that cuts short the last look at the copy stops the release" {
@@ -305,47 +294,6 @@ test "with no spare time and machines that take all of theirs, the edition makes
     press = 30s + 25ms * each(0..21)
     result = run_night("{press.ms()}ms")
     expect result.exit_code == 0 and result.stdout.contains("clock (standby for match)")
-  })
-}
-
-test "a correction runs if there's time to remake its plate, and is reported if there isn't" {
-  in_newsroom(sample, () => {
-    file(["budget", "flood"])
-    is_in_time = each(true, false)
-    process = start_night()
-    wait(if is_in_time { 39s } else { 51s })
-    write_file("news/copy/flood.txt", copy_of("flood", 4).replace("flood 2", "flood two"))
-    expect process.wait_for_exit(21s) == 0
-    expect contents("out/edition.txt").contains("flood two") == is_in_time
-    expect process.stdout().contains("left out:\n  flood: the copy came too late") != is_in_time
-  })
-}
-
-test "a correction is too late even for an idle machine, if it couldn't finish in time" {
-  in_newsroom(sample, () => {
-    file(["budget", "flood"])
-    process = start_night()
-    wait(45s)
-    file(["match"])
-    wait(6s)
-    write_file("news/copy/flood.txt", copy_of("flood", 3))
-    expect process.wait_for_exit(4s) == 0
-    expect process.stdout().contains("left out:\n  flood: the copy came too late")
-  })
-}
-
-test "a correction that had no time at first runs once quick machines have made some" {
-  in_newsroom(sample, () => {
-    machines_take(2s)
-    file(["budget", "flood", "match"])
-    process = start_night("30s")
-    wait(1s)
-    write_file("news/copy/budget.txt", copy_of("budget", 3))
-    write_file("news/copy/flood.txt", copy_of("flood", 4).replace("flood 2", "flood two"))
-    expect process.wait_for_exit(10s) == 0
-    expect process.stderr().count("flood: the copy came too late") == 1
-    expect contents("out/edition.txt").contains("flood two")
-    expect process.stdout().contains("Changes left out: none")
   })
 }
 
@@ -728,7 +676,7 @@ test "however long files hang, they're read once they answer" {
   })
 }
 
-fn write_copy(name: Str, paragraphs: [Str]) {
+pub fn write_copy(name: Str, paragraphs: [Str]) {
   write_file("news/copy/{name}.txt", paragraphs.join("\n\n") + "\n\nENDS\n")
 }
 
@@ -1201,7 +1149,7 @@ test "a night doesn't begin with a standby that isn't listed, even if it has a f
 }
 
 // Has either machine take this long over a try at a plate, and then exit with this code.
-fn on_try(plate: Int, number: Int, time: Duration, code: Int = 0) {
+pub fn on_try(plate: Int, number: Int, time: Duration, code: Int = 0) {
   Exec.register("platesetter", Script { steps: [:sleep(time)], code }, [
     "./out/plates/plate-{plate}-try-{number}.txt",
   ])
@@ -1385,52 +1333,6 @@ test "a machine that has failed counts again once it has made a plate" {
   })
 }
 
-fn write_fire_and_vote(fire: Str, vote: Str, gap: Duration = 0s) {
-  write_copy("fire", ["Mill fire", "Two are {fire}."])
-  wait(gap)
-  write_copy("vote", ["Lane elected", "She won by {vote}."])
-}
-
-test "two corrections on one plate can both be withdrawn when there's no time for a plate" {
-  pages: List<Text> = ["fire vote", "budget", "final"]
-  pace = Pace { plate_seconds: 2, spare_seconds: 1 }
-  in_newsroom(paper_of_pages(pace, pages, ["clock"]), () => {
-    write_fire_and_vote("hurt", "9")
-    file(["budget"])
-    for plate in 1..=2 { on_try(plate, 1, 0.8s) }
-    on_try(3, 1, 1.1s)
-    process = start_night("8s")
-    wait_until_told(process, "starts plate-1-try-1")
-    write_fire_and_vote("dead", "90")
-    wait_until_told(process, "starts plate-3-try-1")
-    wait(0.3s)
-    write_fire_and_vote("hurt", "9", gap: each(0s, 0.6s))
-    expect process.wait_for_exit(4s) == 0 and process.stdout() == """
-      The Courier is released.
-
-      Plates for the press:
-        plate-1-try-1: page 1
-        plate-2-try-1: page 2
-        plate-3-try-1: page 3
-
-      The edition as printed:
-        fire: page 1
-        vote: page 1
-        budget: page 2
-        clock (standby for final): page 3
-
-      Stories held over:
-        final: there is no copy
-
-      Changes left out: none
-
-      Plates wasted:
-        plate-1-try-2: page 1 changed
-
-      """
-  })
-}
-
 test "a plate that's made again for a story that's taken back carries a waiting correction too" {
   play = `{"story": "play", "spaces": [{"page": 4, "lines": 4}]},`
   in_newsroom(late_stories.with_plan_changed(`"stories": [`, "\"stories\": [{play}"), () => {
@@ -1443,52 +1345,6 @@ test "a plate that's made again for a story that's taken back carries a waiting 
     file(["final"])
     expect process.wait_for_exit(7s) == 0 and process.stdout().contains("Changes left out: none")
     expect contents("out/plates/plate-2-try-2.txt").contains("four hours")
-  })
-}
-
-test "a waiting correction goes in when time comes free, though its file is reopened or removed" {
-  pages: List<Text> = ["fire", "budget", "vote", "clock"]
-  pace = Pace { plate_seconds: 3, spare_seconds: 1 }
-  in_newsroom(paper_of_pages(pace, pages, []), () => {
-    file(["fire", "budget", "vote", "clock"])
-    for plate in 1..=2 { on_try(plate, 1, 1.5s) }
-    process = start_night("8s")
-    wait_until_told(process, "starts plate-1-try-1")
-    write_copy("fire", ["Mill fire", "Two are dead."])
-    wait(0.9s)
-    is_removed = each(false, true)
-    if is_removed {
-      io.remove("news/copy/fire.txt")
-    } else {
-      write_file("news/copy/fire.txt", "Mill fire\n\nTwo are dead.\n\nThe cause is")
-    }
-
-    expect process.wait_for_exit(8s) == 0 and process.stdout() == """
-      The Courier is released.
-
-      Plates for the press:
-        plate-1-try-2: page 1
-        plate-2-try-1: page 2
-        plate-3-try-1: page 3
-        plate-4-try-1: page 4
-
-      The edition as printed:
-        fire: page 1
-        budget: page 2
-        vote: page 3
-        clock: page 4
-
-      Stories held over: none
-
-      Changes left out:
-        fire: {if is_removed { "there is no copy" } else { "the copy doesn't end with ENDS" }}
-
-      Plates wasted:
-        plate-1-try-1: page 1 changed
-
-      """
-
-    expect contents("out/plates/plate-1-try-2.txt").contains("\n  Two are dead.\n\n")
   })
 }
 
