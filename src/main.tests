@@ -37,12 +37,15 @@ pub const otters = Article {
   text: "Otters return\n\nA pair was seen at the mill.\n\nENDS\n",
 }
 
-const clock = Article {
+pub const clock = Article {
   name: "clock",
   text: "Clock mended\n\nIt strikes the hours again.\n\nENDS\n",
 }
 
-const flood = Article { name: "flood", text: "Flood warning\n\nThe river peaks tonight.\n\nENDS\n" }
+pub const flood = Article {
+  name: "flood",
+  text: "Flood warning\n\nThe river peaks tonight.\n\nENDS\n",
+}
 
 // The plan allows 10 s for each of its three plates. With the usual press time of 65 s, they're due
 // at 60 s.
@@ -80,7 +83,7 @@ pub fn paper_of_pages(pace: Pace, pages: [Text], standbys: [Text]) -> Paper {
   Paper { plan, standbys: standbys.map(name => article_of(name, 2)) }
 }
 
-fn Paper.with_plan_changed(self, from: Str, to: Str) -> Paper {
+pub fn Paper.with_plan_changed(self, from: Str, to: Str) -> Paper {
   Paper { ..self, plan: @plan.replace(from, to) }
 }
 
@@ -132,21 +135,6 @@ test "with all the copy in, both machines work at once and nothing is wasted" {
   })
 }
 
-test "a story runs if it comes just before the last safe moment, and not after" {
-  in_newsroom(sample, () => {
-    file(["budget", "flood"])
-    is_in_time = each(true, false)
-    process = start_night()
-    wait(if is_in_time { 49s } else { 51s })
-    file(["match"])
-    expect process.wait_for_exit(11s) == 0
-    expect process.stdout().contains("match: the copy came too late") != is_in_time
-    expect process.stdout().contains("plate-1-try-1: page 1 changed") != is_in_time
-    expect contents("out/edition.txt").contains("Cup final") == is_in_time
-    expect contents("out/edition.txt").contains("clock news .") != is_in_time
-  })
-}
-
 // The last plate is then made at 18.2 s, between two regular looks at the copy.
 pub fn start_with_slower_machines() -> HostProcess {
   machines_take(9.1s)
@@ -167,21 +155,6 @@ test "a signal that cuts short the last look at the copy stops the release" {
     expect process.wait_for_exit(3s) == 143
     expect process.stdout().starts_with("The Courier is NOT released: the run was interrupted.")
     expect read_file("out/edition.txt") is none
-  })
-}
-
-test "a story that comes while another plate's file is being saved isn't replaced" {
-  in_newsroom(sample, () => {
-    process = start_night()
-    wait(39s)
-    file(["budget", "flood"])
-    set_disk_fault(:slow(1s))
-    wait(0.5s)
-    file(["match"])
-    wait(4s)
-    set_disk_fault(:ok)
-    expect process.wait_for_exit(22s) == 0
-    expect process.stdout().contains("Stories held over: none")
   })
 }
 
@@ -241,33 +214,11 @@ test "a plate that's made just after press time is too late" {
   })
 }
 
-test "with no spare time and machines that take all of theirs, the edition makes press time" {
-  in_newsroom(sample, () => {
-    write_file("news/plan.json", plan_json.replace(`"spare_seconds": 5`, `"spare_seconds": 0`))
-    machines_take(10s)
-    file(["budget", "flood"])
-
-    // The last safe moment may fall anywhere between two looks at the clock.
-    press = 30s + 25ms * each(0..21)
-    result = run_night("{press.ms()}ms")
-    expect result.exit_code == 0 and result.stdout.contains("clock (standby for match)")
-  })
-}
-
 test "press time can be given in any zone" {
   in_newsroom(sample, () => {
     press = time.format(Clock.now() + 2h + 65s).replace("Z", "+02:00")
     process = start_night(press)
     expect process.wait_for_exit(64s) is none and process.wait_for_exit(2s) == 1
-  })
-}
-
-test "without a standby for a late story, nothing is released" {
-  in_newsroom(sample, () => {
-    process = start_night()
-    expect process.wait_for_exit(64s) is none and process.wait_for_exit(2s) == 1
-    expect process.stdout().starts_with("The Courier is NOT released: press time has come.")
-    expect read_file("out/edition.txt") is none
   })
 }
 
@@ -364,110 +315,6 @@ test "a misspelled machine is refused at the start, and leaves --out free for th
   })
 }
 
-const late_stories_plan = """
-  \{
-    "title": "The Courier", "width": 40, "plate_seconds": 1, "spare_seconds": 4,
-    "plates": [[1, 2], [3, 4]],
-    "stories": [
-      \{"story": "flood", "spaces": [\{"page": 1, "lines": 4}]},
-      \{"story": "council", "spaces": [\{"page": 2, "lines": 4}], "pointer": "Budget vote"},
-      \{"story": "final", "spaces": [\{"page": 3, "lines": 5}], "pointer": "Cup final"}
-    ],
-    "standbys": ["otters"]
-  }
-  """
-
-const late_stories = Paper { plan: late_stories_plan, standbys: [otters], filed: [flood] }
-
-// The council story never comes, and the final comes just after the otters have taken its place.
-fn run_with_late_final() -> HostProcess {
-  process = start_night("7s")
-  wait_until_told(process, "final is late, so otters takes", limit: 3s)
-  write_file("news/copy/final.txt", "Rovers win\n\nIt went to penalties.\n\nENDS\n")
-  expect process.wait_for_exit(7s) is not none
-  process
-}
-
-test "a replaced story is taken back when another needs its standby" {
-  in_newsroom(late_stories, () => {
-    process = run_with_late_final()
-    expect process.exit_code() == 0
-    expect process.stderr().count("final is taken back, so otters is free") == 1
-    expect contents("out/plates/plate-1-try-1.txt").contains("""
-      Otters return ................... page 2
-      Cup final ....................... page 3
-      """)
-    expect process.stdout() == """
-      The Courier is released.
-
-      Plates for the press:
-        plate-1-try-1: pages 1, 2
-        plate-2-try-2: pages 3, 4
-
-      The edition as printed:
-        flood: page 1
-        otters (standby for council): page 2, with a front-page pointer
-        final: page 3, with a front-page pointer
-
-      Stories held over:
-        council: there is no copy
-
-      Changes left out: none
-
-      Plates wasted:
-        plate-2-try-1: page 3 changed
-
-      """
-  })
-}
-
-test "a replacement stands if the other story has a standby of its own" {
-  in_newsroom(late_stories.with_plan_changed(`["otters"]`, `["otters", "clock"]`), () => {
-    write_file("news/standby/clock.txt", clock.text)
-    process = run_with_late_final()
-    expect process.exit_code() == 0 and process.stdout().ends_with("""
-        clock (standby for council): page 2, with a front-page pointer
-        otters (standby for final): page 3, with a front-page pointer
-
-      Stories held over:
-        council: there is no copy
-        final: the copy came too late
-
-      Changes left out: none
-
-      Plates wasted: none
-
-      """)
-  })
-}
-
-test "a replacement stands if its standby is too long for the other story" {
-  in_newsroom(late_stories.with_plan_changed(`2, "lines": 4`, `2, "lines": 3`), () => {
-    write_file("news/standby/otters.txt", copy_of("otters", 4))
-    process = run_with_late_final()
-    expect process.exit_code() == 1 and process.stdout() == """
-      The Courier is NOT released: press time has come.
-
-      Stories still awaited:
-        council: there is no copy
-
-      Plates still to make:
-        plate 1: pages 1, 2
-
-      Plates made:
-        plate-2-try-1: pages 3, 4
-
-      Stories held over:
-        final: the copy came too late
-
-      Changes left out: none
-
-      Plates wasted: none
-
-      """
-  })
-}
-
 pub fn write_copy(name: Str, paragraphs: [Str]) {
   write_file("news/copy/{name}.txt", paragraphs.join("\n\n") + "\n\nENDS\n")
 }
@@ -476,61 +323,6 @@ test "a night doesn't begin with a bad max_cut" {
   in_newsroom(one_story.with_plan_changed(`"flood",`, `"flood", "max_cut": -1,`), () => {
     result = run_night()
     expect result.exit_code == 2 and result.stdout == "" and result.stderr.contains("max_cut")
-  })
-}
-
-test "two stories are taken back when two on one plate need their standbys" {
-  fields = """
-    "spare_seconds": 4, "plates": [[1, 2], [3, 4]], "standbys": ["otters", "clock"], "stories": [
-      \{"story": "council", "spaces": [\{"page": 1, "lines": 3}]},
-      \{"story": "school", "spaces": [\{"page": 2, "lines": 3}]},
-      \{"story": "final", "spaces": [\{"page": 3, "lines": 3}]},
-      \{"story": "derby", "spaces": [\{"page": 4, "lines": 3}]}
-    ]
-    """
-
-  in_newsroom(Paper { plan: plan_with(fields), standbys: [otters, clock] }, () => {
-    process = start_night("7s")
-    wait_until_told(process, "starts plate-2-try-1", limit: 3s)
-    wait(0.1s)
-    write_copy("derby", ["Derby drawn", "Neither side scored."])
-
-    // If they don't come between the same two looks, their plate is remade for each.
-    is_together = each(true, false)
-    if not is_together { wait(0.5s) }
-    write_copy("final", [
-      "Rovers win",
-      "It went to penalties.",
-      "TRIM\nThe crowd was a record.",
-      "The score was 4-3.",
-    ])
-
-    expect process.wait_for_exit(7s) == 0 and process.stdout() == """
-      The Courier is released.
-
-      Plates for the press:
-        plate-1-try-1: pages 1, 2
-        plate-2-try-{if is_together { 2 } else { 3 }}: pages 3, 4
-
-      The edition as printed:
-        otters (standby for council): page 1
-        clock (standby for school): page 2
-        final: page 3
-        derby: page 4
-
-      Paragraphs cut:
-        final, paragraph 2: The crowd was a record.
-
-      Stories held over:
-        council: there is no copy
-        school: there is no copy
-
-      Changes left out: none
-
-      Plates wasted:
-        plate-2-try-1: pages 3, 4 changed
-      {if is_together { "" } else { "  plate-2-try-2: page 3 changed\n" }}
-      """
   })
 }
 
@@ -701,19 +493,4 @@ pub fn on_try(plate: Int, number: Int, time: Duration, code: Int = 0) {
   Exec.register("platesetter", Script { steps: [:sleep(time)], code }, [
     "./out/plates/plate-{plate}-try-{number}.txt",
   ])
-}
-
-test "a plate that's made again for a story that's taken back carries a waiting correction too" {
-  play = `{"story": "play", "spaces": [{"page": 4, "lines": 4}]},`
-  in_newsroom(late_stories.with_plan_changed(`"stories": [`, "\"stories\": [{play}"), () => {
-    file(["play"])
-    process = start_night("7s")
-    wait_until_told(process, "starts plate-2-try-1")
-    wait(1s)
-    write_copy("play", ["Hamlet opens", "It ran for four hours."])
-    wait_until_told(process, "play: the copy came too late")
-    file(["final"])
-    expect process.wait_for_exit(7s) == 0 and process.stdout().contains("Changes left out: none")
-    expect contents("out/plates/plate-2-try-2.txt").contains("four hours")
-  })
 }
