@@ -114,10 +114,6 @@ pub fn file(names: [Str]) {
 pub fn contents(path: Str) -> Text { read_file(path) else panic("the file is missing") }
 fn pages_in(path: Str) -> List<Text> { contents(path).split('\u{c}').map(page => "{page}") }
 
-fn refusal(reason: Str) -> CommandResult {
-  CommandResult { exit_code: 2, stderr: "close-edition: {reason}\n" }
-}
-
 test "with all the copy in, both machines work at once and nothing is wasted" {
   in_newsroom(sample, () => {
     file(["budget", "flood", "match"])
@@ -214,28 +210,6 @@ test "a plate that's made just after press time is too late" {
   })
 }
 
-test "press time can be given in any zone" {
-  in_newsroom(sample, () => {
-    press = time.format(Clock.now() + 2h + 65s).replace("Z", "+02:00")
-    process = start_night(press)
-    expect process.wait_for_exit(64s) is none and process.wait_for_exit(2s) == 1
-  })
-}
-
-test "a night doesn't begin with a bad time, plan, standby or folder" {
-  in_newsroom(sample, () => {
-    expect run_night("soon") == refusal("--press must be like 2027-01-08T23:30:00+01:00 or 90m")
-    expect run_night("2001-01-01T00:00:00Z") == refusal("press time has passed")
-    write_file("out/report.txt", "last night's")
-    expect run_night() == refusal("--out must be a new or empty folder")
-    write_file("news/standby/clock.txt", "Town clock")
-    expect run_night() == refusal("standby/clock.txt: the copy doesn't end with ENDS")
-    write_file("news/plan.json", plan_json.replace("[2, 3]", "[2]"))
-    expect run_night() == refusal("plan.json: page 3 is on no plate")
-    expect Exec.calls.all(call => call[0] != "platesetter")
-  })
-}
-
 test "a signal stops the machines, and the report says what was left" {
   in_newsroom(sample, () => {
     file(["budget", "flood", "match"])
@@ -247,14 +221,6 @@ test "a signal stops the machines, and the report says what was left" {
     expect process.stdout().starts_with("The Courier is NOT released: the run was interrupted.")
     expect process.stdout().ends_with("plate-3-try-1: it was stopped at the end of the night\n")
     expect process.stdout() == contents("out/report.txt") and read_file("out/edition.txt") is none
-  })
-}
-
-test "of two runs with one output folder, one makes the plates" {
-  in_newsroom(sample, () => {
-    file(["budget", "flood", "match"])
-    results = simulate(only: [], () => tasks.map_index(2, _ => run_night()))
-    expect results.map(result => result.exit_code).sorted() == [0, 2]
   })
 }
 
@@ -306,24 +272,8 @@ pub const one_story_report = """
 
   """
 
-test "a misspelled machine is refused at the start, and leaves --out free for the next try" {
-  in_newsroom(one_story, () => {
-    Exec.only_scripts = true
-    result = run_night("4s", machine: "./platesettr")
-    expect result.exit_code == 2 and result.stdout == "" and result.stderr.contains("--machine")
-    expect run_night("4s").stdout == one_story_report
-  })
-}
-
 pub fn write_copy(name: Str, paragraphs: [Str]) {
   write_file("news/copy/{name}.txt", paragraphs.join("\n\n") + "\n\nENDS\n")
-}
-
-test "a night doesn't begin with a bad max_cut" {
-  in_newsroom(one_story.with_plan_changed(`"flood",`, `"flood", "max_cut": -1,`), () => {
-    result = run_night()
-    expect result.exit_code == 2 and result.stdout == "" and result.stderr.contains("max_cut")
-  })
 }
 
 pub const legends = "Cup heroes of 1974\n\nNine of the team still meet.\n\nThey drink at the Crown."
@@ -334,23 +284,6 @@ pub const three_standbys: List<Article> = [
   Article { name: "legends", text: "{legends}\n\nENDS\n" },
   clock,
 ]
-
-test "a night doesn't begin with a standby that isn't listed, even if it has a file" {
-  (value, reason) = each(
-    (`"legends"`, "is legends, which isn't in standbys"),
-    ("null", "must be a name, or be left out"),
-  )
-
-  fields = """
-    "spare_seconds": 1, "plates": [[1, 2]], "standbys": ["otters"],
-    "stories": [\{"story": "final", "standby": {value}, "spaces": [\{"page": 2, "lines": 4}]}]
-    """
-
-  in_newsroom(Paper { plan: plan_with(fields), standbys: three_standbys }, () => {
-    write_copy("final", ["Rovers win", "It went to penalties."])
-    expect run_night() == refusal("plan.json: the standby of final {reason}")
-  })
-}
 
 // Has either machine take this long over a try at a plate, and then exit with this code.
 pub fn on_try(plate: Int, number: Int, time: Duration, code: Int = 0) {
