@@ -47,6 +47,15 @@ pub const flood = Article {
   text: "Flood warning\n\nThe river peaks tonight.\n\nENDS\n",
 }
 
+pub const legends = "Cup heroes of 1974\n\nNine of the team still meet.\n\nThey drink at the Crown."
+
+// The otters have 4 lines, the legends 3 and the clock 2.
+pub const three_standbys: List<Article> = [
+  article_of("otters", 4),
+  Article { name: "legends", text: "{legends}\n\nENDS\n" },
+  clock,
+]
+
 // The plan allows 10 s for each of its three plates. With the usual press time of 65 s, they're due
 // at 60 s.
 pub const sample = Paper {
@@ -54,6 +63,32 @@ pub const sample = Paper {
   standbys: [article_of("otters", 6), article_of("clock", 3)],
   machine_time: 9s,
 }
+
+const one_story_plan = """
+  \{
+    "title": "The Courier", "width": 40, "plate_seconds": 1, "spare_seconds": 1, "plates": [[1, 2]],
+    "stories": [\{"story": "flood", "spaces": [\{"page": 1, "lines": 3}]}], "standbys": ["otters"]
+  }
+  """
+
+pub const one_story = Paper { plan: one_story_plan, standbys: [otters], filed: [flood] }
+
+pub const one_story_report = """
+  The Courier is released.
+
+  Plates for the press:
+    plate-1-try-1: pages 1, 2
+
+  The edition as printed:
+    flood: page 1
+
+  Stories held over: none
+
+  Changes left out: none
+
+  Plates wasted: none
+
+  """
 
 // Returns a plan that allows a second for each plate. `fields` are the rest of it.
 pub fn plan_with(fields: Str) -> Text {
@@ -107,11 +142,12 @@ pub fn machines_take(time: Duration) {
   Exec.register("platesetter", Script { steps: [:sleep(time)] })
 }
 
-pub fn file(names: [Str]) {
-  for name in names { write_file("news/copy/{name}.txt", copy_of(name, 4)) }
+// Has either machine take this long over a try at a plate, and then exit with this code.
+pub fn on_try(plate: Int, number: Int, time: Duration, code: Int = 0) {
+  Exec.register("platesetter", Script { steps: [:sleep(time)], code }, [
+    "./out/plates/plate-{plate}-try-{number}.txt",
+  ])
 }
-
-pub fn contents(path: Str) -> Text { read_file(path) else panic("the file is missing") }
 
 // The last plate is then made at 18.2 s, between two regular looks at the copy.
 pub fn start_with_slower_machines() -> HostProcess {
@@ -120,48 +156,13 @@ pub fn start_with_slower_machines() -> HostProcess {
   start_night()
 }
 
-const one_story_plan = """
-  \{
-    "title": "The Courier", "width": 40, "plate_seconds": 1, "spare_seconds": 1, "plates": [[1, 2]],
-    "stories": [\{"story": "flood", "spaces": [\{"page": 1, "lines": 3}]}], "standbys": ["otters"]
-  }
-  """
-
-pub const one_story = Paper { plan: one_story_plan, standbys: [otters], filed: [flood] }
-
-pub const one_story_report = """
-  The Courier is released.
-
-  Plates for the press:
-    plate-1-try-1: pages 1, 2
-
-  The edition as printed:
-    flood: page 1
-
-  Stories held over: none
-
-  Changes left out: none
-
-  Plates wasted: none
-
-  """
+// Files four lines of copy for each of these stories.
+pub fn file(names: [Str]) {
+  for name in names { write_file("news/copy/{name}.txt", copy_of(name, 4)) }
+}
 
 pub fn write_copy(name: Str, paragraphs: [Str]) {
   write_file("news/copy/{name}.txt", paragraphs.join("\n\n") + "\n\nENDS\n")
 }
 
-pub const legends = "Cup heroes of 1974\n\nNine of the team still meet.\n\nThey drink at the Crown."
-
-// The otters have 4 lines, the legends 3 and the clock 2.
-pub const three_standbys: List<Article> = [
-  article_of("otters", 4),
-  Article { name: "legends", text: "{legends}\n\nENDS\n" },
-  clock,
-]
-
-// Has either machine take this long over a try at a plate, and then exit with this code.
-pub fn on_try(plate: Int, number: Int, time: Duration, code: Int = 0) {
-  Exec.register("platesetter", Script { steps: [:sleep(time)], code }, [
-    "./out/plates/plate-{plate}-try-{number}.txt",
-  ])
-}
+pub fn contents(path: Str) -> Text { read_file(path) else panic("the file is missing") }
