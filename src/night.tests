@@ -1,38 +1,27 @@
 import ./filings { Setback }
-import ./samples { copy_of, plan_json, story_of }
-
-fn at(time: Duration) -> Moment { Moment.epoch() + time }
-
-// Press time is at 65 s, so the plates are due at 60 s.
-fn new_night() -> Night {
-  Night.new(plan.parse(plan_json), [story_of("otters", 6), story_of("clock", 3)], at(65s))
-}
+import ./samples { at, copy_of, found, make_next, new_night, story_of, two_standbys }
 
 fn Night.write(edit self, story: Size, text: Str, time: Duration = 0s) {
-  @receive(story, :found(copy text.bytes))
+  @receive(story, found(text))
   @take_corrections(at(time))
 }
 
 // Makes all the plates that can be started, in no time, and returns the news.
 fn Night.work(edit self, time: Duration) -> List<Text> {
-  while @next_plate(at(time)) is some(attempt) {
-    @start(attempt, at(time))
-    @finish(attempt.machine, :made)
-  }
-
+  while make_next(edit self, time) {}
   @take_news().filter(line => not line.contains(" starts "))
 }
 
 // Every story is in, and every plate is made.
 fn finished_night() -> Night {
-  var night = new_night()
+  var night = new_night(two_standbys())
   for story, slot in copy night.plan.stories { night.write(story, copy_of(slot.story, 4)) }
   _ = night.work(0s)
   night
 }
 
 test "copy is waited for until it's finished and fits, and each setback is told once" {
-  var night = new_night()
+  var night = new_night(two_standbys())
   for text in ["Cup", "Cup", "Cup final", copy_of("match", 5)] { night.write(2, text) }
   night.receive(2, :unreadable("denied"))
   expect night.desk.places[2].is_awaited()
@@ -75,13 +64,13 @@ test "a correction is refused once there's no time to remake its plate" {
 }
 
 test "a correction to a plate that hasn't been started is always in time" {
-  var night = new_night()
+  var night = new_night(two_standbys())
   for lines in [4, 3] { night.write(2, copy_of("match", lines), 59s) }
   expect night.take_news() == ["match is in", "match is corrected"]
 }
 
 test "a version that's too long changes nothing" {
-  var night = new_night()
+  var night = new_night(two_standbys())
   for lines in [6, 8] { night.write(0, copy_of("budget", lines)) }
   expect night.latest[0].refusal == :too_long(2)
   expect night.desk.places[0].story == story_of("budget", 6)
@@ -94,7 +83,7 @@ test "a finished story stands when its file is removed or reopened" {
 }
 
 test "a story that comes after its standby is held over" {
-  var night = new_night()
+  var night = new_night(two_standbys())
   for story in 0..2 {
     night.write(story, copy_of(night.plan.stories[story].story, 4))
   }
@@ -107,7 +96,7 @@ test "a story that comes after its standby is held over" {
 
 // The flood has the only standby, which the match report needs too.
 fn night_short_of_a_standby() -> Night {
-  var night = Night.new(plan.parse(plan_json), [story_of("clock", 3)], at(65s))
+  var night = new_night([story_of("clock", 3)])
   night.write(0, copy_of("budget", 4))
   expect night.work(40s).has("flood is late, so clock takes its place")
   night
@@ -130,12 +119,7 @@ test "a story is taken back just while its plates can be made by press time" {
 test "a story isn't taken back unless its latest copy is finished and fits" {
   var night = night_short_of_a_standby()
   night.write(1, copy_of("flood", 4), 41s)
-  filing: Filing = each(
-    :missing,
-    :unreadable("busy"),
-    :found(copy "Flood".bytes),
-    :found(copy copy_of("flood", 8).bytes),
-  )
+  filing: Filing = each(:missing, :unreadable("busy"), found("Flood"), found(copy_of("flood", 8)))
 
   night.receive(1, filing)
   expect not night.take_back(at(42s))
@@ -152,7 +136,7 @@ test "a replacement is final once the story that needed its standby has come" {
 fn match_with(extra: Str) -> Text { copy_of("match", 4).replace("ENDS", "TRIM\n{extra}\nENDS") }
 
 test "each filing is cut afresh, and the editor is told by how many lines" {
-  var night = new_night()
+  var night = new_night(two_standbys())
   for text in [match_with("word ".repeat(9)), match_with("word"), match_with("word")] {
     night.write(2, text)
   }
@@ -169,7 +153,7 @@ test "each filing is cut afresh, and the editor is told by how many lines" {
 }
 
 test "copy that can't be cut to fit is too long by its uncut length" {
-  var night = new_night()
+  var night = new_night(two_standbys())
   night.write(2, match_with("One.\n\nTwo."))
   expect night.take_news() == ["match: the copy is 2 lines too long"]
 }
@@ -194,18 +178,11 @@ test "a story is taken back if it can be cut to fit" {
     ]
 }
 
-// Has a machine spoil the next plate.
-fn Night.spoil(edit self, time: Duration) {
-  attempt = @next_plate(at(time)) else panic("a plate is due")
-  @start(attempt, at(time))
-  @finish(attempt.machine, :spoiled("jammed"))
-}
-
 test "a correction can't count on a machine whose last plate has failed" {
   var night = finished_night()
   night.write(2, copy_of("match", 3), 10s)
   has_failed = each(true, false)
-  if has_failed { night.spoil(10s) }
+  if has_failed { expect make_next(edit night, 10s, :spoiled("jammed")) }
   _ = night.work(10s)
 
   // This needs two plates, and each machine has time for one.

@@ -1,4 +1,5 @@
-fn at(time: Duration) -> Moment { Moment.epoch() + time }
+import ./samples { at }
+
 fn version(number: Int) -> List<Page> { [Page { number, pointers: [], legs: [] }] }
 
 fn PlateRoom.give(edit self, machine: MachineId, time: Duration) {

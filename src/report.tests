@@ -1,31 +1,21 @@
 import ./filings { Filing }
-import ./plate_room { Outcome }
-import ./samples { copy_of, plan_json, story_of }
-import ./plan
-
-fn at(time: Duration) -> Moment { Moment.epoch() + time }
+import ./samples { at, copy_of, found, make_next, new_night, plan_json, story_of }
 
 // The budget and the flood are in, and the match report is unfinished.
-fn new_night(plan_text: Str = plan_json) -> Night {
-  var night = Night.new(plan.parse(plan_text), [story_of("clock", 3)], at(65s))
+fn night_awaiting_match(plan_text: Str = plan_json) -> Night {
+  var night = new_night([story_of("clock", 3)], plan_text)
   for story, text in [copy_of("budget", 6), copy_of("flood", 4), "Cup final"] {
-    night.receive(story, :found(copy text.bytes))
+    night.receive(story, found(text))
   }
 
   night
 }
 
-fn make_next(edit night: Night, time: Duration, outcome: Outcome) {
-  attempt = night.next_plate(at(time)) else panic("a plate is due")
-  night.start(attempt, at(time))
-  if outcome is not :making { night.finish(attempt.machine, outcome) }
-}
-
 test "a released edition" {
-  var night = new_night()
-  make_next(edit night, 0s, :spoiled("it exited with 3"))
-  for time in [0s, 0s, 50s, 50s] { make_next(edit night, time, :made) }
-  night.receive(1, :found(copy copy_of("flood", 9).bytes))
+  var night = night_awaiting_match()
+  expect make_next(edit night, 0s, :spoiled("it exited with 3"))
+  for time in [0s, 0s, 50s, 50s] { expect make_next(edit night, time) }
+  night.receive(1, found(copy_of("flood", 9)))
   expect report(night, :released(night.release() else panic("it's ready"))) == """
     The Courier is released.
 
@@ -53,10 +43,10 @@ test "a released edition" {
 }
 
 test "an edition that isn't released" {
-  var night = new_night()
-  make_next(edit night, 0s, :not_started("it's missing"))
-  make_next(edit night, 0s, :made)
-  make_next(edit night, 0s, :making)
+  var night = night_awaiting_match()
+  expect make_next(edit night, 0s, :not_started("it's missing"))
+  expect make_next(edit night, 0s)
+  expect make_next(edit night, 0s, :making)
   expect report(night, :interrupted) == """
     The Courier is NOT released: the run was interrupted.
 
@@ -82,8 +72,9 @@ test "an edition that isn't released" {
 
 // The flood and the match report both name this standby. The clock is the only one to be had.
 fn report_naming(standby: Str) -> Text {
-  var night = new_night(plan_json.replace(`"pointer"`, "\"standby\": \"{standby}\", \"pointer\""))
-  for _ in 0..3 { make_next(edit night, 50s, :made) }
+  var night =
+    night_awaiting_match(plan_json.replace(`"pointer"`, "\"standby\": \"{standby}\", \"pointer\""))
+  for _ in 0..3 { expect make_next(edit night, 50s) }
   report(night, :released(night.release() else panic("it's ready")))
 }
 
@@ -98,16 +89,11 @@ test "the report only changes for a replaced story that hasn't the standby that 
 }
 
 test "a correction that never has time came too late, whatever has happened to its file since" {
-  var night = new_night()
-  for _ in 0..3 { make_next(edit night, 50s, :made) }
-  later: Filing = each(
-    :missing,
-    :unreadable("busy"),
-    :found(copy "Flood".bytes),
-    :found(copy copy_of("flood", 9).bytes),
-  )
+  var night = night_awaiting_match()
+  for _ in 0..3 { expect make_next(edit night, 50s) }
+  later: Filing = each(:missing, :unreadable("busy"), found("Flood"), found(copy_of("flood", 9)))
 
-  for filing in [Filing.found(copy copy_of("flood", 3).bytes), later] {
+  for filing in [found(copy_of("flood", 3)), later] {
     night.receive(1, filing)
     night.take_corrections(at(55s))
   }

@@ -1,6 +1,9 @@
 // What the tests of several modules share.
-import ./plan { Name, Slot }
+import ./filings { Filing }
 import ./legs
+import ./night { Night }
+import ./plan { Name, Slot }
+import ./plate_room { Outcome }
 import ./stories { Story }
 
 // The front page shares a plate with page 4, and points to a story on each of the other plates.
@@ -27,9 +30,30 @@ pub fn copy_of(name: Str, lines: Int) -> Text {
 
 pub fn story_of(name: Name, lines: Int) -> Story { stories.typeset(name, copy_of(name, lines), 40) }
 
+pub fn found(text: Str) -> Filing { :found(copy text.bytes) }
+
 // Returns that copy as a reader should find it, without the indents.
 pub fn lines_of(name: Str, count: Int) -> List<Text> {
-  List.filled_by(count, at => if at == 0 { "{name.upper_ascii()} NEWS" } else { "{name} {at + 1}" })
+  List.filled_by(count, i => if i == 0 { "{name.upper_ascii()} NEWS" } else { "{name} {i + 1}" })
+}
+
+// Returns the moment that's this far into the night.
+pub fn at(time: Duration) -> Moment { Moment.epoch() + time }
+
+// Both fit the budget and the flood, and only the clock fits the match report.
+pub fn two_standbys() -> List<Story> { [story_of("otters", 6), story_of("clock", 3)] }
+
+// Press time is at 65 s, so the sample plan's plates are due at 60 s.
+pub fn new_night(standbys: [Story], plan_text: Str = plan_json) -> Night {
+  Night.new(plan.parse(plan_text), copy standbys, at(65s))
+}
+
+// Starts the next plate, which has this outcome at once. Returns false if none is due.
+pub fn make_next(edit night: Night, time: Duration, outcome: Outcome = :made) -> Bool {
+  attempt = night.next_plate(at(time)) else return false
+  night.start(attempt, at(time))
+  if outcome is not :making { night.finish(attempt.machine, outcome) }
+  true
 }
 
 // Returns how many of these slots can have a fitting standby each, by trying every way to deal

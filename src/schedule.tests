@@ -1,4 +1,4 @@
-import ./samples { plan_json, story_of }
+import ./samples { plan_json, story_of, two_standbys }
 import ./stories { Story }
 
 // The sample plan, with machines that take 10 s over each plate.
@@ -13,7 +13,6 @@ fn shift(deadline: Duration, standbys: [Story]) -> Shift {
   }
 }
 
-fn two_standbys() -> List<Story> { [story_of("otters", 6), story_of("clock", 3)] }
 fn Shift.file(edit self, at: Size) { @desk.file(at, story_of(@desk.places[at].slot.story, 4)) }
 fn Shift.running(self) -> List<Text> { @desk.places.map(place => place.story?.name else "") }
 
