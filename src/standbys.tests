@@ -1,6 +1,7 @@
 import random
 import ./plan { Space }
 import ./samples { most_served, plan_json, story_of }
+import ./whole_night/scripts { random_script, standbys_of }
 
 test "the longest standby that fits is used, and only once" {
   var desk = desk_with([story_of("short", 2), story_of("huge", 8), story_of("exact", 7)])
@@ -195,5 +196,31 @@ test "standbys are dealt as a plain model deals them" (seed: u64) {
     if not is_covered { break }
     given = dealt(late, slots[count..], standbys)
     expect desk.running() == slots.map(slot => "{given.get(slot.story) else ""}")
+  }
+}
+
+// Replaces a plate's late stories one at a time, each with the first of the longest that fit.
+fn settled_in_turn(take desk: Desk, plate: plan.Plate) -> Desk? {
+  while desk.awaited_by(plate).first() is some(at) {
+    spaces = desk.places[at].slot.spaces
+    fitting = desk.standbys.filter(each => flow(each, spaces) is not none)
+    longest = try fitting.sorted_by(each => -each.lines.size).first()
+    expect desk.replace(at) and desk.places[at].story == longest
+  }
+
+  desk
+}
+
+test "if none is named, a plate's stories get the longest standbys in turn" (seed: u64) {
+  var rng = random.new(seed)
+  script = random_script(edit rng, :few_standbys)
+  for plate in script.plan.plates {
+    var desk = Desk.new(script.plan, standbys_of(script))
+    expected = settled_in_turn(desk, plate)
+    if desk.to_replace_for(plate) is some(late) {
+      expect desk.replace_all(late) and expected == desk
+    } else {
+      expect expected is none
+    }
   }
 }

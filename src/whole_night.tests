@@ -3,49 +3,22 @@ import random
 import ./desk { Desk }
 import ./night { Night }
 import ./pages
-import ./plan { Plan, Slot, Space }
+import ./plan { Plan, Slot }
 import ./plate_room { Attempt, MachineId, Outcome }
 import ./reader { read_edition, read_pointers }
 import ./report { Ending }
 import ./samples { copy_of, lines_of, most_served, story_of }
 import ./legs
 import ./stories { Paragraph, Story }
-
-const step = 500ms
-const plate_time = 4s
-const spare_time = 2s
+import ./whole_night/scripts {
+  Delivery, Script, plate_time, random_script, script_short_of_standbys, script_with_dead_machine,
+  script_with_refused_plate, script_with_withdrawals, standbys_of, step, with_names,
+}
 
 // A plate that a machine was given, and how it comes out.
 data Job { attempt: Attempt, began: Duration, ends: Duration, outcome: Outcome }
-data Delivery { time: Duration, story: Size, lines: Int }
-
-data Script {
-  plan: Plan,
-  standby_lines: List<Int>,
-  is_stocked: Bool,
-  deliveries: List<Delivery>,
-  deadline: Duration,
-  refused: Size? = none,    // a plate that neither machine can make
-  dead: MachineId? = none,  // a machine that can't make any plate
-}
 
 data Played { night: Night, ending: Ending, time: Duration, jobs: List<Job> }
-
-fn shuffled_pages(edit rng: random.Rng, count: Int) -> List<plan.PageNumber> {
-  var numbers = List.filled_by(count, at => plan.PageNumber(at + 1))
-  rng.shuffle(edit numbers)
-  numbers
-}
-
-fn random_slot(edit rng: random.Rng, story: Text, page_count: Int) -> Slot {
-  numbers = shuffled_pages(edit rng, page_count)
-  spaces =
-    numbers.first_items(1 + rng.below(3)).map(page => Space { page, lines: 3 + rng.below(3) })
-  has_pointer = spaces[0].page != 1 and rng.below(2) == 0
-  var slot = Slot { story, spaces, pointer: if has_pointer { "{story} inside" } else { none } }
-  if rng.below(4) == 0 { slot.max_cut = some(some(rng.below(4))) }
-  slot
-}
 
 // Returns a delivery as it should be set. Each of its paragraphs is one unmarked line, so it just
 // loses its last lines, if its limit allows.
@@ -62,66 +35,21 @@ fn version_of(page_plan: Plan, delivery: Delivery) -> Story {
   Story { ..story_of(slot.story, room), cuts }
 }
 
-// Has about half of the stories name a standby, which may not fit.
-fn with_names(edit rng: random.Rng, take script: Script) -> Script {
-  for edit slot in script.plan.stories {
-    if rng.below(2) == 0 and rng.choice(script.plan.standbys) is some(name) {
-      slot.standby = some(some("{name}"))
-    }
-  }
+// Reliable machines keep to their time. Faulty ones may take twice as long, and fail some plates.
+type Machines = reliable | faulty
 
-  script
+fn sometimes_faulty(edit rng: random.Rng) -> Machines {
+  if rng.below(4) == 0 { :faulty } else { :reliable }
 }
 
-// There's always time to make every plate once. With `is_stocked`, each story can have a standby.
-fn random_script(edit rng: random.Rng, is_stocked: Bool) -> Script {
-  page_count = 2 + rng.below(11)
-  story_count = 1 + rng.below(7)
-  plates = shuffled_pages(edit rng, page_count)
-    .chunks(2 + rng.below(2))
-    .map(plate => plan.Plate(copy plate))
-  stories = List.filled_by(story_count, at => random_slot(edit rng, "story{at}", page_count))
-  standby_lines = if is_stocked {
-    stories.map(slot => 2 + rng.below(legs.room(slot.spaces) - 1))
-  } else {
-    List.filled_by(rng.below(5), _ => 2 + rng.below(6))
-  }
-
-  deadline = plate_time * plates.size.ceil_div(2) + step * rng.below(40)
-  deliveries = List.filled_by(rng.below(3 * story_count), _ => Delivery {
-    time: step * rng.below(deadline.ms() / step.ms() + 4),
-    story: rng.below(story_count),
-    lines: 2 + rng.below(6),
-  })
-
-  page_plan = Plan {
-    title: "The Courier",
-    width: 40,
-    plate_seconds: plate_time.seconds(),
-    spare_seconds: spare_time.seconds(),
-    max_cut: if rng.below(2) == 0 { 0 } else { rng.below(4) },
-    plates,
-    stories,
-    standbys: List.filled_by(standby_lines.size, at => plan.Name("standby{at}")),
-  }
-
-  Script {
-    plan: page_plan,
-    standby_lines,
-    is_stocked,
-    deliveries: deliveries.sorted_by(each => each.time),
-    deadline,
-  }
-}
-
-fn random_job(edit rng: random.Rng, attempt: Attempt, now: Duration, may_fail: Bool) -> Job {
+fn random_job(edit rng: random.Rng, attempt: Attempt, now: Duration, machines: Machines) -> Job {
   time = if rng.below(2) == 0 {
     plate_time
   } else {
-    step * (1 + rng.below(if may_fail { 16 } else { 8 }))
+    step * (1 + rng.below(if machines is :faulty { 16 } else { 8 }))
   }
 
-  outcome: Outcome = match if may_fail { rng.below(8) } else { 7 } {
+  outcome: Outcome = match if machines is :faulty { rng.below(8) } else { 7 } {
     0 | 1 => :spoiled("jam")
     2 => :not_started("busy")
     else => :made
@@ -262,9 +190,12 @@ fn next_plate(script: Script, edit night: Night, jobs: [Job], time: Duration) ->
       expect failures(plate, night.desk, jobs, time) == 0
     } else {
       expect ready.first() == plate
-      expect not (script.is_stocked and is_waiting and all_keep_failing and not had_time)
+      expect not (script.stock is :enough_standbys
+        and is_waiting
+        and all_keep_failing
+        and not had_time)
     }
-  } else if not ready.is_empty() or (script.is_stocked and not had_time) {
+  } else if not ready.is_empty() or (script.stock is :enough_standbys and not had_time) {
     expect not is_free(0, night, jobs, time) and not is_free(1, night, jobs, time)
   }
 
@@ -396,14 +327,7 @@ fn take_back(script: Script, edit night: Night, jobs: [Job], time: Duration) {
   expect not night.take_back(Moment.epoch() + time)
 }
 
-fn standbys_of(script: Script) -> List<Story> {
-  List.filled_by(
-    script.standby_lines.size,
-    at => story_of(script.plan.standbys[at], script.standby_lines[at]),
-  )
-}
-
-fn play(script: Script, edit rng: random.Rng, may_fail: Bool) -> Played {
+fn play(script: Script, edit rng: random.Rng, machines: Machines) -> Played {
   standbys = standbys_of(script)
   var night =
     Night.new(script.plan, standbys, Moment.epoch() + script.deadline + script.plan.spare_time())
@@ -425,7 +349,7 @@ fn play(script: Script, edit rng: random.Rng, may_fail: Bool) -> Played {
     night.recall_machine(now)
     while next_plate(script, edit night, jobs, time) is some(attempt) {
       night.start(attempt, now)
-      job = random_job(edit rng, attempt, time, may_fail)
+      job = random_job(edit rng, attempt, time, machines)
       is_refused = script.refused == attempt.plate or script.dead == attempt.machine
       jobs.push(if is_refused { Job { ..job, outcome: :spoiled("refused") } } else { job })
     }
@@ -552,8 +476,8 @@ fn check_edition(script: Script, played: Played) {
 
 test "with good machines and enough standbys, the edition is right and on time" (seed: u64) {
   var rng = random.new(seed)
-  script = random_script(edit rng, true)
-  played = play(script, edit rng, false)
+  script = random_script(edit rng, :enough_standbys)
+  played = play(script, edit rng, :reliable)
   expect played.ending is :released(_) and played.time <= script.deadline
   check_edition(script, played)
 
@@ -570,60 +494,14 @@ test "with good machines and enough standbys, the edition is right and on time" 
 
 test "with bad machines and few standbys, an edition that's released is right" (seed: u64) {
   var rng = random.new(seed)
-  script = random_script(edit rng, rng.below(2) == 0)
-  check_edition(script, play(script, edit rng, true))
-}
-
-// There are many plates, each with one story, and most of those never come.
-fn script_of_many_plates(edit rng: random.Rng) -> Script {
-  var script = random_script(edit rng, true)
-  count = 8 + rng.below(9)
-  script.plan.plates = List.filled_by(count, at => plan.Plate([plan.PageNumber(at + 1)]))
-  script.plan.stories = List.filled_by(count, at => Slot {
-    story: "story{at.zero_pad(2)}",
-    spaces: [Space { page: at + 1, lines: 4 }],
-  })
-
-  script.plan.standbys = List.filled_by(count, at => plan.Name("standby{at}"))
-  script.standby_lines = List.filled(count, 3)
-  script.deadline = plate_time * count.ceil_div(2) + step * rng.below(40)
-  script.deliveries = List
-    .filled_by(count / 2, _ => Delivery {
-      time: step * rng.below(40),
-      story: rng.below(count),
-      lines: 2 + rng.below(3),
-    })
-    .sorted_by(each => each.time)
-
-  script
-}
-
-// The machines refuse one plate all night. Its stories aren't corrected, since a new version is a
-// new plate. There's the spare time that the README advises.
-fn script_with_refused_plate(edit rng: random.Rng) -> Script {
-  var script = if rng.below(2) == 0 {
-    random_script(edit rng, true)
-  } else {
-    script_of_many_plates(edit rng)
-  }
-
-  refused = rng.below(script.plan.plates.size)
-  script.refused = refused
-  script.plan.spare_seconds = 2 * plate_time.seconds() + 1
-  numbers = script.plan.plates[refused]
-  var seen = Set<Size>()
-  script.deliveries.retain(each => {
-    is_on_it = script.plan.stories[each.story].spaces.any(space => numbers.has(space.page))
-    seen.add(each.story) or not is_on_it
-  })
-
-  script
+  script = random_script(edit rng, if rng.below(2) == 0 { :enough_standbys } else { :few_standbys })
+  check_edition(script, play(script, edit rng, :faulty))
 }
 
 test "a plate that keeps failing never keeps the others from being made" (seed: u64) {
   var rng = random.new(seed)
   script = script_with_refused_plate(edit rng)
-  played = play(script, edit rng, false)
+  played = play(script, edit rng, :reliable)
   check_edition(script, played)
 
   finished = played.jobs.filter(job => job.ends <= played.time)
@@ -632,92 +510,38 @@ test "a plate that keeps failing never keeps the others from being made" (seed: 
   }
 }
 
-// The first two stories are in at the start, so that both machines are tried.
 test "a machine that's seen to be dead doesn't lose an edition that the other has time for" (
   seed: u64,
 ) {
   var rng = random.new(seed)
-  var script = script_of_many_plates(edit rng)
-  script.dead = rng.below(2)
-  script.deliveries.truncate(rng.below(3))
-  script.deadline = plate_time * (script.plan.plates.size + 1) + step * rng.below(40)
-  script.plan.spare_seconds = 2 * plate_time.seconds() + 1
-  script.deliveries =
-    List.filled_by(2, story => Delivery { time: 0s, story, lines: 3 }) + script.deliveries
-
-  played = play(script, edit rng, false)
+  script = script_with_dead_machine(edit rng)
+  played = play(script, edit rng, :reliable)
   expect played.ending is :released(_)
   check_edition(script, played)
-}
-
-// One story never comes, which keeps the night open. The others are corrected early on, perhaps
-// twice, and most are put back as they first were when time is short. Some are then spoiled.
-fn script_with_withdrawals(edit rng: random.Rng) -> Script {
-  var script = random_script(edit rng, true), deliveries = List<Delivery>()
-  script.deadline += plate_time * 2 * script.plan.plates.size
-  script.plan.max_cut = 0
-  for story in 1..script.plan.stories.size {
-    room = legs.room(script.plan.stories[story].spaces)
-    first = Delivery { time: 0s, story, lines: 2 + rng.below(room - 1) }
-    deliveries.push(first)
-    for _ in 0..=rng.below(2) {
-      time = step * (1 + rng.below(script.deadline.ms() / step.ms() / 2))
-      deliveries.push(Delivery { time, story, lines: 2 + rng.below(room - 1) })
-    }
-
-    time = script.deadline - plate_time + step * rng.below(3)
-    lines = if rng.below(4) == 0 { 2 + rng.below(room) } else { first.lines }
-    deliveries.push(Delivery { time, story, lines })
-    if rng.below(3) == 0 {
-      deliveries.push(Delivery { time: time + step, story, lines: room + 9 })
-    }
-  }
-
-  script.deliveries = deliveries.sorted_by(each => each.time)
-  script
 }
 
 test "a correction is only left out if there's no time for it, even along with others" (seed: u64) {
   var rng = random.new(seed)
   script = script_with_withdrawals(edit rng)
-  check_edition(script, play(script, edit rng, rng.below(4) == 0))
-}
-
-// There are too few standbys, and most stories only come in the spare time, which is longer.
-fn script_short_of_standbys(edit rng: random.Rng) -> Script {
-  var script = random_script(edit rng, true)
-  count = script.plan.stories.size
-  script.is_stocked = false
-  script.plan.standbys.truncate((count + 1) / 2)
-  script.standby_lines.truncate((count + 1) / 2)
-  script.plan.spare_seconds = rng.below(20)
-  script.deliveries = List
-    .filled_by(2 * count, _ => Delivery {
-      time: max(script.deadline - 8s, 0s) + step * rng.below(30),
-      story: rng.below(count),
-      lines: 2 + rng.below(4),
-    })
-    .sorted_by(each => each.time)
-
-  script
+  check_edition(script, play(script, edit rng, sometimes_faulty(edit rng)))
 }
 
 test "when standbys run short, they go where they're needed, and the edition is right" (seed: u64) {
   var rng = random.new(seed)
   script = script_short_of_standbys(edit rng)
-  check_edition(script, play(script, edit rng, rng.below(4) == 0))
+  check_edition(script, play(script, edit rng, sometimes_faulty(edit rng)))
 }
 
 test "whatever standbys are named, a stocked night is right, and keeps the same times" (seed: u64) {
   var rng = random.new(seed)
-  plain = random_script(edit rng, true)
+  plain = random_script(edit rng, :enough_standbys)
   script = with_names(edit rng, plain)
   var same_rng = copy rng
-  played = play(script, edit rng, false)
+  played = play(script, edit rng, :reliable)
   expect played.ending is :released(_) and played.time <= script.deadline
   check_edition(script, played)
 
-  unnamed = play(plain, edit same_rng, false)
+  unnamed = play(plain, edit same_rng, :reliable)
   expect played.time == unnamed.time
   expect played.jobs.map(job => (job.attempt.name(), job.began))
     == unnamed.jobs.map(job => (job.attempt.name(), job.began))
@@ -730,35 +554,9 @@ test "when named standbys run short, an edition that's released is right" (seed:
   plain = if rng.below(2) == 0 {
     script_short_of_standbys(edit rng)
   } else {
-    random_script(edit rng, false)
+    random_script(edit rng, :few_standbys)
   }
 
   script = with_names(edit rng, plain)
-  check_edition(script, play(script, edit rng, rng.below(4) == 0))
-}
-
-// Replaces a plate's late stories one at a time, each with the first of the longest that fit.
-fn settled_in_turn(take desk: Desk, plate: plan.Plate) -> Desk? {
-  while desk.awaited_by(plate).first() is some(at) {
-    spaces = desk.places[at].slot.spaces
-    fitting = desk.standbys.filter(each => legs.flow(each, spaces) is not none)
-    longest = try fitting.sorted_by(each => -each.lines.size).first()
-    expect desk.replace(at) and desk.places[at].story == longest
-  }
-
-  desk
-}
-
-test "if none is named, a plate's stories get the longest standbys in turn" (seed: u64) {
-  var rng = random.new(seed)
-  script = random_script(edit rng, false)
-  for plate in script.plan.plates {
-    var desk = Desk.new(script.plan, standbys_of(script))
-    expected = settled_in_turn(desk, plate)
-    if desk.to_replace_for(plate) is some(late) {
-      expect desk.replace_all(late) and expected == desk
-    } else {
-      expect expected is none
-    }
-  }
+  check_edition(script, play(script, edit rng, sometimes_faulty(edit rng)))
 }
