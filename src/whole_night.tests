@@ -3,11 +3,11 @@ import random
 import ./desk { Desk }
 import ./night { Night }
 import ./pages
-import ./plan { Plan, Slot }
+import ./plan { Plan, Plate, Slot }
 import ./plate_room { Attempt, MachineId, Outcome }
 import ./reader { read_edition, read_pointers }
 import ./report { Ending }
-import ./samples { copy_of, lines_of, most_served, story_of }
+import ./samples { copy_of, found, lines_of, most_served, story_of }
 import ./legs
 import ./stories { Paragraph, Story }
 import ./whole_night/scripts {
@@ -18,7 +18,15 @@ import ./whole_night/scripts {
 // A plate that a machine was given, and how it comes out.
 data Job { attempt: Attempt, began: Duration, ends: Duration, outcome: Outcome }
 
-data Played { night: Night, ending: Ending, time: Duration, jobs: List<Job> }
+// A night that's being played, as it stands at this time.
+data Play { script: Script, night: Night, jobs: List<Job> = [], time: Duration = 0s }
+
+fn Play.now(self) -> Moment { Moment.epoch() + @time }
+
+// A night is played until it's released or press time comes.
+fn Play.ending(self) -> Ending {
+  if @night.release() is some(released) { :released(released) } else { :out_of_time }
+}
 
 // Returns a delivery as it should be set. Each of its paragraphs is one unmarked line, so it just
 // loses its last lines, if its limit allows.
@@ -58,53 +66,64 @@ fn random_job(edit rng: random.Rng, attempt: Attempt, now: Duration, machines: M
   Job { attempt, began: now, ends: now + time, outcome }
 }
 
-// A plain model of the last safe moment, which shares no code with the schedule. It leaves the free
-// machines idle for one more step, and then queues up every plate that may still have to be made.
-fn can_wait(script: Script, night: Night, owed: Int, jobs: [Job], time: Duration) -> Bool {
-  is_done_by(script.deadline, time + step, counted_on(night, jobs, time), owed, jobs, time)
+fn Play.not_out(self) -> List<MachineId> {
+  [MachineId(0), MachineId(1)].filter(machine => not @night.room.is_out(machine))
 }
 
-fn not_out(night: Night) -> List<MachineId> {
-  [MachineId(0), MachineId(1)].filter(machine => not night.room.is_out(machine))
-}
-
-fn has_just_failed(machine: MachineId, jobs: [Job], time: Duration) -> Bool {
+fn Play.has_just_failed(self, machine: MachineId) -> Bool {
   last =
-    jobs.last_where(job => job.attempt.machine == machine and job.ends <= time) else return false
+    @jobs.last_where(job => job.attempt.machine == machine and job.ends <= @time) else return false
   last.outcome is not :made
 }
 
-fn counted_on(night: Night, jobs: [Job], time: Duration) -> List<MachineId> {
-  not_out(night).filter(
-    machine => not has_just_failed(machine, jobs, time) or has_just_failed(1 - machine, jobs, time)
-  )
+fn Play.counted_on(self) -> List<MachineId> {
+  @not_out().filter(machine => not @has_just_failed(machine) or @has_just_failed(1 - machine))
 }
 
-// It's time to give a story up. That's not done for a machine that isn't counted on, unless the
-// other couldn't make the plates even if it lost no time at all.
-fn is_last_moment(script: Script, night: Night, jobs: [Job], time: Duration) -> Bool {
-  owed = plates_owed(script, night.desk, jobs, time)
-  counted = counted_on(night, jobs, time)
-  is_one_free = counted.any(machine => is_free(machine, night, jobs, time))
-  not is_done_by(
-    script.deadline,
-    if is_one_free { time + step } else { time },
-    counted,
-    owed,
-    jobs,
-    time,
-  )
+fn Play.due_back(self, machine: MachineId) -> Duration {
+  job = @jobs.last_where(each => each.attempt.machine == machine) else return 0s
+  if job.ends <= @time and job.outcome is :made { job.ends } else { job.began + plate_time }
 }
 
-fn is_done_by(
-  end: Duration,
-  start: Duration,
-  machines: [MachineId],
-  owed: Int,
-  jobs: [Job],
-  time: Duration,
-) -> Bool {
-  var queues = machines.map(machine => max(start, due_back(machine, jobs, time)))
+fn Play.is_free(self, machine: MachineId) -> Bool {
+  not @night.room.is_out(machine)
+    and @due_back(machine) <= @time
+    and @jobs.all(job => job.attempt.machine != machine or job.ends <= @time)
+}
+
+fn may_change(plate: Plate, desk: Desk) -> Bool {
+  desk.places.filter(place => place.story is none).any(place => {
+    spaces = place.slot.spaces
+    has_standby = desk.standbys.any(standby => legs.flow(standby, spaces) is not none)
+    spaces.any(space => plate.has(space.page))
+      or (plate.has(1) and place.slot.pointer is not none and has_standby)
+  })
+}
+
+fn Play.is_in_hand(self, plate: Plate, desk: Desk) -> Bool {
+  current = desk.pages(plate)
+  @jobs.any(job => current == job.attempt.pages and (job.ends > @time or job.outcome is :made))
+}
+
+// Returns how the tries at this plate's current version have come out.
+fn Play.outcomes(self, plate: Plate) -> List<Outcome> {
+  current = @night.desk.pages(plate)
+  @jobs.filter(job => current == job.attempt.pages and job.ends <= @time).map(job => job.outcome)
+}
+
+fn Play.is_made(self, plate: Plate) -> Bool { @outcomes(plate).has(:made) }
+
+fn Play.failures(self, plate: Plate) -> Int {
+  @outcomes(plate).count(outcome => outcome is :spoiled(_))
+}
+
+fn Play.plates_owed(self, desk: Desk) -> Int {
+  @script.plan.plates.count(plate => may_change(plate, desk) or not @is_in_hand(plate, desk))
+}
+
+// Queues up this many plates for these machines, to see whether they'd all be made in time.
+fn Play.can_make(self, owed: Int, machines: [MachineId], start: Duration, end: Duration) -> Bool {
+  var queues = machines.map(machine => max(start, @due_back(machine)))
   for _ in 0..owed {
     queues.sort()
     queues[0] += plate_time
@@ -114,89 +133,63 @@ fn is_done_by(
   true
 }
 
-fn plates_owed(script: Script, desk: Desk, jobs: [Job], time: Duration) -> Int {
-  script.plan.plates.count(
-    plate => may_change(plate, desk) or not is_in_hand(plate, desk, jobs, time)
-  )
+// There's time for this many plates, even if the free machines are left idle for one more step.
+fn Play.can_wait(self, owed: Int) -> Bool {
+  @can_make(owed, @counted_on(), @time + step, @script.deadline)
 }
 
-fn due_back(machine: MachineId, jobs: [Job], time: Duration) -> Duration {
-  job = jobs.last_where(each => each.attempt.machine == machine) else return 0s
-  if job.ends <= time and job.outcome is :made { job.ends } else { job.began + plate_time }
-}
-
-fn is_free(machine: MachineId, night: Night, jobs: [Job], time: Duration) -> Bool {
-  not night.room.is_out(machine)
-    and due_back(machine, jobs, time) <= time
-    and jobs.all(job => job.attempt.machine != machine or job.ends <= time)
-}
-
-fn may_change(plate: plan.Plate, desk: Desk) -> Bool {
-  desk.places.filter(place => place.story is none).any(place => {
-    spaces = place.slot.spaces
-    has_standby = desk.standbys.any(standby => legs.flow(standby, spaces) is not none)
-    spaces.any(space => plate.has(space.page))
-      or (plate.has(1) and place.slot.pointer is not none and has_standby)
-  })
-}
-
-fn is_in_hand(plate: plan.Plate, desk: Desk, jobs: [Job], time: Duration) -> Bool {
-  current = desk.pages(plate)
-  jobs.any(job => current == job.attempt.pages and (job.ends > time or job.outcome is :made))
-}
-
-fn failures(plate: plan.Plate, desk: Desk, jobs: [Job], time: Duration) -> Int {
-  current = desk.pages(plate)
-  jobs.count(
-    job => current == job.attempt.pages and job.ends <= time and job.outcome is :spoiled(_)
-  )
+// It's time to give a story up. That's not done for a machine that isn't counted on, unless the
+// other couldn't make the plates even if it lost no time at all.
+fn Play.is_last_moment(self) -> Bool {
+  counted = @counted_on()
+  start = if counted.any(machine => @is_free(machine)) { @time + step } else { @time }
+  not @can_make(@plates_owed(@night.desk), counted, start, @script.deadline)
 }
 
 // Returns the plates that could be started, in the order that they should be. One that may still
 // change is only ready if there's time to make it again.
-fn ready_plates(script: Script, night: Night, jobs: [Job], time: Duration) -> List<plan.Plate> {
-  desk = night.desk
-  unmade = script.plan.plates.filter(
-    plate => desk.pages(plate) is not none and not is_in_hand(plate, desk, jobs, time)
+fn Play.ready_plates(self) -> List<Plate> {
+  desk = @night.desk
+  unmade = @script.plan.plates.filter(
+    plate => desk.pages(plate) is not none and not @is_in_hand(plate, desk)
   )
-
-  has_time = can_wait(script, night, plates_owed(script, desk, jobs, time) + 1, jobs, time)
+  has_time = @can_wait(@plates_owed(desk) + 1)
   ready = unmade.filter(plate => not may_change(plate, desk))
     + unmade.filter(plate => may_change(plate, desk) and has_time)
-  ready.sorted_by(plate => failures(plate, desk, jobs, time))
+  ready.sorted_by(plate => @failures(plate))
 }
 
 // Asks for the next plate, and checks the answer against the model.
-fn next_plate(script: Script, edit night: Night, jobs: [Job], time: Duration) -> Attempt? {
-  had_time = not is_last_moment(script, night, jobs, time)
-  unused = night.desk.standbys.size
-  ready = ready_plates(script, night, jobs, time)
-  all_keep_failing = ready.all(plate => failures(plate, night.desk, jobs, time) >= 2)
-  is_waiting = script.plan.plates.any(plate => may_change(plate, night.desk))
-  attempt = night.next_plate(Moment.epoch() + time)
+fn Play.next_plate(edit self) -> Attempt? {
+  had_time = not @is_last_moment()
+  unused = @night.desk.standbys.size
+  ready = @ready_plates()
+  all_keep_failing = ready.all(plate => @failures(plate) >= 2)
+  is_waiting = @script.plan.plates.any(plate => may_change(plate, @night.desk))
+  attempt = @night.next_plate(@now())
 
   // A story is only given up when it can't be waited for, and a plate can be started at once. Only
   // a plate that keeps failing waits for that one.
-  has_given_up = night.desk.standbys.size < unused
+  has_given_up = @night.desk.standbys.size < unused
   if has_given_up {
     expect not had_time and attempt is not none and all_keep_failing
   }
 
   if attempt is some(started) {
-    plate = script.plan.plates[started.plate]
-    expect is_free(started.machine, night, jobs, time)
-    expect not is_in_hand(plate, night.desk, jobs, time)
+    plate = @script.plan.plates[started.plate]
+    expect @is_free(started.machine)
+    expect not @is_in_hand(plate, @night.desk)
     if has_given_up {
-      expect failures(plate, night.desk, jobs, time) == 0
+      expect @failures(plate) == 0
     } else {
       expect ready.first() == plate
-      expect not (script.stock is :enough_standbys
+      expect not (@script.stock is :enough_standbys
         and is_waiting
         and all_keep_failing
         and not had_time)
     }
-  } else if not ready.is_empty() or (script.stock is :enough_standbys and not had_time) {
-    expect not is_free(0, night, jobs, time) and not is_free(1, night, jobs, time)
+  } else if not ready.is_empty() or (@script.stock is :enough_standbys and not had_time) {
+    expect not @is_free(0) and not @is_free(1)
   }
 
   attempt
@@ -223,32 +216,18 @@ fn with_any_of(desk: Desk, versions: [(Size, Story)]) -> List<Desk> {
 }
 
 // There's time for a change if it needs no more plates, or the machines can make them all.
-fn has_time_for(
-  script: Script,
-  night: Night,
-  from: Desk,
-  to: Desk,
-  jobs: [Job],
-  time: Duration,
-) -> Bool {
-  owed = plates_owed(script, to, jobs, time)
-  owed <= plates_owed(script, from, jobs, time) or can_wait(script, night, owed, jobs, time)
+fn Play.has_time_for(self, from: Desk, to: Desk) -> Bool {
+  owed = @plates_owed(to)
+  owed <= @plates_owed(from) or @can_wait(owed)
 }
 
 // The corrections that went in at this look had time. Those that didn't have none, alone or with
 // any of the others.
-fn check_corrections(
-  script: Script,
-  before: Desk,
-  night: Night,
-  saved: [Delivery],
-  jobs: [Job],
-  time: Duration,
-) {
-  var uncorrected = copy night.desk, left_out = List<(Size, Story)>()
-  for at, place in night.desk.places {
+fn Play.check_corrections(self, before: Desk, saved: [Delivery]) {
+  var uncorrected = copy @night.desk, left_out = List<(Size, Story)>()
+  for at, place in @night.desk.places {
     if place.story?.name != place.slot.story { continue }
-    wanted = version_wanted(script, at, saved)
+    wanted = version_wanted(@script, at, saved)
     if wanted is some(story) and place.story != story { left_out.push((at, story)) }
     if before.places[at].story is some(earlier) and place.story != earlier {
       expect place.story == wanted
@@ -256,47 +235,43 @@ fn check_corrections(
     }
   }
 
-  if uncorrected != night.desk {
-    expect has_time_for(script, night, uncorrected, night.desk, jobs, time)
-  }
+  if uncorrected != @night.desk { expect @has_time_for(uncorrected, @night.desk) }
 
-  for desk in with_any_of(night.desk, left_out) {
-    expect not has_time_for(script, night, night.desk, desk, jobs, time)
-  }
+  for desk in with_any_of(@night.desk, left_out) { expect not @has_time_for(@night.desk, desk) }
 }
 
 // Reads each file, whether or not it has changed. These deliveries have been saved so far.
-fn look(script: Script, edit night: Night, saved: [Delivery], jobs: [Job], time: Duration) {
-  before = copy night.desk
-  now = Moment.epoch() + time
-  for at, slot in script.plan.stories {
+fn Play.look(edit self, saved: [Delivery]) {
+  before = copy @night.desk
+  for at, slot in @script.plan.stories {
     latest = saved.last_where(each => each.story == at) else continue
-    night.receive(at, :found(copy copy_of(slot.story, latest.lines).bytes))
+    @night.receive(at, found(copy_of(slot.story, latest.lines)))
   }
 
-  night.take_corrections(now)
-  check_corrections(script, before, night, saved, jobs, time)
+  @night.take_corrections(@now())
+  @check_corrections(before, saved)
 }
 
 // There's a look at every step, and another before a file is saved over within one.
-fn take_in_copy(script: Script, edit night: Night, jobs: [Job], time: Duration) {
-  saved = script.deliveries.filter(each => each.time <= time)
+fn Play.take_in_copy(edit self) {
+  saved = @script.deliveries.filter(each => each.time <= @time)
   for at, next in saved {
-    if saved[..at].any(each => each.time == time and each.story == next.story) {
-      look(script, edit night, saved[..at], jobs, time)
+    if saved[..at].any(each => each.time == @time and each.story == next.story) {
+      @look(saved[..at])
     }
   }
 
-  look(script, edit night, saved, jobs, time)
+  @look(saved)
 }
 
 // Returns a replaced story's latest copy, if that fits, and freeing its standby would let more of
 // the awaited stories have a fitting standby each.
-fn copy_to_take_back(script: Script, desk: Desk, at: Size, time: Duration) -> Story? {
-  slot = script.plan.stories[at]
+fn Play.copy_to_take_back(self, at: Size) -> Story? {
+  desk = @night.desk
+  slot = @script.plan.stories[at]
   standby = try desk.places[at].story
-  latest = try script.deliveries.last_where(each => each.story == at and each.time <= time)
-  story = version_of(script.plan, latest)
+  latest = try @script.deliveries.last_where(each => each.story == at and each.time <= @time)
+  story = version_of(@script.plan, latest)
   if standby.name == slot.story or legs.flow(story, slot.spaces) is none { return none }
   awaited = desk.places.filter(place => place.story is none).map(place => place.slot)
   is_needed = most_served(awaited, desk.standbys + [standby]) > most_served(awaited, desk.standbys)
@@ -304,57 +279,52 @@ fn copy_to_take_back(script: Script, desk: Desk, at: Size, time: Duration) -> St
 }
 
 // Returns the desk with the first story taken back that has time for its plates by press time.
-fn with_one_taken_back(script: Script, night: Night, jobs: [Job], time: Duration) -> Desk? {
-  press = script.deadline + script.plan.spare_time()
-  for at in 0..script.plan.stories.size {
-    story = copy_to_take_back(script, night.desk, at, time) else continue
-    var desk = copy night.desk
+fn Play.with_one_taken_back(self) -> Desk? {
+  press = @script.deadline + @script.plan.spare_time()
+  for at in 0..@script.plan.stories.size {
+    story = @copy_to_take_back(at) else continue
+    var desk = copy @night.desk
     _ = desk.take_back(at, story)
-    if is_done_by(press, time, not_out(night), plates_owed(script, desk, jobs, time), jobs, time) {
-      return desk
-    }
+    if @can_make(@plates_owed(desk), @not_out(), @time, press) { return desk }
   }
 
   none
 }
 
 // Just the stories that the model takes back are taken back, in the same order.
-fn take_back(script: Script, edit night: Night, jobs: [Job], time: Duration) {
-  while with_one_taken_back(script, night, jobs, time) is some(expected) {
-    expect night.take_back(Moment.epoch() + time) and night.desk == expected
+fn Play.take_back(edit self) {
+  while @with_one_taken_back() is some(expected) {
+    expect @night.take_back(@now()) and @night.desk == expected
   }
 
-  expect not night.take_back(Moment.epoch() + time)
+  expect not @night.take_back(@now())
 }
 
-fn play(script: Script, edit rng: random.Rng, machines: Machines) -> Played {
-  standbys = standbys_of(script)
-  var night =
-    Night.new(script.plan, standbys, Moment.epoch() + script.deadline + script.plan.spare_time())
-  var jobs = List<Job>(), time = 0s
+fn Play.start_plates(edit self, edit rng: random.Rng, machines: Machines) {
+  while @next_plate() is some(attempt) {
+    @night.start(attempt, @now())
+    job = random_job(edit rng, attempt, @time, machines)
+    is_refused = @script.refused == attempt.plate or @script.dead == attempt.machine
+    @jobs.push(if is_refused { Job { ..job, outcome: :spoiled("refused") } } else { job })
+  }
+}
+
+fn play(script: Script, edit rng: random.Rng, machines: Machines) -> Play {
+  press_time = Moment.epoch() + script.deadline + script.plan.spare_time()
+  var played = Play { script, night: Night.new(script.plan, standbys_of(script), press_time) }
   loop {
-    now = Moment.epoch() + time
-    for job in jobs.filter(job => job.ends == time) {
-      night.finish(job.attempt.machine, job.outcome)
+    for job in played.jobs.filter(job => job.ends == played.time) {
+      played.night.finish(job.attempt.machine, job.outcome)
     }
 
-    take_in_copy(script, edit night, jobs, time)
-    if night.release() is some(released) {
-      return Played { night, ending: :released(released), time, jobs }
-    }
-
-    if now >= night.press_time { return Played { night, ending: :out_of_time, time, jobs } }
-    take_back(script, edit night, jobs, time)
-    night.take_corrections(now)
-    night.recall_machine(now)
-    while next_plate(script, edit night, jobs, time) is some(attempt) {
-      night.start(attempt, now)
-      job = random_job(edit rng, attempt, time, machines)
-      is_refused = script.refused == attempt.plate or script.dead == attempt.machine
-      jobs.push(if is_refused { Job { ..job, outcome: :spoiled("refused") } } else { job })
-    }
-
-    time += step
+    played.take_in_copy()
+    now = played.now()
+    if played.night.release() is not none or now >= press_time { return played }
+    played.take_back()
+    played.night.take_corrections(now)
+    played.night.recall_machine(now)
+    played.start_plates(edit rng, machines)
+    played.time += step
   }
 }
 
@@ -386,8 +356,8 @@ fn section(report_text: Str, title: Str) -> Str {
 }
 
 // Each plate that was started is reported once, and it's wasted unless it's good and current.
-fn check_plates(played: Played, report_text: Str) {
-  is_released = played.ending is :released(_)
+fn check_plates(played: Play, report_text: Str) {
+  is_released = played.ending() is :released(_)
   good = section(report_text, if is_released { "Plates for the press" } else { "Plates made" })
   wasted = section(report_text, "Plates wasted")
   for job in played.jobs {
@@ -406,17 +376,16 @@ fn check_plates(played: Played, report_text: Str) {
 }
 
 // If there's no edition, the editor is told just which stories and plates it lacks.
-fn check_what_is_left(played: Played, report_text: Str) {
+fn check_what_is_left(played: Play, report_text: Str) {
   for place in played.night.desk.places {
     line = "  {place.slot.story}:"
     expect section(report_text, "Stories still awaited").contains(line) == (place.story is none)
     expect section(report_text, "Stories held over").contains(line) == place.is_replaced()
   }
 
-  finished = played.jobs.filter(job => job.ends <= played.time)
   for at, plate in played.night.plan.plates {
     expect section(report_text, "Plates still to make").contains("  plate {at + 1}:")
-      != is_in_hand(plate, played.night.desk, finished, played.time)
+      != played.is_made(plate)
   }
 }
 
@@ -435,14 +404,16 @@ fn listed_as_cut(report_text: Str, name: Str, printed_lines: Int) -> List<Text> 
 }
 
 // Reads the plates that go to the press, and sets them beside the copy and the report.
-fn check_edition(script: Script, played: Played) {
-  text = report.report(played.night, played.ending)
+fn check_edition(played: Play) {
+  script = played.script
+  ending = played.ending()
+  text = report.report(played.night, ending)
   check_plates(played, text)
   cut_count = played.night.desk.places.sum(place => place.cuts().size)
   expect text.count(", paragraph ") == cut_count
   expect text.contains("Paragraphs cut") == (cut_count > 0)
 
-  :released(released) = played.ending else return check_what_is_left(played, text)
+  :released(released) = ending else return check_what_is_left(played, text)
   plates = released.mounted.map(each => pages.render(each.pages, script.plan)).join("\u{c}")
   printed = read_edition(plates)
   expect plates.count("\u{c}") + 1 == script.plan.plates.sum(plate => plate.size)
@@ -478,8 +449,8 @@ test "with good machines and enough standbys, the edition is right and on time" 
   var rng = random.new(seed)
   script = random_script(edit rng, :enough_standbys)
   played = play(script, edit rng, :reliable)
-  expect played.ending is :released(_) and played.time <= script.deadline
-  check_edition(script, played)
+  expect played.ending() is :released(_) and played.time <= script.deadline
+  check_edition(played)
 
   // A story runs if it comes when both machines could finish what they're on, and then every plate.
   plenty_of_time = plate_time * (script.plan.plates.size.ceil_div(2) + 1)
@@ -495,19 +466,16 @@ test "with good machines and enough standbys, the edition is right and on time" 
 test "with bad machines and few standbys, an edition that's released is right" (seed: u64) {
   var rng = random.new(seed)
   script = random_script(edit rng, if rng.below(2) == 0 { :enough_standbys } else { :few_standbys })
-  check_edition(script, play(script, edit rng, :faulty))
+  check_edition(play(script, edit rng, :faulty))
 }
 
 test "a plate that keeps failing never keeps the others from being made" (seed: u64) {
   var rng = random.new(seed)
   script = script_with_refused_plate(edit rng)
   played = play(script, edit rng, :reliable)
-  check_edition(script, played)
+  check_edition(played)
 
-  finished = played.jobs.filter(job => job.ends <= played.time)
-  for at, plate in script.plan.plates {
-    expect is_in_hand(plate, played.night.desk, finished, played.time) == (script.refused != at)
-  }
+  for at, plate in script.plan.plates { expect played.is_made(plate) == (script.refused != at) }
 }
 
 test "a machine that's seen to be dead doesn't lose an edition that the other has time for" (
@@ -516,20 +484,20 @@ test "a machine that's seen to be dead doesn't lose an edition that the other ha
   var rng = random.new(seed)
   script = script_with_dead_machine(edit rng)
   played = play(script, edit rng, :reliable)
-  expect played.ending is :released(_)
-  check_edition(script, played)
+  expect played.ending() is :released(_)
+  check_edition(played)
 }
 
 test "a correction is only left out if there's no time for it, even along with others" (seed: u64) {
   var rng = random.new(seed)
   script = script_with_withdrawals(edit rng)
-  check_edition(script, play(script, edit rng, sometimes_faulty(edit rng)))
+  check_edition(play(script, edit rng, sometimes_faulty(edit rng)))
 }
 
 test "when standbys run short, they go where they're needed, and the edition is right" (seed: u64) {
   var rng = random.new(seed)
   script = script_short_of_standbys(edit rng)
-  check_edition(script, play(script, edit rng, sometimes_faulty(edit rng)))
+  check_edition(play(script, edit rng, sometimes_faulty(edit rng)))
 }
 
 test "whatever standbys are named, a stocked night is right, and keeps the same times" (seed: u64) {
@@ -538,8 +506,8 @@ test "whatever standbys are named, a stocked night is right, and keeps the same 
   script = with_names(edit rng, plain)
   var same_rng = copy rng
   played = play(script, edit rng, :reliable)
-  expect played.ending is :released(_) and played.time <= script.deadline
-  check_edition(script, played)
+  expect played.ending() is :released(_) and played.time <= script.deadline
+  check_edition(played)
 
   unnamed = play(plain, edit same_rng, :reliable)
   expect played.time == unnamed.time
@@ -558,5 +526,5 @@ test "when named standbys run short, an edition that's released is right" (seed:
   }
 
   script = with_names(edit rng, plain)
-  check_edition(script, play(script, edit rng, sometimes_faulty(edit rng)))
+  check_edition(play(script, edit rng, sometimes_faulty(edit rng)))
 }
