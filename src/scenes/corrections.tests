@@ -2,8 +2,8 @@
 import io
 import server/scenarios { wait, write_file }
 import ../main {
-  Pace, contents, file, in_newsroom, machines_take, on_try, paper_of_pages, sample, start_night,
-  start_with_slower_machines, wait_until_told, write_copy,
+  Pace, contents, file, in_newsroom, machines_take, on_try, one_story_report, paper_of_pages,
+  sample, start_night, start_with_slower_machines, wait_until_told, write_copy,
 }
 import ../samples { copy_of }
 
@@ -104,6 +104,39 @@ test "a waiting correction goes in when time comes free, though its file is reop
       """
 
     expect contents("out/plates/plate-1-try-2.txt").contains("\n  Two are dead.\n\n")
+  })
+}
+
+// Returns the report of a night whose only story ran as it was first filed.
+fn left_out(why: Str) -> Text {
+  one_story_report
+    .replace("pages 1, 2", "page 1")
+    .replace("flood", "fire")
+    .replace("left out: none", "left out:\n  fire: {why}")
+}
+
+test "a waiting correction that never has time came too late, though its file is removed" {
+  in_newsroom(paper_of_pages(Pace { plate_seconds: 2, spare_seconds: 5 }, ["fire"], []), () => {
+    write_copy("fire", ["Mill fire", "Two are hurt."])
+    machines_take(1.5s)
+    process = start_night("5s")
+    wait_until_told(process, "starts plate-1-try-1")
+    write_copy("fire", ["Mill fire", "Two are dead."])
+    wait(0.8s)
+    io.remove("news/copy/fire.txt")
+    expect process.wait_for_exit(5s) == 0 and process.stdout() == left_out("the copy came too late")
+  })
+}
+
+test "a correction that's too long is left out, though there's time for it" {
+  in_newsroom(paper_of_pages(Pace { plate_seconds: 1, spare_seconds: 1 }, ["fire"], []), () => {
+    write_copy("fire", ["Mill fire", "Two are hurt."])
+    machines_take(0.7s)
+    process = start_night("8s")
+    wait_until_told(process, "starts plate-1-try-1")
+    write_file("news/copy/fire.txt", copy_of("fire", 5))
+    expect process.wait_for_exit(8s) == 0
+    expect process.stdout() == left_out("the copy is 1 line too long")
   })
 }
 

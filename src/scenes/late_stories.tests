@@ -23,6 +23,44 @@ test "a story runs if it comes just before the last safe moment, and not after" 
   })
 }
 
+test "a front page that was made early is made again, to point to the standby" {
+  fields = """
+    "spare_seconds": 1, "plates": [[1], [2]], "standbys": ["clock"], "stories": [
+      \{"story": "budget", "spaces": [\{"page": 1, "lines": 4}]},
+      \{"story": "final", "pointer": "Cup final", "spaces": [\{"page": 2, "lines": 4}]}
+    ]
+    """
+
+  in_newsroom(Paper { plan: plan_with(fields), standbys: [clock] }, () => {
+    write_copy("budget", ["Budget passed", "The vote was close."])
+    result = run_night("5s")
+    expect contents("out/plates/plate-1-try-1.txt")
+      .contains("Cup final ....................... page 2")
+    expect contents("out/plates/plate-1-try-2.txt")
+      .contains("Clock mended .................... page 2")
+    expect result.exit_code == 0 and result.stdout == """
+      The Courier is released.
+
+      Plates for the press:
+        plate-1-try-2: page 1
+        plate-2-try-1: page 2
+
+      The edition as printed:
+        budget: page 1
+        clock (standby for final): page 2, with a front-page pointer
+
+      Stories held over:
+        final: there is no copy
+
+      Changes left out: none
+
+      Plates wasted:
+        plate-1-try-1: page 1 changed
+
+      """
+  })
+}
+
 test "a story that comes while another plate's file is being saved isn't replaced" {
   in_newsroom(sample, () => {
     process = start_night()

@@ -4,7 +4,7 @@ import json
 import server/scenarios { HostProcess, becomes_true, set_disk_fault, wait, write_file }
 import ../main {
   Paper, contents, file, in_newsroom, one_story, one_story_report, otters, plan_with, run_night,
-  sample, start_night, wait_until_told,
+  sample, start_night, wait_until_told, write_copy,
 }
 import ../samples { copy_of, plan_json }
 
@@ -67,6 +67,25 @@ test "marks are found beside invisible characters, and between any line breaks" 
         He denies the charges.
       ---
       """)
+  })
+}
+
+test "copy with a control character is late, and its standby's marks are found as a story's are" {
+  in_newsroom(one_story, () => {
+    write_copy("flood", ["Flood warning", "The river \u{1b}[1mpeaks tonight."])
+    write_file(
+      "news/standby/otters.txt",
+      "Otters return\r\rA pair was seen.\u{2029}TRIM\u{200b}\rThey have cubs.\rENDS\u{feff}",
+    )
+
+    result = run_night("4s")
+    expect result.exit_code == 0
+      and result.stdout
+        == one_story_report
+          .replace("flood: page", "otters (standby for flood): page")
+          .replace("held over: none", "held over:\n  flood: the copy has a control character")
+    expect contents("out/plates/plate-1-try-1.txt")
+      .contains("\nOTTERS RETURN\n  A pair was seen.\n  They have cubs.\n---")
   })
 }
 
