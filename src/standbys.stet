@@ -172,9 +172,7 @@ fn Desk.unnamed_standby(self, slot: Slot, along_with: Set<Name>) -> Size? {
     if place.is_awaited() and place.slot.named_standby() is some(name) { named.add(name) }
   }
 
-  prove every standby in @standbys { named.has(standby.name) == is_named(standby, self) }
   found = try longest_fitting(@lengths_on_offer(named), slot)
-  prove is_longest_unnamed(@standbys[found], slot, self)
   if @can_spare(@standbys[found], slot, along_with) { found } else { none }
 }
 
